@@ -1,0 +1,50 @@
+// One hospital's pack as it is today, and the counts of what was used from it.
+import json { Json }
+import ./replay { Quantity }
+
+// A swab can cost a fraction of a cent, so a price has four decimals.
+pub type ExactDollars = Decimal(4)
+pub type Price = ExactDollars where 0 <= it <= 1000
+
+// With these limits, no yearly cost can overflow.
+pub const max_opened_packs = 2000
+pub type YearlyPacks = Int where 1 <= it <= 1_000_000, "Enter a whole number from 1 to 1,000,000."
+
+pub type ProductId = Int
+
+// `packed` is how many today's pack holds. A product is essential if it has a `required` quantity.
+pub data Product { name: Text, price: Price, packed: Quantity, required: Quantity = 0 }
+Product is Json
+
+pub fn Product.is_essential(self) -> Bool { @required > 0 }
+
+// Counts are all that's kept of an opened pack, so it can't be traced to a patient or a nurse.
+pub data OpenedPack { used: Map<ProductId, Quantity> }
+OpenedPack is Json
+
+pub type OpenedPacks = List<OpenedPack> where it.size <= max_opened_packs
+
+pub data Hospital {
+  name: Text,
+  yearly_packs: YearlyPacks,
+  products: Map<ProductId, Product> = Map(),
+  opened: OpenedPacks = [],
+}
+
+Hospital is Json
+
+// How many of a product each opened pack used. Where nobody counted it, all of today's quantity is
+// taken as used, so that a missing column can't make a product look unwanted.
+pub fn Hospital.counts(self, id: ProductId) -> List<Quantity> {
+  claim result.size == @opened.size
+  claim every at, pack in @opened {
+    if pack.used.get(id) is some(used) { result[at] == used }
+  }
+
+  assumed: Quantity = @products.get(id)?.packed else 0
+  @opened.map(pack => pack.used.get(id) else assumed)
+}
+
+pub fn Hospital.uncounted_packs(self, id: ProductId) -> Size {
+  @opened.count(pack => not pack.used.has(id))
+}
