@@ -40,8 +40,14 @@ pub fn per_year(demand: Demand, total: Int, unit: Int = 1) -> Int {
 
 const price_units_per_cent = 100
 
+// This is a million full packs of the dearest product. It shows that sums of costs can't overflow.
+const max_cost: Dollars = 99_000_000_000
+
 // The yearly cost of one hospital's packs holding `packed`, before any charge for adding them.
 pub fn stocking_cost(demand: Demand, price: Price, packed: Quantity, trip: Rate) -> Cost {
+  claim 0 <= result.used <= max_cost and 0 <= result.waste <= max_cost
+  claim 0 <= result.trips <= max_cost and result.additions == 0
+
   replayed = tally(packed, demand.counts)
   Cost {
     used: Dollars.units(per_year(demand, replayed.used * price.units, unit: price_units_per_cent)),

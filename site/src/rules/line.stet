@@ -1,6 +1,6 @@
 // A line of the merged pack is one product, or two that the planner has paired.
 import json { Json }
-import ./hospital { Price, Product, ProductId, YearlyPacks }
+import ./hospital { Price, Product, ProductId, YearlyPacks, max_opened_packs }
 import ./replay { Quantity }
 import ./sides { Both, Side }
 
@@ -9,6 +9,7 @@ pub type LineKey = Both<ProductId?>
 
 // What one hospital asks of a line. If it has no product there, all of its counts are zero.
 pub data Demand { product: Product?, counts: List<Quantity>, yearly_packs: YearlyPacks }
+  where counts.size <= max_opened_packs
 
 // `name` and `price` are those of the product that will be packed.
 pub data Line { key: LineKey, name: Text, price: Price, demand: Both<Demand> }

@@ -54,6 +54,7 @@ pub fn tally(packed: Quantity, counts: [Quantity]) -> Tally {
   claim result.used == counts.sum(used => Int(used))
   claim result.fetched == counts.sum(used => max(used - packed, 0))
   claim result.trips == counts.count(used => used > packed)
+  claim result.used <= max_quantity * counts.size
 
   var total = Tally {}
   for used in counts { total = total.with_use(Use(packed, used)) }
