@@ -1,8 +1,10 @@
-// Small lines for the tests of the rules.
-import ./hospital { Price, Product, YearlyPacks }
+// Small lines and a small study, whose figures can be worked out by hand.
+import ./costs { Rates }
+import ./hospital { Hospital, OpenedPack, Price, Product, YearlyPacks }
 import ./line { Demand, Line, Quantities }
 import ./replay { Quantity }
 import ./sides { Both }
+import ./study { Study }
 
 pub fn demand(
   counts: [Quantity],
@@ -20,4 +22,53 @@ pub fn line_of(price: Price, first: Demand, second: Demand) -> Line {
 
 pub fn quantities(core: Quantity, add_first: Quantity, add_second: Quantity) -> Quantities {
   Quantities { core, packed: Both { first: core + add_first, second: core + add_second } }
+}
+
+// Each row has the counts for the products, in their order.
+pub fn hospital_of(
+  name: Str,
+  yearly_packs: YearlyPacks,
+  products: [Product],
+  rows: [List<Quantity>],
+) -> Hospital {
+  var hospital = Hospital(name, yearly_packs)
+  ids = products.map(product => hospital.add_product(product))
+  for row in rows {
+    var used = Map<Int, Quantity>()
+    for at, count in row { used[ids[at]] = count }
+    hospital.opened.push(OpenedPack { used })
+  }
+
+  hospital
+}
+
+// Gauze is paired with Swab. Both hospitals have Forceps, which haven't been paired.
+pub fn small_study() -> Study {
+  north = hospital_of(
+    "North",
+    1000,
+    [
+      Product { name: "Gauze", price: 0.20, packed: 6 },
+      Product { name: "Forceps", price: 1.00, packed: 2, required: 1 },
+    ],
+    [[2, 0], [4, 1], [4, 0], [7, 0]],
+  )
+  south = hospital_of(
+    "South",
+    500,
+    [
+      Product { name: "Swab", price: 0.10, packed: 2 },
+      Product { name: "Forceps", price: 0.80, packed: 1 },
+      Product { name: "Tape", price: 0.50, packed: 1 },
+    ],
+    [[1, 1, 0], [3, 1, 0]],
+  )
+
+  var study = Study {
+    hospitals: Both { first: north, second: south },
+    rates: Rates { trip: 0.50, addition: 0.05 },
+  }
+
+  study.pair(Both { first: 1, second: 1 })
+  study
 }

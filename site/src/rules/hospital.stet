@@ -24,14 +24,38 @@ OpenedPack is Json
 
 pub type OpenedPacks = List<OpenedPack> where it.size <= max_opened_packs
 
-pub data Hospital {
-  name: Text,
-  yearly_packs: YearlyPacks,
-  products: Map<ProductId, Product> = Map(),
-  opened: OpenedPacks = [],
+pub type Hospital {
+  pub name: Text,
+  pub yearly_packs: YearlyPacks,
+  pub readonly products: Map<ProductId, Product> = Map(),
+  pub opened: OpenedPacks = [],
+  next_id: ProductId = 1,
+}
+  // An id is never used again, so a new product can't inherit an old one's counts or partner.
+  claim every id, _ in @products { id < @next_id }
+
+pub Hospital is Json
+
+pub fn Hospital.new(name: Str, yearly_packs: YearlyPacks) -> Hospital {
+  Hospital { name, yearly_packs }
 }
 
-Hospital is Json
+pub fn Hospital.add_product(edit self, take product: Product) -> ignorable ProductId {
+  id = @next_id
+  @next_id += 1
+  @products[id] = product
+  id
+}
+
+// Does nothing if the product has been removed meanwhile, as it may be from another tab.
+pub fn Hospital.update_product(edit self, id: ProductId, take product: Product) {
+  if @products.has(id) { @products[id] = product }
+}
+
+pub fn Hospital.remove_product(edit self, id: ProductId) {
+  @products.retain((other, _) => other != id)
+  for edit pack in @opened { pack.used.retain((other, _) => other != id) }
+}
 
 // How many of a product each opened pack used. Where nobody counted it, all of today's quantity is
 // taken as used, so that a missing column can't make a product look unwanted.
