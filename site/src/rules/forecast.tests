@@ -1,0 +1,31 @@
+import ./examples { quantities, small_study }
+import ./plan { plan }
+
+test "today's packs are replayed with each hospital's own products and prices" {
+  today = outcome_today(small_study())
+  expect today.hospitals.first.cost == Cost { used: 1100, waste: 2150, trips: 125 }
+  expect today.hospitals.second.cost == Cost { used: 500, waste: 275, trips: 125 }
+  expect (today.discarded(), today.trips()) == (3750 + 750, 250 + 250)
+
+  // That's three in four of North's 1,000 packs, and half of South's 500.
+  expect today.percent_sufficient() == 66
+}
+
+test "the new packs are replayed with the standard product" {
+  study = small_study()
+  planned = outcome_of(study, plan(study))
+  expect planned.hospitals.first.cost == Cost { used: 675, waste: 800, trips: 125, additions: 50 }
+  expect planned.hospitals.second.cost == Cost { used: 500, waste: 100, additions: 25 }
+  expect planned.percent_sufficient() == 83
+}
+
+test "a product that's put in the core is wasted at a hospital that never uses it" {
+  var study = small_study()
+  study.overrides[study.line_keys()[3]] = quantities(1, 0, 0)
+  expect outcome_of(study, plan(study)).hospitals.first.cost.waste == 800 + 500
+}
+
+test "a blank study has nothing to replay" {
+  blank = outcome_today(Study.blank())
+  expect blank.cost() == Cost {} and blank.percent_sufficient() == 0
+}

@@ -1,0 +1,40 @@
+// The quantities that will be packed: the suggestion for each line, unless it's overridden.
+import ./costs { Rates }
+import ./line { Line, Quantities }
+import ./sides { Side }
+import ./study { Study }
+import ./suggest { suggest }
+
+pub type PlannedLine {
+  pub readonly line: Line,
+  pub readonly suggested: Quantities,
+  pub readonly quantities: Quantities,
+  pub readonly is_overridden: Bool,
+}
+  claim @line.keeps_essentials(@quantities)
+
+// A product can be made essential after its line was overridden, and then the requirement wins.
+pub fn PlannedLine.new(take line: Line, override: Quantities?, rates: Rates) -> PlannedLine {
+  claim identical(result.line, line)
+  claim if override is none { result.quantities == suggest(line, rates) }
+  claim if override is some(wanted) and line.keeps_essentials(wanted) {
+    result.quantities == wanted
+  }
+
+  suggested = suggest(line, rates)
+  quantities = line.raise_to_required(override else suggested)
+  PlannedLine { line, suggested, quantities, is_overridden: override is not none }
+}
+
+pub fn plan(study: Study) -> List<PlannedLine> {
+  // Whatever has been paired or overridden, each hospital gets all that it requires of a product.
+  claim every side: Side {
+    every id, product in study.hospitals.at(side).products {
+      result.any(planned => {
+        planned.line.key.at(side) == id and planned.quantities.packed.at(side) >= product.required
+      })
+    }
+  }
+
+  study.lines().map(line => PlannedLine(line, study.overrides.get(line.key), study.rates))
+}
