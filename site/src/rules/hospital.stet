@@ -1,5 +1,6 @@
 // One hospital's pack as it is today, and the counts of what was used from it.
 import json { Json }
+import unicode
 import ./replay { Quantity }
 
 // A swab can cost a fraction of a cent, so a price has four decimals.
@@ -38,6 +39,15 @@ pub Hospital is Json
 
 pub fn Hospital.new(name: Str, yearly_packs: YearlyPacks) -> Hospital {
   Hospital { name, yearly_packs }
+}
+
+pub fn Hospital.find_named(self, name: Str) -> ProductId? {
+  wanted = unicode.name_key(name)
+  for id, product in @products {
+    if unicode.name_key(product.name) == wanted { return id }
+  }
+
+  none
 }
 
 pub fn Hospital.add_product(edit self, take product: Product) -> ignorable ProductId {

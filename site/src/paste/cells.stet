@@ -1,0 +1,41 @@
+// Reads cells that were copied from a spreadsheet, or typed with commas between them.
+import csv
+import unicode
+import ../rules/hospital { ExactDollars, Price }
+import ../rules/replay { Quantity }
+
+// `line` counts from 1, as the person sees it in what they pasted.
+pub data Row { line: Int, cells: List<Text> }
+pub data Problem { line: Int, message: Text }
+
+// Cells are trimmed, and rows with nothing in them are left out.
+pub fn read_rows(text: Str) -> List<Row> fails Problem {
+  // A spreadsheet copies with tabs, and a name such as "Gauze, sterile" mustn't outvote them.
+  separator: csv.Separator = if text.has('\t') { '\t' } else { csv.guess_separator(text) }
+
+  // Sizes in inches, as in 4" x 4", put quotes in cells that aren't quoted.
+  repaired = csv.repair(text, separator, csv.Leniency { quotes: :allow_bare })
+  var reader = csv.reader(repaired, separator), rows = List<Row>()
+  while next_row(edit reader) {
+    cells = reader.row.map(cell => Text(unicode.trim(cell)))
+    if cells.any(cell => not cell.is_empty()) { rows.push(Row { line: reader.line, cells }) }
+  }
+
+  rows
+}
+
+fn next_row(edit reader: csv.Reader) -> Bool fails Problem {
+  reader.next() catch error {
+    fail Problem { line: error.line, message: "This can't be split into cells. Check its quotes." }
+  }
+}
+
+pub fn read_quantity(cell: Str) -> Quantity? { Quantity.of(try cell.to_int()) }
+
+// Takes "$0.04" and "0,04". It refuses "1,000", which could be either one or a thousand.
+pub fn read_price(cell: Str) -> Price? {
+  trimmed = unicode.trim(cell)
+  number = (trimmed.strip_prefix("$") else trimmed).trim()
+  if number.cut(',') is (whole, some(rest)) and rest.size == 3 and whole != "0" { return none }
+  Price.of(try ExactDollars.read(number.replace(",", ".")))
+}

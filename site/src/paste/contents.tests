@@ -1,0 +1,23 @@
+import ../rules/examples { small_study }
+
+test "a heading is skipped, and a fourth column marks what's essential" {
+  expect read_contents("Item,Qty,Price\nGauze,6,$0.20\nForceps,2,1,1") == Contents {
+    products: [
+      Listed { name: "Gauze", packed: 6, price: 0.20, required: none },
+      Listed { name: "Forceps", packed: 2, price: 1, required: 1 },
+    ],
+  }
+}
+
+test "every bad row is reported" {
+  contents = read_contents("Gauze,six,1\nTape,1\nBag,1,free\nTray,1,1\ntray,2,1\n,1,1\nPad,1,1,yes")
+  expect contents.problems.map(problem => problem.line) == [1, 2, 3, 5, 6, 7]
+}
+
+test "a new price list leaves counts and essentials as they were" {
+  var north = small_study().hospitals.first
+  merge_into(edit north, read_contents("forceps,3,0.90\nTape,1,0.50").products)
+  expect north.products.values().map(product => product.name) == ["Gauze", "forceps", "Tape"]
+  expect north.products[2] == Product { name: "forceps", price: 0.90, packed: 3, required: 1 }
+  expect north.counts(2) == [0, 1, 0, 0]
+}

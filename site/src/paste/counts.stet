@@ -1,0 +1,90 @@
+// Reads usage counts: a row of product names, and then a row for each opened pack.
+import unicode
+import ../rules/hospital { Hospital, OpenedPack, ProductId }
+import ../rules/replay { Quantity, max_quantity }
+import ./cells { Problem, Row, read_quantity }
+
+// The product that each column counts. A column with none, such as a date or a name, is ignored.
+pub type Columns = List<ProductId?>
+
+// A heading has to be a product's whole name. Anything less is for the planner to decide.
+pub fn match_columns(headings: [Text], hospital: Hospital) -> Columns {
+  headings.map(heading => hospital.find_named(heading))
+}
+
+// The packs may only be kept if there are no problems, since to skip a row would skew the rest.
+pub data Counts { packs: List<OpenedPack> = [], problems: List<Problem> = [], blank_cells: Int = 0 }
+
+pub fn read_counts(header: Row, rows: [Row], columns: Columns) -> Counts {
+  require columns.size == header.cells.size
+
+  if column_problem(header, columns) is some(message) {
+    return Counts { problems: [Problem { line: header.line, message }] }
+  }
+
+  var counts = Counts {}
+  for row in rows {
+    pack = read_pack(header, row, columns) catch problem {
+      counts.problems.push(problem)
+      continue
+    }
+
+    counts.packs.push(pack)
+    counts.blank_cells += count_blanks(row, columns)
+  }
+
+  counts
+}
+
+fn column_problem(header: Row, columns: Columns) -> Text? {
+  if columns.all(column => column is none) {
+    return "The first row should name the products. Say which product each column counts."
+  }
+
+  for at, column in columns {
+    if column is not none and columns[..at].find(column) is some(earlier) {
+      return "“{header.cells[earlier]}” and “{header.cells[at]}” count the same product."
+    }
+  }
+
+  none
+}
+
+const summary_words: List<Text> = ["total", "totals", "sum", "average", "mean"]
+
+fn read_pack(header: Row, row: Row, columns: Columns) -> OpenedPack fails Problem {
+  line = row.line
+  if row.cells.size < columns.size or row.cells[columns.size..].any(cell => not cell.is_empty()) {
+    cells = row.cells.size.with_noun("cell", "cells")
+    fail Problem { line, message: "It has {cells}, but the first row has {columns.size}." }
+  }
+
+  if summary_words.has(unicode.lower(row.cells[0])) {
+    fail Problem { line, message: "This looks like a summary, not an opened pack. Take it out." }
+  }
+
+  var used = Map<ProductId, Quantity>()
+  for at, column in columns {
+    id = column else continue
+    cell = row.cells[at]
+    used[id] = if cell.is_empty() {
+      0
+    } else {
+      read_quantity(cell) else fail Problem {
+        line,
+        message: "“{cell}” under {header.cells[at]} isn't a whole number from 0 to {max_quantity}.",
+      }
+    }
+  }
+
+  OpenedPack { used }
+}
+
+fn count_blanks(row: Row, columns: Columns) -> Size {
+  var blanks = 0
+  for at, column in columns {
+    if column is not none and row.cells[at].is_empty() { blanks += 1 }
+  }
+
+  blanks
+}

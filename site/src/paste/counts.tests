@@ -1,0 +1,35 @@
+import ../rules/examples { small_study }
+import ./cells { read_rows }
+
+// North's products are Gauze and Forceps, whose ids are 1 and 2.
+fn read_north(text: Str) -> Counts {
+  rows = read_rows(text)
+  read_counts(rows[0], rows[1..], match_columns(rows[0].cells, small_study().hospitals.first))
+}
+
+fn problem_lines(text: Str) -> List<Int> { read_north(text).problems.map(problem => problem.line) }
+
+test "columns are found by name in any order, and the rest are ignored" {
+  counts = read_north("Patient\tFORCEPS\tgauze\nAda\t1\t4\n\t\t2")
+  expect counts.packs.map(pack => (pack.used.get(1), pack.used.get(2), pack.used.size))
+    == [(4, 1, 2), (2, 0, 2)]
+  expect counts.problems.is_empty() and counts.blank_cells == 1
+}
+
+test "the other hospital's name for a product isn't matched, even though they're paired" {
+  expect match_columns(["Swab", "Gauze pad", "Gauze"], small_study().hospitals.first)
+    == [none, none, 1]
+}
+
+test "every bad row is reported" {
+  expect problem_lines("Gauze,Forceps\n1,x\n2,2\n3\n4,4,4\n-1,0\n5,5,") == [2, 4, 5, 6]
+  expect problem_lines("Pack,Gauze\n1,4\nTotal,4") == [3]
+}
+
+expect problem_lines("1,2\n3,4") == [1]
+expect problem_lines("Gauze,gauze\n3,4") == [1]
+
+test "any counts read back as they were written" (rows: List<(Quantity, Quantity)>) {
+  text = "Forceps\tGauze\n" + rows.map(row => "{row.0}\t{row.1}").join("\n")
+  expect read_north(text).packs.map(pack => (pack.used[2], pack.used[1])) == rows
+}
