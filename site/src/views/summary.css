@@ -1,0 +1,67 @@
+.summary {
+  display: grid;
+  grid-template-columns: minmax(0, 5fr) minmax(0, 8fr);
+  gap: 1.5rem 2.5rem;
+  align-items: center;
+}
+
+.waiting {
+  grid-column: 1 / -1;
+  padding: 1.25rem;
+  border: 1px dashed var(--band-line);
+  border-radius: var(--radius);
+  color: var(--band-muted);
+  text-align: center;
+}
+
+.figures { display: grid; grid-template-columns: repeat(4, minmax(0, 1fr)); gap: 1.5rem; margin: 0 }
+.figure { display: flex; flex-wrap: wrap; align-content: start; justify-content: space-between; gap: 0.15rem 0.5rem }
+.figure dd { margin: 0; font-variant-numeric: tabular-nums }
+.figure dt, .amount, .bars { width: 100% }
+.figure dt, .was { color: var(--band-muted); font-size: 0.8rem; font-weight: 400 }
+.amount { font-size: 1.8rem; font-weight: 650; letter-spacing: -0.02em; line-height: 1.15; overflow-wrap: anywhere }
+.change { color: var(--band-muted); font-size: 0.8rem; font-weight: 600 }
+.better { color: #7ee8b8 }
+.worse { color: #ffb59e }
+
+.bars { display: grid; gap: 3px; padding-block: 0.2rem }
+.bars span { height: 5px; border-radius: 3px; transition: width 0.25s }
+.after { background: #7fe0d2 }
+.before { background: #ffffff45 }
+
+.pack-picture { display: flex; gap: 0.5rem }
+.tray { display: grid; grid-template-rows: 1fr auto; flex: 1 1 0; gap: 0.4rem; min-width: 0; margin: 0 }
+.tray.core { flex-grow: 1.9; --piece: #7fe0d2 }
+.tray.first { --piece: #9cc4ff }
+.tray.second { --piece: #e2b0f5 }
+
+.stacks {
+  display: flex;
+  flex-wrap: wrap;
+  align-items: end;
+  align-content: end;
+  justify-content: center;
+  gap: 5px;
+  min-height: 4.9rem;
+  padding: 0.5rem;
+  border: 1px solid color-mix(in srgb, var(--piece) 45%, transparent);
+  border-radius: 4px 4px 14px 14px;
+  background: color-mix(in srgb, var(--piece) 10%, transparent);
+}
+
+/* A tall stack carries on in a second column. */
+.pile { display: grid; grid-auto-flow: column; grid-template-rows: repeat(5, 10px); gap: 2px; scale: 1 -1 }
+.pile i { width: 10px; border-radius: 2.5px; background: var(--piece) }
+.pile:hover i { background: white }
+
+figcaption { display: grid; color: var(--band-muted); font-size: 0.8rem; line-height: 1.3; text-align: center }
+figcaption b { overflow: hidden; color: var(--piece); font-weight: 600; text-overflow: ellipsis; white-space: nowrap }
+
+@media (width < 64rem) {
+  .summary { grid-template-columns: minmax(0, 1fr) }
+}
+
+@media (width < 40rem) {
+  .figures { grid-template-columns: repeat(2, minmax(0, 1fr)); gap: 1rem 1.25rem }
+  .amount { font-size: 1.45rem }
+}
