@@ -23,3 +23,15 @@ body { background: var(--paper) }
 .masthead { display: flex; flex-wrap: wrap; align-items: center; justify-content: space-between; gap: 0.75rem }
 .masthead h1 { font-size: 1.4rem; letter-spacing: -0.01em }
 .masthead hgroup p { margin: 0; color: var(--band-muted) }
+
+main { padding: 1.5rem var(--gutter) 4rem }
+
+.step-header { display: flex; flex-wrap: wrap; align-items: end; justify-content: space-between; gap: 0.75rem 2rem; margin-bottom: 1.25rem }
+.step-header hgroup { flex: 1 1 26rem }
+.step-header h2 { font-size: 1.25rem }
+.step-header p { max-width: 52rem }
+
+.side-first { --side: var(--first) }
+.side-second { --side: var(--second) }
+.hospital-name { color: var(--side); overflow-wrap: anywhere }
+.essential { background: color-mix(in srgb, var(--core) 12%, transparent); color: var(--core); white-space: normal }

@@ -1,5 +1,6 @@
 import site
 import widgets/tooltips
+import ./views/pairing { PairingStep }
 import ./views/summary { Summary }
 
 const config = site.Config { base: "./" }
@@ -15,6 +16,7 @@ view Page() {
       </div>
       <Summary/>
     </header>
+    <main><PairingStep/></main>
     <tooltips.Tooltips/>
   </div>
 }

@@ -1,4 +1,4 @@
-Gauze sponge,Latex-free gloves,Dressing forceps,Saline sachet,Cotton wool ball,Plastic pot,Steel scissors,Wound pad,Fenestrated drape,Hand towel,Skin barrier wipe
+Gauze sponge,Procedure gloves,Dressing forceps,Saline sachet,Cotton wool ball,Plastic pot,Dressing scissors,Wound pad,Fenestrated drape,Hand towel,Skin barrier wipe
 4,1,2,2,0,1,1,1,0,1,1
 6,1,2,2,0,1,1,1,0,1,1
 5,1,1,2,0,1,0,1,0,1,1

@@ -1,0 +1,175 @@
+// The first step: the two packs side by side, where the planner says which products are equivalent.
+import icons { Icon }
+import ../rules/hospital { Product, ProductId }
+import ../rules/names { look_alike }
+import ../rules/pairs { Pair }
+import ../rules/sides { Side, both }
+import ../session
+import ./format { price_digits }
+import ./parts { EssentialBadge, HospitalName, StepHeader, label_of }
+
+data Entry { side: Side, key id: ProductId, product: Product }
+
+fn entry_of(side: Side, id: ProductId) -> Entry? {
+  Entry { side, id, product: try session.study.hospitals.at(side).products.get(id) }
+}
+
+fn unpaired_at(side: Side) -> List<Entry> {
+  ids = session.study.hospitals.at(side).products.keys()
+  ids.filter(id => session.study.pairs.find(side, id) is none).filter_map(id => entry_of(side, id))
+}
+
+pub view PairingStep() {
+  <StepHeader
+    title="Set the packs side by side"
+    detail="Pair the products that can stand in for each other, one for one. Nothing is treated as equivalent until you say so, even if the names match."
+  />
+  <div class="board">
+    <div class="sides">
+      for side in Side.all { <PackHeading side={side}/> }
+    </div>
+    <Unpaired/>
+    if not session.study.pairs.all.is_empty() {
+      <h4>"Paired " <small>"Both hospitals get the one that’s marked as the standard."</small></h4>
+      <ul class="pairs">
+        for pair in session.study.pairs.all key pair.products.first { <PairRow pair={pair}/> }
+      </ul>
+    }
+  </div>
+}
+
+view PackHeading(side: Side) {
+  hospital = session.study.hospitals.at(side)
+  pieces = hospital.products.values().sum(product => Int(product.packed))
+
+  <div class="pack-heading side-{side.name}">
+    <hgroup>
+      <h3><HospitalName side={side}/></h3>
+      <p>
+        "{pieces.with_noun("piece", "pieces")} a pack · {hospital.yearly_packs.with_commas()} a year"
+      </p>
+    </hgroup>
+  </div>
+}
+
+view Unpaired() {
+  var chosen: (Side, ProductId)? = none
+  live lists = both(side => unpaired_at(side))
+
+  // The chosen product may since have been removed, or paired by a Redo.
+  live held = if @chosen is some((side, id)) {
+    @lists.at(side).first_where(entry => entry.id == id)
+  } else {
+    none
+  }
+
+  fn choose(entry: Entry) {
+    if @held is some(other) and other.side != entry.side {
+      products = both(side => if side == entry.side { entry.id } else { other.id })
+      session.change(study => study.pair(products))
+      @chosen = none
+    } else {
+      @chosen = if @held == entry { none } else { (entry.side, entry.id) }
+    }
+  }
+
+  <h4>
+    "Not paired "
+    <small role="status">
+      if @held is some(entry) {
+        "Now choose what {entry.product.name} is equivalent to at {session.name_of(entry.side.other())}."
+      } else {
+        "Each stays at its own hospital. To pair two, choose one on each side."
+      }
+    </small>
+  </h4>
+  <div class="sides" on.keydown.escape={@chosen = none}>
+    for side in Side.all {
+      <ul class="loose" aria-label="Not paired at {session.name_of(side)}" tabindex="-1">
+        for entry in @lists.at(side) {
+          <LooseProduct entry={entry} held={@held} on.choose={choose(entry)}/>
+        }
+        if @lists.at(side).is_empty() {
+          is_blank = session.study.hospitals.at(side).products.is_empty()
+          <li class="nothing">
+            if is_blank {
+              "No products yet. Paste a list, or add them one by one."
+            } else {
+              "Every product here is paired."
+            }
+          </li>
+        }
+      </ul>
+    }
+  </div>
+}
+
+view LooseProduct(entry: Entry, held: Entry?, on.choose) {
+  is_held = held == entry
+  is_offered = held is some(other) and other.side != entry.side
+  is_similar =
+    is_offered and held is some(other) and look_alike(other.product.name, entry.product.name)
+
+  <li>
+    <ProductCard entry={entry} class.held={is_held} class.offered={is_offered}>
+      if is_similar { <span class="badge">"Similar name"</span> }
+      <button
+        class="small"
+        class.primary={is_similar}
+        aria-pressed={is_held}
+        aria-label="Pair {label_of(entry.product.name, entry.side)}"
+        on.click={on.choose()}
+      >
+        <Icon name={icons.link}/>
+        if is_held { "Cancel" } else if is_offered { "Pair with this" } else { "Pair" }
+      </button>
+    </ProductCard>
+  </li>
+}
+
+view PairRow(pair: Pair) {
+  first = entry_of(:first, pair.products.first) else return
+  second = entry_of(:second, pair.products.second) else return
+
+  <li class="pair">
+    <PairedProduct entry={first} pair={pair}/>
+    <button
+      class="icon knot"
+      aria-label="Unpair {first.product.name}"
+      data-tip="Unpair"
+      on.click={session.change(study => study.unpair(:first, first.id))}
+    >
+      <Icon name={icons.link}/>
+    </button>
+    <PairedProduct entry={second} pair={pair}/>
+  </li>
+}
+
+view PairedProduct(entry: Entry, pair: Pair) {
+  is_standard = pair.standard == entry.side
+
+  <ProductCard entry={entry} class.replaced={not is_standard}>
+    <label class="standard">
+      <input
+        type="radio"
+        name="standard-{pair.products.first}"
+        aria-label="Make {label_of(entry.product.name, entry.side)} the standard"
+        checked={is_standard}
+        on.change={session.change(study => study.pairs.choose_standard(pair.products, entry.side))}
+      />
+      "Standard"
+    </label>
+  </ProductCard>
+}
+
+view ProductCard(entry: Entry, children: view(), ...div) {
+  <div class="product side-{entry.side.name}" ...>
+    <span class="packed">"{entry.product.packed}×"</span>
+    <span class="about">
+      <b>{entry.product.name}</b>
+      <span class="muted">"${price_digits(entry.product.price)}"</span>
+      <EssentialBadge required={entry.product.required}/>
+    </span>
+    children()
+  </div>
+}

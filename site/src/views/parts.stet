@@ -1,0 +1,28 @@
+// Small pieces that several steps share.
+import icons { Icon }
+import ../rules/replay { Quantity }
+import ../rules/sides { Side }
+import ../session
+
+// A step's heading and what it's for, with its buttons as the children.
+pub view StepHeader(title: Str, detail: Str, children: view()) {
+  <header class="step-header">
+    <hgroup><h2>{title}</h2><p>{detail}</p></hgroup>
+    <div class="row">children()</div>
+  </header>
+}
+
+pub view HospitalName(side: Side) {
+  <span class="hospital-name side-{side.name}">{session.name_of(side)}</span>
+}
+
+pub view EssentialBadge(required: Quantity) {
+  if required > 0 {
+    <span class="badge essential">
+      <Icon name={icons.shield_check}/>"Essential, at least {required}"
+    </span>
+  }
+}
+
+// Both hospitals may have a product of the same name, so a control's label says whose it is.
+pub fn label_of(name: Str, side: Side) -> Text { "{name} at {session.name_of(side)}" }
