@@ -35,3 +35,18 @@ main { padding: 1.5rem var(--gutter) 4rem }
 .side-second { --side: var(--second) }
 .hospital-name { color: var(--side); overflow-wrap: anywhere }
 .essential { background: color-mix(in srgb, var(--core) 12%, transparent); color: var(--core); white-space: normal }
+
+.wide-dialog { width: 46rem; max-width: calc(100vw - 2rem) }
+.field-pair { display: grid; grid-template-columns: repeat(2, minmax(0, 1fr)); gap: 1rem }
+.apart { margin-inline-end: auto }
+.pasted { height: 9rem; field-sizing: fixed; font-family: ui-monospace, monospace; font-size: 0.85rem; white-space: pre }
+
+.problems {
+  margin: 0;
+  padding: 0.6rem 0.9rem;
+  border-radius: var(--radius);
+  background: color-mix(in srgb, var(--fetched) 10%, transparent);
+  color: var(--fetched);
+  list-style: none;
+  overflow-wrap: anywhere;
+}

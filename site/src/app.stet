@@ -1,4 +1,5 @@
 import site
+import widgets/toasts
 import widgets/tooltips
 import ./views/pairing { PairingStep }
 import ./views/summary { Summary }
@@ -17,6 +18,7 @@ view Page() {
       <Summary/>
     </header>
     <main><PairingStep/></main>
+    <toasts.ToastList/>
     <tooltips.Tooltips/>
   </div>
 }

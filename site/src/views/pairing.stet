@@ -5,6 +5,8 @@ import ../rules/names { look_alike }
 import ../rules/pairs { Pair }
 import ../rules/sides { Side, both }
 import ../session
+import ./contents_dialog { ContentsDialog }
+import ./editors { HospitalDialog, ProductDialog }
 import ./format { price_digits }
 import ./parts { EssentialBadge, HospitalName, StepHeader, label_of }
 
@@ -38,7 +40,11 @@ pub view PairingStep() {
   </div>
 }
 
+type Editor = hospital | product | contents
+
 view PackHeading(side: Side) {
+  var editor: Editor? = none
+
   hospital = session.study.hospitals.at(side)
   pieces = hospital.products.values().sum(product => Int(product.packed))
 
@@ -49,7 +55,32 @@ view PackHeading(side: Side) {
         "{pieces.with_noun("piece", "pieces")} a pack · {hospital.yearly_packs.with_commas()} a year"
       </p>
     </hgroup>
+    <div class="row">
+      <button class="small" aria-label="Edit {hospital.name}" on.click={@editor = :hospital}>
+        <Icon name={icons.pencil}/>"Edit"
+      </button>
+      <button
+        class="small"
+        aria-label="Paste list for {hospital.name}"
+        on.click={@editor = :contents}
+      >
+        <Icon name={icons.clipboard_paste}/>"Paste list"
+      </button>
+      <button
+        class="small"
+        aria-label="Add product at {hospital.name}"
+        on.click={@editor = :product}
+      >
+        <Icon name={icons.plus}/>"Add product"
+      </button>
+    </div>
   </div>
+  match @editor {
+    some(:hospital) => <HospitalDialog side={side} on.close={@editor = none}/>
+    some(:product) => <ProductDialog side={side} id={none} on.close={@editor = none}/>
+    some(:contents) => <ContentsDialog side={side} on.close={@editor = none}/>
+    none => {}
+  }
 }
 
 view Unpaired() {
@@ -163,6 +194,8 @@ view PairedProduct(entry: Entry, pair: Pair) {
 }
 
 view ProductCard(entry: Entry, children: view(), ...div) {
+  var is_editing = false
+
   <div class="product side-{entry.side.name}" ...>
     <span class="packed">"{entry.product.packed}×"</span>
     <span class="about">
@@ -171,5 +204,16 @@ view ProductCard(entry: Entry, children: view(), ...div) {
       <EssentialBadge required={entry.product.required}/>
     </span>
     children()
+    <button
+      class="ghost icon small"
+      aria-label="Edit {label_of(entry.product.name, entry.side)}"
+      data-tip="Edit"
+      on.click={@is_editing = true}
+    >
+      <Icon name={icons.pencil}/>
+    </button>
+    if @is_editing {
+      <ProductDialog side={entry.side} id={entry.id} on.close={@is_editing = false}/>
+    }
   </div>
 }

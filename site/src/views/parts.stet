@@ -1,5 +1,6 @@
 // Small pieces that several steps share.
 import icons { Icon }
+import ../paste/cells { Problem }
 import ../rules/replay { Quantity }
 import ../rules/sides { Side }
 import ../session
@@ -26,3 +27,17 @@ pub view EssentialBadge(required: Quantity) {
 
 // Both hospitals may have a product of the same name, so a control's label says whose it is.
 pub fn label_of(name: Str, side: Side) -> Text { "{name} at {session.name_of(side)}" }
+
+const max_problems_shown = 4
+
+// What's wrong with some pasted text, if anything.
+pub view Problems(problems: [Problem]) {
+  if problems.is_empty() { return }
+
+  shown = problems[..min(problems.size, max_problems_shown)]
+
+  <ul class="problems" role="alert">
+    for problem in shown key problem.line { <li>"Line {problem.line}: {problem.message}"</li> }
+    if problems.size > shown.size { <li>"And {problems.size - shown.size} more."</li> }
+  </ul>
+}

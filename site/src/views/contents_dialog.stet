@@ -1,0 +1,69 @@
+// Pasting a whole pack's contents at once.
+import fields
+import extra/data_table
+import widgets/dialog { Dialog }
+import ../paste/contents { Listed, merge_into, read_contents }
+import ../rules/sides { Side }
+import ../session
+import ./format { price_digits }
+import ./parts { Problems }
+
+data PreviewRow { name: Text, packed: Int, price: Text, required: Int?, change: Text }
+PreviewRow is fields.Fields
+
+fn preview_row(side: Side, listed: Listed) -> PreviewRow {
+  is_known = session.study.hospitals.at(side).find_named(listed.name) is not none
+  PreviewRow {
+    name: listed.name,
+    packed: listed.packed,
+    price: "${price_digits(listed.price)}",
+    required: listed.required,
+    change: if is_known { "Update" } else { "New" },
+  }
+}
+
+pub view ContentsDialog(side: Side, on.close) {
+  var text = ""
+  live contents = read_contents(@text)
+  live is_ready = @contents.problems.is_empty() and not @contents.products.is_empty()
+  live columns = [
+    data_table.column("name", "Product", sortable: false),
+    data_table.column("packed", "Quantity", sortable: false),
+    data_table.column("price", "Price", sortable: false, numeric: true),
+    data_table.column("required", "Required", sortable: false),
+    data_table.column("change", "Change", sortable: false),
+  ]
+  live rows = @contents.products.map(listed => preview_row(side, listed))
+  live preview = data_table.table(@rows, row => row.name, @columns, is_paged: false)
+
+  fn save() {
+    if not @is_ready { return }
+    session.change(study => merge_into(edit study.hospitals.at(side), @contents.products))
+    on.close()
+  }
+
+  <Dialog aria-label="Paste a pack list" class="wide-dialog" on.close={on.close()}>
+    <form on.submit={save()}>
+      <h2>"Paste the pack list for {session.name_of(side)}"</h2>
+      <label>
+        "A row for each product: its name, quantity and price, and a required quantity if it’s essential"
+        <textarea
+          autofocus
+          class="pasted"
+          aria-label="Pack list"
+          spellcheck="false"
+          placeholder="Gauze swab, 10, 0.045\nSterile gloves, 2, 0.42, 1"
+          value={edit @text}
+        ></textarea>
+      </label>
+      <Problems problems={@contents.problems}/>
+      if @is_ready {
+        <data_table.Table table={@preview} label="Preview" cards={false} style.max-height="14rem"/>
+      }
+      <footer>
+        <button type="button" on.click={on.close()}>"Cancel"</button>
+        <button class="primary" disabled={not @is_ready}>"Save products"</button>
+      </footer>
+    </form>
+  </Dialog>
+}

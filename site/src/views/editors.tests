@@ -1,0 +1,79 @@
+import test_tabs { css, role }
+import ../pages { figures, open_study }
+import ../rules/examples { small_study }
+
+with test_tabs
+
+test "a half-filled product says what it lacks, and is added once it's whole" {
+  tab = open_study(small_study())
+  tab.click("Add product at North")
+  tab.click("Save")
+  expect tab.is_visible("Give the product a name.")
+  tab.type("Name", "gauze ")
+  tab.click("Save")
+  expect tab.is_visible("Enter a price from $0 to $1,000, such as 0.45.")
+  tab.type("Price each, in $", "$0.30")
+  tab.click("Save")
+  expect tab.is_visible("North already has a product with that name.")
+  tab.type("Name", "Ruler")
+  tab.click("Save")
+  expect tab.texts(css(".loose b")) == ["Forceps", "Ruler", "Forceps", "Tape"]
+
+  // Nobody has counted rulers, so 1,000 are taken as used, and each costs 5 cents to add.
+  expect figures(tab)[0] == "$2,625"
+}
+
+test "a product that's marked essential goes back in the pack" {
+  tab = open_study(small_study())
+  tab.click("Edit Tape at South")
+  tab.click("Essential")
+  tab.type("Required quantity", "0")
+  tab.click("Save")
+  expect tab.is_visible("An essential product needs a required quantity of at least 1.")
+  tab.type("Required quantity", "2")
+  tab.click("Save")
+  expect tab.is_visible("Essential, at least 2")
+  expect figures(tab) == ["$2,800", "$1,400", "250", "83%"]
+}
+
+test "an edit that's canceled leaves nothing behind" {
+  tab = open_study(small_study())
+  tab.click("Edit Swab at South")
+  tab.type("Price each, in $", "9")
+  tab.press("escape")
+  tab.click("Edit Swab at South")
+  expect tab.value("Price each, in $") == "0.10" and figures(tab)[0] == "$2,275"
+}
+
+test "removing a paired product frees its partner" {
+  tab = open_study(small_study())
+  tab.click("Edit Swab at South")
+  tab.click("Remove")
+  expect tab.texts(css(".loose b")) == ["Gauze", "Forceps", "Forceps", "Tape"]
+  expect tab.count(role(:dialog)) == 0
+}
+
+test "a hospital's yearly packs scale its forecast" {
+  tab = open_study(small_study())
+  tab.click("Edit North")
+  tab.type("Name", "south")
+  tab.click("Save")
+  expect tab.is_visible("The other hospital has that name.")
+  tab.type("Name", "Hilltop")
+  tab.type("Packs opened a year", "2000")
+  tab.click("Save")
+  expect tab.texts(css("h3")) == ["Hilltop", "South"]
+  expect figures(tab) == ["$3,925", "$1,700", "500", "80%"]
+}
+
+test "a pasted list is only saved once every row can be read" {
+  tab = open_study(small_study())
+  tab.click("Paste list for North")
+  tab.type("Pack list", "Gauze,8,0.25\nBag,one,0.05")
+  expect tab.is_visible("Line 2: “one” isn't a whole number from 0 to 99.")
+  expect tab.is_disabled("Save products")
+  tab.type("Pack list", "Gauze,8,0.25\nBag,1,0.05,1")
+  expect tab.texts(css("dialog tbody td:last-child")) == ["Update", "New"]
+  tab.click("Save products")
+  expect tab.texts(css(".side-first .packed")) == ["2×", "1×", "8×"]
+}
