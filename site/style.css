@@ -24,6 +24,23 @@ body { background: var(--paper) }
 .masthead h1 { font-size: 1.4rem; letter-spacing: -0.01em }
 .masthead hgroup p { margin: 0; color: var(--band-muted) }
 
+.steps { display: block; padding-inline: var(--gutter); border-bottom: 1px solid var(--border); background: var(--card) }
+.steps [role=tablist] { gap: 2rem; border: 0; box-shadow: none; counter-reset: step }
+.steps [role=tab] { gap: 0.5rem; min-height: 3rem; font-size: 0.95rem; font-weight: 600 }
+
+.steps [role=tab]::before {
+  content: counter(step) / "";
+  counter-increment: step;
+  width: 1.4rem;
+  border-radius: 50%;
+  background: var(--muted);
+  font-size: 0.75rem;
+  line-height: 1.4rem;
+  text-align: center;
+}
+
+.steps [aria-selected=true]::before { background: var(--primary); color: var(--primary-foreground) }
+
 main { padding: 1.5rem var(--gutter) 4rem }
 
 .step-header { display: flex; flex-wrap: wrap; align-items: end; justify-content: space-between; gap: 0.75rem 2rem; margin-bottom: 1.25rem }
@@ -50,3 +67,19 @@ main { padding: 1.5rem var(--gutter) 4rem }
   list-style: none;
   overflow-wrap: anywhere;
 }
+
+.halves { display: grid; grid-template-columns: repeat(auto-fit, minmax(min(100%, 34rem), 1fr)); gap: 1.25rem; align-items: start }
+.panel { display: grid; grid-template-columns: minmax(0, 1fr); align-content: start; gap: 0.75rem; padding: 1rem 1.1rem; border: 1px solid var(--border); border-radius: var(--radius); background: var(--card) }
+.panel > header { display: flex; flex-wrap: wrap; align-items: center; justify-content: space-between; gap: 0.5rem 1rem }
+h3 { font-size: 1.05rem }
+hgroup h3 + p { margin: 0; font-size: 0.9rem }
+.panel :is(th, td) { padding-inline: 0.5rem }
+.panel tr { --row-background: var(--card) }
+td b { font-weight: 600 }
+.note { display: block; font-size: 0.78rem; font-weight: 400 }
+
+.legend { display: flex; flex-wrap: wrap; gap: 0.25rem 1.25rem; margin: 0.75rem 0 0; color: var(--muted-foreground); font-size: 0.85rem }
+.swatch { display: inline-block; width: 0.7rem; height: 0.7rem; margin-inline-end: 0.35rem; border-radius: 3px }
+.swatch.core { background: var(--core) }
+.swatch.fetched { background: var(--fetched) }
+.swatch.discarded { background: var(--discarded) }

@@ -1,12 +1,21 @@
 import site
+import widgets/tabs
 import widgets/toasts
 import widgets/tooltips
 import ./views/pairing { PairingStep }
 import ./views/summary { Summary }
+import ./views/usage { UsageStep }
 
 const config = site.Config { base: "./" }
 
+table Step | title: Str {
+  contents | "Contents"
+  usage    | "Usage"
+}
+
 view Page() {
+  var step = Step.contents
+
   <div class="page">
     <header class="band">
       <div class="masthead">
@@ -17,7 +26,25 @@ view Page() {
       </div>
       <Summary/>
     </header>
-    <main><PairingStep/></main>
+    <nav class="steps">
+      <tabs.Tabs
+        id="steps"
+        aria-label="Steps"
+        items={Step.all}
+        selected={@step}
+        on.select={@step = value}
+      >
+        view label(item) { {item.title} }
+      </tabs.Tabs>
+    </nav>
+    <main>
+      <tabs.Panel id="steps">
+        match @step {
+          :contents => <PairingStep/>
+          :usage => <UsageStep/>
+        }
+      </tabs.Panel>
+    </main>
     <toasts.ToastList/>
     <tooltips.Tooltips/>
   </div>
