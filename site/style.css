@@ -50,6 +50,7 @@ main { padding: 1.5rem var(--gutter) 4rem }
 
 .side-first { --side: var(--first) }
 .side-second { --side: var(--second) }
+.side-core { --side: var(--core) }
 .hospital-name { color: var(--side); overflow-wrap: anywhere }
 .essential { background: color-mix(in srgb, var(--core) 12%, transparent); color: var(--core); white-space: normal }
 
@@ -75,6 +76,7 @@ h3 { font-size: 1.05rem }
 hgroup h3 + p { margin: 0; font-size: 0.9rem }
 .panel :is(th, td) { padding-inline: 0.5rem }
 .panel tr { --row-background: var(--card) }
+.panel tr:has(.overridden) { --row-background: color-mix(in srgb, var(--discarded) 11%, var(--card)) }
 td b { font-weight: 600 }
 .note { display: block; font-size: 0.78rem; font-weight: 400 }
 

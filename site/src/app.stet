@@ -2,15 +2,18 @@ import site
 import widgets/tabs
 import widgets/toasts
 import widgets/tooltips
+import ./session
 import ./views/pairing { PairingStep }
+import ./views/quantities { QuantitiesStep }
 import ./views/summary { Summary }
 import ./views/usage { UsageStep }
 
 const config = site.Config { base: "./" }
 
-table Step | title: Str {
-  contents | "Contents"
-  usage    | "Usage"
+table Step   | title: Str   | needs_counts: Bool {
+  contents   | "Contents"   | false
+  usage      | "Usage"      | false
+  quantities | "Quantities" | true
 }
 
 view Page() {
@@ -39,13 +42,25 @@ view Page() {
     </nav>
     <main>
       <tabs.Panel id="steps">
-        match @step {
-          :contents => <PairingStep/>
-          :usage => <UsageStep/>
+        if @step.needs_counts and not session.has_counts {
+          <div class="empty">
+            <p>"There’s nothing to replay until both hospitals have usage counts."</p>
+            <button class="primary" on.click={@step = :usage}>"Go to Usage"</button>
+          </div>
+        } else {
+          <StepBody step={@step}/>
         }
       </tabs.Panel>
     </main>
     <toasts.ToastList/>
     <tooltips.Tooltips/>
   </div>
+}
+
+view StepBody(step: Step) {
+  match step {
+    :contents => <PairingStep/>
+    :usage => <UsageStep/>
+    :quantities => <QuantitiesStep/>
+  }
 }

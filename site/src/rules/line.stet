@@ -21,7 +21,10 @@ pub fn Line.is_paired(self) -> Bool { @is_stocked_at(:first) and @is_stocked_at(
 // The fewest that a hospital's pack may hold. A pair is one item, so it has the stricter of its two
 // requirements at both hospitals.
 pub fn Line.required(self, side: Side) -> Quantity {
-  if not @is_stocked_at(side) { return 0 }
+  if @is_stocked_at(side) { @most_required() } else { 0 }
+}
+
+pub fn Line.most_required(self) -> Quantity {
   max(@demand.first.product?.required else 0, @demand.second.product?.required else 0)
 }
 

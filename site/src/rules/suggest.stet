@@ -72,7 +72,7 @@ fn stocking_costs(line: Line, side: Side, rates: Rates) -> List<Dollars> {
 // Anything above this would be discarded from every pack at both hospitals.
 pub fn most_needed(line: Line) -> Quantity {
   most_used = max(line.demand.first.counts.max() else 0, line.demand.second.counts.max() else 0)
-  max(most_used, max(line.required(:first), line.required(:second)))
+  max(most_used, line.most_required())
 }
 
 spec fn cost_of(line: Line, first: Quantity, second: Quantity, rates: Rates) -> Dollars {

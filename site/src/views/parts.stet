@@ -1,6 +1,7 @@
 // Small pieces that several steps share.
 import icons { Icon }
 import ../paste/cells { Problem }
+import ../rules/line { Line }
 import ../rules/replay { Quantity }
 import ../rules/sides { Side }
 import ../session
@@ -27,6 +28,13 @@ pub view EssentialBadge(required: Quantity) {
 
 // Both hospitals may have a product of the same name, so a control's label says whose it is.
 pub fn label_of(name: Str, side: Side) -> Text { "{name} at {session.name_of(side)}" }
+
+pub fn line_label(line: Line) -> Text {
+  if line.is_paired() { return line.name }
+  label_of(line.name, if line.is_stocked_at(:first) { :first } else { :second })
+}
+
+pub fn line_id(line: Line) -> Text { "{line.key.first else 0}-{line.key.second else 0}" }
 
 const max_problems_shown = 4
 

@@ -1,0 +1,146 @@
+// Every line of the new pack, with the numbers that the planner can override.
+import fields
+import icons { Icon }
+import extra/data_table
+import widgets/toasts
+import ../rules/costs { Dollars, yearly_cost }
+import ../rules/line { Line }
+import ../rules/override { Part, Refusal, adjust, amount_in, set_quantities }
+import ../rules/plan { PlannedLine }
+import ../rules/replay { max_quantity }
+import ../rules/sides { Side }
+import ../rules/suggest { most_needed }
+import ../session
+import ./format { price_digits, whole_dollars }
+import ./histogram { Histogram }
+import ./parts { EssentialBadge, line_id, line_label }
+import ./whole_table { WholeTable }
+
+// `at` is the line's position in the plan.
+data LineRow { id: Text, at: Int, name: Text, cost: Dollars }
+LineRow is fields.Fields
+
+fn line_rows() -> List<LineRow> {
+  List.filled_by(session.lines.size, at => {
+    planned = session.lines[at]
+    cost = yearly_cost(planned.line, planned.quantities, session.study.rates)
+    LineRow { id: line_id(planned.line), at, name: planned.line.name, cost }
+  })
+}
+
+pub view LineTable() {
+  live rows = line_rows()
+  live columns = [
+    data_table.column("name", "Product", cell_class: "wrap"),
+    data_table.column("first_use", "Use at {session.name_of(:first)}", has_data: false),
+    data_table.column("first", "+ {session.name_of(:first)}", has_data: false),
+    data_table.column("core", "Shared core", has_data: false),
+    data_table.column("second", "+ {session.name_of(:second)}", has_data: false),
+    data_table.column("second_use", "Use at {session.name_of(:second)}", has_data: false),
+    data_table.column("cost", "Yearly cost"),
+  ]
+
+  <WholeTable rows={@rows} id={row => row.id} columns={@columns} label="Lines">
+    view cell(row, field) {
+      planned = session.lines.get(row.at) else return
+      match field {
+        "name" => <LineName planned={planned}/>
+        "first_use" => <LineUse planned={planned} side={:first}/>
+        "first" => <Stepper planned={planned} part={:addition(:first)} class="side-first"/>
+        "core" => <Stepper planned={planned} part={:core} class="side-core"/>
+        "second" => <Stepper planned={planned} part={:addition(:second)} class="side-second"/>
+        "second_use" => <LineUse planned={planned} side={:second}/>
+        else => <LineCost planned={planned} cost={row.cost}/>
+      }
+    }
+  </WholeTable>
+}
+
+view LineName(planned: PlannedLine) {
+  line = planned.line
+
+  <div class="line-name" class.overridden={planned.is_overridden}>
+    <b>{line.name}</b>
+    <span class="muted">"${price_digits(line.price)}"</span>
+    <EssentialBadge required={line.most_required()}/>
+  </div>
+}
+
+view LineUse(planned: PlannedLine, side: Side) {
+  packed = planned.quantities.packed.at(side)
+
+  if planned.line.is_stocked_at(side) {
+    <Histogram
+      counts={planned.line.demand.at(side).counts}
+      packed={packed}
+      reach={most_needed(planned.line)}
+    />
+  } else if packed > 0 {
+    <small class="warning">"Not used here, so discarded"</small>
+  } else {
+    <small class="muted">"Not used here"</small>
+  }
+}
+
+view LineCost(planned: PlannedLine, cost: Dollars) {
+  <div class="cost-cell">
+    <span class="line-cost">{whole_dollars(cost)}</span>
+    if planned.is_overridden {
+      extra = cost - yearly_cost(planned.line, planned.suggested, session.study.rates)
+      <small class="note override-cost">
+        if extra < 0 {
+          "Override saves {whole_dollars(extra.abs())} "
+        } else {
+          "Override adds {whole_dollars(extra)} "
+        }
+        <button
+          class="link"
+          aria-label="Reset {line_label(planned.line)}"
+          on.click={session.change(study => set_quantities(edit study, planned, planned.suggested))}
+        >
+          "Reset"
+        </button>
+      </small>
+    }
+  </div>
+}
+
+view Stepper(planned: PlannedLine, part: Part, ...div) {
+  fn set(wanted: Int) {
+    adjusted = adjust(planned.line, planned.quantities, part, wanted) catch refusal {
+      toasts.show(explain(refusal, planned.line), kind: :warning)
+      return
+    }
+
+    session.change(study => set_quantities(edit study, planned, adjusted))
+  }
+
+  amount = amount_in(planned.quantities, part)
+  label = match part {
+    :core => "{line_label(planned.line)} in the core"
+    :addition(side) => "{line_label(planned.line)} added for {session.name_of(side)}"
+  }
+
+  <div class="stepper" class.zero={amount == 0} ...>
+    <button
+      class="plain"
+      aria-label="Fewer {label}"
+      disabled={amount == 0}
+      on.click={set(amount - 1)}
+    >
+      <Icon name={icons.minus}/>
+    </button>
+    <input aria-label={label} inputmode="numeric" value={amount} on.change={set(value)}/>
+    <button class="plain" aria-label="More {label}" on.click={set(amount + 1)}>
+      <Icon name={icons.plus}/>
+    </button>
+  </div>
+}
+
+fn explain(refusal: Refusal, line: Line) -> Text {
+  required = line.most_required()
+  match refusal {
+    :below_required => "{line.name} is essential, so a pack needs at least {required}."
+    :out_of_range => "A pack can hold from 0 to {max_quantity} of a product."
+  }
+}

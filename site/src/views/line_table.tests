@@ -1,0 +1,71 @@
+import test_tabs { BrowserTab, css, role }
+import ../pages { figures, open_study }
+import ../rules/examples { small_study }
+
+with test_tabs
+
+fn open_lines() -> BrowserTab {
+  tab = open_study(small_study())
+  tab.click("Quantities")
+  tab
+}
+
+fn numbers(tab: BrowserTab, line: Str) -> List<Text> {
+  ["added for North", "in the core", "added for South"].map(part => tab.value("{line} {part}"))
+}
+
+test "each line shows its suggestion, its cost and how often it runs out" {
+  tab = open_lines()
+  expect numbers(tab, "Swab") == ["0", "4", "0"]
+  expect numbers(tab, "Forceps at North") == ["1", "0", "0"]
+  expect numbers(tab, "Forceps at South") == ["0", "0", "1"]
+  expect tab.texts(css(".line-cost")) == ["$800", "$1,050", "$425", "$0"]
+  expect tab.is_visible(role(:img, "With 4 packed, 1 of 4 packs run out."))
+  expect tab.is_visible(role(:img, "With 4 packed, 0 of 2 packs run out."))
+}
+
+test "an override says what it costs, and can be reset" {
+  tab = open_lines()
+  tab.type("Swab added for North", "3")
+  tab.press("enter")
+
+  // North wastes $225 more and pays $50 for the addition, and saves $125 in trips.
+  expect figures(tab) == ["$2,425", "$1,125", "0", "100%"]
+  expect tab.texts(css(".override-cost")) == ["Override adds $150 Reset"]
+  tab.click("Reset Swab")
+  expect numbers(tab, "Swab") == ["0", "4", "0"] and tab.is_disabled("No overrides")
+}
+
+test "stepping back to the suggestion ends the override" {
+  tab = open_lines()
+  tab.click("More Swab in the core")
+  tab.click("More Tape at South in the core")
+  expect tab.is_visible("Not used here, so discarded") and tab.is_visible("Reset 2 overrides")
+  tab.click("Fewer Swab in the core")
+  tab.click("Reset 1 override")
+  expect figures(tab)[0] == "$2,275"
+}
+
+test "an essential can't be stepped or typed below its required quantity" {
+  tab = open_lines()
+  tab.click("Fewer Forceps at North added for North")
+  expect tab.is_visible("Forceps is essential, so a pack needs at least 1.")
+  tab.type("Forceps at North added for North", "0")
+  tab.press("enter")
+  expect numbers(tab, "Forceps at North") == ["1", "0", "0"] and tab.is_disabled("No overrides")
+}
+
+test "a number that's out of range is turned down" {
+  tab = open_lines()
+  tab.type("Swab added for South", each("96", "-1"))
+  tab.press("enter")
+  expect tab.is_visible("A pack can hold from 0 to 99 of a product.")
+  expect numbers(tab, "Swab") == ["0", "4", "0"]
+}
+
+test "an override stays with its line when the table is sorted" {
+  tab = open_lines()
+  tab.click("Yearly cost")
+  tab.click("More Swab in the core")
+  expect tab.texts(css(".overridden b")) == ["Swab"] and numbers(tab, "Swab") == ["0", "5", "0"]
+}
