@@ -72,7 +72,7 @@ main { padding: 1.5rem var(--gutter) 4rem }
 .halves { display: grid; grid-template-columns: repeat(auto-fit, minmax(min(100%, 34rem), 1fr)); gap: 1.25rem; align-items: start }
 .panel { display: grid; grid-template-columns: minmax(0, 1fr); align-content: start; gap: 0.75rem; padding: 1rem 1.1rem; border: 1px solid var(--border); border-radius: var(--radius); background: var(--card) }
 .panel > header { display: flex; flex-wrap: wrap; align-items: center; justify-content: space-between; gap: 0.5rem 1rem }
-h3 { font-size: 1.05rem }
+h3 { margin: 0; font-size: 1.05rem }
 hgroup h3 + p { margin: 0; font-size: 0.9rem }
 .panel :is(th, td) { padding-inline: 0.5rem }
 .panel tr { --row-background: var(--card) }

@@ -2,6 +2,7 @@
 // saves it in the browser and makes it a step that can be undone.
 import storage
 import extra/undo
+import ./rules/costs { Rates }
 import ./rules/forecast { outcome_of, outcome_today }
 import ./rules/plan { plan }
 import ./rules/sides { Side }
@@ -9,6 +10,7 @@ import ./rules/study { Study }
 import ./sample/sample { sample_study }
 
 var history = undo.History<Study>.new(max_steps: 100)
+var is_dragging = false
 
 // Undo would erase what another tab has done, so a change there ends this tab's history.
 live saved = storage.slot("study", sample_study(), on.outside_change: @history.clear())
@@ -27,18 +29,31 @@ pub live can_redo = @history.can_redo()
 pub fn name_of(side: Side) -> Text { @study.hospitals.at(side).name }
 
 pub fn change(make_change: fn(edit Study)) {
+  end_drag()
   @saved.read_again()
   var changed = copy @study
   @history.change(edit changed, it => make_change(edit it))
   @saved.set(changed)
 }
 
+// A slider sends many changes as it's dragged, and they make one step to undo.
+pub fn drag_rates(rates: Rates) {
+  @saved.read_again()
+  if not @is_dragging { @history.record(copy @study) }
+  @is_dragging = true
+  @saved.set(Study { ..@study, rates })
+}
+
+pub fn end_drag() { @is_dragging = false }
+
 pub fn undo_change() {
+  end_drag()
   var restored = copy @study
   if @history.undo(edit restored) { @saved.set(restored) }
 }
 
 pub fn redo_change() {
+  end_drag()
   var restored = copy @study
   if @history.redo(edit restored) { @saved.set(restored) }
 }

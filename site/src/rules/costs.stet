@@ -10,7 +10,7 @@ pub type Rate = Dollars where 0 <= it <= 100, "Enter an amount from 0 to 100."
 
 // `trip` is what a walk to the shelf costs. `addition` is what it costs to add one product to one
 // pack locally, in any quantity.
-pub data Rates { trip: Rate = 1.00, addition: Rate = 0.10 }
+pub data Rates { trip: Rate = 2.00, addition: Rate = 0.10 }
 Rates is Json
 
 // Supplies are paid for whether they're packed or fetched, and each ends up used or discarded.
