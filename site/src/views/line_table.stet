@@ -4,7 +4,7 @@ import icons { Icon }
 import extra/data_table
 import widgets/toasts
 import ../rules/costs { Dollars, yearly_cost }
-import ../rules/line { Line }
+import ../rules/line { Line, LineKey }
 import ../rules/override { Part, Refusal, adjust, amount_in, set_quantities }
 import ../rules/plan { PlannedLine }
 import ../rules/replay { max_quantity }
@@ -13,6 +13,7 @@ import ../rules/suggest { most_needed }
 import ../session
 import ./format { price_digits, whole_dollars }
 import ./histogram { Histogram }
+import ./line_dialog { LineDialog }
 import ./parts { EssentialBadge, line_id, line_label }
 import ./whole_table { WholeTable }
 
@@ -29,6 +30,7 @@ fn line_rows() -> List<LineRow> {
 }
 
 pub view LineTable() {
+  var explained: LineKey? = none
   live rows = line_rows()
   live columns = [
     data_table.column("name", "Product", cell_class: "wrap"),
@@ -44,7 +46,7 @@ pub view LineTable() {
     view cell(row, field) {
       planned = session.lines.get(row.at) else return
       match field {
-        "name" => <LineName planned={planned}/>
+        "name" => <LineName planned={planned} on.explain={@explained = planned.line.key}/>
         "first_use" => <LineUse planned={planned} side={:first}/>
         "first" => <Stepper planned={planned} part={:addition(:first)} class="side-first"/>
         "core" => <Stepper planned={planned} part={:core} class="side-core"/>
@@ -54,13 +56,23 @@ pub view LineTable() {
       }
     }
   </WholeTable>
+  if session.lines.first_where(planned => @explained == planned.line.key) is some(planned) {
+    <LineDialog planned={planned} on.close={@explained = none}/>
+  }
 }
 
-view LineName(planned: PlannedLine) {
+view LineName(planned: PlannedLine, on.explain) {
   line = planned.line
 
   <div class="line-name" class.overridden={planned.is_overridden}>
-    <b>{line.name}</b>
+    <button
+      class="link"
+      aria-label="Explain {line_label(line)}"
+      data-tip="See every quantity replayed"
+      on.click={on.explain()}
+    >
+      <b>{line.name}</b>
+    </button>
     <span class="muted">"${price_digits(line.price)}"</span>
     <EssentialBadge required={line.most_required()}/>
   </div>
