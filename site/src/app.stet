@@ -5,6 +5,7 @@ import widgets/tooltips
 import ./session
 import ./views/pairing { PairingStep }
 import ./views/quantities { QuantitiesStep }
+import ./views/replay { ReplayStep }
 import ./views/summary { Summary }
 import ./views/usage { UsageStep }
 
@@ -14,6 +15,7 @@ table Step   | title: Str   | needs_counts: Bool {
   contents   | "Contents"   | false
   usage      | "Usage"      | false
   quantities | "Quantities" | true
+  replay     | "Replay"     | true
 }
 
 view Page() {
@@ -62,5 +64,6 @@ view StepBody(step: Step) {
     :contents => <PairingStep/>
     :usage => <UsageStep/>
     :quantities => <QuantitiesStep/>
+    :replay => <ReplayStep/>
   }
 }
