@@ -85,3 +85,11 @@ td b { font-weight: 600 }
 .swatch.core { background: var(--core) }
 .swatch.fetched { background: var(--fetched) }
 .swatch.discarded { background: var(--discarded) }
+
+@media print {
+  :root { --gutter: 0 }
+  body { background: none }
+  .band, .steps, .step-header .row { display: none }
+  main { padding: 0 }
+  .panel { break-inside: avoid }
+}

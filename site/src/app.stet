@@ -3,6 +3,7 @@ import widgets/tabs
 import widgets/toasts
 import widgets/tooltips
 import ./session
+import ./views/pack_lists { PackListsStep }
 import ./views/pairing { PairingStep }
 import ./views/quantities { QuantitiesStep }
 import ./views/replay { ReplayStep }
@@ -16,6 +17,7 @@ table Step   | title: Str   | needs_counts: Bool {
   usage      | "Usage"      | false
   quantities | "Quantities" | true
   replay     | "Replay"     | true
+  lists      | "Pack lists" | true
 }
 
 view Page() {
@@ -65,5 +67,6 @@ view StepBody(step: Step) {
     :usage => <UsageStep/>
     :quantities => <QuantitiesStep/>
     :replay => <ReplayStep/>
+    :lists => <PackListsStep/>
   }
 }

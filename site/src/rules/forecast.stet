@@ -14,6 +14,26 @@ pub fn Item.cost(self, rates: Rates) -> Cost {
   Cost { ..stocking_cost(@demand, @price, @packed, rates.trip), additions: @additions }
 }
 
+// What becomes of a product in a year, in pieces and in trips.
+pub data Flow { discarded: Int = 0, fetched: Int = 0, trips: Int = 0 }
+
+pub fn Flow.plus(self, other: Flow) -> Flow {
+  Flow {
+    discarded: @discarded + other.discarded,
+    fetched: @fetched + other.fetched,
+    trips: @trips + other.trips,
+  }
+}
+
+pub fn Item.flow(self) -> Flow {
+  replayed = tally(@packed, @demand.counts)
+  Flow {
+    discarded: per_year(@demand, replayed.discarded),
+    fetched: per_year(@demand, replayed.fetched),
+    trips: per_year(@demand, replayed.trips),
+  }
+}
+
 // Returns none if the hospital has no product on this line.
 pub fn item_today(line: Line, side: Side) -> Item? {
   demand = line.demand.at(side)
@@ -37,8 +57,11 @@ pub data Forecast {
   sufficient: Size,
   yearly_packs: Int,
   cost: Cost,
-  discarded: Int,
-  trips: Int,
+  flow: Flow,
+}
+
+pub fn Forecast.percent_sufficient(self) -> Int {
+  if @opened == 0 { 0 } else { 100 * @sufficient / @opened }
 }
 
 // Replays the opened pack that's at this position in the hospital's counts.
@@ -69,26 +92,16 @@ fn count_sufficient(items: [Item], opened: Size) -> Size {
 }
 
 fn forecast(study: Study, side: Side, take items: List<Item>) -> Forecast {
-  var cost = Cost {}, discarded = 0, trips = 0
+  var cost = Cost {}, flow = Flow {}
   for item in items {
-    replayed = tally(item.packed, item.demand.counts)
     cost = cost.plus(item.cost(study.rates))
-    discarded += per_year(item.demand, replayed.discarded)
-    trips += per_year(item.demand, replayed.trips)
+    flow = flow.plus(item.flow())
   }
 
   hospital = study.hospitals.at(side)
   opened = hospital.opened.size
   sufficient = count_sufficient(items, opened)
-  Forecast {
-    items,
-    opened,
-    sufficient,
-    yearly_packs: hospital.yearly_packs,
-    cost,
-    discarded,
-    trips,
-  }
+  Forecast { items, opened, sufficient, yearly_packs: hospital.yearly_packs, cost, flow }
 }
 
 // The forecasts for both hospitals.
@@ -113,9 +126,7 @@ pub fn outcome_of(study: Study, lines: [PlannedLine]) -> Outcome {
 
 pub fn Outcome.cost(self) -> Cost { @hospitals.first.cost.plus(@hospitals.second.cost) }
 
-pub fn Outcome.discarded(self) -> Int { @hospitals.first.discarded + @hospitals.second.discarded }
-
-pub fn Outcome.trips(self) -> Int { @hospitals.first.trips + @hospitals.second.trips }
+pub fn Outcome.flow(self) -> Flow { @hospitals.first.flow.plus(@hospitals.second.flow) }
 
 // The share of a year's packs that are sufficient, so a busier hospital weighs more. It's rounded
 // down, so that 100 means every one.

@@ -5,7 +5,7 @@ test "today's packs are replayed with each hospital's own products and prices" {
   today = outcome_today(small_study())
   expect today.hospitals.first.cost == Cost { used: 1100, waste: 2150, trips: 125 }
   expect today.hospitals.second.cost == Cost { used: 500, waste: 275, trips: 125 }
-  expect (today.discarded(), today.trips()) == (3750 + 750, 250 + 250)
+  expect (today.flow().discarded, today.flow().trips) == (3750 + 750, 250 + 250)
 
   // That's three in four of North's 1,000 packs, and half of South's 500.
   expect today.percent_sufficient() == 66

@@ -10,7 +10,7 @@ pub fn balance_of(outcome: Outcome, trip: Rate) -> Balance {
   Balance {
     trip,
     waste: outcome.cost().waste,
-    trips: outcome.trips(),
+    trips: outcome.flow().trips,
     percent_sufficient: outcome.percent_sufficient(),
   }
 }

@@ -35,8 +35,8 @@ view Figures() {
     />
     <Figure
       label="Shelf trips a year"
-      before={today.trips()}
-      after={planned.trips()}
+      before={today.flow().trips}
+      after={planned.flow().trips}
       unit={:trips}
     />
     <Figure

@@ -1,0 +1,30 @@
+import test_tabs { css }
+import ../pages { open_study }
+import ../rules/examples { small_study }
+
+with test_tabs
+
+test "the lists have the core, the additions and what stays on the shelf, with overrides applied" {
+  tab = open_study(small_study())
+  tab.click("Quantities")
+  tab.type("Swab added for South", "2")
+  tab.click("Pack lists")
+  expect tab.texts(css(".label h3")) == ["Shared core", "Added for North", "Added for South"]
+  expect tab.texts(css(".label b")) == ["Swab", "Forceps", "Swab", "Forceps"]
+  expect tab.texts(css(".quantity")) == ["4×", "1×", "2×", "1×"]
+  expect tab.texts(css(".total")) == ["4 pieces · $0.40", "1 piece · $1.00", "3 pieces · $1.00"]
+  expect tab.texts(css(".side-second .shelf-only")) == ["Not packed, so keep on the shelf: Tape."]
+}
+
+test "the download has the same lists" {
+  tab = open_study(small_study())
+  tab.click("Pack lists")
+  tab.click("Download CSV")
+  expect tab.downloads()[0].body.starts_with("\u{feff}")
+  expect tab.downloads()[0].text().lines() == [
+    "List,Product,Quantity,Price each,Required,Replaces",
+    "Shared core,Swab,4,0.1000,,Gauze",
+    "Added for North,Forceps,1,1.0000,1,",
+    "Added for South,Forceps,1,0.8000,,",
+  ]
+}

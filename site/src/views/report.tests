@@ -1,0 +1,34 @@
+import test_tabs { BrowserTab }
+import ../pages { column, open_study }
+import ../rules/examples { small_study }
+
+with test_tabs
+
+fn open_report() -> BrowserTab {
+  tab = open_study(small_study())
+  tab.click("Pack lists")
+  tab
+}
+
+test "the year is broken down for each hospital and for both" {
+  tab = open_report()
+  expect [2, 3, 4, 5, 6, 7].map(number => column(tab, ".year", number).join(" ")) == [
+    "$1,100.00 $2,150.00 $125.00 $0.00 $3,375.00 3,750 250 75%",
+    "$675.00 $800.00 $125.00 $50.00 $1,650.00 1,250 250 75%",
+    "$500.00 $275.00 $125.00 $0.00 $900.00 750 250 50%",
+    "$500.00 $100.00 $0.00 $25.00 $625.00 1,000 0 100%",
+    "$1,600.00 $2,425.00 $250.00 $0.00 $4,275.00 4,500 500 66%",
+    "$1,175.00 $900.00 $125.00 $75.00 $2,275.00 2,250 250 83%",
+  ]
+}
+
+test "the most wasteful product comes first" {
+  tab = open_report()
+  expect [1, 2, 3, 4, 5].map(number => column(tab, ".waste", number)) == [
+    ["Forceps at North", "Swab", "Forceps at South", "Tape at South"],
+    ["$1,750.00", "$425.00", "$0.00", "$250.00"],
+    ["$750.00", "$150.00", "$0.00", "$0.00"],
+    ["750", "1,500", "0", "0"],
+    ["0", "750", "0", "0"],
+  ]
+}
