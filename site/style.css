@@ -19,13 +19,13 @@
 
 body { background: var(--paper) }
 
-.band { display: grid; gap: 1.25rem; padding: 1.25rem var(--gutter) 1.5rem; background: var(--band); color: white }
-.masthead { display: flex; flex-wrap: wrap; align-items: center; justify-content: space-between; gap: 0.75rem }
+.masthead, .band { padding: 0.9rem var(--gutter); background: var(--band); color: white }
+.masthead { display: flex; flex-wrap: wrap; align-items: center; justify-content: space-between; gap: 0.5rem 1rem; padding-block: 1.1rem 0.25rem }
 .masthead h1 { font-size: 1.4rem; letter-spacing: -0.01em }
 .masthead hgroup p { margin: 0; color: var(--band-muted) }
 
-.steps { display: block; padding-inline: var(--gutter); border-bottom: 1px solid var(--border); background: var(--card) }
-.steps [role=tablist] { gap: 2rem; border: 0; box-shadow: none; counter-reset: step }
+.steps { display: flex; flex-wrap: wrap; align-items: center; justify-content: space-between; gap: 0 2rem; padding-inline: var(--gutter); border-bottom: 1px solid var(--border); background: var(--card) }
+.steps [role=tablist] { gap: 2rem; max-width: 100%; border: 0; box-shadow: none; counter-reset: step }
 .steps [role=tab] { gap: 0.5rem; min-height: 3rem; font-size: 0.95rem; font-weight: 600 }
 
 .steps [role=tab]::before {
@@ -41,6 +41,20 @@ body { background: var(--paper) }
 
 .steps [aria-selected=true]::before { background: var(--primary); color: var(--primary-foreground) }
 
+/* Where there's room, the forecast stays in view while lines are changed further down. */
+@media (width >= 64rem) and (height >= 48rem) {
+  html { scroll-padding-top: 13rem }
+  .dashboard { position: sticky; top: 0; z-index: 5 }
+}
+
+@media (width < 40rem) {
+  .steps [role=tablist] { flex: 1; justify-content: space-between; gap: 0.5rem }
+  .steps [role=tab] { font-size: 0.85rem }
+  .steps [role=tab]::before { display: none }
+}
+
+.onward { margin-top: 1.5rem; text-align: end }
+
 main { padding: 1.5rem var(--gutter) 4rem }
 
 .step-header { display: flex; flex-wrap: wrap; align-items: end; justify-content: space-between; gap: 0.75rem 2rem; margin-bottom: 1.25rem }
@@ -52,7 +66,7 @@ main { padding: 1.5rem var(--gutter) 4rem }
 .side-second { --side: var(--second) }
 .side-core { --side: var(--core) }
 .hospital-name { color: var(--side); overflow-wrap: anywhere }
-.essential { background: color-mix(in srgb, var(--core) 12%, transparent); color: var(--core); white-space: normal }
+.essential { flex: 0 1 auto; max-width: 100%; height: auto; background: color-mix(in srgb, var(--core) 12%, transparent); color: var(--core); white-space: normal }
 
 .wide-dialog { width: 46rem; max-width: calc(100vw - 2rem) }
 .field-pair { display: grid; grid-template-columns: repeat(2, minmax(0, 1fr)); gap: 1rem }
@@ -74,11 +88,15 @@ main { padding: 1.5rem var(--gutter) 4rem }
 .panel > header { display: flex; flex-wrap: wrap; align-items: center; justify-content: space-between; gap: 0.5rem 1rem }
 h3 { margin: 0; font-size: 1.05rem }
 hgroup h3 + p { margin: 0; font-size: 0.9rem }
-.panel :is(th, td) { padding-inline: 0.5rem }
 .panel tr { --row-background: var(--card) }
 .panel tr:has(.overridden) { --row-background: color-mix(in srgb, var(--discarded) 11%, var(--card)) }
 td b { font-weight: 600 }
 .note { display: block; font-size: 0.78rem; font-weight: 400 }
+
+/* On a narrower screen a row may be a card, whose labels sit in this padding. */
+@media (width > 48rem) {
+  .panel :is(th, td) { padding-inline: 0.5rem }
+}
 
 .legend { display: flex; flex-wrap: wrap; gap: 0.25rem 1.25rem; margin: 0.75rem 0 0; color: var(--muted-foreground); font-size: 0.85rem }
 .swatch { display: inline-block; width: 0.7rem; height: 0.7rem; margin-inline-end: 0.35rem; border-radius: 3px }
@@ -89,7 +107,7 @@ td b { font-weight: 600 }
 @media print {
   :root { --gutter: 0 }
   body { background: none }
-  .band, .steps, .step-header .row { display: none }
+  .masthead, .dashboard, .onward, .step-header .row { display: none }
   main { padding: 0 }
   .panel { break-inside: avoid }
 }

@@ -1,4 +1,7 @@
+// A planner that merges two hospitals' procedure packs into a shared core with local additions.
+import icons { Icon }
 import site
+import widgets/shortcuts
 import widgets/tabs
 import widgets/toasts
 import widgets/tooltips
@@ -8,6 +11,7 @@ import ./views/pairing { PairingStep }
 import ./views/quantities { QuantitiesStep }
 import ./views/replay { ReplayStep }
 import ./views/summary { Summary }
+import ./views/toolbar { StudyNotice, Toolbar }
 import ./views/usage { UsageStep }
 
 const config = site.Config { base: "./" }
@@ -20,40 +24,55 @@ table Step   | title: Str   | needs_counts: Bool {
   lists      | "Pack lists" | true
 }
 
-view Page() {
-  var step = Step.contents
+var step = Step.contents
 
-  <div class="page">
-    <header class="band">
-      <div class="masthead">
-        <hgroup>
-          <h1>"Two Supply Packs, Unified"</h1>
-          <p>"Merge two hospitals’ packs into one, by replaying what was really used."</p>
-        </hgroup>
-      </div>
-      <Summary/>
+fn go_to(next: Step) {
+  @step = next
+  Window.scroll_to("top")
+}
+
+type Command = undo | redo
+
+const commands: List<shortcuts.Command<Command>> = [
+  shortcuts.Command { id: Command.undo, label: "Undo", keys: "mod+z" },
+  shortcuts.Command { id: Command.redo, label: "Redo", keys: "mod+shift+z" },
+]
+
+view Page() {
+  var listener = shortcuts.Listener()
+
+  <div
+    on.keydown={match @listener.press(event, commands) {
+      some(:undo) => session.undo_change()
+      some(:redo) => session.redo_change()
+      none => {}
+    }}
+  >
+    <header id="top" class="masthead">
+      <hgroup>
+        <h1>"Two Supply Packs, Unified"</h1>
+        <p>"Merge two hospitals’ packs into one, by replaying what was really used."</p>
+      </hgroup>
+      <Toolbar on.start={go_to(:contents)}/>
     </header>
-    <nav class="steps">
-      <tabs.Tabs
-        id="steps"
-        aria-label="Steps"
-        items={Step.all}
-        selected={@step}
-        on.select={@step = value}
-      >
-        view label(item) { {item.title} }
-      </tabs.Tabs>
-    </nav>
+    <div class="dashboard">
+      <div class="band"><Summary/></div>
+      <div class="steps">
+        <tabs.Tabs
+          id="steps"
+          aria-label="Steps"
+          items={Step.all}
+          selected={@step}
+          on.select={go_to(value)}
+        >
+          view label(item) { {item.title} }
+        </tabs.Tabs>
+        <StudyNotice on.start={go_to(:contents)}/>
+      </div>
+    </div>
     <main>
       <tabs.Panel id="steps">
-        if @step.needs_counts and not session.has_counts {
-          <div class="empty">
-            <p>"There’s nothing to replay until both hospitals have usage counts."</p>
-            <button class="primary" on.click={@step = :usage}>"Go to Usage"</button>
-          </div>
-        } else {
-          <StepBody step={@step}/>
-        }
+        if @step.needs_counts and not session.has_counts { <NoCounts/> } else { <CurrentStep/> }
       </tabs.Panel>
     </main>
     <toasts.ToastList/>
@@ -61,12 +80,26 @@ view Page() {
   </div>
 }
 
-view StepBody(step: Step) {
-  match step {
+view CurrentStep() {
+  match @step {
     :contents => <PairingStep/>
     :usage => <UsageStep/>
     :quantities => <QuantitiesStep/>
     :replay => <ReplayStep/>
     :lists => <PackListsStep/>
   }
+  if Step.all.get(Int(@step) + 1) is some(next) {
+    <div class="onward">
+      <button class="primary" on.click={go_to(next)}>
+        "Next: {next.title}" <Icon name={icons.arrow_right}/>
+      </button>
+    </div>
+  }
+}
+
+view NoCounts() {
+  <div class="empty">
+    <p>"There’s nothing to replay until both hospitals have usage counts."</p>
+    <button class="primary" on.click={go_to(:usage)}>"Go to Usage"</button>
+  </div>
 }

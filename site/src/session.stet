@@ -6,14 +6,15 @@ import ./rules/costs { Rates }
 import ./rules/forecast { outcome_of, outcome_today }
 import ./rules/plan { plan }
 import ./rules/sides { Side }
-import ./rules/study { Study }
+import ./rules/study { Study, read_study }
 import ./sample/sample { sample_study }
 
 var history = undo.History<Study>.new(max_steps: 100)
 var is_dragging = false
 
 // Undo would erase what another tab has done, so a change there ends this tab's history.
-live saved = storage.slot("study", sample_study(), on.outside_change: @history.clear())
+live saved =
+  storage.slot("study", sample_study(), from_text: read_study, on.outside_change: forget_history())
 
 pub live study = @saved.value
 pub live lines = plan(@study)
@@ -23,6 +24,7 @@ pub live planned = outcome_of(@study, @lines)
 // Without counts from both hospitals, any forecast would be a guess.
 pub live has_counts = Side.all.all(side => not @study.hospitals.at(side).opened.is_empty())
 
+pub live is_unreadable = @saved.is_unreadable
 pub live can_undo = @history.can_undo()
 pub live can_redo = @history.can_redo()
 
@@ -56,4 +58,9 @@ pub fn redo_change() {
   end_drag()
   var restored = copy @study
   if @history.redo(edit restored) { @saved.set(restored) }
+}
+
+fn forget_history() {
+  end_drag()
+  @history.clear()
 }

@@ -29,6 +29,15 @@ pub fn Study.has_product(self, side: Side, id: ProductId) -> Bool {
   @hospitals.at(side).products.has(id)
 }
 
+// Returns none for anything that the page couldn't have saved.
+pub fn read_study(text: Str) -> Study? {
+  study = try json.try_decode<Study>(text)
+  is_whole = study.pairs.all.all(
+    pair => Side.all.all(side => study.has_product(side, pair.products.at(side)))
+  )
+  if is_whole { study } else { none }
+}
+
 // The cheaper product starts as the standard, and the planner can choose the other.
 pub fn Study.pair(edit self, products: Both<ProductId>) {
   first = @hospitals.first.products.get(products.first) else return

@@ -43,6 +43,12 @@ test "a new product inherits nothing from one that was removed" {
   expect study.hospitals.second.counts(id) == [9, 9]
 }
 
+test "a file that pairs a product that isn't there is refused" {
+  var study = small_study()
+  study.hospitals.second.remove_product(1)
+  expect read_study(json.encode(study)) is none
+}
+
 type Slot = Int where 1 <= it <= 4
 type Step = pair(Slot, Slot) | unpair(Side, Slot) | remove(Side, Slot) | add(Side)
 
@@ -65,5 +71,5 @@ test "whatever is done, each product is on exactly one line" (steps: List<Step>)
       == study.hospitals.at(side).products.keys()
   }
 
-  expect json.try_decode<Study>(json.encode(study)) == study
+  expect read_study(json.encode(study)) == study
 }

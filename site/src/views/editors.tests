@@ -32,7 +32,7 @@ test "a product that's marked essential goes back in the pack" {
   expect tab.is_visible("An essential product needs a required quantity of at least 1.")
   tab.type("Required quantity", "2")
   tab.click("Save")
-  expect tab.is_visible("Essential, at least 2")
+  expect tab.is_visible("Essential, min. 2")
   expect figures(tab) == ["$2,800", "$1,400", "250", "83%"]
 }
 

@@ -25,5 +25,5 @@
 
 @media (width < 40rem) {
   .ledger :global(:is(th, td):nth-child(2)) { display: none }
-  .ledger :global(:is(th, td)) { padding-inline: 0.25rem; font-size: 0.8rem }
+  .ledger :global(:is(th, td)) { min-width: 0; padding-inline: 0.15rem; font-size: 0.75rem }
 }

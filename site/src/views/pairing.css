@@ -62,7 +62,9 @@ h4 small { margin-inline-start: 0.4rem; color: var(--muted-foreground); font-siz
   .board { --middle: 1.9rem }
   .product { flex-wrap: wrap; align-content: space-between; gap: 0.35rem; font-size: 0.9rem }
   .packed { width: 2.1rem }
-  .about { flex-basis: calc(100% - 2.6rem) }
-  .standard { flex: 1 }
+  .about { display: contents }
+  .about b { flex: 1 1 calc(100% - 2.6rem) }
+  .about .muted { width: 100% }
+  .standard { flex: 1 0 auto }
   h4 small { display: block; margin: 0 }
 }

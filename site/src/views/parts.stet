@@ -21,7 +21,7 @@ pub view HospitalName(side: Side) {
 pub view EssentialBadge(required: Quantity) {
   if required > 0 {
     <span class="badge essential">
-      <Icon name={icons.shield_check}/>"Essential, at least {required}"
+      <Icon name={icons.shield_check}/>"Essential, min. {required}"
     </span>
   }
 }

@@ -19,3 +19,7 @@
 .pack i { border-radius: 1.5px; background: var(--exact) }
 .pack [data-fate=discarded] { background: color-mix(in srgb, var(--discarded) 65%, transparent) }
 .pack [data-fate=fetched] { background: var(--fetched) }
+
+@media (width < 40rem) {
+  .panel { padding-inline: 0.6rem }
+}

@@ -64,4 +64,5 @@ figcaption b { overflow: hidden; color: var(--piece); font-weight: 600; text-ove
 @media (width < 40rem) {
   .figures { grid-template-columns: repeat(2, minmax(0, 1fr)); gap: 1rem 1.25rem }
   .amount { font-size: 1.45rem }
+  .tray.core { flex-grow: 1.4 }
 }

@@ -1,0 +1,117 @@
+import test_tabs { BrowserTab, css, open_blank_tab, open_tab }
+import ./pages { figures, open_study }
+import ./rules/examples { small_study }
+
+with test_tabs
+
+fn enter_hospital(tab: BrowserTab, name: Str, contents: Str, counts: Str) {
+  tab.click("Contents")
+  tab.click("Paste list for {name}")
+  tab.paste("Pack list", contents)
+  tab.click("Save products")
+  tab.click("Usage")
+  tab.click("Paste counts for {name}")
+  tab.paste("Counts", counts)
+  tab.click("Save counts")
+}
+
+test "a planner goes from two empty packs to a pack list" {
+  tab = open_tab("/")
+  tab.click("Start with your own packs")
+  tab.click("Pack lists")
+  tab.click("Go to Usage")
+  expect tab.is_disabled("Paste counts for Hospital A")
+
+  enter_hospital(tab, "Hospital A", "Gauze\t10\t0.05", "Gauze\n4\n6")
+  enter_hospital(tab, "Hospital B", "Sponge\t2\t0.08", "Sponge\n5\n3")
+  tab.click("Contents")
+  tab.click("Pair Gauze at Hospital A")
+  tab.click("Pair Sponge at Hospital B")
+  for next in ["Usage", "Quantities", "Replay", "Pack lists"] { tab.click("Next: {next}") }
+  expect tab.texts(css(".side-core .quantity")) == ["6×"]
+  expect figures(tab) == ["$6,000", "$1,500", "0", "100%"]
+}
+
+test "a slider's drag is undone in one step" {
+  tab = open_study(small_study())
+  tab.click("Quantities")
+  slider = "A trip to the shelf, slider"
+  box = tab.bounding_box(slider)
+  tab.point_at(slider, box.width * 0.3, box.height / 2.0)
+  tab.pointer_down()
+  for share in [0.6, 1.0] {
+    tab.point_at(slider, box.width * share - 1.0, box.height / 2.0)
+  }
+
+  tab.pointer_up()
+  tab.click("More Swab in the core")
+  tab.press("ctrl+z")
+  expect tab.value("A trip to the shelf") == "10.00" and tab.is_disabled("No overrides")
+  tab.click("Undo")
+  expect tab.value("A trip to the shelf") == "0.50" and tab.is_disabled("Undo")
+  tab.click("Redo")
+  expect tab.value("A trip to the shelf") == "10.00"
+}
+
+test "a saved copy opens again, and a wrong file changes nothing" {
+  tab = open_study(small_study())
+  tab.click("Save a copy")
+  tab.click("New")
+  tab.click("The example")
+  expect tab.texts(css("h3")) == ["Eastgate", "St Brendan’s"]
+
+  tab.add_file("other.json", "application/json", `{"hospitals":3}`.bytes)
+  tab.type(css("input[type=file]"), "other.json")
+  expect tab.is_visible("That file isn’t a study that was saved from this page.")
+
+  tab.add_file("copy.json", "application/json", tab.downloads()[0].body)
+  tab.type(css("input[type=file]"), "copy.json")
+  expect figures(tab) == ["$2,275", "$900", "250", "83%"]
+  tab.click("Undo")
+  expect tab.texts(css("h3")) == ["Eastgate", "St Brendan’s"]
+}
+
+test "two tabs share a study, and neither can undo the other's work" {
+  first = open_study(small_study())
+  second = open_tab("/")
+  first.click("Make Gauze at North the standard")
+  first.click("Pair Forceps at North")
+  first.click("Edit Tape at South")
+  second.click("Edit Tape at South")
+  second.click("Remove")
+  first.click("Pair Forceps at South")
+  expect second.texts(css(".pair b")) == ["Gauze", "Swab", "Forceps", "Forceps"]
+  expect second.is_disabled("Undo")
+  first.click("Undo")
+  expect first.is_disabled("Undo") and first.texts(css(".loose b")) == ["Forceps", "Forceps"]
+}
+
+test "work goes on when the browser's storage is full" {
+  tab = open_study(small_study())
+  tab.set_storage_full(true)
+  tab.click("Pair Forceps at North")
+  tab.click("Pair Forceps at South")
+  tab.click("Unpair Gauze")
+  expect tab.texts(css(".pair b")) == ["Forceps", "Forceps"]
+}
+
+test "a damaged save is owned up to" {
+  tab = open_blank_tab()
+  tab.store(:local, "study", "\{oops")
+  tab.visit("/")
+  expect tab.is_visible("What this browser had saved couldn’t be read, so this is the example.")
+}
+
+test "no step is wider than a phone" {
+  tab = open_tab("/")
+  tab.resize(375, 800)
+  for title in ["Contents", "Usage", "Quantities", "Replay", "Pack lists"] {
+    tab.click(title)
+    expect not tab.overflows_horizontally(css("html"))
+  }
+}
+
+test "clicking about at random never panics" {
+  set_time_limit(5m)
+  simulate(only: [], () => open_study(small_study()).run_random_steps(25))
+}
