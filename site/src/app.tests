@@ -115,3 +115,10 @@ test "clicking about at random never panics" {
   set_time_limit(5m)
   simulate(only: [], () => open_study(small_study()).run_random_steps(25))
 }
+
+// These figures come from a separate program, which tried every mix in exact fractions.
+test "the example's forecast agrees with one that was worked out apart from this code" {
+  tab = open_tab("/")
+  expect figures(tab) == ["$155,460", "$27,969", "14,500", "67%"]
+  expect tab.texts(css(".was")) == ["Today $222,656", "Today $78,359", "Today 25,125", "Today 51%"]
+}
