@@ -25,6 +25,9 @@ pub fn Line.required(self, side: Side) -> Quantity {
 }
 
 pub fn Line.most_required(self) -> Quantity {
+  // Nothing is forced into a pack that the planner didn't ask for.
+  claim result == 0 or any side: Side { @demand.at(side).product?.required == result }
+
   max(@demand.first.product?.required else 0, @demand.second.product?.required else 0)
 }
 

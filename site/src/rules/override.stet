@@ -15,8 +15,18 @@ pub fn amount_in(quantities: Quantities, part: Part) -> Int {
   }
 }
 
+spec fn packed_after(quantities: Quantities, part: Part, amount: Int, side: Side) -> Int {
+  is_affected = part == :core or part == :addition(side)
+  quantities.packed.at(side) + if is_affected { amount - amount_in(quantities, part) } else { 0 }
+}
+
 pub fn adjust(line: Line, quantities: Quantities, part: Part, amount: Int) -> Quantities
     fails Refusal {
+  claim succeeds
+    == (amount >= 0 and every side: Side {
+      line.required(side) <= packed_after(quantities, part, amount, side) <= max_quantity
+    })
+
   claim if succeeds { line.keeps_essentials(result) }
   claim if succeeds {
     every other: Part {
