@@ -17,7 +17,7 @@
   --gutter: max(1rem, (100vw - 78rem) / 2);
 }
 
-body { background: var(--paper) }
+html, body { background: var(--paper) }
 
 .masthead, .band { padding: 0.9rem var(--gutter); background: var(--band); color: white }
 .masthead { display: flex; flex-wrap: wrap; align-items: center; justify-content: space-between; gap: 0.5rem 1rem; padding-block: 1.1rem 0.25rem }
@@ -60,13 +60,19 @@ main { padding: 1.5rem var(--gutter) 4rem }
 .step-header { display: flex; flex-wrap: wrap; align-items: end; justify-content: space-between; gap: 0.75rem 2rem; margin-bottom: 1.25rem }
 .step-header hgroup { flex: 1 1 26rem }
 .step-header h2 { font-size: 1.25rem }
-.step-header p { max-width: 52rem }
+.step-header p { max-width: 60rem }
+
+/* A plain button's gray is lost against the paper. */
+.step-header .row > button:not(.primary), .turner button, .pack-heading button {
+  background: var(--card);
+  box-shadow: inset 0 0 0 1px var(--border);
+}
 
 .side-first { --side: var(--first) }
 .side-second { --side: var(--second) }
 .side-core { --side: var(--core) }
 .hospital-name { color: var(--side); overflow-wrap: anywhere }
-.essential { flex: 0 1 auto; max-width: 100%; height: auto; background: color-mix(in srgb, var(--core) 12%, transparent); color: var(--core); white-space: normal }
+.essential { background: color-mix(in srgb, var(--core) 12%, transparent); color: var(--core) }
 
 .wide-dialog { width: 46rem; max-width: calc(100vw - 2rem) }
 .field-pair { display: grid; grid-template-columns: repeat(2, minmax(0, 1fr)); gap: 1rem }
@@ -106,7 +112,7 @@ td b { font-weight: 600 }
 
 @media print {
   :root { --gutter: 0 }
-  body { background: none }
+  html, body { background: none }
   .masthead, .dashboard, .onward, .step-header .row { display: none }
   main { padding: 0 }
   .panel { break-inside: avoid }

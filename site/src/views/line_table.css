@@ -34,3 +34,7 @@
 }
 
 .zero input { font-weight: 400 }
+
+@media (width < 72rem) {
+  .cost-cell { width: 5.5rem; min-width: 0; white-space: normal; display: inline-block }
+}

@@ -120,7 +120,7 @@ view LineCost(planned: PlannedLine, cost: Dollars) {
 view Stepper(planned: PlannedLine, part: Part, ...div) {
   fn set(wanted: Int) {
     adjusted = adjust(planned.line, planned.quantities, part, wanted) catch refusal {
-      toasts.show(explain(refusal, planned.line), kind: :warning)
+      toasts.show(explain(refusal, planned.line))
       return
     }
 
