@@ -1,6 +1,10 @@
 import test_tabs { css }
 import ../pages { figures, open_study }
-import ../rules/examples { small_study }
+import ../rules/examples { hospital_of, small_study }
+import ../rules/hospital { Product }
+import ../rules/replay { Quantity }
+import ../rules/sides { Both }
+import ../rules/study { Study }
 
 with test_tabs
 
@@ -24,4 +28,16 @@ test "there's no forecast until both hospitals have counts" {
   study.hospitals.second.opened = []
   tab = open_study(study)
   expect figures(tab).is_empty() and tab.is_visible(css(".waiting"))
+}
+
+test "the largest numbers that can be entered are still exact in the browser" {
+  set_time_limit(2m)
+  product = Product { name: "Graft", price: 999.9999, packed: 99 }
+  rows = List.filled_by(2000, at => List.filled(1, Quantity(98 + at % 2)))
+  hospital = hospital_of("Largest", 1_000_000, [product], rows)
+  var study = Study { hospitals: Both { first: hospital, second: hospital } }
+  study.pair(Both { first: 1, second: 1 })
+
+  // Two million packs use 98.5 each, and half of them fetch one for $2.
+  expect figures(open_study(study)) == ["$197,001,980,300", "$0", "1,000,000", "50%"]
 }
