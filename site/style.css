@@ -20,12 +20,38 @@
 html, body { background: var(--paper) }
 
 .masthead, .band { padding: 0.9rem var(--gutter); background: var(--band); color: white }
-.masthead { display: flex; flex-wrap: wrap; align-items: center; justify-content: space-between; gap: 0.5rem 1rem; padding-block: 1.1rem 0.25rem }
+
+.masthead {
+  display: flex;
+  flex-wrap: wrap;
+  align-items: center;
+  justify-content: space-between;
+  gap: 0.5rem 1rem;
+  padding-block: 1.1rem 0.25rem;
+}
+
 .masthead h1 { font-size: 1.4rem; letter-spacing: -0.01em }
 .masthead hgroup p { margin: 0; color: var(--band-muted) }
 
-.steps { display: flex; flex-wrap: wrap; align-items: center; justify-content: space-between; gap: 0 2rem; padding-inline: var(--gutter); border-bottom: 1px solid var(--border); background: var(--card) }
-.steps [role=tablist] { gap: 2rem; max-width: 100%; border: 0; box-shadow: none; counter-reset: step }
+.steps {
+  display: flex;
+  flex-wrap: wrap;
+  align-items: center;
+  justify-content: space-between;
+  gap: 0 2rem;
+  padding-inline: var(--gutter);
+  border-bottom: 1px solid var(--border);
+  background: var(--card);
+}
+
+.steps [role=tablist] {
+  gap: 2rem;
+  max-width: 100%;
+  border: 0;
+  box-shadow: none;
+  counter-reset: step;
+}
+
 .steps [role=tab] { gap: 0.5rem; min-height: 3rem; font-size: 0.95rem; font-weight: 600 }
 
 .steps [role=tab]::before {
@@ -57,7 +83,15 @@ html, body { background: var(--paper) }
 
 main { padding: 1.5rem var(--gutter) 4rem }
 
-.step-header { display: flex; flex-wrap: wrap; align-items: end; justify-content: space-between; gap: 0.75rem 2rem; margin-bottom: 1.25rem }
+.step-header {
+  display: flex;
+  flex-wrap: wrap;
+  align-items: end;
+  justify-content: space-between;
+  gap: 0.75rem 2rem;
+  margin-bottom: 1.25rem;
+}
+
 .step-header hgroup { flex: 1 1 26rem }
 .step-header h2 { font-size: 1.25rem }
 .step-header p { max-width: 60rem }
@@ -77,7 +111,14 @@ main { padding: 1.5rem var(--gutter) 4rem }
 .wide-dialog { width: 46rem; max-width: calc(100vw - 2rem) }
 .field-pair { display: grid; grid-template-columns: repeat(2, minmax(0, 1fr)); gap: 1rem }
 .apart { margin-inline-end: auto }
-.pasted { height: 9rem; field-sizing: fixed; font-family: ui-monospace, monospace; font-size: 0.85rem; white-space: pre }
+
+.pasted {
+  height: 9rem;
+  field-sizing: fixed;
+  font-family: ui-monospace, monospace;
+  font-size: 0.85rem;
+  white-space: pre;
+}
 
 .problems {
   margin: 0;
@@ -89,13 +130,40 @@ main { padding: 1.5rem var(--gutter) 4rem }
   overflow-wrap: anywhere;
 }
 
-.halves { display: grid; grid-template-columns: repeat(auto-fit, minmax(min(100%, 34rem), 1fr)); gap: 1.25rem; align-items: start }
-.panel { display: grid; grid-template-columns: minmax(0, 1fr); align-content: start; gap: 0.75rem; padding: 1rem 1.1rem; border: 1px solid var(--border); border-radius: var(--radius); background: var(--card) }
-.panel > header { display: flex; flex-wrap: wrap; align-items: center; justify-content: space-between; gap: 0.5rem 1rem }
+.halves {
+  display: grid;
+  grid-template-columns: repeat(auto-fit, minmax(min(100%, 34rem), 1fr));
+  gap: 1.25rem;
+  align-items: start;
+}
+
+.panel {
+  display: grid;
+  grid-template-columns: minmax(0, 1fr);
+  align-content: start;
+  gap: 0.75rem;
+  padding: 1rem 1.1rem;
+  border: 1px solid var(--border);
+  border-radius: var(--radius);
+  background: var(--card);
+}
+
+.panel > header {
+  display: flex;
+  flex-wrap: wrap;
+  align-items: center;
+  justify-content: space-between;
+  gap: 0.5rem 1rem;
+}
+
 h3 { margin: 0; font-size: 1.05rem }
 hgroup h3 + p { margin: 0; font-size: 0.9rem }
 .panel tr { --row-background: var(--card) }
-.panel tr:has(.overridden) { --row-background: color-mix(in srgb, var(--discarded) 11%, var(--card)) }
+
+.panel tr:has(.overridden) {
+  --row-background: color-mix(in srgb, var(--discarded) 11%, var(--card));
+}
+
 td b { font-weight: 600 }
 .note { display: block; font-size: 0.78rem; font-weight: 400 }
 
@@ -104,8 +172,23 @@ td b { font-weight: 600 }
   .panel :is(th, td) { padding-inline: 0.5rem }
 }
 
-.legend { display: flex; flex-wrap: wrap; gap: 0.25rem 1.25rem; margin: 0.75rem 0 0; color: var(--muted-foreground); font-size: 0.85rem }
-.swatch { display: inline-block; width: 0.7rem; height: 0.7rem; margin-inline-end: 0.35rem; border-radius: 3px }
+.legend {
+  display: flex;
+  flex-wrap: wrap;
+  gap: 0.25rem 1.25rem;
+  margin: 0.75rem 0 0;
+  color: var(--muted-foreground);
+  font-size: 0.85rem;
+}
+
+.swatch {
+  display: inline-block;
+  width: 0.7rem;
+  height: 0.7rem;
+  margin-inline-end: 0.35rem;
+  border-radius: 3px;
+}
+
 .swatch.core { background: var(--core) }
 .swatch.fetched { background: var(--fetched) }
 .swatch.discarded { background: var(--discarded) }

@@ -1,5 +1,11 @@
 .line-name { display: flex; flex-wrap: wrap; align-items: center; gap: 0 0.5rem }
-.line-name button { color: inherit; text-align: start; text-decoration: underline dotted var(--muted-foreground); white-space: normal }
+
+.line-name button {
+  color: inherit;
+  text-align: start;
+  text-decoration: underline dotted var(--muted-foreground);
+  white-space: normal;
+}
 
 /* The note has room from the start, so that a button doesn't move from under the pointer. */
 .cost-cell { min-width: 10.75rem }
@@ -14,8 +20,23 @@
   color: var(--side);
 }
 
-.stepper.zero { background: none; box-shadow: inset 0 0 0 1px var(--border); color: var(--muted-foreground) }
-.stepper button { display: grid; place-items: center; width: 1.9rem; height: 2rem; min-height: 0; padding: 0; border-radius: 99px; color: inherit }
+.stepper.zero {
+  background: none;
+  box-shadow: inset 0 0 0 1px var(--border);
+  color: var(--muted-foreground);
+}
+
+.stepper button {
+  display: grid;
+  place-items: center;
+  width: 1.9rem;
+  height: 2rem;
+  min-height: 0;
+  padding: 0;
+  border-radius: 99px;
+  color: inherit;
+}
+
 .stepper button:hover:enabled { background: color-mix(in srgb, var(--side) 20%, transparent) }
 .stepper button:disabled { opacity: 0.3 }
 

@@ -1,5 +1,15 @@
 .labels { display: grid; grid-template-columns: minmax(0, 3fr) minmax(0, 2fr); gap: 1rem }
-.label { display: flex; flex-direction: column; overflow: hidden; border: 1px solid var(--side); border-radius: var(--radius); background: var(--card); break-inside: avoid }
+
+.label {
+  display: flex;
+  flex-direction: column;
+  overflow: hidden;
+  border: 1px solid var(--side);
+  border-radius: var(--radius);
+  background: var(--card);
+  break-inside: avoid;
+}
+
 .side-core { grid-row: span 2 }
 
 .label header {
@@ -16,13 +26,45 @@
 
 .total { font-weight: 600 }
 ul { flex: 1; margin: 0; padding: 0.25rem 1rem; list-style: none }
-li { display: flex; flex-wrap: wrap; align-items: center; gap: 0.1rem 0.6rem; margin: 0; padding-block: 0.4rem }
+
+li {
+  display: flex;
+  flex-wrap: wrap;
+  align-items: center;
+  gap: 0.1rem 0.6rem;
+  margin: 0;
+  padding-block: 0.4rem;
+}
+
 li + li { border-top: 1px solid var(--border) }
 .side-core li { padding-block: 0.7rem }
-.quantity { width: 2.2rem; color: var(--side); font-size: 1.1rem; font-weight: 700; text-align: end }
-.what { display: flex; flex: 1 1 9rem; flex-wrap: wrap; align-items: baseline; gap: 0 0.6rem; overflow-wrap: anywhere }
+
+.quantity {
+  width: 2.2rem;
+  color: var(--side);
+  font-size: 1.1rem;
+  font-weight: 700;
+  text-align: end;
+}
+
+.what {
+  display: flex;
+  flex: 1 1 9rem;
+  flex-wrap: wrap;
+  align-items: baseline;
+  gap: 0 0.6rem;
+  overflow-wrap: anywhere;
+}
+
 .what b { font-weight: 600 }
-.shelf-only { margin: 0; padding: 0.5rem 1rem; border-top: 1px solid var(--border); color: var(--muted-foreground); font-size: 0.85rem }
+
+.shelf-only {
+  margin: 0;
+  padding: 0.5rem 1rem;
+  border-top: 1px solid var(--border);
+  color: var(--muted-foreground);
+  font-size: 0.85rem;
+}
 
 @media screen and (width < 46rem) {
   .labels { grid-template-columns: minmax(0, 1fr) }

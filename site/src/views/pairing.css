@@ -1,9 +1,22 @@
 .board { display: grid; gap: 0.75rem; --middle: 3.5rem }
-.sides { display: grid; grid-template-columns: repeat(2, minmax(0, 1fr)); gap: var(--middle); align-items: start }
+
+.sides {
+  display: grid;
+  grid-template-columns: repeat(2, minmax(0, 1fr));
+  gap: var(--middle);
+  align-items: start;
+}
+
 ul { display: grid; gap: 0.4rem; margin: 0; padding: 0; list-style: none; outline: none }
 
 h4 { margin: 0.5rem 0 0; font-size: 0.95rem }
-h4 small { margin-inline-start: 0.4rem; color: var(--muted-foreground); font-size: 0.85rem; font-weight: 400 }
+
+h4 small {
+  margin-inline-start: 0.4rem;
+  color: var(--muted-foreground);
+  font-size: 0.85rem;
+  font-weight: 400;
+}
 
 .pack-heading {
   display: flex;
@@ -43,17 +56,61 @@ h4 small { margin-inline-start: 0.4rem; color: var(--muted-foreground); font-siz
   text-align: center;
 }
 
-.about { display: flex; flex: 1; flex-wrap: wrap; align-items: center; gap: 0 0.6rem; min-width: 0; overflow-wrap: anywhere }
+.about {
+  display: flex;
+  flex: 1;
+  flex-wrap: wrap;
+  align-items: center;
+  gap: 0 0.6rem;
+  min-width: 0;
+  overflow-wrap: anywhere;
+}
+
 .about b { font-weight: 600 }
-.standard { display: flex; align-items: center; gap: 0.4rem; color: var(--muted-foreground); font-size: 0.85rem; font-weight: 400 }
+
+.standard {
+  display: flex;
+  align-items: center;
+  gap: 0.4rem;
+  color: var(--muted-foreground);
+  font-size: 0.85rem;
+  font-weight: 400;
+}
+
 .standard:has(:checked) { color: var(--core); font-weight: 600 }
-.nothing { padding: 0.75rem; border: 1px dashed var(--input); border-radius: var(--radius); color: var(--muted-foreground); text-align: center }
+
+.nothing {
+  padding: 0.75rem;
+  border: 1px dashed var(--input);
+  border-radius: var(--radius);
+  color: var(--muted-foreground);
+  text-align: center;
+}
 
 .pair { display: grid; grid-template-columns: minmax(0, 1fr) var(--middle) minmax(0, 1fr) }
 
 /* This is the thread that ties a pair together, behind its button. */
-.pair::before { content: ""; grid-area: 1 / 2; align-self: center; border-top: 2px solid var(--core) }
-.knot { grid-area: 1 / 2; place-self: center; width: 1.9rem; min-width: 0; height: 1.9rem; min-height: 0; padding: 0; border: 2px solid var(--core); border-radius: 50%; background: var(--card); color: var(--core) }
+.pair::before {
+  content: "";
+  grid-area: 1 / 2;
+  align-self: center;
+  border-top: 2px solid var(--core);
+}
+
+.knot {
+  grid-area: 1 / 2;
+  place-self: center;
+  width: 1.9rem;
+  min-width: 0;
+  height: 1.9rem;
+  min-height: 0;
+  padding: 0;
+  border: 2px solid var(--core);
+  border-radius: 50%;
+  background: var(--card);
+  color: var(--core);
+}
+
 .knot:hover { border-color: var(--fetched); color: var(--fetched) }
 .pair > :first-child { grid-area: 1 / 1 }
 .pair > :last-child { grid-area: 1 / 3 }

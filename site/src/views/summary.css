@@ -15,11 +15,27 @@
 }
 
 .figures { display: grid; grid-template-columns: repeat(4, minmax(0, 1fr)); gap: 1.5rem; margin: 0 }
-.figure { display: flex; flex-wrap: wrap; align-content: start; justify-content: space-between; gap: 0.15rem 0.5rem }
+
+.figure {
+  display: flex;
+  flex-wrap: wrap;
+  align-content: start;
+  justify-content: space-between;
+  gap: 0.15rem 0.5rem;
+}
+
 .figure dd { margin: 0; font-variant-numeric: tabular-nums }
 .figure dt, .amount, .bars { width: 100% }
 .figure dt, .was { color: var(--band-muted); font-size: 0.8rem; font-weight: 400 }
-.amount { font-size: 1.8rem; font-weight: 650; letter-spacing: -0.02em; line-height: 1.15; overflow-wrap: anywhere }
+
+.amount {
+  font-size: 1.8rem;
+  font-weight: 650;
+  letter-spacing: -0.02em;
+  line-height: 1.15;
+  overflow-wrap: anywhere;
+}
+
 .change { color: var(--band-muted); font-size: 0.8rem; font-weight: 600 }
 .better { color: #7ee8b8 }
 .worse { color: #ffb59e }
@@ -30,7 +46,16 @@
 .before { background: #ffffff45 }
 
 .pack-picture { display: flex; gap: 0.5rem }
-.tray { display: grid; grid-template-rows: 1fr auto; flex: 1 1 0; gap: 0.4rem; min-width: 0; margin: 0 }
+
+.tray {
+  display: grid;
+  grid-template-rows: 1fr auto;
+  flex: 1 1 0;
+  gap: 0.4rem;
+  min-width: 0;
+  margin: 0;
+}
+
 .tray.core { flex-grow: 1.9; --piece: #7fe0d2 }
 .tray.first { --piece: #9cc4ff }
 .tray.second { --piece: #e2b0f5 }
@@ -50,12 +75,32 @@
 }
 
 /* A tall stack carries on in a second column. */
-.pile { display: grid; grid-auto-flow: column; grid-template-rows: repeat(5, 10px); gap: 2px; scale: 1 -1 }
+.pile {
+  display: grid;
+  grid-auto-flow: column;
+  grid-template-rows: repeat(5, 10px);
+  gap: 2px;
+  scale: 1 -1;
+}
+
 .pile i { width: 10px; border-radius: 2.5px; background: var(--piece) }
 .pile:hover i { background: white }
 
-figcaption { display: grid; color: var(--band-muted); font-size: 0.8rem; line-height: 1.3; text-align: center }
-figcaption b { overflow: hidden; color: var(--piece); font-weight: 600; text-overflow: ellipsis; white-space: nowrap }
+figcaption {
+  display: grid;
+  color: var(--band-muted);
+  font-size: 0.8rem;
+  line-height: 1.3;
+  text-align: center;
+}
+
+figcaption b {
+  overflow: hidden;
+  color: var(--piece);
+  font-weight: 600;
+  text-overflow: ellipsis;
+  white-space: nowrap;
+}
 
 @media (width < 64rem) {
   .summary { grid-template-columns: minmax(0, 1fr) }

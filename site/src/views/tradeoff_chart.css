@@ -4,15 +4,37 @@
 .plot > * { position: absolute }
 
 svg { inset: 0; width: 100%; height: 100%; overflow: visible }
-polyline { fill: none; stroke: var(--core); stroke-width: 2; stroke-linejoin: round; vector-effect: non-scaling-stroke }
+
+polyline {
+  fill: none;
+  stroke: var(--core);
+  stroke-width: 2;
+  stroke-linejoin: round;
+  vector-effect: non-scaling-stroke;
+}
 
 small { font-size: 0.72rem; white-space: nowrap }
 .y-tick { inset-inline: 0; border-top: 1px solid var(--border) }
 .y-tick small { position: absolute; right: calc(100% + 0.5rem); translate: 0 -50% }
 .x-tick { top: calc(100% + 0.2rem); translate: -50% }
 
-.option, .marker { width: 1rem; min-width: 0; height: 1rem; min-height: 0; padding: 0; border-radius: 50%; translate: -50% -50% }
-.option { border: 3px solid var(--core); background: var(--card); scale: 0.75; transform-origin: center }
+.option, .marker {
+  width: 1rem;
+  min-width: 0;
+  height: 1rem;
+  min-height: 0;
+  padding: 0;
+  border-radius: 50%;
+  translate: -50% -50%;
+}
+
+.option {
+  border: 3px solid var(--core);
+  background: var(--card);
+  scale: 0.75;
+  transform-origin: center;
+}
+
 .option:hover { background: var(--core) }
 
 .marker { background: currentColor; transition: left 0.25s, top 0.25s }
