@@ -3,7 +3,7 @@
 import ./costs { Dollars, Rate, Rates, addition_cost, stocking_cost, yearly_cost }
 import ./hospital { Price }
 import ./line { Demand, Line, Quantities }
-import ./replay { Quantity }
+import ./replay { Quantity, tally }
 import ./sides { Side }
 
 // Only the planner may send a hospital a product that it has never had.
@@ -104,4 +104,13 @@ proof fn spares_only_cost(
   require enough <= more and every used in demand.counts { used <= enough }
   claim stocking_cost(demand, price, enough, trip).total()
     <= stocking_cost(demand, price, more, trip).total()
+
+  spec lean = tally(enough, demand.counts)
+  spec full = tally(more, demand.counts)
+  prove lean.trips == 0 and full.trips == 0
+  prove lean.fetched == 0 and full.fetched == 0
+  prove lean.used == full.used and lean.discarded <= full.discarded
+  prove lean.discarded * price.units <= full.discarded * price.units
+  prove stocking_cost(demand, price, enough, trip).waste
+    <= stocking_cost(demand, price, more, trip).waste
 }
