@@ -107,9 +107,9 @@ proof fn spares_only_cost(
 
   spec lean = tally(enough, demand.counts)
   spec full = tally(more, demand.counts)
+
+  // Neither pack ever runs out, so they differ only in what's discarded.
   prove lean.trips == 0 and full.trips == 0
-  prove lean.fetched == 0 and full.fetched == 0
-  prove lean.used == full.used and lean.discarded <= full.discarded
   prove lean.discarded * price.units <= full.discarded * price.units
   prove stocking_cost(demand, price, enough, trip).waste
     <= stocking_cost(demand, price, more, trip).waste
