@@ -17,3 +17,9 @@ pub fn figures(tab: BrowserTab) -> List<Text> { tab.texts(css(".figure .amount")
 pub fn column(tab: BrowserTab, selector: Str, number: Int) -> List<Text> {
   tab.texts(css("{selector} tbody td:nth-child({number})"))
 }
+
+// How wide each bar is drawn, as a percentage of the first element that `track` matches.
+pub fn bar_lengths(tab: BrowserTab, bars: Str, track: Str) -> List<F64> {
+  whole = tab.bounding_boxes(css(track))[0].width
+  tab.bounding_boxes(css(bars)).map(bar => (100.0 * bar.width / whole).round())
+}

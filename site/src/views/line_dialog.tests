@@ -1,5 +1,5 @@
 import test_tabs { css }
-import ../pages { column, open_study }
+import ../pages { bar_lengths, column, open_study }
 import ../rules/examples { small_study }
 
 with test_tabs
@@ -24,4 +24,13 @@ test "a quantity below an essential's is marked, however cheap it is" {
   expect tab.texts(css(".loss .badge")) == ["Too few", "In the pack"]
   tab.click("Close")
   expect tab.count(css(".candidates")) == 0
+}
+
+test "the bars split each quantity's cost into waste and trips" {
+  tab = open_study(small_study())
+  tab.click("Quantities")
+  tab.click("Explain Swab")
+
+  // At North, four swabs waste $50 and cost $125 in trips, and the longest bar is $500.
+  expect bar_lengths(tab, ".side-first tr:has(.badge) .track i", ".track") == [10.0, 25.0]
 }

@@ -69,3 +69,10 @@ test "an override stays with its line when the table is sorted" {
   tab.click("More Swab in the core")
   expect tab.texts(css(".overridden b")) == ["Swab"] and numbers(tab, "Swab") == ["0", "5", "0"]
 }
+
+test "a line's drawing counts the local addition as well as the core" {
+  tab = open_lines()
+  tab.type("Swab added for North", "3")
+  tab.press("enter")
+  expect tab.is_visible(role(:img, "With 7 packed, 0 of 4 packs run out."))
+}

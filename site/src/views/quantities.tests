@@ -59,3 +59,11 @@ test "choosing a dot gives the pack that it describes" {
   tab.click(dot)
   expect tab.is_visible(role(:img, "New: $1,075 discarded, 0 trips, 100% sufficient"))
 }
+
+test "the curve runs from the leanest pack to the one that never runs out" {
+  points = (open_quantities().attribute(css("polyline"), "points") else "").split(' ').list()
+  corners = points.map(point => point.split(',').list().map(part => part.to_float()?.round()))
+
+  // These are $900 with 250 trips and $1,075 with none, in percent from the top left corner.
+  expect corners.first() == [30.0, 58.0] and corners.last() == [36.0, 100.0]
+}

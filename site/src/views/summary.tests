@@ -1,5 +1,5 @@
 import test_tabs { css }
-import ../pages { figures, open_study }
+import ../pages { bar_lengths, figures, open_study }
 import ../rules/examples { hospital_of, small_study }
 import ../rules/hospital { Product }
 import ../rules/replay { Quantity }
@@ -40,4 +40,17 @@ test "the largest numbers that can be entered are still exact in the browser" {
 
   // Two million packs use 98.5 each, and half of them fetch one for $2.
   expect figures(open_study(study)) == ["$197,001,980,300", "$0", "1,000,000", "50%"]
+}
+
+test "each figure's bars are to scale" {
+  tab = open_study(small_study())
+  expect bar_lengths(tab, ".after", ".bars") == [53.0, 37.0, 50.0, 83.0]
+  expect bar_lengths(tab, ".before", ".bars") == [100.0, 100.0, 100.0, 66.0]
+}
+
+test "each hospital's tray has its own additions" {
+  var study = small_study()
+  study.rates.trip = 2
+  tab = open_study(study)
+  expect ["first", "core", "second"].map(tray => tab.count(css(".tray.{tray} i"))) == [5, 3, 1]
 }
