@@ -5,6 +5,8 @@ import widgets/shortcuts
 import widgets/tabs
 import widgets/toasts
 import widgets/tooltips
+import ./rules/pairs { Pairs }
+import ./sample/sample { sample_study }
 import ./session
 import ./views/pack_lists { PackListsStep }
 import ./views/pairing { PairingStep }
@@ -15,6 +17,27 @@ import ./views/toolbar { StudyNotice, Toolbar }
 import ./views/usage { UsageStep }
 
 const config = site.Config { base: "./" }
+
+// Products are equivalent only when the planner says so. These cover every handler on the page.
+// Only the Pair buttons and the example make a pair.
+claim never uses Pairs.add except [session.pair, sample_study]
+claim never uses session.pair except [pairing.pair_chosen]
+
+// No other change brings one in by another way, such as from a copy of some other study.
+claim before session.note_change(was, now) {
+  every pair in now.pairs.all { was.pairs.has(pair.products) }
+}
+
+// Only the toolbar replaces the whole study, and nothing goes round these ways of changing it.
+claim never uses session.replace_study except [toolbar.replace_study]
+claim never uses session.take_step except [session.change, session.pair, session.replace_study]
+
+claim never uses Storage.set except [
+  session.take_step,
+  session.drag_rates,
+  session.undo_change,
+  session.redo_change,
+]
 
 table Step   | title: Str   | needs_counts: Bool {
   contents   | "Contents"   | false

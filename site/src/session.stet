@@ -1,11 +1,12 @@
-// The study that's open, and all that follows from it. Every change goes through `change`, which
-// saves it in the browser and makes it a step that can be undone.
+// The study that's open, and all that follows from it. Every change goes through `take_step`,
+// which saves it in the browser and makes it a step that can be undone.
 import storage
 import extra/undo
 import ./rules/costs { Rates }
 import ./rules/forecast { outcome_of, outcome_today }
+import ./rules/hospital { ProductId }
 import ./rules/plan { plan }
-import ./rules/sides { Side }
+import ./rules/sides { Both, Side }
 import ./rules/study { Study, read_study }
 import ./sample/sample { sample_study }
 
@@ -30,7 +31,24 @@ pub live can_redo = @history.can_redo()
 
 pub fn name_of(side: Side) -> Text { @study.hospitals.at(side).name }
 
-pub fn change(make_change: fn(edit Study)) {
+// Makes any change but a new pair. A claim in app.stet holds each caller to that.
+pub fn change(make_change: fn(edit Study)) { take_step(study => apply(edit study, make_change)) }
+
+fn apply(edit study: Study, make_change: fn(edit Study)) {
+  spec was = study
+  make_change(edit study)
+  note_change(proof_only(was), proof_only(study))
+}
+
+// This is only here for that claim to name.
+fn note_change(_was: ProofOnly<Study>, _now: ProofOnly<Study>) {}
+
+pub fn pair(products: Both<ProductId>) { take_step(study => study.pair(products)) }
+
+// The replacement brings its own pairs.
+pub fn replace_study(replacement: Study) { take_step(study => study = copy replacement) }
+
+fn take_step(make_change: fn(edit Study)) {
   end_drag()
   @saved.read_again()
   var changed = copy @study

@@ -23,6 +23,10 @@ pub Pairs is Json
 pub fn Pairs.new() -> Pairs { Pairs {} }
 
 pub fn Pairs.has(self, products: Both<ProductId>) -> Bool {
+  claim result == any pair in @all {
+    pair.products.first == products.first and pair.products.second == products.second
+  }
+
   @all.any(pair => pair.products == products)
 }
 

@@ -5,6 +5,8 @@ pub type Side = first | second
 Side is Json
 
 pub fn Side.other(self) -> Side {
+  claim result != self
+
   if self == :first { :second } else { :first }
 }
 
@@ -17,4 +19,9 @@ pub fn Both.at(self, side: Side) -> edit T {
 
 pub fn both<T>(make: fn(Side) -> T) -> Both<T> {
   Both { first: make(:first), second: make(:second) }
+}
+
+// Most claims reach a hospital through `at`, as the code does, so a slip in it would be in both.
+pub proof fn each_side_has_its_own(first: Int, second: Int) {
+  claim Both { first, second }.at(:first) == first and Both { first, second }.at(:second) == second
 }

@@ -31,6 +31,13 @@ pub fn Study.has_product(self, side: Side, id: ProductId) -> Bool {
 
 // Returns none for anything that the page couldn't have saved.
 pub fn read_study(text: Str) -> Study? {
+  // Opening a study changes nothing in it.
+  claim if result is some(opened) {
+    any json.try_decode<Study>(source) returned some(saved) {
+      source == text and identical(opened, saved)
+    }
+  }
+
   study = try json.try_decode<Study>(text)
   is_whole = study.pairs.all.all(
     pair => Side.all.all(side => study.has_product(side, pair.products.at(side)))
@@ -40,6 +47,16 @@ pub fn read_study(text: Str) -> Study? {
 
 // The cheaper product starts as the standard, and the planner can choose the other.
 pub fn Study.pair(edit self, products: Both<ProductId>) {
+  spec are_free = every side: Side {
+    (old self).has_product(side, products.at(side))
+      and every pair in old @pairs.all { pair.products.at(side) != products.at(side) }
+  }
+
+  claim @pairs.all.size == old @pairs.all.size + if are_free { 1 } else { 0 }
+  claim (old @pairs.all).is_prefix_of(@pairs.all)
+  claim if are_free { @pairs.all.last()?.products == products }
+  claim identical(@hospitals, old @hospitals)
+
   first = @hospitals.first.products.get(products.first) else return
   second = @hospitals.second.products.get(products.second) else return
   @pairs.add(Pair { products, standard: if second.price < first.price { :second } else { :first } })
@@ -47,11 +64,24 @@ pub fn Study.pair(edit self, products: Both<ProductId>) {
 }
 
 pub fn Study.unpair(edit self, side: Side, id: ProductId) {
+  claim @pairs.all == (old @pairs.all).filter(pair => pair.products.at(side) != id)
+  claim identical(@hospitals, old @hospitals)
+
   @pairs.remove(side, id)
   @drop_stale_overrides()
 }
 
 pub fn Study.remove_product(edit self, side: Side, id: ProductId) {
+  claim @pairs.all == (old @pairs.all).filter(pair => pair.products.at(side) != id)
+  claim not @has_product(side, id)
+  claim every owner: Side {
+    every other: ProductId {
+      (owner == side and other == id)
+        or @hospitals.at(owner).products.get(other)
+          == (old @hospitals).at(owner).products.get(other)
+    }
+  }
+
   @hospitals.at(side).remove_product(id)
   @unpair(side, id)
 }
@@ -60,6 +90,18 @@ pub fn Study.remove_product(edit self, side: Side, id: ProductId) {
 fn Study.drop_stale_overrides(edit self) {
   keys = @line_keys()
   @overrides.retain((key, _) => keys.has(key))
+}
+
+spec fn share_a_product(one: LineKey, other: LineKey) -> Bool {
+  (one.first is not none and one.first == other.first)
+    or (one.second is not none and one.second == other.second)
+}
+
+// The key names at least one product, and none that isn't there.
+pub spec fn Study.has_line(self, key: LineKey) -> Bool {
+  (key.first is not none or key.second is not none)
+    and (if key.first is some(id) { @hospitals.first.products.has(id) })
+    and (if key.second is some(id) { @hospitals.second.products.has(id) })
 }
 
 // The first hospital's products come first, with their partners, and then the second's others.
@@ -71,16 +113,38 @@ pub fn Study.line_keys(self) -> List<LineKey> {
     }
   }
 
+  // And two that she paired always do.
+  claim every pair in @pairs.all {
+    (first, second) = (pair.products.first, pair.products.second)
+    if @hospitals.first.products.has(first) and @hospitals.second.products.has(second) {
+      result.any(key => key.first == first and key.second == second)
+    }
+  }
+
   // No product is left out of the merged pack.
   claim every id, _ in @hospitals.first.products { result.any(key => key.first == id) }
   claim every id, _ in @hospitals.second.products { result.any(key => key.second == id) }
+
+  // Nor is one on two lines, where it would be packed and paid for twice.
+  claim every later in 0..result.size {
+    every earlier in 0..later { not share_a_product(result[earlier], result[later]) }
+  }
+
+  claim every key in result { @has_line(key) }
 
   var keys = List<LineKey>()
   for id, _ in @hospitals.first.products {
     keys.push(Both { first: id, second: @partner_of_first(id) })
   }
 
+  prove every id, _ in @hospitals.first.products {
+    keys.any(key => key.first == id and key.second == @partner_of_first(id))
+  }
+
+  spec firsts = keys
   for id, _ in @hospitals.second.products {
+    invariant firsts.is_prefix_of(keys)
+
     if not keys.any(key => key.second == id) { keys.push(Both { first: none, second: id }) }
   }
 
@@ -88,6 +152,12 @@ pub fn Study.line_keys(self) -> List<LineKey> {
 }
 
 fn Study.partner_of_first(self, id: ProductId) -> ProductId? {
+  claim every pair in @pairs.all {
+    if pair.products.first == id and @has_product(:second, pair.products.second) {
+      result == pair.products.second
+    }
+  }
+
   partner = (try @pairs.find(:first, id)).products.second
   if @has_product(:second, partner) { partner } else { none }
 }

@@ -36,3 +36,8 @@ test "every row and column of the example is read" {
   expect (hospitals.first.opened.size, hospitals.second.opened.size) == (60, 40)
   expect (hospitals.first.opened + hospitals.second.opened).all(pack => pack.used.size == 11)
 }
+
+test "the example pairs its equivalents, and leaves the rest to the visitor" {
+  expect sample_study().pairs.all.map(pair => (pair.products.first, pair.products.second))
+    == [(1, 1), (2, 2), (3, 3), (4, 4), (5, 5), (6, 6), (7, 7), (8, 8)]
+}

@@ -83,6 +83,11 @@ view PackHeading(side: Side) {
   }
 }
 
+// The planner has pressed Pair on each of these. app.stet claims that nothing else pairs products.
+fn pair_chosen(one: Entry, other: Entry) {
+  session.pair(both(side => if side == one.side { one.id } else { other.id }))
+}
+
 view Unpaired() {
   var chosen: (Side, ProductId)? = none
   live lists = both(side => unpaired_at(side))
@@ -96,8 +101,7 @@ view Unpaired() {
 
   fn choose(entry: Entry) {
     if @held is some(other) and other.side != entry.side {
-      products = both(side => if side == entry.side { entry.id } else { other.id })
-      session.change(study => study.pair(products))
+      pair_chosen(entry, other)
       @chosen = none
     } else {
       @chosen = if @held == entry { none } else { (entry.side, entry.id) }

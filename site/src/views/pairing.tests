@@ -46,3 +46,36 @@ test "a pack's heading adds up its pieces" {
   expect open_study(small_study()).texts(css(".pack-heading p"))
     == ["8 pieces a pack · 1,000 a year", "4 pieces a pack · 500 a year"]
 }
+
+test "just the two that were chosen are paired, whichever was chosen first" {
+  tab = open_study(small_study())
+  buttons = ["Pair Forceps at North", "Pair Tape at South"]
+  first = each(0, 1)
+  tab.click(buttons[first])
+  tab.click(buttons[1 - first])
+  expect tab.texts(css(".pair b")) == ["Gauze", "Swab", "Forceps", "Tape"]
+  expect tab.texts(css(".loose .side-second b")) == ["Forceps"]
+}
+
+test "a pasted product isn't paired with its namesake, whether it's new or already listed" {
+  tab = open_study(small_study())
+  tab.click("Paste list for North")
+  tab.paste("Pack list", "Forceps,1,0.80\nTape,1,0.50\nGauze,6,0.20")
+  tab.click("Save products")
+  tab.reload()
+  expect tab.texts(css(".pair b")) == ["Gauze", "Swab"]
+  expect tab.texts(css(".loose b")) == ["Forceps", "Tape", "Forceps", "Tape"]
+}
+
+test "nor is one that's typed in or renamed" {
+  tab = open_study(small_study())
+  tab.click("Add product at North")
+  tab.type("Name", "Tape")
+  tab.type("Price each, in $", "0.50")
+  tab.click("Save")
+  tab.click("Edit Forceps at South")
+  tab.type("Name", "forceps")
+  tab.click("Save")
+  expect tab.texts(css(".pair b")) == ["Gauze", "Swab"]
+  expect tab.texts(css(".loose b")) == ["Forceps", "Tape", "forceps", "Tape"]
+}

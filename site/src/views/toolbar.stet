@@ -11,7 +11,7 @@ import ../session
 
 // Nothing asks "Are you sure?", since this is a step like any other.
 fn replace_study(replacement: Study, news: Str) {
-  session.change(study => study = copy replacement)
+  session.replace_study(replacement)
   toasts.show("{news} Undo brings back what you had.")
 }
 
