@@ -72,7 +72,11 @@ pub fn Hospital.remove_product(edit self, id: ProductId) {
 pub fn Hospital.counts(self, id: ProductId) -> List<Quantity> {
   claim result.size == @opened.size
   claim every at, pack in @opened {
-    if pack.used.get(id) is some(used) { result[at] == used }
+    if pack.used.get(id) is some(used) {
+      result[at] == used
+    } else if @products.get(id) is some(product) {
+      result[at] == product.packed
+    }
   }
 
   assumed: Quantity = @products.get(id)?.packed else 0

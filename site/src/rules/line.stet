@@ -14,19 +14,33 @@ pub data Demand { product: Product?, counts: List<Quantity>, yearly_packs: Yearl
 // `name` and `price` are those of the product that will be packed.
 pub data Line { key: LineKey, name: Text, price: Price, demand: Both<Demand> }
 
-pub fn Line.is_stocked_at(self, side: Side) -> Bool { @demand.at(side).product is not none }
+pub fn Line.is_stocked_at(self, side: Side) -> Bool {
+  claim if side == :first { result == (@demand.first.product is not none) }
+  claim if side == :second { result == (@demand.second.product is not none) }
+
+  @demand.at(side).product is not none
+}
 
 pub fn Line.is_paired(self) -> Bool { @is_stocked_at(:first) and @is_stocked_at(:second) }
 
 // The fewest that a hospital's pack may hold. A pair is one item, so it has the stricter of its two
 // requirements at both hospitals.
 pub fn Line.required(self, side: Side) -> Quantity {
+  claim result == match (@demand.at(side).product, @demand.at(side.other()).product) {
+    (none, _) => 0
+    (some(own), none) => own.required
+    (some(own), some(partner)) => max(own.required, partner.required)
+  }
+
   if @is_stocked_at(side) { @most_required() } else { 0 }
 }
 
 pub fn Line.most_required(self) -> Quantity {
   // Nothing is forced into a pack that the planner didn't ask for.
   claim result == 0 or any side: Side { @demand.at(side).product?.required == result }
+  claim every side: Side {
+    if @demand.at(side).product is some(product) { result >= product.required }
+  }
 
   max(@demand.first.product?.required else 0, @demand.second.product?.required else 0)
 }
@@ -37,14 +51,22 @@ pub data Quantities { core: Quantity, packed: Both<Quantity> }
 
 Quantities is Json
 
-pub fn Quantities.added(self, side: Side) -> Quantity { @packed.at(side) - @core }
+pub fn Quantities.added(self, side: Side) -> Quantity {
+  claim @core + result == @packed.at(side)
+
+  @packed.at(side) - @core
+}
 
 // Puts all that the two packs have in common in the core.
 pub fn Quantities.sharing(first: Quantity, second: Quantity) -> Quantities {
+  claim result.packed == Both { first, second }
+  claim result.core == first or result.core == second
+
   Quantities { core: min(first, second), packed: Both { first, second } }
 }
 
 pub fn Line.keeps_essentials(self, quantities: Quantities) -> Bool {
+  claim result == every side: Side { quantities.packed.at(side) >= @required(side) }
   claim if result {
     every side: Side {
       if @demand.at(side).product is some(product) {

@@ -1,5 +1,5 @@
 // Changing one of a line's three numbers by hand.
-import ./line { Line, Quantities }
+import ./line { Line, LineKey, Quantities }
 import ./plan { PlannedLine }
 import ./replay { max_quantity }
 import ./sides { Both, Side }
@@ -9,6 +9,9 @@ pub type Part = core | addition(Side)
 pub type Refusal = below_required | out_of_range
 
 pub fn amount_in(quantities: Quantities, part: Part) -> Int {
+  claim if part == :core { result == quantities.core }
+  claim if part is :addition(side) { quantities.core + result == quantities.packed.at(side) }
+
   match part {
     :core => quantities.core
     :addition(side) => quantities.added(side)
@@ -47,6 +50,14 @@ pub fn adjust(line: Line, quantities: Quantities, part: Part, amount: Int) -> Qu
 
 // A line that's brought back to its suggestion follows the suggestion again.
 pub fn set_quantities(edit study: Study, planned: PlannedLine, quantities: Quantities) {
+  claim (study.overrides.get(planned.line.key) else planned.suggested) == quantities
+  claim every key: LineKey {
+    key == planned.line.key or study.overrides.get(key) == (old study.overrides).get(key)
+  }
+
+  // An override can't get its way by changing what's required.
+  claim identical(study, Study { ..old study, overrides: study.overrides })
+
   if quantities == planned.suggested {
     study.overrides.retain((key, _) => key != planned.line.key)
   } else {

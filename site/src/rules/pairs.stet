@@ -8,6 +8,8 @@ pub data Pair { products: Both<ProductId>, standard: Side }
 Pair is Json
 
 fn Pair.overlaps(self, products: Both<ProductId>) -> Bool {
+  claim result == any side: Side { @products.at(side) == products.at(side) }
+
   @products.first == products.first or @products.second == products.second
 }
 
@@ -51,6 +53,9 @@ pub fn Pairs.remove(edit self, side: Side, id: ProductId) {
 pub fn Pairs.choose_standard(edit self, products: Both<ProductId>, standard: Side) {
   claim @all.size == old @all.size
   claim every at, pair in old @all { @all[at].products == pair.products }
+  claim every at, pair in old @all {
+    @all[at].standard == if pair.products == products { standard } else { pair.standard }
+  }
 
   at = @all.find_where(pair => pair.products == products) else return
   @all[at] = Pair { products, standard }

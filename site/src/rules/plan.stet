@@ -16,6 +16,7 @@ pub type PlannedLine {
 // A product can be made essential after its line was overridden, and then the requirement wins.
 pub fn PlannedLine.new(take line: Line, override: Quantities?, rates: Rates) -> PlannedLine {
   claim identical(result.line, line)
+  claim result.suggested == suggest(line, rates) and result.is_overridden == (override is not none)
   claim if override is none { result.quantities == suggest(line, rates) }
   claim if override is some(wanted) and line.keeps_essentials(wanted) {
     result.quantities == wanted
@@ -34,6 +35,25 @@ pub fn plan(study: Study) -> List<PlannedLine> {
         planned.line.key.at(side) == id and planned.quantities.packed.at(side) >= product.required
       })
     }
+  }
+
+  // A pair is one item, so each of its requirements binds the other hospital too.
+  claim every pair in study.pairs.all {
+    if study.hospitals.first.products.get(pair.products.first) is some(first)
+        and study.hospitals.second.products.get(pair.products.second) is some(second) {
+      result.any(planned => {
+        planned.line.key.first == pair.products.first
+          and planned.line.key.second == pair.products.second
+          and min(planned.quantities.packed.first, planned.quantities.packed.second)
+            >= max(first.required, second.required)
+      })
+    }
+  }
+
+  // Each of the study's lines is planned once, with its own override and the study's rates.
+  claim result.size == study.lines().size
+  claim every at, line in study.lines() {
+    identical(result[at], PlannedLine(line, study.overrides.get(line.key), study.rates))
   }
 
   study.lines().map(line => PlannedLine(line, study.overrides.get(line.key), study.rates))

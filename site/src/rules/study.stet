@@ -48,7 +48,7 @@ pub fn read_study(text: Str) -> Study? {
 // The cheaper product starts as the standard, and the planner can choose the other.
 pub fn Study.pair(edit self, products: Both<ProductId>) {
   spec are_free = every side: Side {
-    (old self).has_product(side, products.at(side))
+    (old @hospitals).at(side).products.has(products.at(side))
       and every pair in old @pairs.all { pair.products.at(side) != products.at(side) }
   }
 
@@ -73,7 +73,7 @@ pub fn Study.unpair(edit self, side: Side, id: ProductId) {
 
 pub fn Study.remove_product(edit self, side: Side, id: ProductId) {
   claim @pairs.all == (old @pairs.all).filter(pair => pair.products.at(side) != id)
-  claim not @has_product(side, id)
+  claim not @hospitals.at(side).products.has(id)
   claim every owner: Side {
     every other: ProductId {
       (owner == side and other == id)
@@ -153,7 +153,7 @@ pub fn Study.line_keys(self) -> List<LineKey> {
 
 fn Study.partner_of_first(self, id: ProductId) -> ProductId? {
   claim every pair in @pairs.all {
-    if pair.products.first == id and @has_product(:second, pair.products.second) {
+    if pair.products.first == id and @hospitals.second.products.has(pair.products.second) {
       result == pair.products.second
     }
   }
@@ -162,10 +162,19 @@ fn Study.partner_of_first(self, id: ProductId) -> ProductId? {
   if @has_product(:second, partner) { partner } else { none }
 }
 
-pub fn Study.lines(self) -> List<Line> { @line_keys().map(key => @line(key)) }
+pub fn Study.lines(self) -> List<Line> {
+  claim never panics
+  claim result.map(line => line.key) == @line_keys()
+
+  @line_keys().map(key => @line(key))
+}
 
 pub fn Study.line(self, key: LineKey) -> Line {
   claim result.key == key
+  claim every side: Side {
+    result.is_stocked_at(side)
+      == (key.at(side) is some(id) and @hospitals.at(side).products.has(id))
+  }
 
   // A line has each hospital's own counts of its own product, and never those of a look-alike.
   claim every side: Side {
@@ -178,6 +187,16 @@ pub fn Study.line(self, key: LineKey) -> Line {
     }
   }
 
+  claim every side: Side {
+    result.demand.at(side).yearly_packs == @hospitals.at(side).yearly_packs
+      and result.demand.at(side).counts.size == @hospitals.at(side).opened.size
+  }
+
+  // What's packed and paid for is the product that the planner chose as the standard.
+  claim result.demand.at(@standard_side(key)).product is some(chosen)
+    and result.name == chosen.name
+    and result.price == chosen.price
+
   demand = both(side => demand_for(@hospitals.at(side), key.at(side)))
   standard = demand.at(@standard_side(key)).product else panic("a line has a product")
   Line { key, name: standard.name, price: standard.price, demand }
@@ -185,6 +204,13 @@ pub fn Study.line(self, key: LineKey) -> Line {
 
 // The hospital whose product is packed on this line.
 pub fn Study.standard_side(self, key: LineKey) -> Side {
+  claim if key.first is none { result == :second } else if key.second is none { result == :first }
+  claim every pair in @pairs.all {
+    if key.first == pair.products.first and key.second == pair.products.second {
+      result == pair.standard
+    }
+  }
+
   first = key.first else return :second
   if key.second is none { return :first }
   @pairs.find(:first, first)?.standard else :first
