@@ -13,7 +13,7 @@ import ./parts { EssentialBadge, StepHeader }
 import ./report { WasteTable, YearTable }
 
 fn download_lists() {
-  Files.download(File([lists_as_csv(session.study, session.lines)], "pack-lists.csv"))
+  Files.download(File([lists_as_csv(session.study)], "pack-lists.csv"))
 }
 
 pub view PackListsStep() {

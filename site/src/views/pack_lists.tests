@@ -28,3 +28,29 @@ test "the download has the same lists" {
     "Added for South,Forceps,1,0.8000,,",
   ]
 }
+
+test "an overridden essential is on the lists and in the download" {
+  tab = open_study(small_study())
+  tab.click("Pair Forceps at North")
+  tab.click("Pair Forceps at South")
+  tab.click("Quantities")
+  tab.click("More Forceps added for North")
+  tab.click("More Forceps added for North")
+
+  // Only North marked its forceps essential, but South's pack can't lose them either.
+  tab.click("Fewer Forceps in the core")
+  expect tab.is_visible("Forceps is essential, so a pack needs at least 1.")
+  tab.click("More Forceps added for South")
+  tab.click("Fewer Forceps in the core")
+
+  tab.click("Pack lists")
+  expect tab.texts(css(".label b")) == ["Swab", "Forceps", "Forceps"]
+  expect tab.texts(css(".quantity")) == ["4×", "2×", "1×"]
+  expect tab.texts(css(".label .essential")) == ["Essential, min. 1", "Essential, min. 1"]
+  tab.click("Download CSV")
+  expect tab.downloads()[0].text().lines()[1..] == [
+    "Shared core,Swab,4,0.1000,,Gauze",
+    "Added for North,Forceps,2,0.8000,1,",
+    "Added for South,Forceps,1,0.8000,1,",
+  ]
+}
