@@ -1,17 +1,46 @@
 // Reads a pack's contents: a row for each product, with its name, quantity and price, and then its
 // required quantity if it's essential.
 import unicode
-import ../rules/hospital { Hospital, Price, Product }
+import ../rules/hospital { Hospital, Price, Product, is_same_name }
 import ../rules/replay { Quantity, max_quantity }
 import ./cells { Problem, Row, read_price, read_quantity, read_rows }
 
 pub data Listed { name: Text, packed: Quantity, price: Price, required: Quantity? }
 pub data Contents { products: List<Listed> = [], problems: List<Problem> = [] }
 
+spec fn has_no_repeats(products: [Listed]) -> Bool {
+  every later in 0..products.size {
+    every earlier in 0..later {
+      not is_same_name(products[earlier].name, products[later].name)
+    }
+  }
+}
+
+// The row's fourth cell, if that's a number.
+spec fn required_in(row: Row) -> Int? {
+  if row.cells.size > 3 { row.cells[3].to_int() } else { none }
+}
+
 pub fn read_contents(text: Str) -> Contents {
+  claim has_no_repeats(result.products)
+
+  // Unless the paste is refused, no required quantity in it is dropped or misread.
+  claim if result.problems.is_empty() and read_rows(text) returns rows {
+    every row in rows {
+      if required_in(row) is some(required) {
+        any listed in result.products {
+          listed.name == row.cells[0] and listed.required == required
+        }
+      }
+    }
+  }
+
   rows = read_rows(text) catch problem { return Contents { problems: [problem] } }
   var contents = Contents {}, names = Set<Text>()
   for at, row in rows {
+    invariant has_no_repeats(contents.products)
+    invariant every earlier in contents.products { names.has(unicode.name_key(earlier.name)) }
+
     if at == 0 and is_header(row) { continue }
     listed = read_listed(row) catch problem {
       contents.problems.push(problem)
@@ -29,10 +58,18 @@ pub fn read_contents(text: Str) -> Contents {
 }
 
 fn is_header(row: Row) -> Bool {
+  claim if result { required_in(row) is none }
+
   row.cells.size >= 3 and row.cells[1..].all(cell => not cell.bytes.any(byte => byte.is_digit()))
 }
 
 fn read_listed(row: Row) -> Listed fails Problem {
+  claim if succeeds {
+    result.name == row.cells[0]
+      and row.cells[1].to_int() == result.packed
+      and result.required == required_in(row)
+  }
+
   (line, cells) = (row.line, row.cells)
   if cells.size < 3 or cells[0].is_empty() or cells[min(4, cells.size)..].any(cell => cell != "") {
     fail Problem {
@@ -58,7 +95,26 @@ fn quantity_in(row: Row, at: Size) -> Quantity fails Problem {
 // A product that's already there keeps its counts and its partner. It also stays essential unless
 // the list says otherwise, so that a new price list can't quietly take that off.
 pub fn merge_into(edit hospital: Hospital, products: [Listed]) {
-  for listed in products {
+  claim if has_no_repeats(products) {
+    every listed in products { is_taken_in(listed, old hospital, hospital) }
+  }
+
+  claim keeps_products(products, old hospital, hospital)
+  claim adds_no_namesake(old hospital, hospital)
+  claim identical(hospital.opened, old hospital.opened)
+
+  for at, listed in products {
+    invariant if has_no_repeats(products) {
+      every done in products[..at] { is_taken_in(done, old hospital, hospital) }
+    }
+
+    invariant keeps_products(products[..at], old hospital, hospital)
+    invariant adds_no_namesake(old hospital, hospital)
+    invariant every id, now in hospital.products {
+      (old hospital.products).get(id) == now
+        or any done in products[..at] { is_same_name(done.name, now.name) }
+    }
+
     product = Product { name: listed.name, price: listed.price, packed: listed.packed }
     if hospital.find_named(listed.name) is some(id) {
       required = listed.required else hospital.products[id].required
@@ -66,5 +122,35 @@ pub fn merge_into(edit hospital: Hospital, products: [Listed]) {
     } else {
       hospital.add_product(Product { ..product, required: listed.required else 0 })
     }
+  }
+}
+
+// A row has become a product, with the row's required quantity, or else the one that it had.
+spec fn is_taken_in(listed: Listed, before: Hospital, after: Hospital) -> Bool {
+  any id, product in after.products {
+    product.name == listed.name
+      and product.price == listed.price
+      and product.packed == listed.packed
+      and product.required == (listed.required else before.products.get(id)?.required else 0)
+  }
+}
+
+// No product is lost or swapped for another, and only its own row can change it.
+spec fn keeps_products(rows: [Listed], before: Hospital, after: Hospital) -> Bool {
+  every id, was in before.products {
+    after.products.get(id) is some(now)
+      and is_same_name(now.name, was.name)
+      and (now == was or any listed in rows { is_same_name(listed.name, was.name) })
+      and (now.required == was.required or any listed in rows {
+        is_same_name(listed.name, was.name) and listed.required == now.required
+      })
+  }
+}
+
+// A product that's already there isn't added again, without its counts or its partner.
+spec fn adds_no_namesake(before: Hospital, after: Hospital) -> Bool {
+  every id, now in after.products {
+    before.products.has(id)
+      or every _, was in before.products { not is_same_name(was.name, now.name) }
   }
 }

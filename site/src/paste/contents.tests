@@ -21,3 +21,16 @@ test "a new price list leaves counts and essentials as they were" {
   expect north.products[2] == Product { name: "forceps", price: 0.90, packed: 3, required: 1 }
   expect north.counts(2) == [0, 1, 0, 0]
 }
+
+test "a pasted required quantity goes to a product that's already listed" {
+  (row, id, required) = each(
+    ("gauze,6,0.20,3", 1, 3),
+    ("Forceps,2,1,2", 2, 2),
+    ("Forceps,2,1,0", 2, 0),
+    ("Forceps,2,1,", 2, 1),
+  )
+
+  var north = small_study().hospitals.first
+  merge_into(edit north, read_contents(row).products)
+  expect north.products.size == 2 and north.products[id].required == required
+}

@@ -41,7 +41,17 @@ pub fn Hospital.new(name: Str, yearly_packs: YearlyPacks) -> Hospital {
   Hospital { name, yearly_packs }
 }
 
+pub spec fn is_same_name(one: Str, other: Str) -> Bool {
+  unicode.name_key(one) == unicode.name_key(other)
+}
+
 pub fn Hospital.find_named(self, name: Str) -> ProductId? {
+  claim if result is some(id) {
+    @products.get(id) is some(product) and is_same_name(product.name, name)
+  } else {
+    every _, product in @products { not is_same_name(product.name, name) }
+  }
+
   wanted = unicode.name_key(name)
   for id, product in @products {
     if unicode.name_key(product.name) == wanted { return id }
@@ -51,6 +61,11 @@ pub fn Hospital.find_named(self, name: Str) -> ProductId? {
 }
 
 pub fn Hospital.add_product(edit self, take product: Product) -> ignorable ProductId {
+  claim not (old @products).has(result) and @products.get(result) == old product
+  claim every other: ProductId {
+    other == result or @products.get(other) == (old @products).get(other)
+  }
+
   id = @next_id
   @next_id += 1
   @products[id] = product
@@ -59,6 +74,16 @@ pub fn Hospital.add_product(edit self, take product: Product) -> ignorable Produ
 
 // Does nothing if the product has been removed meanwhile, as it may be from another tab.
 pub fn Hospital.update_product(edit self, id: ProductId, take product: Product) {
+  claim if (old @products).has(id) {
+    @products.get(id) == old product
+  } else {
+    not @products.has(id)
+  }
+
+  claim every other: ProductId {
+    other == id or @products.get(other) == (old @products).get(other)
+  }
+
   if @products.has(id) { @products[id] = product }
 }
 

@@ -70,6 +70,14 @@ fn draft_of(side: Side, id: ProductId?) -> Draft {
 }
 
 fn Draft.product(self) -> Product fails Mistake {
+  claim if succeeds {
+    if @is_essential {
+      @required == result.required and result.required > 0
+    } else {
+      result.required == 0
+    }
+  }
+
   name = unicode.trim(@name)
   if name.is_empty() { fail Mistake { message: "Give the product a name." } }
   packed = @packed else fail Mistake { message: "Say how many today’s pack holds." }

@@ -1,6 +1,7 @@
 import test_tabs { css, role }
 import ../pages { figures, open_study }
 import ../rules/examples { small_study }
+import ../rules/hospital { Product }
 
 with test_tabs
 
@@ -76,4 +77,35 @@ test "a pasted list is only saved once every row can be read" {
   expect tab.texts(css("dialog tbody td:last-child")) == ["Update", "New"]
   tab.click("Save products")
   expect tab.texts(css(".side-first .packed")) == ["2×", "1×", "8×"]
+}
+
+test "a pasted list makes a listed product essential, at its own hospital and its partner's" {
+  tab = open_study(small_study())
+  tab.click("Paste list for South")
+  tab.paste("Pack list", "Swab,2,0.10,9\nTape,1,0.50,2")
+  tab.click("Save products")
+  tab.click("Pack lists")
+  expect tab.texts(css(".side-core .quantity")) == ["9×"]
+  expect tab.texts(css(".side-second .what b")) == ["Forceps", "Tape"]
+  expect tab.texts(css(".side-second .quantity")) == ["1×", "2×"]
+}
+
+test "an essential keeps its required quantity when it's repriced, and loses it only when unticked" {
+  var study = small_study()
+  study.hospitals.first.update_product(2, Product {
+    name: "Forceps",
+    price: 1,
+    packed: 2,
+    required: 3,
+  })
+
+  tab = open_study(study)
+  tab.click("Edit Forceps at North")
+  tab.type("Price each, in $", "1.50")
+  tab.click("Save")
+  expect tab.texts(css(".essential")) == ["Essential, min. 3"]
+  tab.click("Edit Forceps at North")
+  tab.click("Essential")
+  tab.click("Save")
+  expect tab.count(css(".essential")) == 0
 }
