@@ -1,11 +1,11 @@
 // Replays a hospital's opened packs against today's pack or the new one, and scales up to a year.
 import ./costs { Cost, Dollars, Rates, addition_cost, per_year, stocking_cost }
-import ./hospital { Price }
+import ./hospital { Hospital, OpenedPack, Price, Product, ProductId, YearlyPacks }
 import ./line { Demand, Line }
 import ./plan { PlannedLine }
 import ./replay { Quantity, ReplayedPack, Use, tally }
 import ./sides { Both, Side, both }
-import ./study { Study }
+import ./study { Study, is_demand_of }
 
 // One product in one hospital's pack. `additions` is what it costs in a year to add it locally.
 pub data Item { name: Text, price: Price, packed: Quantity, demand: Demand, additions: Dollars = 0 }
@@ -55,17 +55,24 @@ pub data Forecast {
   items: List<Item>,
   opened: Size,
   sufficient: Size,
-  yearly_packs: Int,
+  yearly_packs: YearlyPacks,
   cost: Cost,
   flow: Flow,
-}
+} where sufficient <= opened
 
 pub fn Forecast.percent_sufficient(self) -> Int {
+  claim if @opened > 0 {
+    result * @opened <= 100 * @sufficient < (result + 1) * @opened
+  }
+
+  claim (result == 100) == (@opened > 0 and @sufficient == @opened)
+
   if @opened == 0 { 0 } else { 100 * @sufficient / @opened }
 }
 
 // Replays the opened pack that's at this position in the hospital's counts.
 pub fn replay_pack(items: [Item], at: Size) -> ReplayedPack {
+  claim result.is_sufficient() == not ran_short(items, at)
   claim result.uses.size == items.size
   claim every index, item in items {
     result.uses[index].packed == item.packed and result.uses[index].used == item.demand.counts[at]
@@ -92,6 +99,11 @@ fn count_sufficient(items: [Item], opened: Size) -> Size {
 }
 
 fn forecast(study: Study, side: Side, take items: List<Item>) -> Forecast {
+  claim identical(result.items, old items)
+  claim result.opened == study.hospitals.at(side).opened.size
+  claim result.yearly_packs == study.hospitals.at(side).yearly_packs
+  claim result.sufficient == range_list(0, result.opened).count(at => not ran_short(old items, at))
+
   var cost = Cost {}, flow = Flow {}
   for item in items {
     cost = cost.plus(item.cost(study.rates))
@@ -107,21 +119,159 @@ fn forecast(study: Study, side: Side, take items: List<Item>) -> Forecast {
 // The forecasts for both hospitals.
 pub data Outcome { hospitals: Both<Forecast> }
 
-pub fn outcome_today(study: Study) -> Outcome {
-  lines = study.lines()
-  Outcome {
-    hospitals: both(
-      side => forecast(study, side, lines.filter_map(line => item_today(line, side)))
-    ),
+// How many of a product an opened pack used. One that nobody counted is taken as all used.
+spec fn used_from(pack: OpenedPack, id: ProductId, product: Product) -> Int {
+  pack.used.get(id) else product.packed
+}
+
+spec fn was_enough_today(hospital: Hospital, pack: OpenedPack) -> Bool {
+  every id, product in hospital.products { used_from(pack, id, product) <= product.packed }
+}
+
+// Every product of the hospital's counts, even one that the new pack holds none of.
+spec fn would_be_enough(study: Study, side: Side, lines: [PlannedLine], pack: OpenedPack) -> Bool {
+  every id, product in study.hospitals.at(side).products {
+    any planned in lines {
+      planned.line.key.at(side) == id
+        and used_from(pack, id, product) <= planned.quantities.packed.at(side)
+    }
   }
 }
 
-pub fn outcome_of(study: Study, lines: [PlannedLine]) -> Outcome {
-  Outcome {
-    hospitals: both(
-      side => forecast(study, side, lines.filter_map(line => item_planned(line, side, study.rates)))
-    ),
+// The forecast replays all of these packs, and finds sufficient just those that were enough.
+spec fn Forecast.judges(self, packs: [OpenedPack], is_enough: fn(OpenedPack) -> Bool) -> Bool {
+  @opened == packs.size
+    and @sufficient == range_list(0, packs.size).count(at => is_enough(packs[at]))
+    and every at, pack in packs { ran_short(@items, at) != is_enough(pack) }
+}
+
+pub fn outcome_today(study: Study) -> Outcome {
+  claim every side: Side {
+    hospital = study.hospitals.at(side)
+    result.hospitals.at(side).judges(hospital.opened, pack => was_enough_today(hospital, pack))
   }
+
+  lines = study.lines()
+  Outcome { hospitals: both(side => forecast(study, side, items_today(study, side, lines))) }
+}
+
+fn items_today(study: Study, side: Side, lines: [Line]) -> List<Item> {
+  proved require study.has_lines(lines)
+  spec hospital = study.hospitals.at(side)
+  claim every at, pack in hospital.opened {
+    ran_short(result, at) != was_enough_today(hospital, pack)
+  }
+
+  claim result.size == lines.count(line => line.key.at(side) is not none)
+  claim every id, product in hospital.products {
+    any item in result {
+      item.name == product.name
+        and item.price == product.price
+        and item.packed == product.packed
+        and item.additions == 0
+        and is_demand_of(item.demand, hospital, id)
+    }
+  }
+
+  lines.filter_map(line => item_today(line, side))
+}
+
+pub fn outcome_of(study: Study, lines: [PlannedLine]) -> Outcome {
+  claim if study.has_lines(lines.map(planned => planned.line)) {
+    every side: Side {
+      result.hospitals.at(side)
+        .judges(study.hospitals.at(side).opened, pack => would_be_enough(study, side, lines, pack))
+    }
+  }
+
+  Outcome { hospitals: both(side => forecast(study, side, items_planned(study, side, lines))) }
+}
+
+fn items_planned(study: Study, side: Side, lines: [PlannedLine]) -> List<Item> {
+  // All that the hospital uses or is sent is replayed, once, at the planned quantity.
+  claim result.size == lines.count(planned => is_replayed(planned, side))
+  claim every planned in lines {
+    if is_replayed(planned, side) {
+      any item in result { is_item_for(item, planned, side) }
+    }
+  }
+
+  claim every item in result {
+    any planned in lines { is_item_for(item, planned, side) }
+  }
+
+  claim if study.has_lines(lines.map(planned => planned.line)) {
+    every at, pack in study.hospitals.at(side).opened {
+      ran_short(result, at) != would_be_enough(study, side, lines, pack)
+    }
+  }
+
+  items = lines.filter_map(line => item_planned(line, side, study.rates))
+  prove if study.has_lines(lines.map(planned => planned.line)) {
+    every at in 0..study.hospitals.at(side).opened.size {
+      ran_short(items, at) == a_line_ran_short(lines, side, at)
+    }
+  }
+
+  prove if study.has_lines(lines.map(planned => planned.line)) {
+    every at, pack in study.hospitals.at(side).opened {
+      a_line_ran_short(lines, side, at) != would_be_enough(study, side, lines, pack)
+    }
+  } by {
+    prove every at, pack in study.hospitals.at(side).opened {
+      a_line_ran_short(lines, side, at) != would_be_enough(study, side, lines, pack)
+    } by {
+      lines_stand_for_products(study, side, lines, at)
+    }
+  }
+
+  items
+}
+
+spec fn a_line_ran_short(lines: [PlannedLine], side: Side, at: Int) -> Bool {
+  any planned in lines {
+    planned.line.demand.at(side).counts.get(at) is some(used)
+      and used > planned.quantities.packed.at(side)
+  }
+}
+
+proof fn lines_stand_for_products(study: Study, side: Side, lines: [PlannedLine], at: Int) {
+  spec hospital = study.hospitals.at(side)
+
+  require study.has_lines(lines.map(planned => planned.line)) and 0 <= at < hospital.opened.size
+
+  claim if a_line_ran_short(lines, side, at) {
+    not would_be_enough(study, side, lines, hospital.opened[at])
+  }
+
+  claim if not a_line_ran_short(lines, side, at) {
+    would_be_enough(study, side, lines, hospital.opened[at])
+  }
+
+  prove every planned in lines {
+    is_demand_of(planned.line.demand.at(side), hospital, planned.line.key.at(side))
+  }
+
+  prove every id, _ in hospital.products {
+    any planned in lines { planned.line.key.at(side) == id }
+  }
+
+  prove every one, a in lines {
+    every other, b in lines {
+      one == other or a.line.key.at(side) is none or a.line.key.at(side) != b.line.key.at(side)
+    }
+  }
+}
+
+spec fn is_replayed(planned: PlannedLine, side: Side) -> Bool {
+  planned.line.demand.at(side).product is not none or planned.quantities.packed.at(side) > 0
+}
+
+spec fn is_item_for(item: Item, planned: PlannedLine, side: Side) -> Bool {
+  item.name == planned.line.name
+    and item.price == planned.line.price
+    and item.packed == planned.quantities.packed.at(side)
+    and item.demand == planned.line.demand.at(side)
 }
 
 pub fn Outcome.cost(self) -> Cost { @hospitals.first.cost.plus(@hospitals.second.cost) }
@@ -131,6 +281,11 @@ pub fn Outcome.flow(self) -> Flow { @hospitals.first.flow.plus(@hospitals.second
 // The share of a year's packs that are sufficient, so a busier hospital weighs more. It's rounded
 // down, so that 100 means every one.
 pub fn Outcome.percent_sufficient(self) -> Int {
+  claim 0 <= result <= 100
+  claim (result == 100) == every side: Side {
+    @hospitals.at(side).opened > 0 and @hospitals.at(side).sufficient == @hospitals.at(side).opened
+  }
+
   (first, second) = (@hospitals.first, @hospitals.second)
   if first.opened == 0 or second.opened == 0 { return 0 }
   sufficient = first.sufficient * first.yearly_packs * second.opened

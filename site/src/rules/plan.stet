@@ -51,6 +51,7 @@ pub fn plan(study: Study) -> List<PlannedLine> {
   }
 
   // Each of the study's lines is planned once, with its own override and the study's rates.
+  claim study.has_lines(result.map(planned => planned.line))
   claim result.size == study.lines().size
   claim every at, line in study.lines() {
     identical(result[at], PlannedLine(line, study.overrides.get(line.key), study.rates))

@@ -162,8 +162,40 @@ fn Study.partner_of_first(self, id: ProductId) -> ProductId? {
   if @has_product(:second, partner) { partner } else { none }
 }
 
+// Each product is on one of these lines, with its own counts, and the lines have no other counts.
+pub spec fn Study.has_lines(self, lines: [Line]) -> Bool {
+  every side: Side {
+    hospital = @hospitals.at(side)
+    (every id, _ in hospital.products {
+      any line in lines { line.key.at(side) == id }
+    })
+      and (every line in lines {
+        is_demand_of(line.demand.at(side), hospital, line.key.at(side))
+      })
+      and every later in 0..lines.size {
+        every earlier in 0..later {
+          lines[later].key.at(side) is none
+            or lines[later].key.at(side) != lines[earlier].key.at(side)
+        }
+      }
+  }
+}
+
+pub spec fn is_demand_of(demand: Demand, hospital: Hospital, key: ProductId?) -> Bool {
+  if demand.counts.size != hospital.opened.size or demand.yearly_packs != hospital.yearly_packs {
+    return false
+  }
+
+  id = key else return demand.product is none and demand.counts.all(used => used == 0)
+  product = hospital.products.get(id) else return false
+  demand.product == product and every at, pack in hospital.opened {
+    demand.counts[at] == (pack.used.get(id) else product.packed)
+  }
+}
+
 pub fn Study.lines(self) -> List<Line> {
   claim never panics
+  claim @has_lines(result)
   claim result.map(line => line.key) == @line_keys()
 
   @line_keys().map(key => @line(key))
