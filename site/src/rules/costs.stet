@@ -16,10 +16,20 @@ Rates is Json
 // Supplies are paid for whether they're packed or fetched, and each ends up used or discarded.
 pub data Cost { used: Dollars = 0, waste: Dollars = 0, trips: Dollars = 0, additions: Dollars = 0 }
 
-pub fn Cost.total(self) -> Dollars { @used + @waste + @trips + @additions }
+pub spec fn cents_in(cost: Cost) -> Int {
+  cost.used.units + cost.waste.units + cost.trips.units + cost.additions.units
+}
+
+pub fn Cost.total(self) -> Dollars {
+  claim result.units == cents_in(self)
+
+  @used + @waste + @trips + @additions
+}
 
 pub fn Cost.plus(self, other: Cost) -> Cost {
-  claim result.total() == @total() + other.total()
+  claim cents_in(result) == cents_in(self) + cents_in(other)
+  claim result.used == @used + other.used and result.waste == @waste + other.waste
+  claim result.trips == @trips + other.trips and result.additions == @additions + other.additions
 
   Cost {
     used: @used + other.used,
@@ -29,9 +39,17 @@ pub fn Cost.plus(self, other: Cost) -> Cost {
   }
 }
 
+// `amount` is the whole number that's nearest to a year's worth of `total`, and a half goes up.
+pub spec fn is_yearly(amount: Int, demand: Demand, total: Int, unit: Int) -> Bool {
+  if demand.counts.is_empty() { return amount == 0 }
+  divisor = demand.counts.size * unit
+  0 - divisor <= 2 * (total * demand.yearly_packs - amount * divisor) < divisor
+}
+
 // Scales a total over the counted packs up to a year, and rounds it to the nearest `unit`.
 pub fn per_year(demand: Demand, total: Int, unit: Int = 1) -> Int {
   require total >= 0 and unit >= 1
+  claim is_yearly(result, demand, total, unit)
 
   if demand.counts.is_empty() { return 0 }
   divisor = demand.counts.size * unit
@@ -48,6 +66,14 @@ pub fn stocking_cost(demand: Demand, price: Price, packed: Quantity, trip: Rate)
   claim 0 <= result.used <= max_cost and 0 <= result.waste <= max_cost
   claim 0 <= result.trips <= max_cost and result.additions == 0
 
+  // Every piece that's used or left over is paid for, and so is each pack that runs out.
+  spec used = demand.counts.sum(count => Int(count))
+  spec left_over = demand.counts.sum(count => max(packed - count, 0))
+  spec ran_out = demand.counts.count(count => count > packed)
+  claim is_yearly(result.used.units, demand, used * price.units, 100)
+  claim is_yearly(result.waste.units, demand, left_over * price.units, 100)
+  claim is_yearly(result.trips.units, demand, ran_out * trip.units, 1)
+
   replayed = tally(packed, demand.counts)
   Cost {
     used: Dollars.units(per_year(demand, replayed.used * price.units, unit: price_units_per_cent)),
@@ -59,6 +85,13 @@ pub fn stocking_cost(demand: Demand, price: Price, packed: Quantity, trip: Rate)
 }
 
 pub fn addition_cost(line: Line, side: Side, quantities: Quantities, rates: Rates) -> Dollars {
+  claim result.units
+    == if quantities.packed.at(side) > quantities.core {
+      rates.addition.units * line.demand.at(side).yearly_packs
+    } else {
+      0
+    }
+
   if quantities.added(side) == 0 { 0 } else { rates.addition * line.demand.at(side).yearly_packs }
 }
 
@@ -67,7 +100,19 @@ pub fn cost_at(line: Line, side: Side, quantities: Quantities, rates: Rates) -> 
   Cost { ..stocking, additions: addition_cost(line, side, quantities, rates) }
 }
 
+// All that one hospital pays for a line in a year, in cents.
+pub spec fn cents_at(line: Line, side: Side, quantities: Quantities, rates: Rates) -> Int {
+  cost = stocking_cost(line.demand.at(side), line.price, quantities.packed.at(side), rates.trip)
+  cost.used.units
+    + cost.waste.units
+    + cost.trips.units
+    + addition_cost(line, side, quantities, rates).units
+}
+
 pub fn yearly_cost(line: Line, quantities: Quantities, rates: Rates) -> Dollars {
+  claim result.units
+    == cents_at(line, :first, quantities, rates) + cents_at(line, :second, quantities, rates)
+
   cost_at(line, :first, quantities, rates).total()
     + cost_at(line, :second, quantities, rates).total()
 }

@@ -1,11 +1,17 @@
 // Replays a hospital's opened packs against today's pack or the new one, and scales up to a year.
-import ./costs { Cost, Dollars, Rates, addition_cost, per_year, stocking_cost }
+import ./costs {
+  Cost, Dollars, Rates, addition_cost, cents_at, cents_in, is_yearly, per_year, stocking_cost,
+  yearly_cost,
+}
 import ./hospital { Hospital, OpenedPack, Price, Product, ProductId, YearlyPacks }
 import ./line { Demand, Line }
-import ./plan { PlannedLine }
+import ./plan { PlannedLine, plan }
 import ./replay { Quantity, ReplayedPack, Use, tally }
 import ./sides { Both, Side, both }
 import ./study { Study, is_demand_of }
+import ./suggest { is_cheapest, may_suggest }
+
+part proofs/forecast
 
 // One product in one hospital's pack. `additions` is what it costs in a year to add it locally.
 pub data Item { name: Text, price: Price, packed: Quantity, demand: Demand, additions: Dollars = 0 }
@@ -26,6 +32,11 @@ pub fn Flow.plus(self, other: Flow) -> Flow {
 }
 
 pub fn Item.flow(self) -> Flow {
+  spec counts = @demand.counts
+  claim is_yearly(result.discarded, @demand, counts.sum(used => max(@packed - used, 0)), 1)
+  claim is_yearly(result.fetched, @demand, counts.sum(used => max(used - @packed, 0)), 1)
+  claim is_yearly(result.trips, @demand, counts.count(used => used > @packed), 1)
+
   replayed = tally(@packed, @demand.counts)
   Flow {
     discarded: per_year(@demand, replayed.discarded),
@@ -103,6 +114,9 @@ fn forecast(study: Study, side: Side, take items: List<Item>) -> Forecast {
   claim result.opened == study.hospitals.at(side).opened.size
   claim result.yearly_packs == study.hospitals.at(side).yearly_packs
   claim result.sufficient == range_list(0, result.opened).count(at => not ran_short(old items, at))
+  claim cents_in(result.cost) == (old items).sum(item => cents_in(item.cost(study.rates)))
+  claim result.cost.waste.units == (old items).sum(item => item.cost(study.rates).waste.units)
+  claim result.flow.trips == (old items).sum(item => item.flow().trips)
 
   var cost = Cost {}, flow = Flow {}
   for item in items {
@@ -184,7 +198,33 @@ pub fn outcome_of(study: Study, lines: [PlannedLine]) -> Outcome {
     }
   }
 
+  // The totals on the page are the lines' yearly costs, which are what the suggestion goes by.
+  claim if study.has_lines(lines.map(planned => planned.line)) {
+    cents_in(result.hospitals.first.cost) + cents_in(result.hospitals.second.cost)
+      == lines.sum(planned => yearly_cost(planned.line, planned.quantities, study.rates).units)
+  }
+
   Outcome { hospitals: both(side => forecast(study, side, items_planned(study, side, lines))) }
+}
+
+// With nothing overridden, the page's yearly cost is the lowest that it could show for these lines,
+// unless a hospital were sent an unpaired product of the other's.
+pub proof fn no_pack_is_cheaper(study: Study, rival: [PlannedLine]) {
+  spec suggested = plan(study)
+
+  require study.overrides.is_empty() and rival.size == suggested.size
+  require every at, planned in rival {
+    identical(planned.line, suggested[at].line) and may_suggest(planned.line, planned.quantities)
+  }
+
+  claim if outcome_of(study, suggested) returns ours and outcome_of(study, rival) returns theirs {
+    cents_in(ours.hospitals.first.cost) + cents_in(ours.hospitals.second.cost)
+      <= cents_in(theirs.hospitals.first.cost) + cents_in(theirs.hospitals.second.cost)
+  }
+
+  prove identical(rival.map(planned => planned.line), suggested.map(planned => planned.line))
+  prove every planned in suggested { is_cheapest(planned.line, planned.quantities, study.rates) }
+  cheaper_lines_make_a_cheaper_pack(suggested, rival, study.rates)
 }
 
 fn items_planned(study: Study, side: Side, lines: [PlannedLine]) -> List<Item> {
@@ -206,7 +246,22 @@ fn items_planned(study: Study, side: Side, lines: [PlannedLine]) -> List<Item> {
     }
   }
 
-  items = lines.filter_map(line => item_planned(line, side, study.rates))
+  claim if study.has_lines(lines.map(planned => planned.line)) {
+    result.sum(item => cents_in(item.cost(study.rates)))
+      == lines.sum(planned => cents_at(planned.line, side, planned.quantities, study.rates))
+  }
+
+  var items = List<Item>()
+  for at, planned in lines {
+    invariant if study.has_lines(lines.map(other => other.line)) {
+      items.sum(item => cents_in(item.cost(study.rates)))
+        == lines[..at].sum(other => cents_at(other.line, side, other.quantities, study.rates))
+    }
+
+    proof item_costs_as_its_line(planned, side, study.rates)
+    if item_planned(planned, side, study.rates) is some(item) { items.push(item) }
+  }
+
   prove if study.has_lines(lines.map(planned => planned.line)) {
     every at in 0..study.hospitals.at(side).opened.size {
       ran_short(items, at) == a_line_ran_short(lines, side, at)
@@ -228,41 +283,6 @@ fn items_planned(study: Study, side: Side, lines: [PlannedLine]) -> List<Item> {
   items
 }
 
-spec fn a_line_ran_short(lines: [PlannedLine], side: Side, at: Int) -> Bool {
-  any planned in lines {
-    planned.line.demand.at(side).counts.get(at) is some(used)
-      and used > planned.quantities.packed.at(side)
-  }
-}
-
-proof fn lines_stand_for_products(study: Study, side: Side, lines: [PlannedLine], at: Int) {
-  spec hospital = study.hospitals.at(side)
-
-  require study.has_lines(lines.map(planned => planned.line)) and 0 <= at < hospital.opened.size
-
-  claim if a_line_ran_short(lines, side, at) {
-    not would_be_enough(study, side, lines, hospital.opened[at])
-  }
-
-  claim if not a_line_ran_short(lines, side, at) {
-    would_be_enough(study, side, lines, hospital.opened[at])
-  }
-
-  prove every planned in lines {
-    is_demand_of(planned.line.demand.at(side), hospital, planned.line.key.at(side))
-  }
-
-  prove every id, _ in hospital.products {
-    any planned in lines { planned.line.key.at(side) == id }
-  }
-
-  prove every one, a in lines {
-    every other, b in lines {
-      one == other or a.line.key.at(side) is none or a.line.key.at(side) != b.line.key.at(side)
-    }
-  }
-}
-
 spec fn is_replayed(planned: PlannedLine, side: Side) -> Bool {
   planned.line.demand.at(side).product is not none or planned.quantities.packed.at(side) > 0
 }
@@ -274,7 +294,11 @@ spec fn is_item_for(item: Item, planned: PlannedLine, side: Side) -> Bool {
     and item.demand == planned.line.demand.at(side)
 }
 
-pub fn Outcome.cost(self) -> Cost { @hospitals.first.cost.plus(@hospitals.second.cost) }
+pub fn Outcome.cost(self) -> Cost {
+  claim cents_in(result) == cents_in(@hospitals.first.cost) + cents_in(@hospitals.second.cost)
+
+  @hospitals.first.cost.plus(@hospitals.second.cost)
+}
 
 pub fn Outcome.flow(self) -> Flow { @hospitals.first.flow.plus(@hospitals.second.flow) }
 

@@ -3,7 +3,7 @@ import ./costs { Rates }
 import ./line { Line, Quantities }
 import ./sides { Side }
 import ./study { Study }
-import ./suggest { suggest }
+import ./suggest { is_cheapest, suggest }
 
 pub type PlannedLine {
   pub readonly line: Line,
@@ -18,6 +18,7 @@ pub fn PlannedLine.new(take line: Line, override: Quantities?, rates: Rates) -> 
   claim identical(result.line, line)
   claim result.suggested == suggest(line, rates) and result.is_overridden == (override is not none)
   claim if override is none { result.quantities == suggest(line, rates) }
+  claim if override is none { is_cheapest(result.line, result.quantities, rates) }
   claim if override is some(wanted) and line.keeps_essentials(wanted) {
     result.quantities == wanted
   }
@@ -55,6 +56,13 @@ pub fn plan(study: Study) -> List<PlannedLine> {
   claim result.size == study.lines().size
   claim every at, line in study.lines() {
     identical(result[at], PlannedLine(line, study.overrides.get(line.key), study.rates))
+  }
+
+  // A line that isn't overridden is as cheap as it can be.
+  claim every planned in result {
+    if not study.overrides.has(planned.line.key) {
+      is_cheapest(planned.line, planned.quantities, study.rates)
+    }
   }
 
   study.lines().map(line => PlannedLine(line, study.overrides.get(line.key), study.rates))

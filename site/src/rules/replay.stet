@@ -53,6 +53,7 @@ pub fn tally(packed: Quantity, counts: [Quantity]) -> Tally {
   claim result.packed == packed * counts.size
   claim result.used == counts.sum(used => Int(used))
   claim result.fetched == counts.sum(used => max(used - packed, 0))
+  claim result.discarded == counts.sum(used => max(packed - used, 0))
   claim result.trips == counts.count(used => used > packed)
   claim result.used <= max_quantity * counts.size
 

@@ -7,10 +7,18 @@ import ./replay { Quantity, tally }
 import ./sides { Side }
 
 // Only the planner may send a hospital a product that it has never had.
-spec fn may_suggest(line: Line, quantities: Quantities) -> Bool {
+pub spec fn may_suggest(line: Line, quantities: Quantities) -> Bool {
   every side: Side {
     quantities.packed.at(side) >= line.required(side)
       and (line.is_stocked_at(side) or quantities.packed.at(side) == 0)
+  }
+}
+
+pub spec fn is_cheapest(line: Line, quantities: Quantities, rates: Rates) -> Bool {
+  every other: Quantities {
+    if may_suggest(line, other) {
+      yearly_cost(line, quantities, rates) <= yearly_cost(line, other, rates)
+    }
   }
 }
 
@@ -18,11 +26,7 @@ spec fn may_suggest(line: Line, quantities: Quantities) -> Bool {
 pub fn suggest(line: Line, rates: Rates) -> Quantities {
   claim line.keeps_essentials(result)
   claim may_suggest(line, result)
-  claim every other: Quantities {
-    if may_suggest(line, other) {
-      yearly_cost(line, result, rates) <= yearly_cost(line, other, rates)
-    }
-  }
+  claim is_cheapest(line, result, rates)
 
   first_costs = stocking_costs(line, :first, rates)
   second_costs = stocking_costs(line, :second, rates)
