@@ -1,6 +1,6 @@
 // Reads usage counts: a row of product names, and then a row for each opened pack.
 import unicode
-import ../rules/hospital { Hospital, OpenedPack, ProductId }
+import ../rules/hospital { Hospital, OpenedPack, ProductId, is_same_name }
 import ../rules/replay { Quantity, max_quantity }
 import ./cells { Problem, Row, read_quantity }
 
@@ -9,14 +9,45 @@ pub type Columns = List<ProductId?>
 
 // A heading has to be a product's whole name. Anything less is for the planner to decide.
 pub fn match_columns(headings: [Text], hospital: Hospital) -> Columns {
+  claim result.size == headings.size
+  claim every at, heading in headings {
+    if result[at] is some(id) {
+      hospital.products.get(id) is some(product) and is_same_name(product.name, heading)
+    } else {
+      every _, product in hospital.products { not is_same_name(product.name, heading) }
+    }
+  }
+
   headings.map(heading => hospital.find_named(heading))
 }
 
 // The packs may only be kept if there are no problems, since to skip a row would skew the rest.
 pub data Counts { packs: List<OpenedPack> = [], problems: List<Problem> = [], blank_cells: Int = 0 }
 
+// The pack has each column's count under that column's product, and nothing else from the row.
+spec fn is_read_from(pack: OpenedPack, row: Row, columns: Columns) -> Bool {
+  row.cells.size >= columns.size
+    and (every id, _ in pack.used { columns.has(id) })
+    and every at, column in columns {
+      if column is some(id) {
+        pack.used.get(id) is some(used)
+          and if row.cells[at].is_empty() { used == 0 } else { row.cells[at].to_int() == used }
+      }
+    }
+}
+
+spec fn has_no_repeats(columns: Columns) -> Bool {
+  every later, column in columns {
+    every earlier in 0..later { column is none or columns[earlier] != column }
+  }
+}
+
 pub fn read_counts(header: Row, rows: [Row], columns: Columns) -> Counts {
   require columns.size == header.cells.size
+  claim if result.problems.is_empty() {
+    result.packs.size == rows.size
+      and every at, row in rows { is_read_from(result.packs[at], row, columns) }
+  }
 
   if column_problem(header, columns) is some(message) {
     return Counts { problems: [Problem { line: header.line, message }] }
@@ -37,6 +68,8 @@ pub fn read_counts(header: Row, rows: [Row], columns: Columns) -> Counts {
 }
 
 fn column_problem(header: Row, columns: Columns) -> Text? {
+  claim if result is none { has_no_repeats(columns) }
+
   if columns.all(column => column is none) {
     return "The first row should name the products. Say which product each column counts."
   }
@@ -53,6 +86,8 @@ fn column_problem(header: Row, columns: Columns) -> Text? {
 const summary_words: List<Text> = ["total", "totals", "sum", "average", "mean"]
 
 fn read_pack(header: Row, row: Row, columns: Columns) -> OpenedPack fails Problem {
+  claim if succeeds and has_no_repeats(columns) { is_read_from(result, row, columns) }
+
   line = row.line
   if row.cells.size < columns.size or row.cells[columns.size..].any(cell => not cell.is_empty()) {
     cells = row.cells.size.with_noun("cell", "cells")
