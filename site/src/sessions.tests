@@ -1,0 +1,242 @@
+// Runs made-up sessions on the page and on the model. The proofs are about the rules' functions,
+// and this is what shows that the page gives them the right values and draws their answers.
+import csv
+import random { Rng }
+import test_tabs { BrowserTab, css }
+import ./model { Key, Match, Mix, Model, Name, Stock }
+import ./pages { figures, open_study }
+import ./rules/examples { small_study }
+import ./rules/override { Part }
+import ./rules/sides { Side }
+
+with test_tabs
+
+type Few = Int where 0 <= it <= 7
+
+// This picks from whatever there is to choose from at the time.
+type Pick = Int where 0 <= it <= 5
+
+data Entered { side: Side, name: Name, dimes: Few, packed: Few, required: Few? }
+
+type Step =
+  | paste_product(Entered)
+  | type_product(Entered)
+  | remove(Side, Pick)
+  | add_counts(Side, Pick, Few)
+  | pair(Pick, Pick)
+  | unpair(Pick)
+  | choose_standard(Pick, Side)
+  | override(Pick, Part, Few)
+  | undo
+
+const hospitals: List<Text> = ["North", "South"]
+
+fn pick<T: Copy + Owned>(choices: [T], at: Pick) -> T? { choices.get(at % max(1, choices.size)) }
+
+fn label(name: Name, side: Side) -> Text { "{name.text()} at {hospitals[Int(side)]}" }
+
+fn enter(edit model: Model, entered: Entered, required: Int?) {
+  (side, name) = (entered.side, entered.name)
+  if not model.names(side).has(name) {
+    counts = List<Int?>.filled(model.opened[Int(side)], none)
+    model.stock.push(Stock { side, name, price: 0, packed: 0, required: 0, counts })
+  }
+
+  for edit stock in model.stock {
+    if stock.side != side or stock.name != name { continue }
+    stock.price = 10 * entered.dimes + 1
+    stock.packed = entered.packed
+    stock.required = required else stock.required
+  }
+}
+
+fn paste_product(tab: BrowserTab, edit model: Model, entered: Entered) {
+  required = entered.required.map(number => "{number}") else ""
+  tab.click("Paste list for {hospitals[Int(entered.side)]}")
+  tab.paste("Pack list", "{entered.name.text()}\t{entered.packed}\t0.{entered.dimes}1\t{required}")
+  tab.click("Save products")
+  enter(edit model, entered, entered.required)
+}
+
+fn type_product(tab: BrowserTab, edit model: Model, entered: Entered) {
+  (side, name, required) = (entered.side, entered.name, entered.required else 0)
+  is_known = model.names(side).has(name)
+  tab.click(
+    if is_known { "Edit {label(name, side)}" } else { "Add product at {hospitals[Int(side)]}" }
+  )
+  tab.type("Name", name.text())
+  tab.type("In today’s pack", "{entered.packed}")
+  tab.type("Price each, in $", "0.{entered.dimes}1")
+  if tab.is_checked("Essential") != (required > 0) { tab.click("Essential") }
+  if required > 0 { tab.type("Required quantity", "{required}") }
+  tab.click("Save")
+  enter(edit model, entered, required)
+}
+
+// Adds one opened pack, in which only this product was counted.
+fn add_counts(tab: BrowserTab, edit model: Model, side: Side, name: Name, used: Int) {
+  tab.click("Usage")
+  tab.click("Paste counts for {hospitals[Int(side)]}")
+  tab.paste("Counts", "{name.text()}\n{used}")
+  tab.click("Add to the {model.opened[Int(side)]}")
+  model.opened[Int(side)] += 1
+  for edit stock in model.stock {
+    if stock.side == side {
+      stock.counts.push(if stock.name == name { used } else { none })
+    }
+  }
+}
+
+fn override(tab: BrowserTab, edit model: Model, key: Key, part: Part, amount: Int) {
+  was = model.mix(key)
+  (column, wanted) = match part {
+    :core => ("core", Mix { ..was, core: amount })
+    :addition(:first) => ("first", Mix { ..was, north: amount })
+    :addition(:second) => ("second", Mix { ..was, south: amount })
+  }
+
+  if wanted == was { return }
+  row = 1 + (model.keys().find(key) else panic("the line is the model's"))
+  tab.click("Quantities")
+  tab.type(css(".lines tbody tr:nth-child({row}) .side-{column} input"), "{amount}")
+  tab.press("enter")
+  if not model.allows(key, wanted) { return }
+  model.overrides[key] = wanted
+  if wanted == model.suggested(key) { model.overrides.retain((other, _) => other != key) }
+}
+
+// A step that has nothing to pick from does nothing.
+fn take_step(tab: BrowserTab, edit model: Model, step: Step) {
+  match step {
+    :paste_product(entered) => paste_product(tab, edit model, entered)
+    :type_product(entered) => type_product(tab, edit model, entered)
+    :remove(side, at) => {
+      name = pick(model.names(side), at) else return
+      tab.click("Edit {label(name, side)}")
+      tab.click("Remove")
+      model.stock.retain(stock => stock.side != side or stock.name != name)
+      model.matches.retain(pair => pair.name_at(side) != name)
+    }
+    :add_counts(side, at, used) => {
+      name = pick(model.names(side), at) else return
+      add_counts(tab, edit model, side, name, used)
+    }
+    :pair(first, second) => {
+      north = pick(model.unmatched(:first), first) else return
+      south = pick(model.unmatched(:second), second) else return
+      tab.click("Pair {label(north, :first)}")
+      tab.click("Pair {label(south, :second)}")
+      is_cheaper = model.standard((none, south)).price < model.standard((north, none)).price
+      model.matches.push(Match {
+        north,
+        south,
+        standard: if is_cheaper { :second } else { :first },
+      })
+    }
+    :unpair(at) => {
+      pair = pick(model.matches, at) else return
+      tab.click("Unpair {pair.north.text()}")
+      model.matches.retain(other => other != pair)
+    }
+    :choose_standard(at, side) => {
+      pair = pick(model.matches, at) else return
+      tab.click("Make {label(pair.name_at(side), side)} the standard")
+      for edit other in model.matches {
+        if other == pair { other.standard = side }
+      }
+    }
+    :override(at, part, amount) => {
+      key = pick(model.keys(), at) else return
+      override(tab, edit model, key, part, amount)
+    }
+    :undo => tab.click("Undo")
+  }
+}
+
+fn expect_same_lists(tab: BrowserTab, model: Model) {
+  var rows = List<List<Text>>()
+  for at, list in ["Shared core", "Added for North", "Added for South"] {
+    for key in model.keys() {
+      mix = model.mix(key)
+      quantity = [mix.core, mix.north, mix.south][at]
+      if quantity > 0 {
+        rows.push([list, model.standard(key).name.text(), "{quantity}"])
+      }
+    }
+  }
+
+  tab.click("Pack lists")
+  expect tab.texts(css(".label .what b")) == rows.map(row => row[1])
+  expect tab.texts(css(".label .quantity")) == rows.map(row => "{row[2]}×")
+  tab.click("Download CSV")
+  expect csv.rows(tab.downloads()[0].text(), ',')[1..].map(row => row[..3].list()) == rows
+}
+
+fn run_session(steps: [Step]) {
+  tab = open_study(small_study())
+  var model = Model(), history = List<Model>()
+  for step in steps {
+    if step == :undo and history.is_empty() { continue }
+    before = copy model
+    take_step(tab, edit model, step)
+    keys = model.keys()
+    model.overrides.retain((key, _) => keys.has(key))
+    if step == :undo {
+      model = history.pop() else panic("there's a step to undo")
+    } else if model != before {
+      history.push(before)
+    }
+
+    // A notice can cover the next button, so the planner puts it away.
+    if tab.is_visible("Dismiss") { tab.click("Dismiss") }
+    tab.click("Contents")
+    expect tab.texts(css(".pair b"))
+      == model.matches.flat_map(pair => [pair.north.text(), pair.south.text()])
+    expect figures(tab) == model.figures()
+  }
+
+  tab.reload()
+  expect_same_lists(tab, model)
+}
+
+fn draw_side(edit rng: Rng) -> Side {
+  if rng.chance(0.5) { :first } else { :second }
+}
+
+fn draw_entered(edit rng: Rng) -> Entered {
+  Entered {
+    side: draw_side(edit rng),
+    name: Name.all[rng.below(Name.all.size)],
+    dimes: rng.below(8),
+    packed: rng.below(8),
+    required: if rng.chance(0.7) { rng.below(8) } else { none },
+  }
+}
+
+// One step of each kind, in any order.
+fn draw_round(edit rng: Rng) -> List<Step> {
+  part: Part = if rng.chance(0.5) { :core } else { :addition(draw_side(edit rng)) }
+  var steps: List<Step> = [
+    :paste_product(draw_entered(edit rng)),
+    :type_product(draw_entered(edit rng)),
+    :remove(draw_side(edit rng), rng.below(6)),
+    :add_counts(draw_side(edit rng), rng.below(6), rng.below(8)),
+    :pair(rng.below(6), rng.below(6)),
+    :unpair(rng.below(6)),
+    :choose_standard(rng.below(6), draw_side(edit rng)),
+    :override(rng.below(6), part, rng.below(8)),
+    :undo,
+  ]
+
+  rng.shuffle(edit steps)
+  steps
+}
+
+// A paste's preview needs a real browser, which takes seconds for a session. So there are only a
+// few, from fixed seeds.
+test "in a mixed session, the pairs, figures and lists are the model's" {
+  set_time_limit(5m)
+  var rng = random.new(each(1..=6)), steps = List<Step>()
+  for _ in 0..3 { steps.extend(draw_round(edit rng)) }
+  run_session(steps)
+}
