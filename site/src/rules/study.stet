@@ -29,7 +29,7 @@ pub fn Study.has_product(self, side: Side, id: ProductId) -> Bool {
   @hospitals.at(side).products.has(id)
 }
 
-// Returns none for anything that the page couldn't have saved.
+// Returns none for text that isn't a study, or for a pair that names a missing product.
 pub fn read_study(text: Str) -> Study? {
   // Opening a study changes nothing in it.
   claim if result is some(opened) {
