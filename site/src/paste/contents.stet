@@ -38,6 +38,7 @@ pub fn read_contents(text: Str) -> Contents {
   rows = read_rows(text) catch problem { return Contents { problems: [problem] } }
   var contents = Contents {}, names = Set<Text>()
   for at, row in rows {
+    // No name gets in twice, because `names` has all those that got in.
     invariant has_no_repeats(contents.products)
     invariant every earlier in contents.products { names.has(unicode.name_key(earlier.name)) }
 

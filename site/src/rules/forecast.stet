@@ -223,6 +223,8 @@ pub proof fn no_pack_is_cheaper(study: Study, rival: [PlannedLine]) {
   }
 
   prove identical(rival.map(planned => planned.line), suggested.map(planned => planned.line))
+
+  // Each line is the cheapest by itself, and a pack costs the sum of its lines.
   prove every planned in suggested { is_cheapest(planned.line, planned.quantities, study.rates) }
   cheaper_lines_make_a_cheaper_pack(suggested, rival, study.rates)
 }
@@ -262,6 +264,7 @@ fn items_planned(study: Study, side: Side, lines: [PlannedLine]) -> List<Item> {
     if item_planned(planned, side, study.rates) is some(item) { items.push(item) }
   }
 
+  // The items stand for the lines, and the lines stand for the hospital's products.
   prove if study.has_lines(lines.map(planned => planned.line)) {
     every at in 0..study.hospitals.at(side).opened.size {
       ran_short(items, at) == a_line_ran_short(lines, side, at)

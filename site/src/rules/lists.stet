@@ -92,6 +92,7 @@ pub fn lists_as_csv(study: Study) -> Text {
   rows = sheet_rows(study)
   var sheet = csv.Writer.for_people(',')
   for at, row in rows {
+    // The text so far is the rows so far.
     invariant csv.is_written_table(sheet.pending_text(), rows[..at], ',', true)
 
     spec before = sheet.pending_text()

@@ -137,14 +137,7 @@ pub fn Study.line_keys(self) -> List<LineKey> {
     keys.push(Both { first: id, second: @partner_of_first(id) })
   }
 
-  prove every id, _ in @hospitals.first.products {
-    keys.any(key => key.first == id and key.second == @partner_of_first(id))
-  }
-
-  spec firsts = keys
   for id, _ in @hospitals.second.products {
-    invariant firsts.is_prefix_of(keys)
-
     if not keys.any(key => key.second == id) { keys.push(Both { first: none, second: id }) }
   }
 

@@ -34,6 +34,7 @@ pub fn suggest(line: Line, rates: Rates) -> Quantities {
   var best = Quantities.sharing(line.required(:first), line.required(:second))
   var lowest = yearly_cost(line, best, rates)
   for first in line.required(:first)..first_costs.size {
+    // The best so far is allowed, and none that was tried is cheaper.
     invariant may_suggest(line, best) and lowest == yearly_cost(line, best, rates)
     invariant every a in line.required(:first)..first {
       every b in line.required(:second)..second_costs.size { lowest <= cost_of(line, a, b, rates) }

@@ -33,16 +33,6 @@ proof fn lines_stand_for_products(study: Study, side: Side, lines: [PlannedLine]
   prove every planned in lines {
     is_demand_of(planned.line.demand.at(side), hospital, planned.line.key.at(side))
   }
-
-  prove every id, _ in hospital.products {
-    any planned in lines { planned.line.key.at(side) == id }
-  }
-
-  prove every one, a in lines {
-    every other, b in lines {
-      one == other or a.line.key.at(side) is none or a.line.key.at(side) != b.line.key.at(side)
-    }
-  }
 }
 
 proof fn cheaper_lines_make_a_cheaper_pack(
