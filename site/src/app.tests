@@ -1,3 +1,4 @@
+import json
 import test_tabs { BrowserTab, css, open_blank_tab, open_tab }
 import ./pages { figures, open_study }
 import ./rules/examples { small_study }
@@ -44,6 +45,9 @@ test "a slider's drag is undone in one step" {
   }
 
   tab.pointer_up()
+  var dragged = small_study()
+  dragged.rates.trip = 10.00
+  expect tab.stored(:local, "study") == json.encode(dragged)
   tab.click("More Swab in the core")
   tab.press("ctrl+z")
   expect tab.value("A trip to the shelf") == "10.00" and tab.is_disabled("No overrides")
