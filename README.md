@@ -34,17 +34,66 @@ These are guesses, which the owner may want to change. The first two matter most
 
 ## The rules, and how they're checked
 
-The rules are in site/src/rules, which has no vars or views.
+The rules are in site/src/rules and site/src/paste, which have no vars or views. What any handler may do is claimed in site/src/app.stet.
 
-| Rule | Proved | Only tested |
-|-|-|-|
-| Essentials never fall below their required quantity | Every plan gives each hospital at least what it requires of each product, whatever is paired or overridden. An override is refused just when it would break that, or leave the range 0 to 99. | That a pair's stricter requirement reaches the other hospital too. |
-| Products are equivalent only when the planner says so | Two products share a line only if they're in the list of pairs. No product has two partners or is left off the lines. A line replays each hospital's own counts. | That only the Pair buttons add to that list, apart from loading a study. That every pair does share a line, and no product is on two. |
-| Packed plus fetched equals used plus discarded | It holds for every replayed use, and for each product's total over the counted packs. Nothing is both fetched and discarded. | Scaling those totals to a year. |
-| A pack is sufficient only when nothing was fetched | A replayed pack is sufficient exactly when no product ran out, and a hospital's count of sufficient packs is the count of those. | Choosing the products to replay, and the percentages. |
-| The suggestion is the cheapest | No other core and additions for a line cost less, among those that keep its essentials and send no hospital an unpaired product of the other's. | The cost formula that "cheapest" goes by. |
+### Essentials never fall below their required quantity
 
-Reading pasted text, saving, undo, the CSV and all that's drawn are only tested. The page tests read the figures, tables and charts back against a small study that was worked out by hand. The example's headline figures were checked against a separate calculation. Printing has only been looked at.
+Proved, from the way in to the packers' file:
+
+- A required quantity in an accepted paste is read, and is saved on its product, whether that's new or already listed. A row without one leaves the old one. A product that's ticked as essential in the form gets the number that was typed.
+- Every plan gives each hospital at least what it requires of each product, whatever is paired or overridden. A pair gets the stricter of its two requirements at both hospitals.
+- An override is refused just when it would break that, or leave the range 0 to 99. It can't change what's required.
+- The core list and a hospital's additions together hold all that it requires.
+- So do the rows in the CSV's text. It has a row for each entry of the three lists, with the right list, product and quantity, and no others but the headings.
+
+Only tested: splitting pasted text into cells, that the dialogs save what was read, drawing the lists, the download, and the CSV's other three columns.
+
+The lists name a product only by its name. If both hospitals have one of the same name and they aren't paired, those are two rows that look alike.
+
+### Products are equivalent only when the planner says so
+
+Proved:
+
+- Outside session.stet, no handler can add a pair, except through the one function behind the Pair buttons, or by undo, redo or replacing the whole study. So no paste or edit can. Only the toolbar replaces the study, and reading a file adds nothing to it.
+- Pairing adds just the two products that it's given, if both are free. Unpairing or removing a product takes away just its own pair.
+- Two products share a line exactly when they're paired. Each product is on exactly one line, with its hospital's own counts. The line is packed and priced as the chosen standard.
+
+Only tested: that the Pair buttons hand over the two products that were pressed, and only then. That the toolbar, undo, redo and a reload bring back the right study. That dragging a rate's slider changes nothing else. The example comes with its own pairs.
+
+### Packed plus fetched equals used plus discarded
+
+Proved: it holds for every replayed use, and for each product's total over the counted packs. Nothing is both fetched and discarded. A product's yearly discards, fetches and trips are those totals scaled up, each to the nearest whole number, so the yearly figures can be out of balance by that rounding.
+
+Only tested: adding up the products' yearly discards and fetches, and the two hospitals' trips.
+
+### A pack is sufficient only when nothing was fetched
+
+Proved:
+
+- An accepted paste of counts gives a pack for each row, with each count under its column's product.
+- An opened pack counts as sufficient exactly when none of its hospital's products ran out. That goes by the hospital's own counts and the planned quantities, and includes a product that the new pack holds none of. The same holds for today's pack.
+- A hospital's percentage is its share of those, rounded down. The percentage for both is 100 only when every pack was sufficient.
+
+Only tested: splitting the pasted text into cells, that the dialog saves the counts, and how the two hospitals are weighted in the percentage for both.
+
+### The suggestion is the cheapest
+
+Proved:
+
+- A line's yearly cost is the supplies that are used or discarded, the trips and the fees for additions, each to the nearest cent.
+- No other core and additions for a line cost less, among those that keep its essentials and send no hospital an unpaired product of the other's. A line that isn't overridden is planned that way.
+- The new pack's yearly cost is the sum of those same costs. So with nothing overridden, no other such quantities would give a lower total.
+
+Only tested: reading prices, today's cost (which uses the same proved formula for each product), how the total is split into waste and the rest, and rounding it to dollars.
+
+### Where the proofs stop
+
+- They're about what the functions return. That the views call them with the open study, and all that's drawn, is only tested. Printing has only been looked at.
+- Most say nothing of a call that panics. An index or a sum that the compiler can't prove safe is checked at run time, and a handler that fails such a check is undone.
+- The claims about handlers rely on Stet's model of a page, which is experimental.
+- A file or a saved study is checked at run time, as it's read. It's refused if a number is out of range, a product has two partners, or a pair names a missing product. Repeated names in a file that was edited by hand aren't refused.
+
+The page tests read the figures, tables and charts back against a small study that was worked out by hand. Six mixed sessions of pasting, typing, pairing, overriding and undoing run on the page and on a plain model that shares no code with the rules, and the two have to agree (site/src/sessions.tests). The example's headline figures were checked against a separate calculation.
 
 With 30 products and 2,000 counted packs at each hospital, an override took about half a second to show. With 200 packs it took about 0.15 s.
 
