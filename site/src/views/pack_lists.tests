@@ -1,5 +1,5 @@
 import test_tabs { css }
-import ../pages { open_study }
+import ../pages { column, open_study }
 import ../rules/examples { small_study }
 
 with test_tabs
@@ -53,4 +53,27 @@ test "an overridden essential is on the lists and in the download" {
     "Added for North,Forceps,2,0.8000,1,",
     "Added for South,Forceps,1,0.8000,1,",
   ]
+}
+
+test "when two products of one name are paired, the lists say whose is the standard" {
+  tab = open_study(small_study())
+  tab.click("Pair Forceps at North")
+  tab.click("Pair Forceps at South")
+  hospital = each("North", "South")
+  tab.click("Make Forceps at {hospital} the standard")
+  tab.click("Pack lists")
+  expect tab.texts(css(".label b")) == ["Swab", "Forceps (from {hospital})"]
+}
+
+test "two unpaired products of one name can be told apart in one pack" {
+  tab = open_study(small_study())
+  tab.click("Quantities")
+  tab.click("More Forceps at North added for South")
+  forceps: List<Text> = ["Forceps (from North)", "Forceps (from South)"]
+  expect tab.texts(css(".line-name b"))[1..3] == forceps
+  tab.click("Replay")
+  tab.click("South")
+  expect column(tab, ".panel.new", 1)[1..3] == forceps
+  tab.click("Pack lists")
+  expect tab.texts(css(".label.side-second b")) == forceps
 }
