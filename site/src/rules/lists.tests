@@ -1,5 +1,6 @@
-import ./examples { quantities, small_study }
+import ./examples { hospital_of, quantities, small_study }
 import ./hospital { Product }
+import ./sides { Both, both }
 
 fn read_back(study: Study) -> List<List<Text>> {
   csv.rows(lists_as_csv(study), ',')[1..].map(row => row.map(cell => csv.unescape_formula(cell)))
@@ -31,3 +32,54 @@ test "an awkward name keeps to its own cell, and doesn't run as a formula" {
 }
 
 expect read_back(Study.blank()).is_empty()
+
+// Every product that a packer could take these words for. She goes by the product's name, in any
+// case, and by the hospital's if it's given.
+fn products_meant(words: Str, study: Study) -> List<(Side, ProductId?)> {
+  var meant = List<(Side, ProductId?)>()
+  for side in Side.all {
+    if words.contains(study.hospitals.at(side.other()).name) { continue }
+    for id, product in study.hospitals.at(side).products {
+      if words.lower_ascii().contains(product.name.lower_ascii()) { meant.push((side, id)) }
+    }
+  }
+
+  meant
+}
+
+type Slot = Int where 1 <= it <= 3
+
+test "whatever is paired, each name on a list can only mean the product that was chosen" (
+  pairs: List<(Both<Slot>, Side)>,
+) {
+  var study = Study {
+    hospitals: both(side => {
+      names = if side == :first { ["Gauze", "Tape", "Bowl"] } else { ["TAPE", "Swab", "Gauze"] }
+      hospital_of(side.name, 1, names.map(name => Product { name, price: 1, packed: 1 }), [])
+    }),
+  }
+
+  for (slots, standard) in pairs {
+    products = Both<ProductId> { first: slots.first, second: slots.second }
+    study.pair(products)
+    study.pairs.choose_standard(products, standard)
+  }
+
+  keys = study.line_keys()
+  for key in keys {
+    side = study.standard_side(key)
+    chosen = [(side, key.at(side))]
+
+    for other in keys {
+      study.overrides[other] = quantities(if other == key { 1 } else { 0 }, 0, 0)
+    }
+
+    expect products_meant(read_back(study)[0][1], study) == chosen
+
+    for other in keys {
+      study.overrides[other] = quantities(if other == key { 0 } else { 1 }, 0, 0)
+    }
+
+    expect products_meant(shelf_only(plan(study), side)[0], study) == chosen
+  }
+}
