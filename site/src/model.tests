@@ -93,6 +93,12 @@ pub fn Model.standard(self, key: Key) -> Stock {
   @own(key, side) else @own(key, :second) else panic("a line has a product")
 }
 
+pub fn Model.title(self, key: Key) -> Text {
+  stock = @standard(key)
+  if @stock.count(other => other.name == stock.name) == 1 { return stock.name.text() }
+  "{stock.name.text()} (from {if stock.side == :first { "North" } else { "South" }})"
+}
+
 fn Model.required(self, key: Key, side: Side) -> Int {
   if @own(key, side) is none { return 0 }
   max(@own(key, :first)?.required else 0, @own(key, :second)?.required else 0)

@@ -159,9 +159,7 @@ fn expect_same_lists(tab: BrowserTab, model: Model) {
     for key in model.keys() {
       mix = model.mix(key)
       quantity = [mix.core, mix.north, mix.south][at]
-      if quantity > 0 {
-        rows.push([list, model.standard(key).name.text(), "{quantity}"])
-      }
+      if quantity > 0 { rows.push([list, model.title(key), "{quantity}"]) }
     }
   }
 

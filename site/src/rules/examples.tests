@@ -17,7 +17,13 @@ pub fn demand(
 pub fn no_demand() -> Demand { Demand { product: none, counts: [0, 0], yearly_packs: 100 } }
 
 pub fn line_of(price: Price, first: Demand, second: Demand) -> Line {
-  Line { key: Both { first: 1, second: 2 }, name: "Gauze", price, demand: Both { first, second } }
+  Line {
+    key: Both { first: 1, second: 2 },
+    name: "Gauze",
+    title: "Gauze",
+    price,
+    demand: Both { first, second },
+  }
 }
 
 pub fn quantities(core: Quantity, add_first: Quantity, add_second: Quantity) -> Quantities {

@@ -58,7 +58,7 @@ pub fn item_planned(planned: PlannedLine, side: Side, rates: Rates) -> Item? {
   packed = planned.quantities.packed.at(side)
   if packed == 0 and not line.is_stocked_at(side) { return none }
   additions = addition_cost(line, side, planned.quantities, rates)
-  Item { name: line.name, price: line.price, packed, demand: line.demand.at(side), additions }
+  Item { name: line.title, price: line.price, packed, demand: line.demand.at(side), additions }
 }
 
 // `sufficient` is how many of the `opened` packs needed nothing fetched. The rest are for a year.
@@ -291,7 +291,7 @@ spec fn is_replayed(planned: PlannedLine, side: Side) -> Bool {
 }
 
 spec fn is_item_for(item: Item, planned: PlannedLine, side: Side) -> Bool {
-  item.name == planned.line.name
+  item.name == planned.line.title
     and item.price == planned.line.price
     and item.packed == planned.quantities.packed.at(side)
     and item.demand == planned.line.demand.at(side)

@@ -35,7 +35,7 @@ test "a pack isn't sufficient if it used a product that the new pack holds none 
   study.overrides[study.line_keys()[2]] = quantities(0, 0, 0)
   south = outcome_of(study, plan(study)).hospitals.second
   expect south.items.map(item => (item.name, item.packed))
-    == [("Swab", 4), ("Forceps", 0), ("Tape", 0)]
+    == [("Swab", 4), ("Forceps (from South)", 0), ("Tape", 0)]
   expect south.sufficient == 0 and south.flow.fetched == 500
 }
 

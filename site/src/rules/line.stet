@@ -11,8 +11,9 @@ pub type LineKey = Both<ProductId?>
 pub data Demand { product: Product?, counts: List<Quantity>, yearly_packs: YearlyPacks }
   where counts.size <= max_opened_packs
 
-// `name` and `price` are those of the product that will be packed.
-pub data Line { key: LineKey, name: Text, price: Price, demand: Both<Demand> }
+// `name` and `price` are those of the product that will be packed. `title` is what a list calls it,
+// which says whose it is if both hospitals have a product of that name.
+pub data Line { key: LineKey, name: Text, title: Text, price: Price, demand: Both<Demand> }
 
 pub fn Line.is_stocked_at(self, side: Side) -> Bool {
   claim if side == :first { result == (@demand.first.product is not none) }

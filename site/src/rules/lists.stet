@@ -59,14 +59,14 @@ pub proof fn lists_hold_the_essentials(study: Study, side: Side, id: ProductId) 
 pub fn shelf_only(lines: [PlannedLine], side: Side) -> List<Text> {
   claim every planned in lines {
     if planned.line.is_stocked_at(side) and planned.quantities.packed.at(side) == 0 {
-      result.has(planned.line.name)
+      result.has(planned.line.title)
     }
   }
 
   stocked = lines.filter(planned => planned.line.is_stocked_at(side))
   stocked
     .filter(planned => planned.quantities.packed.at(side) == 0)
-    .map(planned => planned.line.name)
+    .map(planned => planned.line.title)
 }
 
 // The name of the paired product that gives way to this line's, unless that's the same name.
@@ -116,7 +116,7 @@ fn sheet_rows(study: Study) -> List<List<Text>> {
   claim every side: Side {
     every id, product in study.hospitals.at(side).products {
       any planned in plan(study) {
-        (name, core) = (planned.line.name, planned.quantities.core)
+        (name, core) = (planned.line.title, planned.quantities.core)
         added = planned.quantities.packed.at(side) - core
         planned.line.key.at(side) == id
           and core + added >= product.required
@@ -143,7 +143,7 @@ fn sheet_rows(study: Study) -> List<List<Text>> {
   rows.append(rows_for(study, lines, :addition(:first)))
   rows.append(rows_for(study, lines, :addition(:second)))
   prove every planned in lines {
-    asks_for(rows, "Shared core", planned.line.name, planned.quantities.core)
+    asks_for(rows, "Shared core", planned.line.title, planned.quantities.core)
   }
 
   prove every side: Side {
@@ -151,7 +151,7 @@ fn sheet_rows(study: Study) -> List<List<Text>> {
       asks_for(
         rows,
         "Added for {study.hospitals.at(side).name}",
-        planned.line.name,
+        planned.line.title,
         planned.quantities.packed.at(side) - planned.quantities.core,
       )
     }
@@ -162,14 +162,14 @@ fn sheet_rows(study: Study) -> List<List<Text>> {
 
 fn rows_for(study: Study, lines: [PlannedLine], part: Part) -> List<List<Text>> {
   claim every planned in lines {
-    asks_for(result, title_of(part, study), planned.line.name, amount_in(planned.quantities, part))
+    asks_for(result, title_of(part, study), planned.line.title, amount_in(planned.quantities, part))
   }
 
   claim result.size == pack_list(lines, part).size
   claim every row in result { row.size == 6 }
   claim every at, entry in pack_list(lines, part) {
     result[at][0] == title_of(part, study)
-      and result[at][1] == entry.line.name
+      and result[at][1] == entry.line.title
       and result[at][2] == signed_decimal(entry.quantity)
   }
 
@@ -178,7 +178,7 @@ fn rows_for(study: Study, lines: [PlannedLine], part: Part) -> List<List<Text>> 
     required = if line.most_required() > 0 { "{line.most_required()}" } else { "" }
     [
       title_of(part, study),
-      line.name,
+      line.title,
       "{entry.quantity}",
       "{line.price}",
       required,

@@ -1,7 +1,7 @@
 // All that the planner has entered and decided. Everything else on the page is worked out from it.
 import json { Json }
 import ./costs { Rates }
-import ./hospital { Hospital, ProductId }
+import ./hospital { Hospital, ProductId, is_same_name }
 import ./line { Demand, Line, LineKey, Quantities }
 import ./pairs { Pair, Pairs }
 import ./replay { Quantity }
@@ -222,9 +222,21 @@ pub fn Study.line(self, key: LineKey) -> Line {
     and result.name == chosen.name
     and result.price == chosen.price
 
+  // The lists give that product's name, and give it alone only if it can't mean the other's.
+  spec chosen_side = @standard_side(key)
+  claim result.title == "{result.name} (from {@hospitals.at(chosen_side).name})"
+    or (result.title == result.name
+      and every _, other in @hospitals.at(chosen_side.other()).products {
+        not is_same_name(other.name, result.name)
+      })
+
   demand = both(side => demand_for(@hospitals.at(side), key.at(side)))
-  standard = demand.at(@standard_side(key)).product else panic("a line has a product")
-  Line { key, name: standard.name, price: standard.price, demand }
+  owner = @standard_side(key)
+  standard = demand.at(owner).product else panic("a line has a product")
+  name = standard.name
+  has_namesake = @hospitals.at(owner.other()).find_named(name) is not none
+  title = if has_namesake { "{name} (from {@hospitals.at(owner).name})" } else { name }
+  Line { key, name, title, price: standard.price, demand }
 }
 
 // The hospital whose product is packed on this line.

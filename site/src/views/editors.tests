@@ -86,7 +86,7 @@ test "a pasted list makes a listed product essential, at its own hospital and it
   tab.click("Save products")
   tab.click("Pack lists")
   expect tab.texts(css(".side-core .quantity")) == ["9×"]
-  expect tab.texts(css(".side-second .what b")) == ["Forceps", "Tape"]
+  expect tab.texts(css(".side-second .what b")) == ["Forceps (from South)", "Tape"]
   expect tab.texts(css(".side-second .quantity")) == ["1×", "2×"]
 }
 

@@ -25,7 +25,7 @@ fn line_rows() -> List<LineRow> {
   List.filled_by(session.lines.size, at => {
     planned = session.lines[at]
     cost = yearly_cost(planned.line, planned.quantities, session.study.rates)
-    LineRow { id: line_id(planned.line), at, name: planned.line.name, cost }
+    LineRow { id: line_id(planned.line), at, name: planned.line.title, cost }
   })
 }
 
@@ -71,7 +71,7 @@ view LineName(planned: PlannedLine, on.explain) {
       data-tip="See every quantity replayed"
       on.click={on.explain()}
     >
-      <b>{line.name}</b>
+      <b>{line.title}</b>
     </button>
     <span class="muted">"${price_digits(line.price)}"</span>
     <EssentialBadge required={line.most_required()}/>

@@ -74,7 +74,7 @@ view Listed(entry: Entry) {
   <li>
     <span class="quantity">"{entry.quantity}×"</span>
     <span class="what">
-      <b>{entry.line.name}</b>
+      <b>{entry.line.title}</b>
       if replaced_by(entry.line) is some(name) { <small class="muted">"replaces {name}"</small> }
     </span>
     <EssentialBadge required={entry.line.most_required()}/>

@@ -10,7 +10,8 @@ test "the lists have the core, the additions and what stays on the shelf, with o
   tab.type("Swab added for South", "2")
   tab.click("Pack lists")
   expect tab.texts(css(".label h3")) == ["Shared core", "Added for North", "Added for South"]
-  expect tab.texts(css(".label b")) == ["Swab", "Forceps", "Swab", "Forceps"]
+  expect tab.texts(css(".label b"))
+    == ["Swab", "Forceps (from North)", "Swab", "Forceps (from South)"]
   expect tab.texts(css(".quantity")) == ["4×", "1×", "2×", "1×"]
   expect tab.texts(css(".total")) == ["4 pieces · $0.40", "1 piece · $1.00", "3 pieces · $1.00"]
   expect tab.texts(css(".side-second .shelf-only")) == ["Not packed, so keep on the shelf: Tape."]
@@ -24,8 +25,8 @@ test "the download has the same lists" {
   expect tab.downloads()[0].text().lines() == [
     "List,Product,Quantity,Price each,Required,Replaces",
     "Shared core,Swab,4,0.1000,,Gauze",
-    "Added for North,Forceps,1,1.0000,1,",
-    "Added for South,Forceps,1,0.8000,,",
+    "Added for North,Forceps (from North),1,1.0000,1,",
+    "Added for South,Forceps (from South),1,0.8000,,",
   ]
 }
 
@@ -34,24 +35,24 @@ test "an overridden essential is on the lists and in the download" {
   tab.click("Pair Forceps at North")
   tab.click("Pair Forceps at South")
   tab.click("Quantities")
-  tab.click("More Forceps added for North")
-  tab.click("More Forceps added for North")
+  tab.click("More Forceps (from South) added for North")
+  tab.click("More Forceps (from South) added for North")
 
   // Only North marked its forceps essential, but South's pack can't lose them either.
-  tab.click("Fewer Forceps in the core")
+  tab.click("Fewer Forceps (from South) in the core")
   expect tab.is_visible("Forceps is essential, so a pack needs at least 1.")
-  tab.click("More Forceps added for South")
-  tab.click("Fewer Forceps in the core")
+  tab.click("More Forceps (from South) added for South")
+  tab.click("Fewer Forceps (from South) in the core")
 
   tab.click("Pack lists")
-  expect tab.texts(css(".label b")) == ["Swab", "Forceps", "Forceps"]
+  expect tab.texts(css(".label b")) == ["Swab", "Forceps (from South)", "Forceps (from South)"]
   expect tab.texts(css(".quantity")) == ["4×", "2×", "1×"]
   expect tab.texts(css(".label .essential")) == ["Essential, min. 1", "Essential, min. 1"]
   tab.click("Download CSV")
   expect tab.downloads()[0].text().lines()[1..] == [
     "Shared core,Swab,4,0.1000,,Gauze",
-    "Added for North,Forceps,2,0.8000,1,",
-    "Added for South,Forceps,1,0.8000,1,",
+    "Added for North,Forceps (from South),2,0.8000,1,",
+    "Added for South,Forceps (from South),1,0.8000,1,",
   ]
 }
 

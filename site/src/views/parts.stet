@@ -30,7 +30,7 @@ pub view EssentialBadge(required: Quantity) {
 pub fn label_of(name: Str, side: Side) -> Text { "{name} at {session.name_of(side)}" }
 
 pub fn line_label(line: Line) -> Text {
-  if line.is_paired() { return line.name }
+  if line.is_paired() { return line.title }
   label_of(line.name, if line.is_stocked_at(:first) { :first } else { :second })
 }
 

@@ -20,7 +20,7 @@ test "a pack that ran out of one thing isn't sufficient, though it had spares of
     "5 packed + 3 fetched = 7 used + 1 discarded",
   ]
   expect [1, 3, 4, 5, 6].map(number => column(tab, ".panel.new", number))
-    == [["Swab", "Forceps"], ["4", "1"], ["3", "0"], ["7", "0"], ["0", "1"]]
+    == [["Swab", "Forceps (from North)"], ["4", "1"], ["3", "0"], ["7", "0"], ["0", "1"]]
   expect ["used", "fetched", "discarded"].map(fate => tab.count(css(".panel.new .pieces .{fate}")))
     == [4, 3, 1]
   expect tab.is_disabled("Next pack")

@@ -93,7 +93,7 @@ data Stack { name: Text, pieces: Quantity }
 fn stacks_of(side: Side?) -> List<Stack> {
   stacks = session.lines.map(planned => {
     pieces = if side is some(own) { planned.quantities.added(own) } else { planned.quantities.core }
-    Stack { name: planned.line.name, pieces }
+    Stack { name: planned.line.title, pieces }
   })
 
   stacks.filter(stack => stack.pieces > 0)
