@@ -78,3 +78,12 @@ test "two unpaired products of one name can be told apart in one pack" {
   tab.click("Pack lists")
   expect tab.texts(css(".label.side-second b")) == forceps
 }
+
+test "one hospital's essential isn't called essential on the other's list" {
+  tab = open_study(small_study())
+  tab.click("Quantities")
+  tab.click("More Forceps at North added for South")
+  tab.click("Pack lists")
+  expect tab.texts(css(".label.side-first .essential")) == ["Essential, min. 1"]
+  expect tab.texts(css(".label.side-second .essential")) == []
+}
