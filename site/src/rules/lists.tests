@@ -1,5 +1,6 @@
 import ./examples { hospital_of, quantities, small_study }
 import ./hospital { Product }
+import ./replay { Quantity }
 import ./sides { Both, both }
 
 fn read_back(study: Study) -> List<List<Text>> {
@@ -82,4 +83,27 @@ test "whatever is paired, each name on a list can only mean the product that was
 
     expect products_meant(shelf_only(plan(study), side)[0], study) == chosen
   }
+}
+
+test "a hospital's list gives the minimum that no override can take its pack below" (
+  required: Both<Quantity>,
+  is_paired: Bool,
+) {
+  var study = Study {
+    hospitals: both(side => {
+      product = Product { name: side.name, price: 1, packed: 1, required: required.at(side) }
+      hospital_of(side.name, 1, [product], [])
+    }),
+  }
+
+  if is_paired { study.pair(Both { first: 1, second: 1 }) }
+  for key in study.line_keys() { study.overrides[key] = quantities(0, 0, 0) }
+  fewest = plan(study).map(planned => planned.quantities.packed)
+
+  // The core goes to both hospitals, so it gives the higher of the two.
+  for key in study.line_keys() { study.overrides[key] = quantities(98, 1, 1) }
+  expect read_back(study).map(row => row[4].to_int() else 0)
+    == fewest.map(packed => Int(max(packed.first, packed.second)))
+      + fewest.map(packed => Int(packed.first))
+      + fewest.map(packed => Int(packed.second))
 }
