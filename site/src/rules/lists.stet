@@ -4,12 +4,14 @@ import ./hospital { ProductId }
 import ./line { Line }
 import ./override { Part, amount_in }
 import ./plan { PlannedLine, plan }
+import ./replay { Quantity }
 import ./sides { Side }
 import ./study { Study }
 
 pub const all_parts: List<Part> = [:core, :addition(:first), :addition(:second)]
 
-pub data Entry { line: Line, quantity: Int }
+// `required` is the minimum for the list's hospital. In the core, it's the higher of the two.
+pub data Entry { line: Line, quantity: Int, required: Quantity }
 
 // How many pieces a list has of a hospital's product, or of the standard that stands in for it.
 spec fn pieces_of(entries: [Entry], side: Side, id: ProductId) -> Int {
@@ -40,7 +42,14 @@ pub fn pack_list(lines: [PlannedLine], part: Part) -> List<Entry> {
   var entries = List<Entry>()
   for planned in lines {
     quantity = amount_in(planned.quantities, part)
-    if quantity > 0 { entries.push(Entry { line: planned.line, quantity }) }
+    required = match part {
+      :core => planned.line.most_required()
+      :addition(side) => planned.line.required(side)
+    }
+
+    if quantity > 0 {
+      entries.push(Entry { line: planned.line, quantity, required })
+    }
   }
 
   entries
@@ -175,7 +184,7 @@ fn rows_for(study: Study, lines: [PlannedLine], part: Part) -> List<List<Text>> 
 
   pack_list(lines, part).map(entry => {
     line = entry.line
-    required = if line.most_required() > 0 { "{line.most_required()}" } else { "" }
+    required = if entry.required > 0 { "{entry.required}" } else { "" }
     [
       title_of(part, study),
       line.title,

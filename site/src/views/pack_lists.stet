@@ -77,7 +77,7 @@ view Listed(entry: Entry) {
       <b>{entry.line.title}</b>
       if replaced_by(entry.line) is some(name) { <small class="muted">"replaces {name}"</small> }
     </span>
-    <EssentialBadge required={entry.line.most_required()}/>
+    <EssentialBadge required={entry.required}/>
   </li>
 }
 
