@@ -34,3 +34,13 @@ test "a pasted required quantity goes to a product that's already listed" {
   merge_into(edit north, read_contents(row).products)
   expect north.products.size == 2 and north.products[id].required == required
 }
+
+test "a first product whose numbers are missing isn't passed over as a heading" {
+  first = each("Sterile drape\t\t", "Sterile gloves\ttwo\tTBC\tyes")
+  expect read_contents("{first}\nGauze\t6\t0.20").problems.map(problem => problem.line) == [1]
+}
+
+test "headings that call the columns something else are refused" {
+  text = each("Product,Price,Quantity\nForceps,1,2", "Product,Quantity,Price,Total\nBowl,2,1.50,3")
+  expect read_contents(text).problems.map(problem => problem.line) == [1]
+}
