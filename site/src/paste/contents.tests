@@ -44,3 +44,33 @@ test "headings that call the columns something else are refused" {
   text = each("Product,Price,Quantity\nForceps,1,2", "Product,Quantity,Price,Total\nBowl,2,1.50,3")
   expect read_contents(text).problems.map(problem => problem.line) == [1]
 }
+
+type Cell = blank | word | count | price
+
+table written(cell: Cell) -> Str {
+  :blank => ""
+  :word  => "ask"
+  :count => "2"
+  :price => "0.45"
+}
+
+test "a product's row is read the same wherever it comes" (cells: List<Cell>) {
+  row = "Drape" + cells.map(cell => "\t{written(cell)}").join("")
+  first = read_contents("{row}\nGauze\t6\t0.20")
+  last = read_contents("Gauze\t6\t0.20\n{row}")
+  expect first.products == last.products.reversed()
+  expect first.problems.size == last.problems.size
+}
+
+type Heading = quantity | price | required | total
+
+test "under any headings, a list is refused or each number means what its heading says" {
+  headings = List.filled_by(each(2, 3), _ => each(Heading.all))
+  numbers = headings.map(heading => "{Int(heading) + 1}").join("\t")
+  contents =
+    read_contents("Product\t{headings.map(heading => heading.name).join("\t")}\nBowl\t{numbers}")
+  if contents.problems.is_empty() {
+    required: Quantity? = if headings.has(:required) { 3 } else { none }
+    expect contents.products == [Listed { name: "Bowl", packed: 1, price: 2, required }]
+  }
+}
