@@ -30,6 +30,16 @@ fn next_row(edit reader: csv.Reader) -> Bool fails Problem {
   }
 }
 
+// A label's words in lower case, without its digits or punctuation.
+pub fn words_in(cell: Str) -> List<Text> {
+  var letters = ""
+  for char in cell.lower_ascii().chars {
+    letters.push_char(if char is 'a'..='z' { char } else { ' ' })
+  }
+
+  letters.words().list().map(word => Text(word))
+}
+
 pub fn read_quantity(cell: Str) -> Quantity? { Quantity.of(try cell.to_int()) }
 
 // Takes "$0.04" and "0,04". It refuses "1,000", which could be either one or a thousand.

@@ -3,7 +3,7 @@
 import unicode
 import ../rules/hospital { Hospital, Price, Product, is_same_name }
 import ../rules/replay { Quantity, max_quantity }
-import ./cells { Problem, Row, read_price, read_quantity, read_rows }
+import ./cells { Problem, Row, read_price, read_quantity, read_rows, words_in }
 
 pub data Listed { name: Text, packed: Quantity, price: Price, required: Quantity? }
 pub data Contents { products: List<Listed> = [], problems: List<Problem> = [] }
@@ -42,7 +42,17 @@ pub fn read_contents(text: Str) -> Contents {
     invariant has_no_repeats(contents.products)
     invariant every earlier in contents.products { names.has(unicode.name_key(earlier.name)) }
 
-    if at == 0 and is_header(row) { continue }
+    if at == 0 and has_no_numbers(row) {
+      if not is_header(row) {
+        contents.problems.push(Problem {
+          line: row.line,
+          message: "A product needs numbers, and headings have to be Product, Quantity, Price and Required, in that order.",
+        })
+      }
+
+      continue
+    }
+
     listed = read_listed(row) catch problem {
       contents.problems.push(problem)
       continue
@@ -58,10 +68,26 @@ pub fn read_contents(text: Str) -> Contents {
   contents
 }
 
-fn is_header(row: Row) -> Bool {
+fn has_no_numbers(row: Row) -> Bool {
   claim if result { required_in(row) is none }
 
   row.cells.size >= 3 and row.cells[1..].all(cell => not cell.bytes.any(byte => byte.is_digit()))
+}
+
+// Columns are read by their position, so headings mustn't say that they hold something else.
+fn is_header(row: Row) -> Bool {
+  [_, quantity, price, ..] = row.cells else return false
+  required = row.cells.get(3) else ""
+  says(quantity, ["quantity", "qty", "count", "number", "packed", "pieces"], also: ["per", "pack"])
+    and says(price, ["price", "cost"], also: ["each", "per", "unit", "usd"])
+    and (required.is_empty()
+      or says(required, ["required", "essential", "minimum", "min"], also: ["quantity", "qty"]))
+}
+
+// The heading has one of these names, and no other word that could change its meaning.
+fn says(heading: Str, names: [Str], also: [Str] = []) -> Bool {
+  words = words_in(heading)
+  words.any(word => names.has(word)) and words.all(word => names.has(word) or also.has(word))
 }
 
 fn read_listed(row: Row) -> Listed fails Problem {

@@ -45,6 +45,16 @@ test "headings that call the columns something else are refused" {
   expect read_contents(text).problems.map(problem => problem.line) == [1]
 }
 
+test "the usual ways to word the headings are accepted" {
+  headings = each(
+    "Product\tQuantity\tPrice\tRequired",
+    "\tQty. per pack\tUnit cost ($)\tMin. quantity",
+    "DESCRIPTION\tPIECES\tPRICE EACH\t",
+  )
+  contents = read_contents("{headings}\nGauze\t6\t0.20")
+  expect contents.problems.is_empty() and contents.products.size == 1
+}
+
 type Cell = blank | word | count | price
 
 table written(cell: Cell) -> Str {
