@@ -84,3 +84,8 @@ test "under any headings, a list is refused or each number means what its headin
     expect contents.products == [Listed { name: "Bowl", packed: 1, price: 2, required }]
   }
 }
+
+test "a price's own comma doesn't make a required quantity" {
+  row = each("Forceps, 2, 1,00", "Graft, 1, $1,000", "Gauze, 10, 0,45", "Gauze,10,0,045")
+  expect read_contents(row).problems.map(problem => problem.line) == [1]
+}
