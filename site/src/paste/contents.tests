@@ -89,3 +89,20 @@ test "a price's own comma doesn't make a required quantity" {
   row = each("Forceps, 2, 1,00", "Graft, 1, $1,000", "Gauze, 10, 0,45", "Gauze,10,0,045")
   expect read_contents(row).problems.map(problem => problem.line) == [1]
 }
+
+test "however its decimals and cells are marked, a row is read as it was meant or refused" (
+  price: Price,
+  required: Quantity?,
+) {
+  separator = each("\t", ";", ",", ", ")
+  mark = each(".", ",")
+  digits = price.text()
+  amount = (digits.strip_suffix("00") else digits).replace(".", mark)
+  fourth = required.map(number => "{separator}{number}") else ""
+  contents = read_contents("Bowl{separator}2{separator}{amount}{fourth}")
+  if contents.problems.is_empty() {
+    expect contents.products == [Listed { name: "Bowl", packed: 2, price, required }]
+  } else {
+    expect separator.starts_with(mark)
+  }
+}
