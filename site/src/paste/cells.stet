@@ -8,10 +8,14 @@ import ../rules/replay { Quantity }
 pub data Row { line: Int, cells: List<Text> }
 pub data Problem { line: Int, message: Text }
 
+// A spreadsheet copies with tabs, and a name such as "Gauze, sterile" mustn't outvote them.
+pub fn separator_of(text: Str) -> csv.Separator {
+  if text.has('\t') { '\t' } else { csv.guess_separator(text) }
+}
+
 // Cells are trimmed, and rows with nothing in them are left out.
 pub fn read_rows(text: Str) -> List<Row> fails Problem {
-  // A spreadsheet copies with tabs, and a name such as "Gauze, sterile" mustn't outvote them.
-  separator: csv.Separator = if text.has('\t') { '\t' } else { csv.guess_separator(text) }
+  separator = separator_of(text)
 
   // Sizes in inches, as in 4" x 4", put quotes in cells that aren't quoted.
   repaired = csv.repair(text, separator, csv.Leniency { quotes: :allow_bare })

@@ -3,7 +3,7 @@
 import unicode
 import ../rules/hospital { Hospital, Price, Product, is_same_name }
 import ../rules/replay { Quantity, max_quantity }
-import ./cells { Problem, Row, read_price, read_quantity, read_rows, words_in }
+import ./cells { Problem, Row, read_price, read_quantity, read_rows, separator_of, words_in }
 
 pub data Listed { name: Text, packed: Quantity, price: Price, required: Quantity? }
 pub data Contents { products: List<Listed> = [], problems: List<Problem> = [] }
@@ -36,6 +36,7 @@ pub fn read_contents(text: Str) -> Contents {
   }
 
   rows = read_rows(text) catch problem { return Contents { problems: [problem] } }
+  is_split_at_commas = separator_of(text) == ','
   var contents = Contents {}, names = Set<Text>()
   for at, row in rows {
     // No name gets in twice, because `names` has all those that got in.
@@ -53,7 +54,7 @@ pub fn read_contents(text: Str) -> Contents {
       continue
     }
 
-    listed = read_listed(row) catch problem {
+    listed = read_listed(row, is_split_at_commas) catch problem {
       contents.problems.push(problem)
       continue
     }
@@ -90,7 +91,7 @@ fn says(heading: Str, names: [Str], also: [Str] = []) -> Bool {
   words.any(word => names.has(word)) and words.all(word => names.has(word) or also.has(word))
 }
 
-fn read_listed(row: Row) -> Listed fails Problem {
+fn read_listed(row: Row, is_split_at_commas: Bool) -> Listed fails Problem {
   claim if succeeds {
     result.name == row.cells[0]
       and row.cells[1].to_int() == result.packed
@@ -109,6 +110,13 @@ fn read_listed(row: Row) -> Listed fails Problem {
   price = read_price(cells[2])
     else fail Problem { line, message: "“{cells[2]}” isn't a price from $0 to $1,000." }
   required: Quantity? = if cells.size > 3 and cells[3] != "" { quantity_in(row, 3) } else { none }
+  if is_split_at_commas and required is not none and cells[3].size >= 2 and not cells[2].has('.') {
+    fail Problem {
+      line,
+      message: "“{cells[2]},{cells[3]}” could be one number or two. Write the price with a point, as in 1.00.",
+    }
+  }
+
   Listed { name: cells[0], packed, price, required }
 }
 
