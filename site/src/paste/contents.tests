@@ -106,3 +106,9 @@ test "however its decimals and cells are marked, a row is read as it was meant o
     expect separator.starts_with(mark)
   }
 }
+
+test "a price that's in range but can't be read is told how to be written" {
+  price = each("$1,000.00", "0.083333")
+  expect read_contents("Graft\t1\t{price}").problems.map(problem => problem.message)
+    == ["“{price}” isn't a price from 0 to 1000 with up to four decimals, such as 0.45."]
+}
