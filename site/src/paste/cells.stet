@@ -46,6 +46,8 @@ pub fn words_in(cell: Str) -> List<Text> {
 
 pub fn read_quantity(cell: Str) -> Quantity? { Quantity.of(try cell.to_int()) }
 
+pub const readable_price: Str = "a price from 0 to 1000 with up to four decimals, such as 0.45"
+
 // Takes "$0.04" and "0,04". It refuses "1,000", which could be either one or a thousand.
 pub fn read_price(cell: Str) -> Price? {
   trimmed = unicode.trim(cell)

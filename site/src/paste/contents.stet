@@ -3,7 +3,9 @@
 import unicode
 import ../rules/hospital { Hospital, Price, Product, is_same_name }
 import ../rules/replay { Quantity, max_quantity }
-import ./cells { Problem, Row, read_price, read_quantity, read_rows, separator_of, words_in }
+import ./cells {
+  Problem, Row, read_price, read_quantity, read_rows, readable_price, separator_of, words_in,
+}
 
 pub data Listed { name: Text, packed: Quantity, price: Price, required: Quantity? }
 pub data Contents { products: List<Listed> = [], problems: List<Problem> = [] }
@@ -108,7 +110,7 @@ fn read_listed(row: Row, is_split_at_commas: Bool) -> Listed fails Problem {
 
   packed = quantity_in(row, 1)
   price = read_price(cells[2])
-    else fail Problem { line, message: "“{cells[2]}” isn't a price from $0 to $1,000." }
+    else fail Problem { line, message: "“{cells[2]}” isn't {readable_price}." }
   required: Quantity? = if cells.size > 3 and cells[3] != "" { quantity_in(row, 3) } else { none }
   if is_split_at_commas and required is not none and cells[3].size >= 2 and not cells[2].has('.') {
     fail Problem {

@@ -2,7 +2,7 @@
 import unicode
 import widgets/dialog { Dialog }
 import widgets/toasts
-import ../paste/cells { read_price }
+import ../paste/cells { read_price, readable_price }
 import ../rules/hospital { Product, ProductId, YearlyPacks }
 import ../rules/replay { Quantity }
 import ../rules/sides { Side }
@@ -81,8 +81,7 @@ fn Draft.product(self) -> Product fails Mistake {
   name = unicode.trim(@name)
   if name.is_empty() { fail Mistake { message: "Give the product a name." } }
   packed = @packed else fail Mistake { message: "Say how many today’s pack holds." }
-  price = read_price(@price)
-    else fail Mistake { message: "Enter a price from $0 to $1,000, such as 0.45." }
+  price = read_price(@price) else fail Mistake { message: "Enter {readable_price}." }
   required: Quantity = if @is_essential { @required else 0 } else { 0 }
   if @is_essential and required == 0 {
     fail Mistake { message: "An essential product needs a required quantity of at least 1." }

@@ -12,7 +12,7 @@ test "a half-filled product says what it lacks, and is added once it's whole" {
   expect tab.is_visible("Give the product a name.")
   tab.type("Name", "gauze ")
   tab.click("Save")
-  expect tab.is_visible("Enter a price from $0 to $1,000, such as 0.45.")
+  expect tab.is_visible("Enter a price from 0 to 1000 with up to four decimals, such as 0.45.")
   tab.type("Price each, in $", "$0.30")
   tab.click("Save")
   expect tab.is_visible("North already has a product with that name.")
