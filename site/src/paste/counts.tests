@@ -33,3 +33,17 @@ test "any counts read back as they were written" (rows: List<(Quantity, Quantity
   text = "Forceps\tGauze\n" + rows.map(row => "{row.0}\t{row.1}").join("\n")
   expect read_north(text).packs.map(pack => (pack.used[2], pack.used[1])) == rows
 }
+
+test "a pack whose cells were all left blank isn't dropped" {
+  expect problem_lines("Gauze\tForceps\n4\t1\n\t\n6\t1") == [3]
+  expect problem_lines("Gauze\n4\n\n\n6\n") == [3, 4]
+}
+
+test "ditto marks in an ignored column don't run two packs together" {
+  expect read_rows("Day\tGauze\nMonday\t4\n\"\t5\n\"\t6") fails Problem { line: 3, .. }
+}
+
+test "with no headings, the first pack isn't used up as one" {
+  rows = read_rows("9\t1\n4\t0")
+  expect read_counts(rows[0], rows[1..], [1, 2]).problems.map(problem => problem.line) == [1]
+}
