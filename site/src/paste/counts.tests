@@ -47,3 +47,45 @@ test "with no headings, the first pack isn't used up as one" {
   rows = read_rows("9\t1\n4\t0")
   expect read_counts(rows[0], rows[1..], [1, 2]).problems.map(problem => problem.line) == [1]
 }
+
+type Note = nothing | day | ditto | inches | two_lines
+
+table written(note: Note) -> Str {
+  :nothing   => ""
+  :day       => "Monday"
+  :ditto     => "\""
+  :inches    => "a 2\" wound"
+  :two_lines => "\"two\nlines\""
+}
+
+test "however a log was kept, it gives just its packs or is refused" (
+  log: List<(Note, Quantity)>,
+  has_headings: Bool,
+  has_notes: Bool,
+  writes_zeros: Bool,
+) {
+  // Blank rows round a table aren't part of it, so this one starts and ends with a count.
+  var packs = copy log
+  packs.insert(0, (:day, 1))
+  packs.push((:day, 1))
+
+  var text = if not has_headings { "" } else if has_notes { "Note\tGauze\n" } else { "Gauze\n" }
+  for (note, used) in packs {
+    if has_notes { text.add("{written(note)}\t") }
+    text.add(if used > 0 or writes_zeros { "{used}\n" } else { "\n" })
+  }
+
+  columns: Columns = if has_notes { [none, 1] } else { [1] }
+  counts = {
+    rows = read_rows(text)
+    read_counts(rows[0], rows[1..], columns)
+  } catch problem {
+    Counts { problems: [problem] }
+  }
+
+  if counts.problems.is_empty() {
+    expect counts.packs.map(pack => pack.used[1]) == packs.map(pack => pack.1)
+  } else {
+    expect not has_headings or not writes_zeros or packs.any(pack => pack.0 == :ditto)
+  }
+}
