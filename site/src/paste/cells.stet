@@ -8,30 +8,43 @@ import ../rules/replay { Quantity }
 pub data Row { line: Int, cells: List<Text> }
 pub data Problem { line: Int, message: Text }
 
+pub fn Row.is_blank(self) -> Bool { @cells.all(cell => cell.is_empty()) }
+
 // A spreadsheet copies with tabs, and a name such as "Gauze, sterile" mustn't outvote them.
 pub fn separator_of(text: Str) -> csv.Separator {
   if text.has('\t') { '\t' } else { csv.guess_separator(text) }
 }
 
-// Cells are trimmed, and rows with nothing in them are left out.
+// Cells are trimmed. Blank lines are left out, but a whole row of blank cells inside the table is
+// kept, since it may stand for something.
 pub fn read_rows(text: Str) -> List<Row> fails Problem {
   separator = separator_of(text)
+  unmarked = text.strip_prefix("\u{feff}") else text
 
   // Sizes in inches, as in 4" x 4", put quotes in cells that aren't quoted.
-  repaired = csv.repair(text, separator, csv.Leniency { quotes: :allow_bare })
-  var reader = csv.reader(repaired, separator), rows = List<Row>()
+  repaired = csv.repair(unmarked, separator, csv.Leniency { quotes: :allow_bare })
+  var reader = csv.reader_with_blank_lines(repaired, separator), rows = List<Row>()
   while next_row(edit reader) {
-    cells = reader.row.map(cell => Text(unicode.trim(cell)))
-    if cells.any(cell => not cell.is_empty()) { rows.push(Row { line: reader.line, cells }) }
+    // Two stray quotes, such as ditto marks, make one cell of all the rows between them.
+    if reader.row.any(cell => cell.has('\n') and cell.has(separator)) {
+      fail bad_quotes(reader.line)
+    }
+
+    row = Row { line: reader.line, cells: reader.row.map(cell => Text(unicode.trim(cell))) }
+    is_whole = rows.first() is some(first) and row.cells.size >= first.cells.size
+    if is_whole or not row.is_blank() { rows.push(row) }
   }
 
+  while rows.last() is some(last) and last.is_blank() { _ = rows.pop() }
   rows
 }
 
 fn next_row(edit reader: csv.Reader) -> Bool fails Problem {
-  reader.next() catch error {
-    fail Problem { line: error.line, message: "This can't be split into cells. Check its quotes." }
-  }
+  reader.next() catch error { fail bad_quotes(error.line) }
+}
+
+fn bad_quotes(line: Int) -> Problem {
+  Problem { line, message: "This can't be split into cells. Check its quotes." }
 }
 
 // A label's words in lower case, without its digits or punctuation.

@@ -45,6 +45,7 @@ pub fn read_contents(text: Str) -> Contents {
     invariant has_no_repeats(contents.products)
     invariant every earlier in contents.products { names.has(unicode.name_key(earlier.name)) }
 
+    if row.is_blank() { continue }
     if at == 0 and has_no_numbers(row) {
       if not is_header(row) {
         contents.problems.push(Problem {

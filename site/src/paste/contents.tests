@@ -9,6 +9,9 @@ test "a heading is skipped, and a fourth column marks what's essential" {
   }
 }
 
+expect read_contents("Gauze\t6\t0.20\n\t\t\nTape\t1\t0.50")
+  == read_contents("Gauze,6,0.20\nTape,1,0.50")
+
 test "every bad row is reported" {
   contents = read_contents("Gauze,six,1\nTape,1\nBag,1,free\nTray,1,1\ntray,2,1\n,1,1\nPad,1,1,yes")
   expect contents.problems.map(problem => problem.line) == [1, 2, 3, 5, 6, 7]

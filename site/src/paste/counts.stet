@@ -74,6 +74,10 @@ fn column_problem(header: Row, columns: Columns) -> Text? {
     return "The first row should name the products. Say which product each column counts."
   }
 
+  if is_like_a_pack(header, columns) {
+    return "This looks like an opened pack. Put a row of product names above it."
+  }
+
   for at, column in columns {
     if column is not none and columns[..at].find(column) is some(earlier) {
       return "“{header.cells[earlier]}” and “{header.cells[at]}” count the same product."
@@ -81,6 +85,18 @@ fn column_problem(header: Row, columns: Columns) -> Text? {
   }
 
   none
+}
+
+// Headings that are all blank are left for the planner to name.
+fn is_like_a_pack(header: Row, columns: Columns) -> Bool {
+  var has_count = false
+  for at, heading in header.cells {
+    if columns[at] is none or heading.is_empty() { continue }
+    if read_quantity(heading) is none { return false }
+    has_count = true
+  }
+
+  has_count
 }
 
 const summary_words: List<Text> = ["total", "totals", "sum", "average", "mean"]
@@ -92,6 +108,14 @@ fn read_pack(header: Row, row: Row, columns: Columns) -> OpenedPack fails Proble
   if row.cells.size < columns.size or row.cells[columns.size..].any(cell => not cell.is_empty()) {
     cells = row.cells.size.with_noun("cell", "cells")
     fail Problem { line, message: "It has {cells}, but the first row has {columns.size}." }
+  }
+
+  // It could be a gap in the sheet, or a pack from which nothing was used.
+  if row.is_blank() {
+    fail Problem {
+      line,
+      message: "This row is blank. Put a 0 in it if it's a pack, or take it out.",
+    }
   }
 
   if summary_words.has(unicode.lower(row.cells[0])) {
