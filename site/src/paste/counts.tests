@@ -89,3 +89,8 @@ test "however a log was kept, it gives just its packs or is refused" (
     expect not has_headings or not writes_zeros or packs.any(pack => pack.0 == :ditto)
   }
 }
+
+test "a row of totals isn't replayed as one very large pack" {
+  label = each("Grand Total\t", "Total:\t", "\tTotal")
+  expect problem_lines("Day\tPack\tGauze\nMonday\t1\t4\nMonday\t2\t6\n{label}\t10") == [4]
+}
