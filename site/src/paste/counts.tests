@@ -94,3 +94,15 @@ test "a row of totals isn't replayed as one very large pack" {
   label = each("Grand Total\t", "Total:\t", "\tTotal")
   expect problem_lines("Day\tPack\tGauze\nMonday\t1\t4\nMonday\t2\t6\n{label}\t10") == [4]
 }
+
+test "a summary is known by its label, however that's placed, worded and punctuated" {
+  word = each("Total", "TOTALS", "Subtotal", "sum", "Average", "Avg.", "Mean", "Median")
+  label = each(word, "{word}:", "Grand {word}", "Ward 3 {word}", "{word} used", "{word} per pack")
+  cells = each("{label}\t", "\t{label}")
+  expect problem_lines("Day\tNote\tGauze\nMonday\t\t4\n{cells}\t4") == [3]
+}
+
+test "but a pack isn't one just because its notes have such a word" {
+  cells = each("Total knee replacement\t", "Monday\tAverage", "Summer\t", "Pack 2\t", "\t")
+  expect problem_lines("Day\tNote\tGauze\n{cells}\t4") == []
+}
