@@ -1,8 +1,7 @@
 // Reads usage counts: a row of product names, and then a row for each opened pack.
-import unicode
 import ../rules/hospital { Hospital, OpenedPack, ProductId, is_same_name }
 import ../rules/replay { Quantity, max_quantity }
-import ./cells { Problem, Row, read_quantity }
+import ./cells { Problem, Row, read_quantity, words_in }
 
 // The product that each column counts. A column with none, such as a date or a name, is ignored.
 pub type Columns = List<ProductId?>
@@ -99,7 +98,16 @@ fn is_like_a_pack(header: Row, columns: Columns) -> Bool {
   has_count
 }
 
-const summary_words: List<Text> = ["total", "totals", "sum", "average", "mean"]
+const summary_words: List<Text> = [
+  "total", "totals", "subtotal", "sum", "average", "avg", "mean", "median",
+]
+
+// It goes by the last word of the row's first label, since "Total knee replacement" is no summary.
+fn is_summary(row: Row) -> Bool {
+  label = row.cells.first_where(cell => not cell.is_empty()) else return false
+  words = words_in(label).filter(word => word is not ("used" | "per" | "pack"))
+  words.last() is some(word) and summary_words.has(word)
+}
 
 fn read_pack(header: Row, row: Row, columns: Columns) -> OpenedPack fails Problem {
   claim if succeeds and has_no_repeats(columns) { is_read_from(result, row, columns) }
@@ -118,7 +126,7 @@ fn read_pack(header: Row, row: Row, columns: Columns) -> OpenedPack fails Proble
     }
   }
 
-  if summary_words.has(unicode.lower(row.cells[0])) {
+  if is_summary(row) {
     fail Problem { line, message: "This looks like a summary, not an opened pack. Take it out." }
   }
 
