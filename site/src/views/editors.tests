@@ -46,6 +46,26 @@ test "an edit that's canceled leaves nothing behind" {
   expect tab.value("Price each, in $") == "0.10" and figures(tab)[0] == "$2,275"
 }
 
+test "a stray click beside a form doesn't throw away what was typed" {
+  (step, button, field) = each(
+    ("Contents", "Paste list for North", "Pack list"),
+    ("Contents", "Add product at North", "Name"),
+    ("Contents", "Edit North", "Name"),
+    ("Usage", "Paste counts for North", "Counts"),
+  )
+
+  tab = open_study(small_study())
+  tab.click(step)
+  tab.click(button)
+  tab.type(field, "Bowl")
+  tab.point_at(css("dialog"), -30.0, 10.0)
+  tab.pointer_down()
+  tab.pointer_up()
+  expect tab.count(css("dialog")) == 1 and tab.value(field) == "Bowl"
+  tab.press("escape")
+  expect tab.count(css("dialog")) == 0
+}
+
 test "removing a paired product frees its partner" {
   tab = open_study(small_study())
   tab.click("Edit Swab at South")
