@@ -1,7 +1,7 @@
 // Pasting a whole pack's contents at once.
 import fields
 import extra/data_table
-import widgets/dialog { Dialog }
+import widgets/dialog { AlertDialog }
 import ../paste/contents { Listed, merge_into, read_contents }
 import ../rules/sides { Side }
 import ../session
@@ -42,7 +42,7 @@ pub view ContentsDialog(side: Side, on.close) {
     on.close()
   }
 
-  <Dialog aria-label="Paste a pack list" class="wide-dialog" on.close={on.close()}>
+  <AlertDialog aria-label="Paste a pack list" class="wide-dialog" on.close={on.close()}>
     <form on.submit={save()}>
       <h2>"Paste the pack list for {session.name_of(side)}"</h2>
       <label>
@@ -65,5 +65,5 @@ pub view ContentsDialog(side: Side, on.close) {
         <button class="primary" disabled={not @is_ready}>"Save products"</button>
       </footer>
     </form>
-  </Dialog>
+  </AlertDialog>
 }

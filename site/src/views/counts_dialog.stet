@@ -1,5 +1,5 @@
 // Pasting usage counts. The planner sees how each column is understood before anything is kept.
-import widgets/dialog { Dialog }
+import widgets/dialog { AlertDialog }
 import widgets/toasts
 import ../paste/cells { read_rows }
 import ../paste/counts { Columns, Counts, match_columns, read_counts }
@@ -39,7 +39,7 @@ pub view CountsDialog(side: Side, on.close) {
     on.close()
   }
 
-  <Dialog aria-label="Paste counts" class="wide-dialog" on.close={on.close()}>
+  <AlertDialog aria-label="Paste counts" class="wide-dialog" on.close={on.close()}>
     <form on.submit={save(@reading.counts.packs)}>
       <h2>"Paste the counts for {@hospital.name}"</h2>
       <label>
@@ -90,7 +90,7 @@ pub view CountsDialog(side: Side, on.close) {
         </button>
       </footer>
     </form>
-  </Dialog>
+  </AlertDialog>
 }
 
 view ColumnChoice(heading: Str, hospital: Hospital, chosen: ProductId?, on.choose: ProductId?) {

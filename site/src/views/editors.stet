@@ -1,6 +1,6 @@
 // The dialogs for entering a hospital and its products. Nothing changes until one is submitted.
 import unicode
-import widgets/dialog { Dialog }
+import widgets/dialog { AlertDialog }
 import widgets/toasts
 import ../paste/cells { read_price, readable_price }
 import ../rules/hospital { Product, ProductId, YearlyPacks }
@@ -32,7 +32,7 @@ pub view HospitalDialog(side: Side, on.close) {
     }
   }
 
-  <Dialog aria-label="Edit hospital" on.close={on.close()}>
+  <AlertDialog aria-label="Edit hospital" on.close={on.close()}>
     <form on.submit={save()}>
       <h2>"Edit hospital"</h2>
       <label>"Name" <input autofocus maxlength="60" value={edit @name}/></label>
@@ -43,7 +43,7 @@ pub view HospitalDialog(side: Side, on.close) {
         <button class="primary">"Save"</button>
       </footer>
     </form>
-  </Dialog>
+  </AlertDialog>
 }
 
 // A product as it's being typed.
@@ -126,7 +126,7 @@ pub view ProductDialog(side: Side, id: ProductId?, on.close) {
 
   title = if id is none { "Add a product at {session.name_of(side)}" } else { "Edit product" }
 
-  <Dialog aria-label={title} on.close={on.close()}>
+  <AlertDialog aria-label={title} on.close={on.close()}>
     <form on.submit={save()}>
       <h2>{title}</h2>
       <DraftFields draft={edit @draft}/>
@@ -141,7 +141,7 @@ pub view ProductDialog(side: Side, id: ProductId?, on.close) {
         <button class="primary">"Save"</button>
       </footer>
     </form>
-  </Dialog>
+  </AlertDialog>
 }
 
 view DraftFields(edit draft: Draft) {

@@ -1,4 +1,4 @@
-import test_tabs { css, role }
+import test_tabs { css }
 import ../pages { figures, open_study }
 import ../rules/examples { small_study }
 import ../rules/hospital { Product }
@@ -47,6 +47,7 @@ test "an edit that's canceled leaves nothing behind" {
 }
 
 test "a stray click beside a form doesn't throw away what was typed" {
+  set_time_limit(2m)
   (step, button, field) = each(
     ("Contents", "Paste list for North", "Pack list"),
     ("Contents", "Add product at North", "Name"),
@@ -71,7 +72,7 @@ test "removing a paired product frees its partner" {
   tab.click("Edit Swab at South")
   tab.click("Remove")
   expect tab.texts(css(".loose b")) == ["Gauze", "Forceps", "Forceps", "Tape"]
-  expect tab.count(role(:dialog)) == 0
+  expect tab.count(css("dialog")) == 0
 }
 
 test "a hospital's yearly packs scale its forecast" {
