@@ -1,4 +1,4 @@
-import test_tabs { css }
+import test_tabs { css, open_tab }
 import ../pages { figures, open_study }
 import ../rules/examples { small_study }
 import ../rules/hospital { Product }
@@ -129,4 +129,16 @@ test "an essential keeps its required quantity when it's repriced, and loses it 
   tab.click("Essential")
   tab.click("Save")
   expect tab.count(css(".essential")) == 0
+}
+
+test "a form that was left open doesn't take off what another tab made essential" {
+  first = open_study(small_study())
+  first.click("Edit Tape at South")
+  second = open_tab("/")
+  second.click("Edit Tape at South")
+  second.click("Essential")
+  second.click("Save")
+  first.type("Price each, in $", "0.60")
+  first.click("Save")
+  expect second.texts(css(".side-second .essential")) == ["Essential, min. 1"]
 }
