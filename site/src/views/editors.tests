@@ -142,3 +142,30 @@ test "a form that was left open doesn't take off what another tab made essential
   first.click("Save")
   expect second.texts(css(".side-second .essential")) == ["Essential, min. 1"]
 }
+
+test "a form saves over another tab's change to any of its fields only after a warning" {
+  (button, field) = each(
+    ("Edit Forceps at North", "Name"),
+    ("Edit Forceps at North", "In today’s pack"),
+    ("Edit Forceps at North", "Price each, in $"),
+    ("Edit Forceps at North", "Required quantity"),
+    ("Edit North", "Name"),
+    ("Edit North", "Packs opened a year"),
+  )
+
+  first = open_study(small_study())
+  original = first.stored(:local, "study")
+  first.click(button)
+  second = open_tab("/")
+  second.click(button)
+  second.type(field, "7")
+  second.click("Save")
+  changed = second.stored(:local, "study")
+  expect changed != original
+
+  first.click("Save")
+  expect first.stored(:local, "study") == changed
+  expect first.has_text(css("dialog .alert"), "another tab")
+  first.click("Save")
+  expect first.stored(:local, "study") == original
+}
