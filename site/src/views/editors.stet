@@ -9,7 +9,16 @@ import ../rules/sides { Side }
 import ../session
 import ./format { price_digits }
 
+// A form saves all of its fields, so each checks that what it was filled from still stands.
+const changed_elsewhere: Str =
+  "This has been changed in another tab. Cancel to keep that change, or save again to replace it."
+
+fn details_of(side: Side) -> (Text, YearlyPacks) {
+  (session.name_of(side), session.study.hospitals.at(side).yearly_packs)
+}
+
 pub view HospitalDialog(side: Side, on.close) {
+  var seen = details_of(side)
   var name = session.name_of(side)
   var yearly_packs: YearlyPacks? = session.study.hospitals.at(side).yearly_packs
   var problem: Text? = none
@@ -20,6 +29,9 @@ pub view HospitalDialog(side: Side, on.close) {
       @problem = "Give the hospital a name."
     } else if unicode.name_key(trimmed) == unicode.name_key(session.name_of(side.other())) {
       @problem = "The other hospital has that name."
+    } else if @seen != details_of(side) {
+      @seen = details_of(side)
+      @problem = changed_elsewhere
     } else if @yearly_packs is some(packs) {
       session.change(study => {
         study.hospitals.at(side).name = trimmed
@@ -57,9 +69,12 @@ data Draft {
 
 data Mistake { message: Text }
 
+fn saved_product(side: Side, id: ProductId?) -> Product? {
+  session.study.hospitals.at(side).products.get(try id)
+}
+
 fn draft_of(side: Side, id: ProductId?) -> Draft {
-  product = session.study.hospitals.at(side).products.get(id else return Draft {})
-    else return Draft {}
+  product = saved_product(side, id) else return Draft {}
   Draft {
     name: product.name,
     price: price_digits(product.price),
@@ -92,6 +107,7 @@ fn Draft.product(self) -> Product fails Mistake {
 
 // Adds a product if `id` is none.
 pub view ProductDialog(side: Side, id: ProductId?, on.close) {
+  var seen = saved_product(side, id)
   var draft = draft_of(side, id)
   var problem: Text? = none
 
@@ -104,6 +120,12 @@ pub view ProductDialog(side: Side, id: ProductId?, on.close) {
     // Pasted counts find their product by its name, so no two may share one.
     if session.study.hospitals.at(side).find_named(product.name) is some(other) and id != other {
       @problem = "{session.name_of(side)} already has a product with that name."
+      return
+    }
+
+    if @seen != saved_product(side, id) {
+      @seen = saved_product(side, id)
+      @problem = changed_elsewhere
       return
     }
 
