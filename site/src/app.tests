@@ -75,6 +75,14 @@ test "a saved copy opens again, and a wrong file changes nothing" {
   expect tab.texts(css("h3")) == ["Eastgate", "St Brendan’s"]
 }
 
+test "a look at the example doesn't cost the planner her study" {
+  tab = open_study(small_study())
+  tab.click("New")
+  tab.click("The example")
+  tab.reload()
+  expect tab.texts(css("h3")) == ["North", "South"]
+}
+
 test "two tabs share a study, and neither can undo the other's work" {
   first = open_study(small_study())
   second = open_tab("/")
