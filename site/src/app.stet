@@ -1,12 +1,13 @@
 // A planner that merges two hospitals' procedure packs into a shared core with local additions.
 import icons { Icon }
 import site
+import widgets/dialog
 import widgets/shortcuts
 import widgets/tabs
 import widgets/toasts
 import widgets/tooltips
 import ./rules/pairs { Pairs }
-import ./sample/sample { sample_study }
+import ./sample/sample { is_untouched, sample_study }
 import ./session
 import ./views/pack_lists { PackListsStep }
 import ./views/pairing { PairingStep }
@@ -38,6 +39,9 @@ claim never uses Storage.set except [
   session.undo_change,
   session.redo_change,
 ]
+
+// Undo doesn't outlast the page, so the planner's work is only replaced once she has agreed.
+claim before session.replace_study(_) { is_untouched returned true or dialog.confirm returned true }
 
 table Step   | title: Str   | needs_counts: Bool {
   contents   | "Contents"   | false

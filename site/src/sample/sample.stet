@@ -23,6 +23,9 @@ pub fn sample_study() -> Study {
   study
 }
 
+// The page can make such a study again, so nothing is lost with it.
+pub fn is_untouched(study: Study) -> Bool { study == Study.blank() or study == sample_study() }
+
 fn read_hospital(name: Str, yearly_packs: YearlyPacks, contents: Str, counts: Str) -> Hospital {
   var hospital = Hospital(name, yearly_packs)
   merge_into(edit hospital, read_contents(contents).products)
