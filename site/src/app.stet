@@ -102,6 +102,7 @@ view Page() {
         if @step.needs_counts and not session.has_counts { <NoCounts/> } else { <CurrentStep/> }
       </tabs.Panel>
     </main>
+    <dialog.ConfirmDialog/>
     <toasts.ToastList/>
     <tooltips.Tooltips/>
   </div>

@@ -2,6 +2,7 @@ import json
 import test_tabs { BrowserTab, css, open_blank_tab, open_tab }
 import ./pages { figures, open_study }
 import ./rules/examples { small_study }
+import ./rules/study { Study }
 
 with test_tabs
 
@@ -62,6 +63,7 @@ test "a saved copy opens again, and a wrong file changes nothing" {
   tab.click("Save a copy")
   tab.click("New")
   tab.click("The example")
+  tab.click("Replace it")
   expect tab.texts(css("h3")) == ["Eastgate", "St Brendan’s"]
 
   tab.add_file("other.json", "application/json", `{"hospitals":3}`.bytes)
@@ -81,6 +83,21 @@ test "a look at the example doesn't cost the planner her study" {
   tab.click("The example")
   tab.reload()
   expect tab.texts(css("h3")) == ["North", "South"]
+}
+
+test "a study is replaced, by empty packs or by a file, only if the planner agrees" {
+  tab = open_study(small_study())
+  if each(true, false) {
+    tab.click("New")
+    tab.click("Two empty packs")
+  } else {
+    tab.add_file("blank.json", "application/json", json.encode(Study.blank()).bytes)
+    tab.type(css("input[type=file]"), "blank.json")
+  }
+
+  (answer, hospital) = each(("Cancel", "North"), ("Replace it", "Hospital A"))
+  tab.click(answer)
+  expect tab.texts(css("h3"))[0] == hospital
 }
 
 test "two tabs share a study, and neither can undo the other's work" {

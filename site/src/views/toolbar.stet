@@ -3,28 +3,38 @@ import browser
 import icons { Icon }
 import json
 import uploads
+import widgets/dialog
 import widgets/menus
 import widgets/toasts
 import ../rules/study { Study, read_study }
-import ../sample/sample { sample_study }
+import ../sample/sample { is_untouched, sample_study }
 import ../session
 
-// Nothing asks "Are you sure?", since this is a step like any other.
-fn replace_study(replacement: Study, news: Str) {
+// Returns false if the planner would rather keep what she has.
+fn replace_study(take replacement: Study, news: Literal) -> Bool {
+  if not is_untouched(session.study) {
+    is_agreed = await dialog.confirm(
+      "Replace the study that’s open?",
+      detail: "Undo can bring it back, but not once this page is closed or reloaded. To keep it, cancel and save a copy first.",
+      accept: "Replace it",
+      is_destructive: true,
+    )
+    if not is_agreed { return false }
+  }
+
   session.replace_study(replacement)
-  toasts.show("{news} Undo brings back what you had.")
+  toasts.show(news)
+  true
 }
 
-fn start_blank() {
-  replace_study(Study.blank(), "Started with two empty packs.")
-}
+fn start_blank() -> Bool { await replace_study(Study.blank(), "Started with two empty packs.") }
 
 action open_file(file: File) {
   queue if running
 
   text = await Files.read_text(file)
   if read_study(text else "") is some(study) {
-    replace_study(study, "Opened the file.")
+    _ = await replace_study(study, "Opened the file.")
   } else {
     toasts.show("That file isn’t a study that was saved from this page.", kind: :error)
   }
@@ -66,14 +76,11 @@ pub view Toolbar(on.start) {
     <menus.Menu class="ghost">
       view label() { <Icon name={icons.file_plus}/>"New" }
       <menus.MenuItem
-        on.click={
-          start_blank()
-          on.start()
-        }
+        on.click={if await start_blank() { await on.start() }}
       >
         "Two empty packs"
       </menus.MenuItem>
-      <menus.MenuItem on.click={replace_study(sample_study(), "Loaded the example.")}>
+      <menus.MenuItem on.click={_ = await replace_study(sample_study(), "Loaded the example.")}>
         "The example"
       </menus.MenuItem>
     </menus.Menu>
@@ -92,10 +99,7 @@ pub view StudyNotice(on.start) {
       "This is a made-up example. "
       <button
         class="link"
-        on.click={
-          start_blank()
-          on.start()
-        }
+        on.click={if await start_blank() { await on.start() }}
       >
         "Start with your own packs"
       </button>
