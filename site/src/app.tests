@@ -77,6 +77,19 @@ test "a saved copy opens again, and a wrong file changes nothing" {
   expect tab.texts(css("h3")) == ["Eastgate", "St Brendan’s"]
 }
 
+fn open_file(text: Str) -> BrowserTab {
+  tab = open_study(Study.blank())
+  tab.add_file("edited.json", "application/json", text.bytes)
+  tab.type(css("input[type=file]"), "edited.json")
+  tab
+}
+
+test "a file that lists a product twice isn't opened" {
+  tab = open_file(json.encode(small_study()).replace("Tape", "Swab"))
+  expect tab.texts(css("h3")) == ["Hospital A", "Hospital B"]
+  expect tab.is_visible("That file gives one name to both hospitals, or to two products in a pack.")
+}
+
 test "a look at the example doesn't cost the planner her study" {
   tab = open_study(small_study())
   tab.click("New")
