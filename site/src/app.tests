@@ -90,6 +90,21 @@ test "a file that lists a product twice isn't opened" {
   expect tab.is_visible("That file gives one name to both hospitals, or to two products in a pack.")
 }
 
+test "a file may have just the names that the forms allow" {
+  set_time_limit(2m)
+  (button, was) =
+    each(("Edit Gauze at North", "Gauze"), ("Edit Tape at South", "Tape"), ("Edit North", "North"))
+  name = each("FORCEPS", "swab", "south")
+  form = open_study(small_study())
+  form.click(button)
+  form.type("Name", name)
+  form.click("Save")
+  is_allowed = form.count(css("dialog")) == 0
+
+  tab = open_file(json.encode(small_study()).replace(was, name))
+  expect tab.is_visible("Opened the file.") == is_allowed
+}
+
 test "a look at the example doesn't cost the planner her study" {
   tab = open_study(small_study())
   tab.click("New")
