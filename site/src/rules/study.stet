@@ -1,5 +1,6 @@
 // All that the planner has entered and decided. Everything else on the page is worked out from it.
 import json { Json }
+import unicode
 import ./costs { Rates }
 import ./hospital { Hospital, ProductId, is_same_name }
 import ./line { Demand, Line, LineKey, Quantities }
@@ -27,6 +28,15 @@ pub fn Study.blank() -> Study {
 
 pub fn Study.has_product(self, side: Side, id: ProductId) -> Bool {
   @hospitals.at(side).products.has(id)
+}
+
+// A paste finds a product by its name, and the packers tell the hospitals apart by theirs.
+pub fn Study.has_distinct_names(self) -> Bool {
+  unicode.name_key(@hospitals.first.name) != unicode.name_key(@hospitals.second.name)
+    and Side.all.all(side => {
+      hospital = @hospitals.at(side)
+      hospital.products.all((id, product) => hospital.find_named(product.name) == id)
+    })
 }
 
 // Returns none for text that isn't a study, or for a pair that names a missing product.

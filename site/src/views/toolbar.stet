@@ -33,10 +33,10 @@ action open_file(file: File) {
   queue if running
 
   text = await Files.read_text(file)
-  if read_study(text else "") is some(study) {
-    _ = await replace_study(study, "Opened the file.")
-  } else {
-    toasts.show("That file isn’t a study that was saved from this page.", kind: :error)
+  match read_study(text else "") {
+    some(study) if study.has_distinct_names() => _ = await replace_study(study, "Opened the file.")
+    some(_) => toasts.show("That file gives one name to both hospitals, or to two products in a pack.", kind: :error)
+    none => toasts.show("That file isn’t a study that was saved from this page.", kind: :error)
   }
 }
 
