@@ -1,4 +1,4 @@
-import test_tabs { BrowserTab, css }
+import test_tabs { BrowserTab, css, wait }
 import ../pages { column, figures, open_study }
 import ../rules/examples { small_study }
 
@@ -74,4 +74,17 @@ test "clearing a hospital's counts takes the forecast away" {
   tab = open_usage()
   tab.click("Clear counts for South")
   expect tab.is_visible("0 opened packs counted") and figures(tab).is_empty()
+}
+
+test "the keyboard can find out how many packs each bar stands for" {
+  tab = open_usage()
+  tab.focus("Paste counts for North")
+  var tips = List<Text>()
+  for _ in 0..8 {
+    tab.press("tab")
+    wait(1s)
+    tips.extend(tab.texts(css("[role=tooltip]")))
+  }
+
+  expect tips.first() == "1 pack used 2, 2 packs used 4, 1 pack used 7"
 }
