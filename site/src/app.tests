@@ -168,6 +168,16 @@ test "no step is wider than a phone" {
   }
 }
 
+// The piles' tips are repeated in the pack lists, and the chart's markers' in the summary.
+test "on every step, what has a tooltip is a stop for Tab, or part of one that has its own" {
+  tab = open_study(small_study())
+  for step in Step.all {
+    tab.click(step.title)
+    reached = "button, [tabindex='0'], [data-tip][tabindex='0'] *"
+    expect tab.count(css("[data-tip]:not({reached}, .pile, .marker)")) == 0
+  }
+}
+
 test "clicking about at random never panics" {
   set_time_limit(5m)
   simulate(only: [], () => open_study(small_study()).run_random_steps(25))
