@@ -1,4 +1,4 @@
-import test_tabs { BrowserTab }
+import test_tabs { BrowserTab, css }
 import ../pages { column, open_study }
 import ../rules/examples { small_study }
 
@@ -31,4 +31,15 @@ test "the most wasteful product comes first" {
     ["750", "1,500", "0", "0"],
     ["0", "750", "0", "0"],
   ]
+}
+
+test "the yearly cost fits on A4 when the hospitals have their full names" {
+  var study = small_study()
+  study.hospitals.first.name = "Eastgate General Hospital"
+  study.hospitals.second.name = "St Brendan’s University Hospital"
+  tab = open_study(study)
+  tab.click("Pack lists")
+  tab.resize(718, 1000)
+  tab.set_printing(true)
+  expect not tab.overflows_horizontally(css("html"))
 }
