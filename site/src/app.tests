@@ -168,6 +168,18 @@ test "no step is wider than a phone" {
   }
 }
 
+test "with the longest names that hospitals may have, every table fits a laptop" {
+  var study = small_study()
+  study.hospitals.first.name = "Eastgate and District General Teaching Hospital, North Wards"
+  study.hospitals.second.name = "St Brendan’s University Hospital for Women and Children West"
+  tab = open_study(study)
+  tab.resize(1280, 720)
+  for step in Step.all {
+    tab.click(step.title)
+    expect tab.bounding_boxes(css("table, .board")).all(box => box.x + box.width <= 1280.0)
+  }
+}
+
 // The piles' tips are repeated in the pack lists, and the chart's markers' in the summary.
 test "on every step, what has a tooltip is a stop for Tab, or part of one that has its own" {
   tab = open_study(small_study())
