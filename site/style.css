@@ -164,6 +164,9 @@ hgroup h3 + p { margin: 0; font-size: 0.9rem }
   --row-background: color-mix(in srgb, var(--discarded) 11%, var(--card));
 }
 
+/* A plain heading may hold a hospital's whole name. */
+.panel th:not(:has(button)) { white-space: normal }
+
 td b { font-weight: 600 }
 .note { display: block; font-size: 0.78rem; font-weight: 400 }
 
