@@ -11,7 +11,8 @@ pub view Histogram(counts: [Quantity], packed: Quantity, reach: Quantity = 0) {
   heights = List.filled_by(last + 1, used => counts.count(count => count == used))
   tallest = max(1, heights.max() else 0)
   short = counts.count(used => used > packed)
-  tips = List.filled_by(heights.size, used => "{heights[used].with_noun("pack", "packs")} used {used}")
+  tips =
+    List.filled_by(heights.size, used => "{heights[used].with_noun("pack", "packs")} used {used}")
   drawn = List.filled_by(heights.size, used => used).filter(used => heights[used] > 0)
 
   <div
@@ -22,11 +23,7 @@ pub view Histogram(counts: [Quantity], packed: Quantity, reach: Quantity = 0) {
     data-tip={drawn.map(used => tips[used]).join(", ")}
   >
     for used, height in heights key used {
-      <span
-        class="bin"
-        class.covered={used <= packed}
-        data-tip={tips[used]}
-      >
+      <span class="bin" class.covered={used <= packed} data-tip={tips[used]}>
         <span class="well">
           <i class.some={height > 0} style.height="{100 * height / tallest}%"></i>
         </span>

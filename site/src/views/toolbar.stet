@@ -27,7 +27,9 @@ fn replace_study(take replacement: Study, news: Literal) -> Bool {
   true
 }
 
-fn start_blank() -> Bool { await replace_study(Study.blank(), "Started with two empty packs.") }
+fn start_blank() -> Bool {
+  await replace_study(Study.blank(), "Started with two empty packs.")
+}
 
 action open_file(file: File) {
   queue if running
@@ -35,7 +37,10 @@ action open_file(file: File) {
   text = await Files.read_text(file)
   match read_study(text else "") {
     some(study) if study.has_distinct_names() => _ = await replace_study(study, "Opened the file.")
-    some(_) => toasts.show("That file gives one name to both hospitals, or to two products in a pack.", kind: :error)
+    some(_) => toasts.show(
+      "That file gives one name to both hospitals, or to two products in a pack.",
+      kind: :error,
+    )
     none => toasts.show("That file isn’t a study that was saved from this page.", kind: :error)
   }
 }
@@ -75,9 +80,7 @@ pub view Toolbar(on.start) {
     <button class="ghost" on.click={save_file()}><Icon name={icons.save}/>"Save a copy"</button>
     <menus.Menu class="ghost">
       view label() { <Icon name={icons.file_plus}/>"New" }
-      <menus.MenuItem
-        on.click={if await start_blank() { await on.start() }}
-      >
+      <menus.MenuItem on.click={if await start_blank() { await on.start() }}>
         "Two empty packs"
       </menus.MenuItem>
       <menus.MenuItem on.click={_ = await replace_study(sample_study(), "Loaded the example.")}>
@@ -97,10 +100,7 @@ pub view StudyNotice(on.start) {
   } else if session.study.hospitals == @example.hospitals {
     <p class="notice">
       "This is a made-up example. "
-      <button
-        class="link"
-        on.click={if await start_blank() { await on.start() }}
-      >
+      <button class="link" on.click={if await start_blank() { await on.start() }}>
         "Start with your own packs"
       </button>
     </p>
