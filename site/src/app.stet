@@ -6,9 +6,13 @@ import widgets/shortcuts
 import widgets/tabs
 import widgets/toasts
 import widgets/tooltips
+import ./paste/contents { merge_into }
+import ./rules/hospital { Hospital }
 import ./rules/pairs { Pairs }
 import ./sample/sample { is_untouched, sample_study }
 import ./session
+import ./views/contents_dialog { ContentsDialog }
+import ./views/editors { ProductDialog }
 import ./views/pack_lists { PackListsStep }
 import ./views/pairing { PairingStep }
 import ./views/quantities { QuantitiesStep }
@@ -39,6 +43,12 @@ claim never uses Storage.set except [
   session.undo_change,
   session.redo_change,
 ]
+
+// Only a product's form or a pasted list changes what's required of it, and only the form removes
+// it.
+claim never uses Hospital.update_product except [ProductDialog, merge_into]
+claim never uses merge_into except [ContentsDialog, sample_study]
+claim never uses Hospital.remove_product except [ProductDialog]
 
 // Undo doesn't outlast the page, so the planner's work is only replaced once she has agreed.
 claim before session.replace_study(_) { is_untouched returned true or dialog.confirm returned true }

@@ -23,18 +23,28 @@ spec fn required_in(row: Row) -> Int? {
   if row.cells.size > 3 { row.cells[3].to_int() } else { none }
 }
 
+spec fn has_a_quantity(row: Row) -> Bool {
+  required_in(row) is not none or (row.cells.size > 1 and row.cells[1].to_int() is not none)
+}
+
+spec fn is_read_from(listed: Listed, row: Row) -> Bool {
+  row.cells.size >= 3
+    and listed.name == row.cells[0]
+    and row.cells[1].to_int() == listed.packed
+    and read_price(row.cells[2]) == listed.price
+    and listed.required == required_in(row)
+}
+
+spec fn is_accounted_for(row: Row, products: [Listed]) -> Bool {
+  not has_a_quantity(row) or any listed in products { is_read_from(listed, row) }
+}
+
 pub fn read_contents(text: Str) -> Contents {
   claim has_no_repeats(result.products)
 
-  // Unless the paste is refused, no required quantity in it is dropped or misread.
+  // Unless the paste is refused, no product in it is dropped or misread.
   claim if result.problems.is_empty() and read_rows(text) returns rows {
-    every row in rows {
-      if required_in(row) is some(required) {
-        any listed in result.products {
-          listed.name == row.cells[0] and listed.required == required
-        }
-      }
-    }
+    every row in rows { is_accounted_for(row, result.products) }
   }
 
   rows = read_rows(text) catch problem { return Contents { problems: [problem] } }
@@ -44,6 +54,10 @@ pub fn read_contents(text: Str) -> Contents {
     // No name gets in twice, because `names` has all those that got in.
     invariant has_no_repeats(contents.products)
     invariant every earlier in contents.products { names.has(unicode.name_key(earlier.name)) }
+
+    invariant if contents.problems.is_empty() {
+      every done in rows[..at] { is_accounted_for(done, contents.products) }
+    }
 
     if row.is_blank() { continue }
     if at == 0 and has_no_numbers(row) {
@@ -73,7 +87,7 @@ pub fn read_contents(text: Str) -> Contents {
 }
 
 fn has_no_numbers(row: Row) -> Bool {
-  claim if result { required_in(row) is none }
+  claim if result { not has_a_quantity(row) }
 
   row.cells.size >= 3 and row.cells[1..].all(cell => not cell.bytes.any(byte => byte.is_digit()))
 }
@@ -95,11 +109,7 @@ fn says(heading: Str, names: [Str], also: [Str] = []) -> Bool {
 }
 
 fn read_listed(row: Row, is_split_at_commas: Bool) -> Listed fails Problem {
-  claim if succeeds {
-    result.name == row.cells[0]
-      and row.cells[1].to_int() == result.packed
-      and result.required == required_in(row)
-  }
+  claim if succeeds { is_read_from(result, row) }
 
   (line, cells) = (row.line, row.cells)
   if cells.size < 3 or cells[0].is_empty() or cells[min(4, cells.size)..].any(cell => cell != "") {

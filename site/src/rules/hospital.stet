@@ -88,6 +88,14 @@ pub fn Hospital.update_product(edit self, id: ProductId, take product: Product) 
 }
 
 pub fn Hospital.remove_product(edit self, id: ProductId) {
+  // The other products keep their counts.
+  claim @opened.size == old @opened.size
+  claim every at, pack in old @opened {
+    every kept: ProductId {
+      kept == id or @opened[at].used.get(kept) == pack.used.get(kept)
+    }
+  }
+
   @products.retain((other, _) => other != id)
   for edit pack in @opened { pack.used.retain((other, _) => other != id) }
 }

@@ -23,6 +23,13 @@ pub fn PlannedLine.new(take line: Line, override: Quantities?, rates: Rates) -> 
     result.quantities == wanted
   }
 
+  // An override that's too low is raised just as far as it must be, and never dropped.
+  claim if override is some(wanted) {
+    every side: Side {
+      result.quantities.packed.at(side) == max(wanted.packed.at(side), line.required(side))
+    }
+  }
+
   suggested = suggest(line, rates)
   quantities = line.raise_to_required(override else suggested)
   PlannedLine { line, suggested, quantities, is_overridden: override is not none }
