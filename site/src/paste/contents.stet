@@ -55,6 +55,7 @@ pub fn read_contents(text: Str) -> Contents {
     invariant has_no_repeats(contents.products)
     invariant every earlier in contents.products { names.has(unicode.name_key(earlier.name)) }
 
+    // Each row so far has become a product or a problem, unless it had no quantity.
     invariant if contents.problems.is_empty() {
       every done in rows[..at] { is_accounted_for(done, contents.products) }
     }

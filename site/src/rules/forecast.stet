@@ -222,6 +222,7 @@ pub proof fn no_pack_is_cheaper(study: Study, rival: [PlannedLine]) {
       <= cents_in(theirs.hospitals.first.cost) + cents_in(theirs.hospitals.second.cost)
   }
 
+  // The rival has the same lines, so its total is a sum over them too.
   prove identical(rival.map(planned => planned.line), suggested.map(planned => planned.line))
 
   // Each line is the cheapest by itself, and a pack costs the sum of its lines.
