@@ -11,13 +11,21 @@ It's written in Stet, whose pages are experimental. It has only been tried in Ch
 
 ## Using it
 
-It opens on a made-up example. "Start with your own packs" clears that, and any change can be undone.
+It opens on a made-up example. "Start with your own packs" clears that. The last 100 changes can be undone, until the page is closed or reloaded or another tab changes the study. So New and Open ask before they replace any work.
 
 1. **Contents.** Type or paste each pack's products, mark the essential ones, and pair the equivalents. For each pair, choose the product that becomes the standard.
 2. **Usage.** Paste from a spreadsheet: product names in the first row, and then a row for each opened pack. Other columns, such as dates or names, are ignored and never saved.
 3. **Quantities.** Say what a trip and a local addition cost, see the trade-off, and override any line. A product's name opens its replay at every quantity.
 4. **Replay.** Step through the opened packs, with today's contents beside the new ones.
 5. **Pack lists.** Print the lists with their expected waste and yearly cost, or download the lists as CSV.
+
+## Questions for the owner
+
+- **Must the last minute's work outlast a crash?** A browser that's killed can lose it. Stet has an area of storage that would keep it, but saved studies would have to be moved there, where an older build of the page wouldn't find them. A form that hasn't been saved is also lost at a reload, or if another tab pairs, unpairs or removes its product.
+- **May a pasted list lower a requirement?** It does today. A 0 in its fourth column takes the essential mark off, and the preview shows only the new number. The alternative is that only the product's form can.
+- **Should an override outlast pairing?** Pairing, unpairing or removing a partner drops those lines' overrides, with no notice. So does stepping a line back to its suggestion, so a suggested number can't be pinned.
+- **Should the printed report say which products weren't counted?** They're taken as all used, and never as having run out of today's pack. Only the Usage step says so.
+- **May a notice cover a button?** One in the bottom right corner can hide Next for five seconds, or until it's dismissed. Another corner would hide something else.
 
 ## Where the brief was silent
 
@@ -28,7 +36,11 @@ These are guesses, which the owner may want to change. The first two matter most
 - A local addition costs a fee for each product in each pack, which starts at 10 cents. That's what keeps the additions few. Nothing caps them.
 - Paired products replace each other one for one. Both hospitals pay the standard's price, whether it's packed or fetched, and the cheaper one starts as the standard.
 - The suggestion never sends a hospital an unpaired product of the other's. An override may.
+- If both hospitals have a product of one name, the lists say whose is meant, as in "Forceps (from North)".
 - A blank cell is 0. A product with no column is taken as all used, and is flagged. A paste with a bad row is refused whole.
+- Among counts, a row that's wholly blank is a bad row, unless it's above or below the table. So is a first row of counts with no headings, and a row whose first label ends in a word such as Total or Average. A row of totals with no label can't be told from a pack.
+- A pack list's columns are read by position. It needs no headings, and any that it has must be English words for quantity, price and required, in that order.
+- Text with no tabs may be split at commas, even if it's one column, so there a name such as "Gauze, sterile" needs quotes. There too, 0,45 is refused as a price, but 1,5 is read as $1 with 5 required.
 - A year is the counted packs scaled up to each hospital's yearly number, rounded to the cent on each line. There's no allowance for a small or unusual sample. The share of sufficient packs is rounded down.
 - A pack holds up to 99 of a product, at up to $1,000 each. A hospital has up to 2,000 counted packs, and opens up to a million a year.
 
@@ -40,15 +52,14 @@ The rules are in site/src/rules and site/src/paste, which have no vars or views.
 
 Proved, from the way in to the packers' file:
 
-- A required quantity in an accepted paste is read, and is saved on its product, whether that's new or already listed. A row without one leaves the old one. A product that's ticked as essential in the form gets the number that was typed.
+- In an accepted paste, each row that has a quantity is read with its price and its required quantity, and is saved on its product, whether that's new or already listed. A row with no required quantity leaves the old one. A product that's ticked as essential in the form gets the number that was typed.
+- Only a product's form and a pasted list can reach the function that changes a product, and only the form the one that removes it. That doesn't rule out code that swaps in a whole hospital.
 - Every plan gives each hospital at least what it requires of each product, whatever is paired or overridden. A pair gets the stricter of its two requirements at both hospitals.
-- An override is refused just when it would break that, or leave the range 0 to 99. It can't change what's required.
+- An override is refused just when it would break that, or leave the range 0 to 99. It can't change what's required. If a requirement rises above it, it's raised just that far.
 - The core list and a hospital's additions together hold all that it requires.
 - So do the rows in the CSV's text. It has a row for each entry of the three lists, with the right list, product and quantity, and no others but the headings.
 
 Only tested: splitting pasted text into cells, that the dialogs save what was read, drawing the lists, the download, and the CSV's other three columns.
-
-The lists name a product only by its name. If both hospitals have one of the same name and they aren't paired, those are two rows that look alike.
 
 ### Products are equivalent only when the planner says so
 
@@ -57,6 +68,7 @@ Proved:
 - Outside session.stet, no handler can add a pair, except through the one function behind the Pair buttons, or by undo, redo or replacing the whole study. So no paste or edit can. Only the toolbar replaces the study, and reading a file adds nothing to it.
 - Pairing adds just the two products that it's given, if both are free. Unpairing or removing a product takes away just its own pair.
 - Two products share a line exactly when they're paired. Each product is on exactly one line, with its hospital's own counts. The line is packed and priced as the chosen standard.
+- The lists give the standard's name, with its hospital's if the other has a product of that name.
 
 Only tested: that the Pair buttons hand over the two products that were pressed, and only then. That the toolbar, undo, redo and a reload bring back the right study. That dragging a rate's slider changes nothing else. The example comes with its own pairs.
 
@@ -70,7 +82,7 @@ Only tested: adding up the products' yearly discards and fetches, and the two ho
 
 Proved:
 
-- An accepted paste of counts gives a pack for each row, with each count under its column's product.
+- An accepted paste of counts gives a pack for each row, with each count under its column's product. Removing a product leaves the others' counts.
 - An opened pack counts as sufficient exactly when none of its hospital's products ran out. That goes by the hospital's own counts and the planned quantities, and includes a product that the new pack holds none of. The same holds for today's pack.
 - A hospital's percentage is its share of those, rounded down. The percentage for both is 100 only when every pack was sufficient.
 
@@ -86,16 +98,23 @@ Proved:
 
 Only tested: reading prices, today's cost (which uses the same proved formula for each product), how the total is split into waste and the rest, and rounding it to dollars.
 
+### Work isn't replaced unasked
+
+Proved: no handler replaces the study unless the planner has just agreed, or a check has found no work in it.
+
+Only tested: that check, that a form warns before it saves over another tab's change, and that a click beside a form doesn't close it.
+
 ### Where the proofs stop
 
-- They're about what the functions return. That the views call them with the open study, and all that's drawn, is only tested. Printing has only been looked at.
+- Those about pastes and files cover what's accepted. That a good one is accepted, and which rows are taken for headings or summaries, is only tested.
+- They're about what the functions return. That the views call them with the open study, and all that's drawn, is only tested. Of printing, only the width is tested.
 - Most say nothing of a call that panics. An index or a sum that the compiler can't prove safe is checked at run time, and a handler that fails such a check is undone.
 - The claims about handlers rely on Stet's model of a page, which is experimental.
-- A file or a saved study is checked at run time, as it's read. It's refused if a number is out of range, a product has two partners, or a pair names a missing product. Repeated names in a file that was edited by hand aren't refused.
+- A file or a saved study is checked at run time, as it's read. It's refused if a number is out of range, a product has two partners, or a pair names a missing product. A file is also refused if it repeats a name within a pack, or for the hospitals. Its ids are otherwise trusted, so one that's edited to use up every id can't take a new product.
 
 The page tests read the figures, tables and charts back against a small study that was worked out by hand. Six mixed sessions of pasting, typing, pairing, overriding and undoing run on the page and on a plain model that shares no code with the rules, and the two have to agree (site/src/sessions.tests). The example's headline figures were checked against a separate calculation.
 
-With 30 products and 2,000 counted packs at each hospital, an override took about half a second to show. With 200 packs it took about 0.15 s.
+With 30 products, 2,000 counted packs at each hospital and counts from 0 to 10, an override took about 1.5 s to show. With 200 packs it took about 0.4 s. The time grows with the largest count, to about 6.5 s for 2,000 packs with every product's counts running up to 99.
 
 ## Stet's parts
 
