@@ -19,30 +19,33 @@ It opens on a made-up example. "Start with your own packs" clears that. The last
 4. **Replay.** Step through the opened packs, with today's contents beside the new ones.
 5. **Pack lists.** Print the lists with their expected waste and yearly cost, or download the lists as CSV.
 
-## Questions for the owner
+## What must always hold
 
-- **Must the last minute's work outlast a crash?** A browser that's killed can lose it. Stet has an area of storage that would keep it, but saved studies would have to be moved there, where an older build of the page wouldn't find them. A form that hasn't been saved is also lost at a reload, or if another tab pairs, unpairs or removes its product.
-- **May a pasted list lower a requirement?** It does today. A 0 in its fourth column takes the essential mark off, and the preview shows only the new number. The alternative is that only the product's form can.
-- **Should an override outlast pairing?** Pairing, unpairing or removing a partner drops those lines' overrides, with no notice. So does stepping a line back to its suggestion, so a suggested number can't be pinned.
-- **Should the printed report say which products weren't counted?** They're taken as all used, and never as having run out of today's pack. Only the Usage step says so.
-- **May a notice cover a button?** One in the bottom right corner can hide Next for five seconds, or until it's dismissed. Another corner would hide something else.
+Beside the brief's own rules:
+
+- **No paste ever lowers a product's required quantity.** A pasted list may mark a product essential or raise its number, and only the product's form may lower it or take the mark off. A row with a lower number is still accepted, with its quantity and price. The preview shows the requirement that will stand, says that the lower number wasn't taken, and points to the form. A blank leaves the old number, with no remark.
+- **Pairing, unpairing or removing a product never drops an override without saying so.** The lines that are merged, split or removed lose their overrides. A notice names them, and says that Undo brings them back. If no override went, there's no such notice.
+- **A report that rests on an uncounted product says so.** The Pack lists step, on screen and in print, names each such product as its own hospital does, with the hospital and how many of its packs lack a count, out of how many. It says that those packs are taken to have used just what today's pack holds, so waste and trips may be understated. If everything was counted, there's no note. The CSV never has one.
 
 ## Where the brief was silent
 
-These are guesses, which the owner may want to change. The first two matter most.
+The owner has settled these.
 
-- **A pair has the stricter of its two required quantities, at both hospitals.** An unpaired essential only binds its own. If a requirement rises above an override, the requirement wins.
-- **Each product that runs out is one trip,** however many pieces are fetched. A trip starts at $2.
+- A pair has the stricter of its two required quantities, at both hospitals. An unpaired essential only binds its own. If a requirement rises above an override, the requirement wins.
+- Each product that runs out is one trip, however many pieces are fetched. A trip starts at $2.
 - A local addition costs a fee for each product in each pack, which starts at 10 cents. That's what keeps the additions few. Nothing caps them.
 - Paired products replace each other one for one. Both hospitals pay the standard's price, whether it's packed or fetched, and the cheaper one starts as the standard.
 - The suggestion never sends a hospital an unpaired product of the other's. An override may.
+- Stepping a line back to its suggestion ends its override, so a suggested number can't be pinned.
 - If both hospitals have a product of one name, the lists say whose is meant, as in "Forceps (from North)".
 - A blank cell is 0. A product with no column is taken as all used, and is flagged. A paste with a bad row is refused whole.
 - Among counts, a row that's wholly blank is a bad row, unless it's above or below the table. So is a first row of counts with no headings, and a row whose first label ends in a word such as Total or Average. A row of totals with no label can't be told from a pack.
 - A pack list's columns are read by position. It needs no headings, and any that it has must be English words for quantity, price and required, in that order.
-- Text with no tabs may be split at commas, even if it's one column, so there a name such as "Gauze, sterile" needs quotes. There too, 0,45 is refused as a price, but 1,5 is read as $1 with 5 required.
+- Text with no tabs may be split at commas, even if it's one column, so there a name or a heading such as "Gauze, sterile" needs quotes. There too, 0,45 is refused as a price, but 1,5 is read as $1 with 5 required.
 - A year is the counted packs scaled up to each hospital's yearly number, rounded to the cent on each line. There's no allowance for a small or unusual sample. The share of sufficient packs is rounded down.
 - A pack holds up to 99 of a product, at up to $1,000 each. A hospital has up to 2,000 counted packs, and opens up to a million a year.
+- A browser that crashes may lose the last minute's work. A form that hasn't been saved is lost at a reload, or if another tab pairs, unpairs or removes its product.
+- A notice may cover a button, such as Next, for its five seconds.
 
 ## The rules, and how they're checked
 
