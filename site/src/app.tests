@@ -1,7 +1,7 @@
 import json
 import test_tabs { BrowserTab, css, open_blank_tab, open_tab }
 import ./pages { figures, open_study }
-import ./rules/examples { small_study }
+import ./rules/examples { scalpel_study, small_study }
 import ./rules/study { Study }
 
 with test_tabs
@@ -103,6 +103,26 @@ test "a file may have just the names that the forms allow" {
 
   tab = open_file(json.encode(small_study()).replace(was, name))
   expect tab.is_visible("Opened the file.") == is_allowed
+}
+
+fn add_product(tab: BrowserTab, name: Str) {
+  tab.click("Add product at Hospital A")
+  tab.type("Name", name)
+  tab.type("Price each, in $", "0.30")
+  tab.click("Save")
+}
+
+test "a file that has used up its ids still takes products, and a copy of it opens again" {
+  next_id = each(4, Int.max_value() - 1, Int.max_value())
+  tab = open_file(json.encode(scalpel_study()).replace(`"next_id":4`, "\"next_id\":{next_id}"))
+  expect figures(tab)[0] == "$57,000"
+  for name in ["Bowl", "Ruler"] { add_product(tab, name) }
+  expect tab.texts(css(".loose b")) == ["Tape", "Bowl", "Ruler"]
+
+  tab.click("Save a copy")
+  again = open_file(tab.downloads()[0].text())
+  add_product(again, "Towel")
+  expect again.texts(css(".loose b")) == ["Tape", "Bowl", "Ruler", "Towel"]
 }
 
 test "a look at the example doesn't cost the planner her study" {

@@ -78,3 +78,30 @@ pub fn small_study() -> Study {
   study.pair(Both { first: 1, second: 1 })
   study
 }
+
+// A year costs $57,000. The core is 6 Gauze and 1 Scalpel, and A adds 2 Tape, which nobody counted.
+pub fn scalpel_study() -> Study {
+  first = hospital_of(
+    "Hospital A",
+    10_000,
+    [
+      Product { name: "Gauze", price: 0.05, packed: 10 },
+      Product { name: "Scalpel", price: 2.00, packed: 1, required: 1 },
+      Product { name: "Tape", price: 0.50, packed: 2 },
+    ],
+    [[4, 0], [6, 0], [4, 0], [6, 0]],
+  )
+  second = hospital_of(
+    "Hospital B",
+    10_000,
+    [
+      Product { name: "Swab", price: 0.06, packed: 8 },
+      Product { name: "Blade", price: 2.50, packed: 1 },
+    ],
+    [[4, 0], [4, 0], [4, 0], [4, 0]],
+  )
+
+  var study = Study { hospitals: Both { first, second } }
+  for id in 1..=2 { study.pair(Both { first: id, second: id }) }
+  study
+}
