@@ -66,6 +66,9 @@ pub fn Hospital.add_product(edit self, take product: Product) -> ignorable Produ
     other == result or @products.get(other) == (old @products).get(other)
   }
 
+  // Nobody has counted a new product, whatever ids a file came with.
+  claim every pack in @opened { not pack.used.has(result) }
+
   id = @next_id
   @next_id += 1
   @products[id] = product

@@ -67,6 +67,26 @@ test "a file with a number out of range, or a product with two partners, is refu
   expect read_study(text.replace(sound, broken)) is none
 }
 
+// South's ids are 1 and 2, and its packs still have counts for a third that was taken out by hand.
+test "whatever its next_id, a file is refused or takes new products, which have no counts" (
+  drawn: Int,
+) {
+  next_id = each(drawn, 3, Int.max_value() - 1, Int.max_value())
+  text = json.encode(small_study())
+    .replace(`,[3,{"name":"Tape","price":0.5000,"packed":1,"required":0}]`, "")
+    .replace(`"next_id":4`, "\"next_id\":{next_id}")
+  expect (read_study(text) is none) == (next_id < 3)
+
+  var study = read_study(text) else return
+  for name in ["Bowl", "Ruler", "Towel"] {
+    id = study.hospitals.second.add_product(Product { name, price: 1, packed: 9 })
+    expect study.hospitals.second.counts(id) == [9, 9]
+    expect read_study(json.encode(study)) == study
+  }
+
+  expect names(study) == ["Swab", "Forceps", "Forceps", "Bowl", "Ruler", "Towel"]
+}
+
 type Slot = Int where 1 <= it <= 4
 type Step = pair(Slot, Slot) | unpair(Side, Slot) | remove(Side, Slot) | add(Side)
 
