@@ -113,7 +113,7 @@ Only tested: that check, that a form warns before it saves over another tab's ch
 - They're about what the functions return. That the views call them with the open study, and all that's drawn, is only tested. Of printing, only the width is tested.
 - Most say nothing of a call that panics. An index or a sum that the compiler can't prove safe is checked at run time, and a handler that fails such a check is undone.
 - The claims about handlers rely on Stet's model of a page, which is experimental.
-- A file or a saved study is checked at run time, as it's read. It's refused if a number is out of range, a product has two partners, or a pair names a missing product. A file is also refused if it repeats a name within a pack, or for the hospitals. Its ids are otherwise trusted, so one that's edited to use up every id can't take a new product.
+- A file or a saved study is checked at run time, as it's read. It's refused if a number is out of range, a product has two partners, or a pair names a missing product. A file is also refused if it repeats a name within a pack, or for the hospitals. It may number its products in any way. That a new product starts with no counts is proved, and that one can always be added is tested.
 
 The page tests read the figures, tables and charts back against a small study that was worked out by hand. Six mixed sessions of pasting, typing, pairing, overriding and undoing run on the page and on a plain model that shares no code with the rules, and the two have to agree (site/src/sessions.tests). The example's headline figures were checked against a separate calculation.
 

@@ -32,7 +32,7 @@ pub type Hospital {
   pub opened: OpenedPacks = [],
   next_id: ProductId = 1,
 }
-  // An id is never used again, so a new product can't inherit an old one's counts or partner.
+  // Ids count up, so that a new product isn't mistaken for one that was removed.
   claim every id, _ in @products { id < @next_id }
 
 pub Hospital is Json
@@ -69,10 +69,22 @@ pub fn Hospital.add_product(edit self, take product: Product) -> ignorable Produ
   // Nobody has counted a new product, whatever ids a file came with.
   claim every pack in @opened { not pack.used.has(result) }
 
-  id = @next_id
-  @next_id += 1
+  id = @free_id()
+  @next_id = max(@next_id, id + 1)
   @products[id] = product
   id
+}
+
+// A file that was edited by hand may have counts for an id that's still to come, or no ids to come.
+// Then the search goes on, and starts again from 1.
+fn Hospital.free_id(self) -> ProductId {
+  for first in [@next_id, 1] {
+    for id in first..Int.max_value() {
+      if not @products.has(id) and @opened.all(pack => not pack.used.has(id)) { return id }
+    }
+  }
+
+  panic("no pack has a product for every id")
 }
 
 // Does nothing if the product has been removed meanwhile, as it may be from another tab.
