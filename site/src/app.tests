@@ -2,6 +2,8 @@ import json
 import test_tabs { BrowserTab, css, open_blank_tab, open_tab }
 import ./pages { figures, open_study }
 import ./rules/examples { scalpel_study, small_study }
+import ./rules/hospital { Hospital, OpenedPack }
+import ./rules/sides { both }
 import ./rules/study { Study }
 
 with test_tabs
@@ -123,6 +125,44 @@ test "a file that has used up its ids still takes products, and a copy of it ope
   again = open_file(tab.downloads()[0].text())
   add_product(again, "Towel")
   expect again.texts(css(".loose b")) == ["Tape", "Bowl", "Ruler", "Towel"]
+}
+
+// The scalpel study as a file, with each hospital's products numbered from `first`.
+fn numbered_from(first: Int) -> Text {
+  original = scalpel_study()
+  hospitals = both(side => {
+    was = original.hospitals.at(side)
+    empty = json.encode(Hospital(was.name, was.yearly_packs))
+    var hospital = json.decode<Hospital>(empty.replace(`"next_id":1`, "\"next_id\":{first}"))
+    for _, product in was.products { hospital.add_product(product) }
+    hospital.opened = was.opened.map(pack => OpenedPack {
+      used: Map.of(pack.used.keys(), id => (first + (id - 1), pack.used[id])),
+    })
+
+    hospital
+  })
+
+  var study = Study { hospitals }
+  for id in first..first + 2 { study.pair(both(_ => id)) }
+  json.encode(study)
+}
+
+// The second press makes Swab dearer than Gauze, so their rows change places under the focus.
+fn step_swab_past_gauze(tab: BrowserTab) {
+  tab.click("Contents")
+  tab.click("Unpair Gauze")
+  tab.click("Quantities")
+  tab.click("Yearly cost")
+  tab.focus("More Swab at Hospital B added for Hospital B")
+  for _ in 0..3 { tab.press("enter") }
+}
+
+test "two unpaired products that are both numbered 0 each keep their own row" {
+  tab = open_file(numbered_from(0))
+  expect figures(tab)[0] == "$57,000"
+  step_swab_past_gauze(tab)
+  expect tab.value("Swab at Hospital B added for Hospital B") == "7"
+  expect tab.value("Gauze at Hospital A added for Hospital B") == "0"
 }
 
 test "a look at the example doesn't cost the planner her study" {
