@@ -165,6 +165,33 @@ test "two unpaired products that are both numbered 0 each keep their own row" {
   expect tab.value("Gauze at Hospital A added for Hospital B") == "0"
 }
 
+// What each step shows after work that finds products by their ids.
+fn screens_after_work(file: Str) -> List<Text> {
+  tab = open_file(file)
+  add_product(tab, "Bowl")
+  tab.click("Usage")
+  tab.click("Paste counts for Hospital A")
+  tab.paste("Counts", "Pads,Bowl\n5,1")
+  tab.type("Product for Pads", "Gauze")
+  tab.click("Add to the 4")
+  step_swab_past_gauze(tab)
+
+  var screens = List<Text>()
+  for step in Step.all {
+    tab.click(step.title)
+    screens.append(tab.texts(css(".summary, main")))
+  }
+
+  screens
+}
+
+// JavaScript's numbers can't tell ids apart from 2^53 up.
+test "however a file numbers its products, the page works just the same" {
+  set_time_limit(5m)
+  first = each(0, -1, 1 << 53, Int.min_value(), Int.max_value() - 3)
+  expect screens_after_work(numbered_from(first)) == screens_after_work(numbered_from(1))
+}
+
 test "a look at the example doesn't cost the planner her study" {
   tab = open_study(small_study())
   tab.click("New")
