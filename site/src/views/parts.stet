@@ -1,5 +1,6 @@
 // Small pieces that several steps share.
 import icons { Icon }
+import json
 import ../paste/cells { Problem }
 import ../rules/line { Line }
 import ../rules/replay { Quantity }
@@ -34,7 +35,7 @@ pub fn line_label(line: Line) -> Text {
   label_of(line.name, if line.is_stocked_at(:first) { :first } else { :second })
 }
 
-pub fn line_id(line: Line) -> Text { "{line.key.first else 0}-{line.key.second else 0}" }
+pub fn line_id(line: Line) -> Text { json.encode(line.key) }
 
 const max_problems_shown = 4
 
