@@ -255,6 +255,22 @@ test "no step is wider than a phone" {
   }
 }
 
+// The row of tabs scrolls by itself, so it can hide one without making the page any wider.
+fn shows_every_step(tab: BrowserTab, width: Int) -> Bool {
+  tab.resize(width, 800)
+  boxes = tab.bounding_boxes(css(".steps [role=tab], .steps .notice"))
+  not tab.overflows_horizontally(css("[role=tablist]"))
+    and not tab.overflows_horizontally(css("html"))
+    and boxes.all(box => 0.0 <= box.x and box.x + box.width <= F64(width))
+    and boxes.all(box => boxes.count(other => other.overlaps(box)) == 1)
+}
+
+test "a narrow window shows all five steps and the example's notice" {
+  tab = open_tab("/")
+  expect tab.count(css(".steps [role=tab]")) == 5 and tab.is_visible("Start with your own packs")
+  expect [360, 480, 600].filter(width => not shows_every_step(tab, width)) == []
+}
+
 test "with the longest names that hospitals may have, every table fits a laptop" {
   var study = small_study()
   study.hospitals.first.name = "Eastgate and District General Teaching Hospital, North Wards"
