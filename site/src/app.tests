@@ -271,6 +271,16 @@ test "a narrow window shows all five steps and the example's notice" {
   expect [360, 480, 600].filter(width => not shows_every_step(tab, width)) == []
 }
 
+test "at any width from 360 px, every step shows, beside either notice or none" {
+  set_time_limit(5m)
+  saved = each(json.encode(sample_study()), "\{oops", json.encode(small_study()))
+  tab = open_blank_tab()
+  tab.store(:local, "study", saved)
+  tab.visit("/")
+  widths = List.filled_by(45, at => 360 + 20 * at) + [639, 1920]
+  expect widths.filter(width => not shows_every_step(tab, width)) == []
+}
+
 test "with the longest names that hospitals may have, every table fits a laptop" {
   var study = small_study()
   study.hospitals.first.name = "Eastgate and District General Teaching Hospital, North Wards"
