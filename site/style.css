@@ -44,8 +44,10 @@ html, body { background: var(--paper) }
   background: var(--card);
 }
 
+/* If a font is too wide for one row, the steps take two rather than scroll out of sight. */
 .steps [role=tablist] {
-  gap: 2rem;
+  flex-wrap: wrap;
+  gap: 0 2rem;
   max-width: 100%;
   border: 0;
   box-shadow: none;
@@ -74,7 +76,7 @@ html, body { background: var(--paper) }
 }
 
 @media (width < 40rem) {
-  .steps [role=tablist] { flex: 1; justify-content: space-between; gap: 0.5rem }
+  .steps [role=tablist] { flex: auto; justify-content: space-between; gap: 0 0.5rem }
   .steps [role=tab] { font-size: 0.85rem }
   .steps [role=tab]::before { display: none }
 }
