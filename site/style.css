@@ -132,6 +132,17 @@ main { padding: 1.5rem var(--gutter) 4rem }
   overflow-wrap: anywhere;
 }
 
+.caution {
+  padding: 0.6rem 0.9rem;
+  border: 1px solid var(--discarded);
+  border-radius: var(--radius);
+  background: color-mix(in srgb, var(--discarded) 11%, var(--card));
+  overflow-wrap: anywhere;
+}
+
+.caution ul { margin: 0; padding: 0; font-weight: 600; list-style: none }
+.caution p { margin: 0.25rem 0 0 }
+
 .halves {
   display: grid;
   grid-template-columns: repeat(auto-fit, minmax(min(100%, 34rem), 1fr));

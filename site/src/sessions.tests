@@ -35,7 +35,7 @@ fn pick<T: Copy + Owned>(choices: [T], at: Pick) -> T? { choices.get(at % max(1,
 
 fn label(name: Name, side: Side) -> Text { "{name.text()} at {hospitals[Int(side)]}" }
 
-fn enter(edit model: Model, entered: Entered, required: Int?) {
+fn enter(edit model: Model, entered: Entered, required: Int) {
   (side, name) = (entered.side, entered.name)
   if not model.names(side).has(name) {
     counts = List<Int?>.filled(model.opened[Int(side)], none)
@@ -46,7 +46,7 @@ fn enter(edit model: Model, entered: Entered, required: Int?) {
     if stock.side != side or stock.name != name { continue }
     stock.price = 10 * entered.dimes + 1
     stock.packed = entered.packed
-    stock.required = required else stock.required
+    stock.required = required
   }
 }
 
@@ -54,8 +54,13 @@ fn paste_product(tab: BrowserTab, edit model: Model, entered: Entered) {
   required = entered.required.map(number => "{number}") else ""
   tab.click("Paste list for {hospitals[Int(entered.side)]}")
   tab.paste("Pack list", "{entered.name.text()}\t{entered.packed}\t0.{entered.dimes}1\t{required}")
+  known =
+    model.stock.first_where(stock => stock.side == entered.side and stock.name == entered.name)
+  had = known?.required else 0
+  wanted = entered.required else had
+  expect tab.count(css(".caution li")) == if wanted < had { 1 } else { 0 }
   tab.click("Save products")
-  enter(edit model, entered, entered.required)
+  enter(edit model, entered, if wanted < had { had } else { wanted })
 }
 
 fn type_product(tab: BrowserTab, edit model: Model, entered: Entered) {

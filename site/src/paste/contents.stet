@@ -141,9 +141,15 @@ fn quantity_in(row: Row, at: Size) -> Quantity fails Problem {
   }
 }
 
-// A product that's already there keeps its counts and its partner. It also stays essential unless
-// the list says otherwise, so that a new price list can't quietly take that off.
+// What will be required of the row's product once it's saved. A row can only raise that.
+pub fn Listed.required_at(self, hospital: Hospital) -> Quantity {
+  had: Quantity = hospital.find_named(@name).map(id => hospital.products[id].required) else 0
+  max(@required else 0, had)
+}
+
+// A product that's already there keeps its counts and its partner, and is required no less.
 pub fn merge_into(edit hospital: Hospital, products: [Listed]) {
+  claim lowers_no_requirement(old hospital, hospital)
   claim if has_no_repeats(products) {
     every listed in products { is_taken_in(listed, old hospital, hospital) }
   }
@@ -157,6 +163,7 @@ pub fn merge_into(edit hospital: Hospital, products: [Listed]) {
       every done in products[..at] { is_taken_in(done, old hospital, hospital) }
     }
 
+    invariant lowers_no_requirement(old hospital, hospital)
     invariant keeps_products(products[..at], old hospital, hospital)
     invariant adds_no_namesake(old hospital, hospital)
     invariant every id, now in hospital.products {
@@ -164,23 +171,29 @@ pub fn merge_into(edit hospital: Hospital, products: [Listed]) {
         or any done in products[..at] { is_same_name(done.name, now.name) }
     }
 
-    product = Product { name: listed.name, price: listed.price, packed: listed.packed }
+    required = listed.required_at(hospital)
+    product = Product { name: listed.name, price: listed.price, packed: listed.packed, required }
     if hospital.find_named(listed.name) is some(id) {
-      required = listed.required else hospital.products[id].required
-      hospital.update_product(id, Product { ..product, required })
+      hospital.update_product(id, product)
     } else {
-      hospital.add_product(Product { ..product, required: listed.required else 0 })
+      hospital.add_product(product)
     }
   }
 }
 
-// A row has become a product, with the row's required quantity, or else the one that it had.
+pub spec fn lowers_no_requirement(before: Hospital, after: Hospital) -> Bool {
+  every id, was in before.products {
+    after.products.get(id) is some(now) and now.required >= was.required
+  }
+}
+
+// A row has become a product, with the row's required quantity, unless it had a higher one.
 spec fn is_taken_in(listed: Listed, before: Hospital, after: Hospital) -> Bool {
   any id, product in after.products {
     product.name == listed.name
       and product.price == listed.price
       and product.packed == listed.packed
-      and product.required == (listed.required else before.products.get(id)?.required else 0)
+      and product.required == max(listed.required else 0, before.products.get(id)?.required else 0)
   }
 }
 

@@ -25,17 +25,36 @@ test "a new price list leaves counts and essentials as they were" {
   expect north.counts(2) == [0, 1, 0, 0]
 }
 
-test "a pasted required quantity goes to a product that's already listed" {
+test "a pasted required quantity goes to a product that's already listed, unless it's lower" {
   (row, id, required) = each(
     ("gauze,6,0.20,3", 1, 3),
     ("Forceps,2,1,2", 2, 2),
-    ("Forceps,2,1,0", 2, 0),
+    ("Forceps,2,1,0", 2, 1),
     ("Forceps,2,1,", 2, 1),
   )
 
   var north = small_study().hospitals.first
   merge_into(edit north, read_contents(row).products)
   expect north.products.size == 2 and north.products[id].required == required
+}
+
+test "each row is saved with the requirement that its preview gave" (
+  had: Quantity,
+  pasted: List<Quantity?>,
+) {
+  var north = small_study().hospitals.first
+  north.update_product(2, Product { ..north.products[2], required: had })
+  names = ["gauze", "FORCEPS", "Bowl"]
+  rows = List.filled_by(3, at => Listed {
+    name: names[at],
+    packed: 1,
+    price: 1,
+    required: pasted.get(at) else none,
+  })
+
+  previewed = rows.map(row => row.required_at(north))
+  merge_into(edit north, rows)
+  expect north.products.values().map(product => product.required) == previewed
 }
 
 test "a first product whose numbers are missing isn't passed over as a heading" {

@@ -6,18 +6,20 @@ import ../paste/contents { Listed, merge_into, read_contents }
 import ../rules/sides { Side }
 import ../session
 import ./format { price_digits }
-import ./parts { Problems }
+import ./parts { Caution, Problems }
 
 data PreviewRow { name: Text, packed: Int, price: Text, required: Int?, change: Text }
 PreviewRow is fields.Fields
 
 fn preview_row(side: Side, listed: Listed) -> PreviewRow {
-  is_known = session.study.hospitals.at(side).find_named(listed.name) is not none
+  hospital = session.study.hospitals.at(side)
+  is_known = hospital.find_named(listed.name) is not none
+  required = listed.required_at(hospital)
   PreviewRow {
     name: listed.name,
     packed: listed.packed,
     price: "${price_digits(listed.price)}",
-    required: listed.required,
+    required: if listed.required is none and required == 0 { none } else { required },
     change: if is_known { "Update" } else { "New" },
   }
 }
@@ -58,6 +60,7 @@ pub view ContentsDialog(side: Side, on.close) {
       </label>
       <Problems problems={@contents.problems}/>
       if @is_ready {
+        <NotTaken side={side} products={@contents.products}/>
         <data_table.Table table={@preview} label="Preview" cards={false} style.max-height="14rem"/>
       }
       <footer>
@@ -66,4 +69,22 @@ pub view ContentsDialog(side: Side, on.close) {
       </footer>
     </form>
   </AlertDialog>
+}
+
+fn refusal_of(side: Side, listed: Listed) -> Text? {
+  pasted = try listed.required
+  required = listed.required_at(session.study.hospitals.at(side))
+  if pasted == required { return none }
+  "{listed.name} stays at {required} required. The {pasted} wasn’t taken."
+}
+
+// This is apart from the table, where a row may be scrolled out of sight.
+view NotTaken(side: Side, products: [Listed]) {
+  refusals = products.filter_map(listed => refusal_of(side, listed))
+
+  if not refusals.is_empty() {
+    <Caution role="status" points={refusals}>
+      "Only a product’s form can lower its requirement. The pencil beside the product opens it."
+    </Caution>
+  }
 }

@@ -50,3 +50,13 @@ pub view Problems(problems: [Problem]) {
     if problems.size > shown.size { <li>"And {problems.size - shown.size} more."</li> }
   </ul>
 }
+
+// A list of things that the planner might not expect, and then what they mean, as the children.
+pub view Caution(points: [Text], children: view(), ...div) {
+  <div class="caution" ...>
+    <ul>
+      for at, point in points key at { <li>{point}</li> }
+    </ul>
+    <p>children()</p>
+  </div>
+}
