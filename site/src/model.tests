@@ -113,6 +113,10 @@ fn Model.used(self, key: Key, side: Side) -> List<Int> {
   stock.counts.map(count => count else stock.packed)
 }
 
+pub fn Model.uncounted(self, side: Side) -> List<Stock> {
+  @stock.filter(stock => stock.side == side and stock.counts.has(none))
+}
+
 data Year { cost: Int = 0, waste: Int = 0, trips: Int = 0 }
 
 fn Model.scaled(self, side: Side, total: Int) -> Int {

@@ -171,6 +171,12 @@ fn expect_same_lists(tab: BrowserTab, model: Model) {
   tab.click("Pack lists")
   expect tab.texts(css(".label .what b")) == rows.map(row => row[1])
   expect tab.texts(css(".label .quantity")) == rows.map(row => "{row[2]}×")
+  expect tab.texts(css(".caution li"))
+    == (model.uncounted(:first) + model.uncounted(:second)).map(stock => {
+      missed = stock.counts.count(count => count is none)
+      "{label(stock.name, stock.side)} wasn’t counted in {missed} of {stock.counts.size} packs."
+    })
+
   tab.click("Download CSV")
   expect csv.rows(tab.downloads()[0].text(), ',')[1..].map(row => row[..3].list()) == rows
 }

@@ -10,7 +10,7 @@ import ../rules/sides { Side }
 import ../session
 import ./format { dollars }
 import ./parts { EssentialBadge, StepHeader }
-import ./report { WasteTable, YearTable }
+import ./report { UncountedNote, WasteTable, YearTable }
 
 fn download_lists() {
   Files.download(File([lists_as_csv(session.study)], "pack-lists.csv"))
@@ -27,6 +27,7 @@ pub view PackListsStep() {
     </button>
   </StepHeader>
   <div class="stack">
+    <UncountedNote/>
     <div class="labels">
       for at, part in all_parts key at { <PackLabel part={part}/> }
     </div>

@@ -5,10 +5,29 @@ import ../rules/costs { Cost, Dollars }
 import ../rules/forecast { Flow, Outcome, item_planned, item_today }
 import ../rules/plan { PlannedLine }
 import ../rules/sides { Side }
+import ../rules/uncounted { uncounted_at }
 import ../session
 import ./format { dollars }
-import ./parts { line_id, line_label }
+import ./parts { Caution, label_of, line_id, line_label }
 import ./whole_table { WholeTable }
+
+fn gaps_at(side: Side) -> List<Text> {
+  hospital = session.study.hospitals.at(side)
+  opened = hospital.opened.size.with_noun("pack", "packs")
+  uncounted_at(hospital).map(product => {
+    "{label_of(product.name, side)} wasn’t counted in {product.packs.with_commas()} of {opened}."
+  })
+}
+
+pub view UncountedNote() {
+  gaps = Side.all.flat_map(gaps_at)
+
+  if not gaps.is_empty() {
+    <Caution role="note" points={gaps}>
+      "Those packs are taken to have used just what today’s pack holds, so waste and trips may be understated."
+    </Caution>
+  }
+}
 
 table Measure | label: Str {
   used        | "Supplies used"

@@ -1,6 +1,6 @@
-import test_tabs { BrowserTab, css }
-import ../pages { column, open_study }
-import ../rules/examples { small_study }
+import test_tabs { BrowserTab, css, open_tab }
+import ../pages { column, figures, open_study }
+import ../rules/examples { scalpel_study, small_study }
 
 with test_tabs
 
@@ -42,4 +42,48 @@ test "the yearly cost fits on A4 when the hospitals have their full names" {
   tab.resize(718, 1000)
   tab.set_printing(true)
   expect not tab.overflows_horizontally(css("html"))
+}
+
+fn paste_counts(tab: BrowserTab, hospital: Str, counts: Str, button: Str) {
+  tab.click("Usage")
+  tab.click("Paste counts for {hospital}")
+  tab.paste("Counts", counts)
+  tab.click(button)
+  tab.click("Pack lists")
+}
+
+test "the report says what nobody counted, on screen and in print" {
+  tab = open_study(scalpel_study())
+  tab.click("Pack lists")
+  tab.set_printing(each(false, true))
+  expect tab.is_visible("Tape at Hospital A wasn’t counted in 4 of 4 packs.")
+  expect tab.is_visible(
+    "Those packs are taken to have used just what today’s pack holds, so waste and trips may be understated."
+  )
+}
+
+test "it says how many of the packs lack the count, and nothing once they all have it" {
+  tab = open_study(scalpel_study())
+  counts = "Gauze,Scalpel,Tape\n4,0,2\n6,0,2"
+  paste_counts(tab, "Hospital A", counts, "Add to the 4")
+  expect tab.texts(css(".caution li")) == ["Tape at Hospital A wasn’t counted in 4 of 6 packs."]
+  expect figures(tab)[0] == "$57,000"
+  paste_counts(tab, "Hospital A", counts, "Replace counts")
+  expect tab.count(css(".caution")) == 0
+}
+
+test "an uncounted product has its own hospital's name for it, and not the standard's" {
+  tab = open_study(scalpel_study())
+  paste_counts(tab, "Hospital B", "Swab\n4\n4\n4\n4", "Replace counts")
+  expect tab.texts(css(".caution li")) == [
+    "Tape at Hospital A wasn’t counted in 4 of 4 packs.",
+    "Blade at Hospital B wasn’t counted in 4 of 4 packs.",
+  ]
+  expect figures(tab)[0] == "$57,000"
+}
+
+test "the example has no such note" {
+  tab = open_tab("/")
+  tab.click("Pack lists")
+  expect tab.is_visible("The new pack lists") and tab.count(css(".caution")) == 0
 }
