@@ -13,6 +13,10 @@ pub fn open_study(study: Study) -> BrowserTab {
 // The new pack's yearly cost, waste, trips and share of sufficient packs.
 pub fn figures(tab: BrowserTab) -> List<Text> { tab.texts(css(".figure .amount")) }
 
+pub fn override_notices(tab: BrowserTab) -> List<Text> {
+  tab.texts(css("[data-kind] span")).filter(notice => notice.contains("override"))
+}
+
 // The text of each cell in one column of the tables that `selector` matches. Columns count from 1.
 pub fn column(tab: BrowserTab, selector: Str, number: Int) -> List<Text> {
   tab.texts(css("{selector} tbody td:nth-child({number})"))

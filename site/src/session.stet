@@ -2,12 +2,13 @@
 // which saves it in the browser and makes it a step that can be undone.
 import storage
 import extra/undo
+import widgets/toasts
 import ./rules/costs { Rates }
 import ./rules/forecast { outcome_of, outcome_today }
 import ./rules/hospital { ProductId }
 import ./rules/plan { plan }
 import ./rules/sides { Both, Side }
-import ./rules/study { Study, read_study }
+import ./rules/study { Study, dropped_lines, read_study }
 import ./sample/sample { sample_study }
 
 var history = undo.History<Study>.new(max_steps: 100)
@@ -32,7 +33,9 @@ pub live can_redo = @history.can_redo()
 pub fn name_of(side: Side) -> Text { @study.hospitals.at(side).name }
 
 // Makes any change but a new pair. A claim in app.stet holds each caller to that.
-pub fn change(make_change: fn(edit Study)) { take_step(study => apply(edit study, make_change)) }
+pub fn change(make_change: fn(edit Study)) {
+  announce(take_step(study => apply(edit study, make_change)))
+}
 
 fn apply(edit study: Study, make_change: fn(edit Study)) {
   spec was = study
@@ -43,17 +46,37 @@ fn apply(edit study: Study, make_change: fn(edit Study)) {
 // This is only here for that claim to name.
 fn note_change(_was: ProofOnly<Study>, _now: ProofOnly<Study>) {}
 
-pub fn pair(products: Both<ProductId>) { take_step(study => study.pair(products)) }
+pub fn pair(products: Both<ProductId>) { announce(take_step(study => study.pair(products))) }
 
-// The replacement brings its own pairs.
-pub fn replace_study(replacement: Study) { take_step(study => study = copy replacement) }
+// The replacement brings its own pairs and overrides.
+pub fn replace_study(replacement: Study) { _ = take_step(study => study = copy replacement) }
 
-fn take_step(make_change: fn(edit Study)) {
+// Returns the titles of the lines whose overrides went with them.
+fn take_step(make_change: fn(edit Study)) -> List<Text> {
   end_drag()
   @saved.read_again()
   var changed = copy @study
   @history.change(edit changed, it => make_change(edit it))
-  @saved.set(changed)
+  move_on_to(changed)
+}
+
+fn move_on_to(next: Study) -> List<Text> {
+  dropped = dropped_lines(@study, next).map(key => @study.line(key).title)
+  @saved.set(next)
+  dropped
+}
+
+// Undo takes this notice away, which can only be done to one that has a button.
+action announce(dropped: List<Text>) {
+  overlap if running
+
+  notice = match dropped {
+    [] => return
+    [title] => "The override on {title} was dropped. Undo brings it back."
+    else => "The overrides on {dropped.join(" and ")} were dropped. Undo brings them back."
+  }
+
+  _ = await toasts.show_with_button(notice, "OK", kind: :warning, duration: 5s)
 }
 
 // A slider sends many changes as it's dragged, and they make one step to undo.
@@ -68,6 +91,7 @@ pub fn end_drag() { @is_dragging = false }
 
 pub fn undo_change() {
   end_drag()
+  announce.stop()
   var restored = copy @study
   if @history.undo(edit restored) { @saved.set(restored) }
 }
@@ -75,7 +99,7 @@ pub fn undo_change() {
 pub fn redo_change() {
   end_drag()
   var restored = copy @study
-  if @history.redo(edit restored) { @saved.set(restored) }
+  if @history.redo(edit restored) { announce(move_on_to(restored)) }
 }
 
 fn forget_history() {

@@ -4,7 +4,7 @@ import csv
 import random { Rng }
 import test_tabs { BrowserTab, css }
 import ./model { Key, Match, Mix, Model, Name, Stock }
-import ./pages { figures, open_study }
+import ./pages { figures, open_study, override_notices }
 import ./rules/examples { small_study }
 import ./rules/override { Part }
 import ./rules/sides { Side }
@@ -181,6 +181,12 @@ fn expect_same_lists(tab: BrowserTab, model: Model) {
   expect csv.rows(tab.downloads()[0].text(), ',')[1..].map(row => row[..3].list()) == rows
 }
 
+fn expect_notice(tab: BrowserTab, titles: [Text]) {
+  notices = override_notices(tab)
+  expect notices.size == min(titles.size, 1)
+  expect notices.all(notice => notice.contains(" on {titles.join(" and ")} w"))
+}
+
 fn run_session(steps: [Step]) {
   tab = open_study(small_study())
   var model = Model(), history = List<Model>()
@@ -189,6 +195,8 @@ fn run_session(steps: [Step]) {
     before = copy model
     take_step(tab, edit model, step)
     keys = model.keys()
+    lost = before.keys().filter(key => before.overrides.has(key) and not keys.has(key))
+    expect_notice(tab, lost.map(key => before.title(key)))
     model.overrides.retain((key, _) => keys.has(key))
     if step == :undo {
       model = history.pop() else panic("there's a step to undo")
@@ -197,7 +205,10 @@ fn run_session(steps: [Step]) {
     }
 
     // A notice can cover the next button, so the planner puts it away.
-    if tab.is_visible("Dismiss") { tab.click("Dismiss") }
+    for button in ["OK", "Dismiss"] {
+      if tab.is_visible(button) { tab.click(button) }
+    }
+
     tab.click("Contents")
     expect tab.texts(css(".pair b"))
       == model.matches.flat_map(pair => [pair.north.text(), pair.south.text()])

@@ -66,6 +66,7 @@ pub fn Study.pair(edit self, products: Both<ProductId>) {
   claim (old @pairs.all).is_prefix_of(@pairs.all)
   claim if are_free { @pairs.all.last()?.products == products }
   claim identical(@hospitals, old @hospitals)
+  claim names_lost_overrides(old self, self)
 
   first = @hospitals.first.products.get(products.first) else return
   second = @hospitals.second.products.get(products.second) else return
@@ -76,6 +77,7 @@ pub fn Study.pair(edit self, products: Both<ProductId>) {
 pub fn Study.unpair(edit self, side: Side, id: ProductId) {
   claim @pairs.all == (old @pairs.all).filter(pair => pair.products.at(side) != id)
   claim identical(@hospitals, old @hospitals)
+  claim names_lost_overrides(old self, self)
 
   @pairs.remove(side, id)
   @drop_stale_overrides()
@@ -92,6 +94,8 @@ pub fn Study.remove_product(edit self, side: Side, id: ProductId) {
     }
   }
 
+  claim names_lost_overrides(old self, self)
+
   @hospitals.at(side).remove_product(id)
   @unpair(side, id)
 }
@@ -100,6 +104,26 @@ pub fn Study.remove_product(edit self, side: Side, id: ProductId) {
 fn Study.drop_stale_overrides(edit self) {
   keys = @line_keys()
   @overrides.retain((key, _) => keys.has(key))
+}
+
+// The overridden lines that a change has merged, split or removed.
+pub fn dropped_lines(was: Study, now: Study) -> List<LineKey> {
+  kept = now.line_keys()
+  was.line_keys().filter(key => was.overrides.has(key) and not kept.has(key))
+}
+
+// Each override is still in force on its line, or else it's gone and that line is named. No other
+// line is.
+spec fn names_lost_overrides(was: Study, now: Study) -> Bool {
+  (every key in was.line_keys() {
+    if was.overrides.get(key) is some(chosen) {
+      (now.line_keys().has(key) and now.overrides.get(key) == chosen)
+        or dropped_lines(was, now).has(key)
+    }
+  })
+    and every key in dropped_lines(was, now) {
+      was.overrides.has(key) and not now.overrides.has(key)
+    }
 }
 
 spec fn share_a_product(one: LineKey, other: LineKey) -> Bool {
