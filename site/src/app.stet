@@ -6,9 +6,10 @@ import widgets/shortcuts
 import widgets/tabs
 import widgets/toasts
 import widgets/tooltips
-import ./paste/contents { merge_into }
+import ./paste/contents { lowers_no_requirement, merge_into }
 import ./rules/hospital { Hospital }
 import ./rules/pairs { Pairs }
+import ./rules/sides { Side }
 import ./sample/sample { is_untouched, sample_study }
 import ./session
 import ./views/contents_dialog { ContentsDialog }
@@ -49,6 +50,13 @@ claim never uses Storage.set except [
 claim never uses Hospital.update_product except [ProductDialog, merge_into]
 claim never uses merge_into except [ContentsDialog, sample_study]
 claim never uses Hospital.remove_product except [ProductDialog]
+
+// No other change lowers a requirement by any means. That includes both kinds of paste.
+claim before session.note_change(was, now) {
+  editors.Draft.product called or Hospital.remove_product called or every side: Side {
+    lowers_no_requirement(was.hospitals.at(side), now.hospitals.at(side))
+  }
+}
 
 // Undo doesn't outlast the page, so the planner's work is only replaced once she has agreed.
 claim before session.replace_study(_) { is_untouched returned true or dialog.confirm returned true }
