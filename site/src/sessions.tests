@@ -260,3 +260,16 @@ test "in a mixed session, the pairs, figures and lists are the model's" {
   for _ in 0..3 { steps.extend(draw_round(edit rng)) }
   run_session(steps)
 }
+
+// None of the drawn sessions happens to paste a lower number.
+test "after pastes with lower requirements, the figures and lists are the model's" {
+  set_time_limit(2m)
+  forceps = Entered { side: :first, name: :forceps, dimes: 3, packed: 2, required: 5 }
+  run_session([
+    :type_product(forceps),
+    :pair(0, 0),
+    :paste_product(Entered { ..forceps, dimes: 4, required: 3 }),
+    :paste_product(Entered { ..forceps, side: :second, required: 0 }),
+    :paste_product(Entered { ..forceps, packed: 1, required: 0 }),
+  ])
+}
