@@ -2,7 +2,7 @@
 
 A web page for a planner who has to turn two hospitals' procedure packs into one. It replays what was really used from opened packs, weighs discarded supplies against trips to the shelf, and suggests a shared core with small local additions. It has no server, and keeps its work in the browser.
 
-It's written in Stet, whose pages are experimental. It has only been tried in Chromium.
+It's written in Stet, whose pages are experimental. It has only been tried in Chromium. All five steps show in any window from 360 px wide.
 
     stet run --watch    # serves it at http://127.0.0.1:8080
     stet test
@@ -24,7 +24,7 @@ It opens on a made-up example. "Start with your own packs" clears that. The last
 Beside the brief's own rules:
 
 - **No paste ever lowers a product's required quantity.** A pasted list may mark a product essential or raise its number, and only the product's form may lower it or take the mark off. A row with a lower number is still accepted, with its quantity and price. The preview shows the requirement that will stand, says that the lower number wasn't taken, and points to the form. A blank leaves the old number, with no remark.
-- **Pairing, unpairing or removing a product never drops an override without saying so.** The lines that are merged, split or removed lose their overrides. A notice names them, and says that Undo brings them back. If no override went, there's no such notice.
+- **Pairing, unpairing or removing a product never drops an override without saying so.** The lines that are merged, split or removed lose their overrides. A notice names them, and says that Undo brings them back. If no override went, there's no such notice. Undo takes the notice away, and Redo gives it again, as it does whenever it takes away an overridden line.
 - **A report that rests on an uncounted product says so.** The Pack lists step, on screen and in print, names each such product as its own hospital does, with the hospital and how many of its packs lack a count, out of how many. It says that those packs are taken to have used just what today's pack holds, so waste and trips may be understated. If everything was counted, there's no note. The CSV never has one.
 
 ## Where the brief was silent
@@ -55,14 +55,15 @@ The rules are in site/src/rules and site/src/paste, which have no vars or views.
 
 Proved, from the way in to the packers' file:
 
-- In an accepted paste, each row that has a quantity is read with its price and its required quantity, and is saved on its product, whether that's new or already listed. A row with no required quantity leaves the old one. A product that's ticked as essential in the form gets the number that was typed.
-- Only a product's form and a pasted list can reach the function that changes a product, and only the form the one that removes it. That doesn't rule out code that swaps in a whole hospital.
+- In an accepted paste, each row that has a quantity is read with its price and its required quantity, and is saved on its product, whether that's new or already listed. The product keeps its old requirement if the row's is lower or blank. A product that's ticked as essential in the form gets the number that was typed.
+- No paste of either kind lowers a requirement. Outside session.stet, no handler does, unless it saves a product's form, removes a product, undoes, redoes or replaces the whole study.
+- Only a product's form and a pasted list can reach the function that changes a product, and only the form the one that removes it.
 - Every plan gives each hospital at least what it requires of each product, whatever is paired or overridden. A pair gets the stricter of its two requirements at both hospitals.
 - An override is refused just when it would break that, or leave the range 0 to 99. It can't change what's required. If a requirement rises above it, it's raised just that far.
 - The core list and a hospital's additions together hold all that it requires.
 - So do the rows in the CSV's text. It has a row for each entry of the three lists, with the right list, product and quantity, and no others but the headings.
 
-Only tested: splitting pasted text into cells, that the dialogs save what was read, drawing the lists, the download, and the CSV's other three columns.
+Only tested: splitting pasted text into cells, the preview's numbers and remarks, that the dialogs save what was read, drawing the lists, the download, and the CSV's other three columns.
 
 ### Products are equivalent only when the planner says so
 
@@ -101,6 +102,18 @@ Proved:
 
 Only tested: reading prices, today's cost (which uses the same proved formula for each product), how the total is split into waste and the rest, and rounding it to dollars.
 
+### An override doesn't go without a word
+
+Proved: after pairing, unpairing or removing a product, each override is still in force on its line, or else it's gone and that line is on the list for the notice. No other line is on it.
+
+Only tested: that the notice is shown, with those lines' names, and that Undo brings the overrides back.
+
+### The report says what nobody counted
+
+Proved: a hospital's list for the note has each product that any of its packs lacks a count of, by its own name and with the number of those packs. It has no other product.
+
+Only tested: that both hospitals' lists are drawn, on screen and in print, each with its hospital and its number of packs.
+
 ### Work isn't replaced unasked
 
 Proved: no handler replaces the study unless the planner has just agreed, or a check has found no work in it.
@@ -110,10 +123,10 @@ Only tested: that check, that a form warns before it saves over another tab's ch
 ### Where the proofs stop
 
 - Those about pastes and files cover what's accepted. That a good one is accepted, and which rows are taken for headings or summaries, is only tested.
-- They're about what the functions return. That the views call them with the open study, and all that's drawn, is only tested. Of printing, only the width is tested.
+- They're about what the functions return. That the views call them with the open study, and all that's drawn, is only tested. Of printing, only the width and the note on uncounted products are tested.
 - Most say nothing of a call that panics. An index or a sum that the compiler can't prove safe is checked at run time, and a handler that fails such a check is undone.
 - The claims about handlers rely on Stet's model of a page, which is experimental.
-- A file or a saved study is checked at run time, as it's read. It's refused if a number is out of range, a product has two partners, or a pair names a missing product. A file is also refused if it repeats a name within a pack, or for the hospitals. It may number its products in any way. That a new product starts with no counts is proved, and that one can always be added is tested.
+- A file or a saved study is checked at run time, as it's read. It's refused if a number is out of range, a product has two partners, or a pair names a missing product. A file is also refused if it repeats a name within a pack, or for the hospitals. It may number its products in any way. That a new product starts with no counts is proved, and that one can be added whatever the numbers is tested. An override that's edited in for a line that isn't there is ignored, unless that line comes to be.
 
 The page tests read the figures, tables and charts back against a small study that was worked out by hand. Six mixed sessions of pasting, typing, pairing, overriding and undoing run on the page and on a plain model that shares no code with the rules, and the two have to agree (site/src/sessions.tests). The example's headline figures were checked against a separate calculation.
 

@@ -51,7 +51,6 @@ pub fn pair(products: Both<ProductId>) { announce(take_step(study => study.pair(
 // The replacement brings its own pairs and overrides.
 pub fn replace_study(replacement: Study) { _ = take_step(study => study = copy replacement) }
 
-// Returns the titles of the lines whose overrides went with them.
 fn take_step(make_change: fn(edit Study)) -> List<Text> {
   end_drag()
   @saved.read_again()
@@ -60,6 +59,7 @@ fn take_step(make_change: fn(edit Study)) -> List<Text> {
   move_on_to(changed)
 }
 
+// Saves the next study, and returns the titles of the overridden lines that it no longer has.
 fn move_on_to(next: Study) -> List<Text> {
   dropped = dropped_lines(@study, next).map(key => @study.line(key).title)
   @saved.set(next)
