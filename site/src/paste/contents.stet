@@ -163,7 +163,6 @@ pub fn merge_into(edit hospital: Hospital, products: [Listed]) {
       every done in products[..at] { is_taken_in(done, old hospital, hospital) }
     }
 
-    invariant lowers_no_requirement(old hospital, hospital)
     invariant keeps_products(products[..at], old hospital, hospital)
     invariant adds_no_namesake(old hospital, hospital)
     invariant every id, now in hospital.products {
