@@ -15,7 +15,7 @@ It opens on a made-up example. "Start with your own packs" clears that. The last
 
 1. **Contents.** Type or paste each pack's products, mark the essential ones, and pair the equivalents. For each pair, choose the product that becomes the standard.
 2. **Usage.** Paste from a spreadsheet: product names in the first row, and then a row for each opened pack. Other columns, such as dates or names, are ignored and never saved.
-3. **Quantities.** Say what a trip and a local addition cost, see the trade-off, and override any line. A product's name opens its replay at every quantity.
+3. **Quantities.** Give each hospital a target if it needs one, say what a trip and a local addition cost, see the trade-off, and override any line. A product's name opens its replay at every quantity.
 4. **Replay.** Step through the opened packs, with today's contents beside the new ones.
 5. **Pack lists.** Print the lists with their expected waste and yearly cost, or download the lists as CSV.
 
@@ -26,6 +26,16 @@ Beside the brief's own rules:
 - **No paste ever lowers a product's required quantity.** A pasted list may mark a product essential or raise its number, and only the product's form may lower it or take the mark off. A row with a lower number is still accepted, with its quantity and price. The preview shows the requirement that will stand, says that the lower number wasn't taken, and points to the form. A blank leaves the old number, with no remark.
 - **Pairing, unpairing or removing a product never drops an override without saying so.** The lines that are merged, split or removed lose their overrides. A notice names them, and says that Undo brings them back. If no override went, there's no such notice. Undo takes the notice away, and Redo gives it again, as it does whenever it takes away an overridden line.
 - **A report that rests on an uncounted product says so.** The Pack lists step, on screen and in print, names each such product as its own hospital does, with the hospital and how many of its packs lack a count, out of how many. It says that those packs are taken to have used just what today's pack holds, so waste and trips may be understated. If everything was counted, there's no note. The CSV never has one.
+- **Each hospital's new pack reaches its target in the replay,** unless overrides make that impossible. Then it gets the highest share that they allow, with nothing spent on packs that run out anyway. Quantities and Pack lists say so, on screen and in print, and name the hospital, its target, that share and the overridden lines that run out there.
+- **A target never changes an override, or takes an essential below its required quantity.**
+
+## Targets
+
+- A hospital's target is a whole percentage from 0 to 100, or blank for none. It's reached when at least that share of the hospital's own counted packs is sufficient, with no rounding up. Targets are saved with the study and can be undone. New studies, the example and older saved work have none.
+- If the cheapest plan reaches both targets, it stands. Otherwise the page searches for a cheap one that does. **It may miss the very cheapest,** but no single line that isn't overridden could be cheaper without losing a target. The same study always gets the same plan, and the trade-off's dots keep the targets too.
+- An overridden line's suggestion is what it would get if that override alone ended. What the override adds or saves is counted over the whole pack.
+- What the targets add is counted against the same study and overrides with no targets. A line that was changed for a target is marked, and isn't an override.
+- With or without targets, the top band gives each hospital's share beside today's, and marks one that falls or misses its target. Each hospital's list names all that it's expected to fetch, with the pieces a year, most first.
 
 ## Where the brief was silent
 
