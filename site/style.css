@@ -71,7 +71,7 @@ html, body { background: var(--paper) }
 
 /* Where there's room, the forecast stays in view while lines are changed further down. */
 @media (width >= 64rem) and (height >= 48rem) {
-  html { scroll-padding-top: 13rem }
+  html { scroll-padding-top: 15rem }
   .dashboard { position: sticky; top: 0; z-index: 5 }
 }
 

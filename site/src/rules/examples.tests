@@ -105,3 +105,28 @@ pub fn scalpel_study() -> Study {
   for id in 1..=2 { study.pair(Both { first: id, second: id }) }
   study
 }
+
+// A year costs $79,000. The core is 4 Gauze, and A adds 1 Gloves. That takes A from 90% sufficient
+// to 60%, and leaves B at 80%.
+pub fn gauze_study() -> Study {
+  first = hospital_of(
+    "Hospital A",
+    10_000,
+    [
+      Product { name: "Gauze", price: 0.50, packed: 10 },
+      Product { name: "Gloves", price: 1.00, packed: 1, required: 1 },
+      Product { name: "Scissors", price: 3.00, packed: 1 },
+    ],
+    List<List<Quantity>>.filled(6, [4, 1, 0]) + [[6, 1, 0], [4, 2, 0], [6, 1, 1], [6, 1, 1]],
+  )
+  second = hospital_of(
+    "Hospital B",
+    10_000,
+    [Product { name: "Swab", price: 0.60, packed: 4 }],
+    List<List<Quantity>>.filled(8, [4]) + [[6], [6]],
+  )
+
+  var study = Study { hospitals: Both { first, second } }
+  study.pair(Both { first: 1, second: 1 })
+  study
+}

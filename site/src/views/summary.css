@@ -45,6 +45,29 @@
 .after { background: #7fe0d2 }
 .before { background: #ffffff45 }
 
+.shares {
+  display: flex;
+  flex-wrap: wrap;
+  gap: 0.25rem 1.5rem;
+  margin: 0.5rem 0 0;
+  padding: 0.4rem 0 0;
+  border-top: 1px solid var(--band-line);
+  font-size: 0.8rem;
+  list-style: none;
+}
+
+.share { display: flex; flex: 1 1 auto; flex-wrap: wrap; gap: 0.1rem 0.4rem; margin: 0 }
+.share b { color: var(--piece); font-weight: 600; overflow-wrap: anywhere }
+.share small { color: var(--band-muted); font-size: inherit }
+
+.flag {
+  padding-inline: 0.45rem;
+  border-radius: 99px;
+  background: #ffb59e;
+  color: var(--band);
+  font-weight: 600;
+}
+
 .pack-picture { display: flex; gap: 0.5rem }
 
 .tray {
@@ -57,8 +80,8 @@
 }
 
 .tray.core { flex-grow: 1.9; --piece: #7fe0d2 }
-.tray.first { --piece: #9cc4ff }
-.tray.second { --piece: #e2b0f5 }
+.first { --piece: #9cc4ff }
+.second { --piece: #e2b0f5 }
 
 .stacks {
   display: flex;

@@ -7,7 +7,12 @@ pub view Summary() {
   <section class="summary" aria-label="Summary">
     if session.has_counts {
       <PackPicture/>
-      <Figures/>
+      <div class="forecast">
+        <Figures/>
+        <ul class="shares">
+          for side in Side.all { <Share side={side}/> }
+        </ul>
+      </div>
     } else {
       <p class="waiting">
         "The new pack and its forecast appear here once both hospitals have usage counts."
@@ -46,6 +51,20 @@ view Figures() {
       unit={:percent}
     />
   </dl>
+}
+
+// The figure for both hospitals can rise while one of them is left worse off.
+view Share(side: Side) {
+  before = session.today.hospitals.at(side).percent_sufficient()
+  after = session.planned.hospitals.at(side).percent_sufficient()
+
+  <li class="share {side.name}">
+    <b>{session.name_of(side)}</b>
+    <span class="reached">"{after}% sufficient " <small>"(today {before}%)"</small></span>
+    if after < before {
+      <span class="flag">{Unit.percent.show_change(after - before)}</span>
+    }
+  </li>
 }
 
 type Unit = dollars | trips | percent

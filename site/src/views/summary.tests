@@ -1,6 +1,6 @@
-import test_tabs { css }
+import test_tabs { css, open_tab }
 import ../pages { bar_lengths, figures, open_study }
-import ../rules/examples { hospital_of, small_study }
+import ../rules/examples { gauze_study, hospital_of, small_study }
 import ../rules/hospital { Product }
 import ../rules/replay { Quantity }
 import ../rules/sides { Both }
@@ -13,6 +13,20 @@ test "the summary compares the new packs with today's" {
   expect figures(tab) == ["$2,275", "$900", "250", "83%"]
   expect tab.texts(css(".was")) == ["Today $4,275", "Today $2,425", "Today 500", "Today 66%"]
   expect tab.texts(css(".change.better")) == ["↓ $2,000", "↓ $1,525", "↓ 250", "↑ 17 points"]
+}
+
+test "each hospital's share is beside today's, and only a fall is marked" {
+  tab = open_study(gauze_study())
+  expect figures(tab)[0] == "$79,000"
+  expect tab.texts(css(".share b")) == ["Hospital A", "Hospital B"]
+  expect tab.texts(css(".reached")) == ["60% sufficient (today 90%)", "80% sufficient (today 80%)"]
+  expect tab.texts(css(".first .flag")) == ["↓ 30 points"] and tab.count(css(".second .flag")) == 0
+}
+
+test "the example's gain for both hospitals doesn't hide Eastgate's fall" {
+  tab = open_tab("/")
+  expect tab.texts(css(".first .reached")) == ["66% sufficient (today 75%)"]
+  expect tab.texts(css(".flag")) == ["↓ 9 points"]
 }
 
 test "the picture has a square for each piece" {
