@@ -17,6 +17,7 @@
 .figures { display: grid; grid-template-columns: repeat(4, minmax(0, 1fr)); gap: 1.5rem; margin: 0 }
 
 .figure {
+  container-type: inline-size;
   display: flex;
   flex-wrap: wrap;
   align-content: start;
@@ -28,12 +29,14 @@
 .figure dt, .amount, .bars { width: 100% }
 .figure dt, .was { color: var(--band-muted); font-size: 0.8rem; font-weight: 400 }
 
+/* A long number shrinks to fit its column, on a line of the usual height. */
 .amount {
-  font-size: 1.8rem;
+  --size: 1.8rem;
+  font-size: min(var(--size), 150cqi / var(--characters));
   font-weight: 650;
   letter-spacing: -0.02em;
-  line-height: 1.15;
-  overflow-wrap: anywhere;
+  line-height: calc(1.15 * var(--size));
+  white-space: nowrap;
 }
 
 .change { color: var(--band-muted); font-size: 0.8rem; font-weight: 600 }
@@ -131,6 +134,6 @@ figcaption b {
 
 @media (width < 40rem) {
   .figures { grid-template-columns: repeat(2, minmax(0, 1fr)); gap: 1rem 1.25rem }
-  .amount { font-size: 1.45rem }
+  .amount { --size: 1.45rem }
   .tray.core { flex-grow: 1.4 }
 }

@@ -94,7 +94,7 @@ view Figure(label: Str, before: Int, after: Int, unit: Unit) {
 
   <div class="figure">
     <dt>{label}</dt>
-    <dd class="amount">{unit.show(after)}</dd>
+    <dd class="amount" style.--characters="{unit.show(after).size}">{unit.show(after)}</dd>
     <dd class="bars" aria-hidden="true">
       <span class="after" style.width="{100 * after / longest}%"></span>
       <span class="before" style.width="{100 * before / longest}%"></span>

@@ -1,5 +1,6 @@
 import test_tabs { css, open_tab }
 import ../pages { bar_lengths, figures, open_study }
+import ../rules/costs { Rates }
 import ../rules/examples { gauze_study, hospital_of, small_study }
 import ../rules/hospital { Product }
 import ../rules/replay { Quantity }
@@ -54,6 +55,26 @@ test "the largest numbers that can be entered are still exact in the browser" {
 
   // Two million packs use 98.5 each, and half of them fetch one for $2.
   expect figures(open_study(study)) == ["$197,001,980,300", "$0", "1,000,000", "50%"]
+}
+
+test "a cost of nine digits or more stays on one line, inside its own column" {
+  set_time_limit(2m)
+  (packed, cost) = each((4, "$888,000,000"), (40, "$8,088,000,000"), (99, "$19,888,000,000"))
+  graft = Product { name: "Graft", price: 100, packed: 99, required: Quantity(packed) }
+  tape = Product { name: "Tape", price: 44, packed: 1, required: 1 }
+  hospital = hospital_of("Largest", 1_000_000, [graft, tape], [[0, 0]])
+  tab = open_study(Study {
+    hospitals: Both { first: hospital, second: hospital },
+    rates: Rates { addition: 0 },
+  })
+
+  expect figures(tab)[..2] == [cost, cost]
+  for width in [360, 480, 639, 640, 800, 1023, 1024, 1280, 1920] {
+    tab.resize(width, 800)
+    boxes = tab.bounding_boxes(css(".amount"))
+    expect boxes.all(box => box.height <= boxes[3].height)
+    expect not tab.overflows_horizontally(css(".figure:first-child .amount"))
+  }
 }
 
 test "each figure's bars are to scale" {
