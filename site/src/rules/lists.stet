@@ -1,5 +1,6 @@
 // The lists that the distribution center packs from: the core, and each hospital's additions.
 import csv
+import ./forecast { Item }
 import ./hospital { ProductId }
 import ./line { Line }
 import ./override { Part, amount_in }
@@ -76,6 +77,33 @@ pub fn shelf_only(lines: [PlannedLine], side: Side) -> List<Text> {
   stocked
     .filter(planned => planned.quantities.packed.at(side) == 0)
     .map(planned => planned.line.title)
+}
+
+// `pieces` is for a year.
+pub data Fetched { name: Text, pieces: Int }
+
+// All that a hospital is expected to fetch, whether or not its pack holds some, most first.
+pub fn expected_fetches(items: [Item]) -> List<Fetched> {
+  claim every item in items {
+    pieces = item.flow().fetched
+    pieces == 0 or result.has(Fetched { name: item.name, pieces })
+  }
+
+  claim every named in result {
+    named.pieces > 0 and any item in items {
+      named.name == item.name and named.pieces == item.flow().fetched
+    }
+  }
+
+  claim every at in 1..result.size { result[at - 1].pieces >= result[at].pieces }
+
+  var fetches = List<Fetched>()
+  for item in items {
+    pieces = item.flow().fetched
+    if pieces > 0 { fetches.push(Fetched { name: item.name, pieces }) }
+  }
+
+  fetches.sorted_by(fetched => -fetched.pieces)
 }
 
 // The name of the paired product that gives way to this line's, unless that's the same name.

@@ -58,13 +58,17 @@ li + li { border-top: 1px solid var(--border) }
 
 .what b { font-weight: 600 }
 
-.shelf-only {
+.shelf-only, .fetches {
   margin: 0;
   padding: 0.5rem 1rem;
   border-top: 1px solid var(--border);
   color: var(--muted-foreground);
   font-size: 0.85rem;
 }
+
+.fetches p { margin: 0 }
+.fetches ol { columns: 11rem; margin: 0.15rem 0 0; padding: 0; list-style: none }
+.fetches li { padding: 0; border: 0; color: var(--foreground); overflow-wrap: anywhere }
 
 @media screen and (width < 46rem) {
   .labels { grid-template-columns: minmax(0, 1fr) }

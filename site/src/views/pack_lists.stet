@@ -3,7 +3,7 @@ import browser
 import icons { Icon }
 import ../rules/costs { Dollars }
 import ../rules/lists {
-  Entry, shelf_only, lists_as_csv, pack_list, all_parts, replaced_by, title_of,
+  Entry, expected_fetches, shelf_only, lists_as_csv, pack_list, all_parts, replaced_by, title_of,
 }
 import ../rules/override { Part }
 import ../rules/sides { Side }
@@ -62,7 +62,10 @@ view PackLabel(part: Part) {
         </li>
       }
     </ul>
-    if part is :addition(side) { <ShelfOnly side={side}/> }
+    if part is :addition(side) {
+      <ShelfOnly side={side}/>
+      <Fetches side={side}/>
+    }
   </section>
 }
 
@@ -87,5 +90,20 @@ view ShelfOnly(side: Side) {
 
   if not names.is_empty() {
     <p class="shelf-only">"Not packed, so keep on the shelf: {names.join(", ")}."</p>
+  }
+}
+
+view Fetches(side: Side) {
+  fetches = expected_fetches(session.planned.hospitals.at(side).items)
+
+  if not fetches.is_empty() {
+    <div class="fetches">
+      <p>"Expected to be fetched from the shelf, in pieces a year:"</p>
+      <ol>
+        for at, fetched in fetches key at {
+          <li>"{fetched.pieces.with_commas()} {fetched.name}"</li>
+        }
+      </ol>
+    </div>
   }
 }

@@ -1,6 +1,6 @@
-import test_tabs { css }
+import test_tabs { css, open_tab }
 import ../pages { column, open_study }
-import ../rules/examples { small_study }
+import ../rules/examples { gauze_study, small_study }
 
 with test_tabs
 
@@ -86,4 +86,27 @@ test "one hospital's essential isn't called essential on the other's list" {
   tab.click("Pack lists")
   expect tab.texts(css(".label.side-first .essential")) == ["Essential, min. 1"]
   expect tab.texts(css(".label.side-second .essential")) == []
+}
+
+test "each list names all that its hospital will fetch, most first, on screen and in print" {
+  tab = open_study(gauze_study())
+  tab.click("Pack lists")
+  tab.set_printing(each(false, true))
+  expect tab.texts(css(".side-first .fetches li"))
+    == ["6,000 Gauze", "2,000 Scissors", "1,000 Gloves"]
+  expect tab.texts(css(".side-second .fetches li")) == ["4,000 Gauze"]
+  expect tab.is_visible("1,000 Gloves") and tab.is_visible("4,000 Gauze")
+}
+
+test "a hospital that fetches nothing has no such list" {
+  tab = open_study(small_study())
+  tab.click("Pack lists")
+  expect tab.texts(css(".side-first .fetches li")) == ["750 Swab"]
+  expect tab.count(css(".side-second .fetches")) == 0
+}
+
+test "the example names the gloves that Eastgate will fetch, though they're packed too" {
+  tab = open_tab("/")
+  tab.click("Pack lists")
+  expect tab.texts(css(".side-first .fetches li")).has("3,200 Sterile gloves")
 }
