@@ -8,11 +8,15 @@ import ./pairs { Pair, Pairs }
 import ./replay { Quantity }
 import ./sides { Both, Side, both }
 
+// The percentage of a hospital's counted packs that has to be sufficient.
+pub type Target = Int where 0 <= it <= 100
+
 pub data Study {
   hospitals: Both<Hospital>,
   pairs: Pairs = Pairs(),
   overrides: Map<LineKey, Quantities> = Map(),
   rates: Rates = Rates {},
+  targets: Both<Target?> = Both { first: none, second: none },
 }
 
 Study is Json

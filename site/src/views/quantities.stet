@@ -4,6 +4,7 @@ import ../session
 import ./histogram { HistogramKey }
 import ./line_table { LineTable }
 import ./parts { StepHeader }
+import ./targets { TargetsPanel }
 import ./tradeoff_chart { TradeoffChart }
 
 pub view QuantitiesStep() {
@@ -12,6 +13,7 @@ pub view QuantitiesStep() {
     detail="Each line’s counts are replayed against every quantity that could help, and the cheapest mix of core and additions is suggested. Change any number to override it."
   />
   <div class="stack">
+    <TargetsPanel/>
     <div class="weighing">
       <RatesPanel/>
       <section class="panel">
