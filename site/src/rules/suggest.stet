@@ -67,7 +67,7 @@ pub fn suggest(line: Line, rates: Rates) -> Quantities {
 }
 
 // What it costs a hospital to pack none, one, two and so on, up to all that could be of use.
-fn stocking_costs(line: Line, side: Side, rates: Rates) -> List<Dollars> {
+pub fn stocking_costs(line: Line, side: Side, rates: Rates) -> List<Dollars> {
   most = if line.is_stocked_at(side) { most_needed(line) } else { 0 }
   List.filled_by(most + 1, packed => {
     stocking_cost(line.demand.at(side), line.price, packed, rates.trip).total()
