@@ -50,7 +50,7 @@ pub fn adjust(line: Line, quantities: Quantities, part: Part, amount: Int) -> Qu
 
 // A line that's brought back to its suggestion follows the suggestion again.
 pub fn set_quantities(edit study: Study, planned: PlannedLine, quantities: Quantities) {
-  claim (study.overrides.get(planned.line.key) else planned.suggested) == quantities
+  claim (study.overrides.get(planned.line.key) else planned.cheapest) == quantities
   claim every key: LineKey {
     key == planned.line.key or study.overrides.get(key) == (old study.overrides).get(key)
   }
@@ -58,7 +58,7 @@ pub fn set_quantities(edit study: Study, planned: PlannedLine, quantities: Quant
   // An override can't get its way by changing what's required.
   claim identical(study, Study { ..old study, overrides: study.overrides })
 
-  if quantities == planned.suggested {
+  if quantities == planned.cheapest {
     study.overrides.retain((key, _) => key != planned.line.key)
   } else {
     study.overrides[planned.line.key] = quantities

@@ -1,13 +1,16 @@
-// The quantities that will be packed: the suggestion for each line, unless it's overridden.
+// The quantities that will be packed: each line's cheapest, unless it's overridden or a target
+// needs others.
 import ./costs { Rates }
 import ./line { Line, Quantities }
 import ./sides { Side }
 import ./study { Study }
 import ./suggest { is_cheapest, suggest }
+import ./targets { menus_for, reach_targets }
 
+// `cheapest` is what the line would get with no override and no targets.
 pub type PlannedLine {
   pub readonly line: Line,
-  pub readonly suggested: Quantities,
+  pub readonly cheapest: Quantities,
   pub readonly quantities: Quantities,
   pub readonly is_overridden: Bool,
 }
@@ -16,7 +19,7 @@ pub type PlannedLine {
 // A product can be made essential after its line was overridden, and then the requirement wins.
 pub fn PlannedLine.new(take line: Line, override: Quantities?, rates: Rates) -> PlannedLine {
   claim identical(result.line, line)
-  claim result.suggested == suggest(line, rates) and result.is_overridden == (override is not none)
+  claim result.cheapest == suggest(line, rates) and result.is_overridden == (override is not none)
   claim if override is none { result.quantities == suggest(line, rates) }
   claim if override is none { is_cheapest(result.line, result.quantities, rates) }
   claim if override is some(wanted) and line.keeps_essentials(wanted) {
@@ -30,9 +33,17 @@ pub fn PlannedLine.new(take line: Line, override: Quantities?, rates: Rates) -> 
     }
   }
 
-  suggested = suggest(line, rates)
-  quantities = line.raise_to_required(override else suggested)
-  PlannedLine { line, suggested, quantities, is_overridden: override is not none }
+  cheapest = suggest(line, rates)
+  quantities = line.raise_to_required(override else cheapest)
+  PlannedLine { line, cheapest, quantities, is_overridden: override is not none }
+}
+
+// The search isn't proved, so what it proposes is checked.
+pub fn PlannedLine.change_for_target(edit self, quantities: Quantities) {
+  require not @is_overridden and @line.keeps_essentials(quantities)
+  require Side.all.all(side => @line.is_stocked_at(side) or quantities.packed.at(side) == 0)
+
+  @quantities = quantities
 }
 
 pub fn plan(study: Study) -> List<PlannedLine> {
@@ -72,5 +83,7 @@ pub fn plan(study: Study) -> List<PlannedLine> {
     }
   }
 
-  study.lines().map(line => PlannedLine(line, study.overrides.get(line.key), study.rates))
+  lines = study.lines().map(line => PlannedLine(line, study.overrides.get(line.key), study.rates))
+  menus = menus_for(study, lines)
+  reach_targets(study, lines, menus)
 }

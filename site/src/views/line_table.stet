@@ -98,7 +98,7 @@ view LineCost(planned: PlannedLine, cost: Dollars) {
   <div class="cost-cell">
     <span class="line-cost">{whole_dollars(cost)}</span>
     if planned.is_overridden {
-      extra = cost - yearly_cost(planned.line, planned.suggested, session.study.rates)
+      extra = cost - yearly_cost(planned.line, planned.cheapest, session.study.rates)
       <small class="note override-cost">
         if extra < 0 {
           "Override saves {whole_dollars(extra.abs())} "
@@ -108,7 +108,7 @@ view LineCost(planned: PlannedLine, cost: Dollars) {
         <button
           class="link"
           aria-label="Reset {line_label(planned.line)}"
-          on.click={session.change(study => set_quantities(edit study, planned, planned.suggested))}
+          on.click={session.change(study => set_quantities(edit study, planned, planned.cheapest))}
         >
           "Reset"
         </button>

@@ -1,0 +1,75 @@
+// Changes the cheapest plan as the hospitals' targets need. The search only proposes quantities,
+// and they're checked here before they go in a plan.
+import ./coverage { Coverage }
+import ./menu { Menu }
+import ./plan { PlannedLine }
+import ./search { cheap_mix }
+import ./sides { Side, both }
+import ./study { Study }
+
+// `pack` is a position in the hospital's counts.
+fn runs_out(planned: PlannedLine, side: Side, pack: Int) -> Bool {
+  planned.line.demand.at(side).counts.get(pack) is some(used)
+    and used > planned.quantities.packed.at(side)
+}
+
+fn is_sufficient(lines: [PlannedLine], side: Side, pack: Int) -> Bool {
+  not lines.any(planned => runs_out(planned, side, pack))
+}
+
+// Such a pack runs out whatever the other lines hold.
+fn is_lost_to_override(lines: [PlannedLine], side: Side, pack: Int) -> Bool {
+  lines.any(planned => planned.is_overridden and runs_out(planned, side, pack))
+}
+
+// The hospital reaches any target that it has, or else it only loses the packs that it must.
+pub fn keeps_target(study: Study, lines: [PlannedLine], side: Side) -> Bool {
+  target = study.targets.at(side) else return true
+  opened = study.hospitals.at(side).opened.size
+  var sufficient = 0, is_highest = true
+  for pack in 0..opened {
+    if is_sufficient(lines, side, pack) {
+      sufficient += 1
+    } else if not is_lost_to_override(lines, side, pack) {
+      is_highest = false
+    }
+  }
+
+  100 * sufficient >= target * opened or is_highest
+}
+
+// Without a target there's no search, so no time goes into these.
+pub fn menus_for(study: Study, lines: [PlannedLine]) -> List<Menu> {
+  if Side.all.all(side => study.targets.at(side) is none) { return [] }
+  lines.map(planned => Menu(planned.line, study.rates))
+}
+
+// `lines` is the plan with no targets.
+pub fn reach_targets(
+  study: Study,
+  take lines: List<PlannedLine>,
+  menus: [Menu],
+) -> List<PlannedLine> {
+  if Side.all.all(side => keeps_target(study, lines, side)) { return lines }
+
+  free = List<Size>.filled_by(lines.size, at => at).filter(at => not lines[at].is_overridden)
+  proposed = cheap_mix(menus, free, both(side => coverage_for(study, lines, free, side)))
+  for index, at in free { lines[at].change_for_target(proposed[index]) }
+  if not Side.all.all(side => keeps_target(study, lines, side)) {
+    panic("the search keeps targets")
+  }
+
+  lines
+}
+
+// The search sees only the packs that could count toward the target, so it spends nothing on
+// others.
+fn coverage_for(study: Study, lines: [PlannedLine], free: [Size], side: Side) -> Coverage {
+  target = study.targets.at(side) else 0
+  opened = if target == 0 { 0 } else { study.hospitals.at(side).opened.size }
+  packs = List<Size>
+    .filled_by(opened, at => at)
+    .filter(pack => not is_lost_to_override(lines, side, pack))
+  counts = free.map(at => packs.map(pack => lines[at].line.demand.at(side).counts[pack]))
+  Coverage(counts, packs.size, min((target * opened).ceil_div(100), packs.size))
+}
