@@ -1,9 +1,11 @@
 // Changing one of a line's three numbers by hand.
+import ./costs { Dollars, Rates, yearly_cost }
 import ./line { Line, LineKey, Quantities }
 import ./plan { PlannedLine }
 import ./replay { max_quantity }
 import ./sides { Both, Side }
 import ./study { Study }
+import ./targets { menus_for, reach_targets }
 
 pub type Part = core | addition(Side)
 pub type Refusal = below_required | out_of_range
@@ -48,19 +50,55 @@ pub fn adjust(line: Line, quantities: Quantities, part: Part, amount: Int) -> Qu
   adjusted
 }
 
+// What a line would get if its override alone ended, and what the override adds to the whole pack's
+// yearly cost. Other lines may be making up for it, so the two go together.
+pub data Suggestion { quantities: Quantities, override_adds: Dollars }
+
+// `lines` is the study's plan.
+pub fn suggestions(study: Study, lines: [PlannedLine]) -> List<Suggestion> {
+  menus = if lines.any(planned => planned.is_overridden) { menus_for(study, lines) } else { [] }
+  List.filled_by(lines.size, at => {
+    if not lines[at].is_overridden {
+      return Suggestion { quantities: lines[at].quantities, override_adds: 0 }
+    }
+
+    var freed = lines.list()
+    for other, edit planned in freed { planned.start_over(keeps_override: other != at) }
+    others = reach_targets(study, freed, menus).map(planned => planned.quantities)
+    Suggestion { quantities: others[at], override_adds: cost_above(lines, others, study.rates) }
+  })
+}
+
+// How much more these lines cost in a year than they would with the other quantities.
+fn cost_above(lines: [PlannedLine], others: [Quantities], rates: Rates) -> Dollars {
+  var extra: Dollars = 0
+  for at, planned in lines {
+    if planned.quantities == others[at] { continue }
+    extra += yearly_cost(planned.line, planned.quantities, rates)
+      - yearly_cost(planned.line, others[at], rates)
+  }
+
+  extra
+}
+
 // A line that's brought back to its suggestion follows the suggestion again.
-pub fn set_quantities(edit study: Study, planned: PlannedLine, quantities: Quantities) {
-  claim (study.overrides.get(planned.line.key) else planned.cheapest) == quantities
-  claim every key: LineKey {
-    key == planned.line.key or study.overrides.get(key) == (old study.overrides).get(key)
+pub fn set_quantities(
+  edit study: Study,
+  key: LineKey,
+  suggested: Quantities,
+  quantities: Quantities,
+) {
+  claim (study.overrides.get(key) else suggested) == quantities
+  claim every other: LineKey {
+    other == key or study.overrides.get(other) == (old study.overrides).get(other)
   }
 
   // An override can't get its way by changing what's required.
   claim identical(study, Study { ..old study, overrides: study.overrides })
 
-  if quantities == planned.cheapest {
-    study.overrides.retain((key, _) => key != planned.line.key)
+  if quantities == suggested {
+    study.overrides.retain((other, _) => other != key)
   } else {
-    study.overrides[planned.line.key] = quantities
+    study.overrides[key] = quantities
   }
 }

@@ -46,6 +46,16 @@ pub fn PlannedLine.change_for_target(edit self, quantities: Quantities) {
   @quantities = quantities
 }
 
+pub fn PlannedLine.is_changed_for_target(self) -> Bool {
+  not @is_overridden and @quantities != @cheapest
+}
+
+// The line as it would be planned with no targets. If `keeps_override` is false, that goes too.
+pub fn PlannedLine.start_over(edit self, keeps_override: Bool) {
+  @is_overridden = @is_overridden and keeps_override
+  if not @is_overridden { @quantities = @cheapest }
+}
+
 pub fn plan(study: Study) -> List<PlannedLine> {
   // Whatever has been paired or overridden, each hospital gets all that it requires of a product.
   claim every side: Side {

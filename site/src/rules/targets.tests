@@ -5,6 +5,7 @@ import ./examples { gauze_study, hospital_of }
 import ./forecast { outcome_of }
 import ./hospital { ExactDollars, Product }
 import ./line { Quantities }
+import ./override { suggestions }
 import ./plan { plan }
 import ./replay { Quantity }
 import ./sides { Both }
@@ -149,6 +150,21 @@ test "a plan keeps its targets and overrides, and no one line of it could be che
       // Nor is a line changed for nothing, even at no cost.
       expect choice != plain_mix[at]
     }
+  }
+}
+
+test "a line's suggestion is the plan without its override, and the difference is the whole pack's" (
+  seed: u32,
+) {
+  var rng = random.new(seed)
+  study = draw_study(edit rng, 6, 30)
+  lines = plan(study)
+  for at, suggestion in suggestions(study, lines) {
+    var freed = copy study
+    freed.overrides.retain((key, _) => key != lines[at].line.key)
+    expect suggestion.quantities == plan(freed)[at].quantities
+    expect suggestion.override_adds
+      == outcome_of(study, lines).cost().total() - outcome_of(freed, plan(freed)).cost().total()
   }
 }
 

@@ -4,8 +4,10 @@ import icons { Icon }
 import extra/data_table
 import widgets/toasts
 import ../rules/costs { Dollars, yearly_cost }
-import ../rules/line { Line, LineKey }
-import ../rules/override { Part, Refusal, adjust, amount_in, set_quantities }
+import ../rules/line { Line, LineKey, Quantities }
+import ../rules/override {
+  Part, Refusal, Suggestion, adjust, amount_in, set_quantities, suggestions,
+}
 import ../rules/plan { PlannedLine }
 import ../rules/replay { max_quantity }
 import ../rules/sides { Side }
@@ -32,6 +34,7 @@ fn line_rows() -> List<LineRow> {
 pub view LineTable() {
   var explained: LineKey? = none
   live rows = line_rows()
+  live suggested = suggestions(session.study, session.lines)
   live columns = [
     data_table.column("name", "Product", cell_class: "wrap"),
     data_table.column("first_use", "Use at {session.name_of(:first)}", has_data: false),
@@ -45,14 +48,30 @@ pub view LineTable() {
   <WholeTable rows={@rows} id={row => row.id} columns={@columns} label="Lines">
     view cell(row, field) {
       planned = session.lines.get(row.at) else return
+      suggestion = @suggested.get(row.at) else return
       match field {
         "name" => <LineName planned={planned} on.explain={@explained = planned.line.key}/>
         "first_use" => <LineUse planned={planned} side={:first}/>
-        "first" => <Stepper planned={planned} part={:addition(:first)} class="side-first"/>
-        "core" => <Stepper planned={planned} part={:core} class="side-core"/>
-        "second" => <Stepper planned={planned} part={:addition(:second)} class="side-second"/>
+        "first" => <Stepper
+          planned={planned}
+          suggested={suggestion.quantities}
+          part={:addition(:first)}
+          class="side-first"
+        />
+        "core" => <Stepper
+          planned={planned}
+          suggested={suggestion.quantities}
+          part={:core}
+          class="side-core"
+        />
+        "second" => <Stepper
+          planned={planned}
+          suggested={suggestion.quantities}
+          part={:addition(:second)}
+          class="side-second"
+        />
         "second_use" => <LineUse planned={planned} side={:second}/>
-        else => <LineCost planned={planned} cost={row.cost}/>
+        else => <LineCost planned={planned} suggestion={suggestion} cost={row.cost}/>
       }
     }
   </WholeTable>
@@ -94,11 +113,11 @@ view LineUse(planned: PlannedLine, side: Side) {
   }
 }
 
-view LineCost(planned: PlannedLine, cost: Dollars) {
+view LineCost(planned: PlannedLine, suggestion: Suggestion, cost: Dollars) {
   <div class="cost-cell">
     <span class="line-cost">{whole_dollars(cost)}</span>
     if planned.is_overridden {
-      extra = cost - yearly_cost(planned.line, planned.cheapest, session.study.rates)
+      (suggested, extra) = (suggestion.quantities, suggestion.override_adds)
       <small class="note override-cost">
         if extra < 0 {
           "Override saves {whole_dollars(extra.abs())} "
@@ -108,7 +127,9 @@ view LineCost(planned: PlannedLine, cost: Dollars) {
         <button
           class="link"
           aria-label="Reset {line_label(planned.line)}"
-          on.click={session.change(study => set_quantities(edit study, planned, planned.cheapest))}
+          on.click={session.change(
+            study => set_quantities(edit study, planned.line.key, suggested, suggested)
+          )}
         >
           "Reset"
         </button>
@@ -117,14 +138,14 @@ view LineCost(planned: PlannedLine, cost: Dollars) {
   </div>
 }
 
-view Stepper(planned: PlannedLine, part: Part, ...div) {
+view Stepper(planned: PlannedLine, suggested: Quantities, part: Part, ...div) {
   fn set(wanted: Int) {
     adjusted = adjust(planned.line, planned.quantities, part, wanted) catch refusal {
       toasts.show(explain(refusal, planned.line))
       return
     }
 
-    session.change(study => set_quantities(edit study, planned, adjusted))
+    session.change(study => set_quantities(edit study, planned.line.key, suggested, adjusted))
   }
 
   amount = amount_in(planned.quantities, part)

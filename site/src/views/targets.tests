@@ -82,3 +82,26 @@ test "a file whose target is out of range isn't opened" {
   tab.type(css("input[type=file]"), "edited.json")
   expect tab.is_visible("That file isn’t a study that was saved from this page.")
 }
+
+fn cost(tab: BrowserTab) -> Text { figures(tab)[0] }
+
+// What Hospital A adds of Gauze, Gloves and Scissors.
+fn added(tab: BrowserTab) -> List<Text> {
+  ["Gauze", "Gloves at Hospital A", "Scissors at Hospital A"].map(
+    line => tab.value("{line} added for Hospital A")
+  )
+}
+
+test "other lines make up for an override, which ends when it's stepped back to its suggestion" {
+  tab = open_quantities()
+  set_target(tab, "A", "70")
+  enter(tab, "Gauze added for Hospital A", "0")
+  expect added(tab) == ["0", "2", "0"] and cost(tab) == "$86,000"
+  expect tab.texts(css(".override-cost")) == ["Override adds $5,000 Reset"]
+
+  tab.click("More Gauze added for Hospital A")
+  expect cost(tab) == "$90,500" and tab.is_visible("Reset 1 override")
+  tab.click("More Gauze added for Hospital A")
+  expect added(tab) == ["2", "1", "0"] and cost(tab) == "$81,000"
+  expect tab.is_disabled("No overrides")
+}
