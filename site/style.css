@@ -109,6 +109,7 @@ main { padding: 1.5rem var(--gutter) 4rem }
 .side-core { --side: var(--core) }
 .hospital-name { color: var(--side); overflow-wrap: anywhere }
 .essential { background: color-mix(in srgb, var(--core) 12%, transparent); color: var(--core) }
+.for-target { background: color-mix(in srgb, var(--foreground) 82%, var(--card)); color: var(--card) }
 
 .wide-dialog { width: 46rem; max-width: calc(100vw - 2rem) }
 .field-pair { display: grid; grid-template-columns: repeat(2, minmax(0, 1fr)); gap: 1rem }

@@ -12,7 +12,8 @@ import ./study { Study }
 pub const all_parts: List<Part> = [:core, :addition(:first), :addition(:second)]
 
 // `required` is the minimum for the list's hospital. In the core, it's the higher of the two.
-pub data Entry { line: Line, quantity: Int, required: Quantity }
+// `is_for_target` says that the list would have another quantity if there were no targets.
+pub data Entry { line: Line, quantity: Int, required: Quantity, is_for_target: Bool }
 
 // How many pieces a list has of a hospital's product, or of the standard that stands in for it.
 spec fn pieces_of(entries: [Entry], side: Side, id: ProductId) -> Int {
@@ -49,7 +50,8 @@ pub fn pack_list(lines: [PlannedLine], part: Part) -> List<Entry> {
     }
 
     if quantity > 0 {
-      entries.push(Entry { line: planned.line, quantity, required })
+      is_for_target = quantity != amount_in(planned.without_targets(), part)
+      entries.push(Entry { line: planned.line, quantity, required, is_for_target })
     }
   }
 

@@ -1,11 +1,11 @@
 // Changing one of a line's three numbers by hand.
-import ./costs { Dollars, Rates, yearly_cost }
+import ./costs { Dollars }
 import ./line { Line, LineKey, Quantities }
 import ./plan { PlannedLine }
 import ./replay { max_quantity }
 import ./sides { Both, Side }
 import ./study { Study }
-import ./targets { menus_for, reach_targets }
+import ./targets { cost_above, menus_for, reach_targets }
 
 pub type Part = core | addition(Side)
 pub type Refusal = below_required | out_of_range
@@ -67,18 +67,6 @@ pub fn suggestions(study: Study, lines: [PlannedLine]) -> List<Suggestion> {
     others = reach_targets(study, freed, menus).map(planned => planned.quantities)
     Suggestion { quantities: others[at], override_adds: cost_above(lines, others, study.rates) }
   })
-}
-
-// How much more these lines cost in a year than they would with the other quantities.
-fn cost_above(lines: [PlannedLine], others: [Quantities], rates: Rates) -> Dollars {
-  var extra: Dollars = 0
-  for at, planned in lines {
-    if planned.quantities == others[at] { continue }
-    extra += yearly_cost(planned.line, planned.quantities, rates)
-      - yearly_cost(planned.line, others[at], rates)
-  }
-
-  extra
 }
 
 // A line that's brought back to its suggestion follows the suggestion again.

@@ -46,8 +46,8 @@ pub fn PlannedLine.change_for_target(edit self, quantities: Quantities) {
   @quantities = quantities
 }
 
-pub fn PlannedLine.is_changed_for_target(self) -> Bool {
-  not @is_overridden and @quantities != @cheapest
+pub fn PlannedLine.without_targets(self) -> Quantities {
+  if @is_overridden { @quantities } else { @cheapest }
 }
 
 // The line as it would be planned with no targets. If `keeps_override` is false, that goes too.

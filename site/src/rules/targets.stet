@@ -1,6 +1,8 @@
 // Changes the cheapest plan as the hospitals' targets need. The search only proposes quantities,
 // and they're checked here before they go in a plan.
+import ./costs { Dollars, Rates, yearly_cost }
 import ./coverage { Coverage }
+import ./line { Quantities }
 import ./menu { Menu }
 import ./plan { PlannedLine }
 import ./search { cheap_mix }
@@ -72,4 +74,21 @@ fn coverage_for(study: Study, lines: [PlannedLine], free: [Size], side: Side) ->
     .filter(pack => not is_lost_to_override(lines, side, pack))
   counts = free.map(at => packs.map(pack => lines[at].line.demand.at(side).counts[pack]))
   Coverage(counts, packs.size, min((target * opened).ceil_div(100), packs.size))
+}
+
+// How much more these lines cost in a year than they would with the other quantities.
+pub fn cost_above(lines: [PlannedLine], others: [Quantities], rates: Rates) -> Dollars {
+  var extra: Dollars = 0
+  for at, planned in lines {
+    if planned.quantities == others[at] { continue }
+    extra += yearly_cost(planned.line, planned.quantities, rates)
+      - yearly_cost(planned.line, others[at], rates)
+  }
+
+  extra
+}
+
+// What the targets add to the yearly cost, against the same study and overrides with none.
+pub fn targets_add(lines: [PlannedLine], rates: Rates) -> Dollars {
+  cost_above(lines, lines.map(planned => planned.without_targets()), rates)
 }

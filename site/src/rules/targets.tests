@@ -137,6 +137,8 @@ test "a plan keeps its targets and overrides, and no one line of it could be che
   (mix, plain_mix) = (lines.map(it => it.quantities), plain.map(it => it.quantities))
   expect is_good_enough(study, lines, mix)
   if is_good_enough(study, plain, plain_mix) { expect mix == plain_mix }
+  expect targets_add(lines, study.rates)
+    == outcome_of(study, lines).cost().total() - outcome_of(study, plain).cost().total()
 
   for at, planned in plain {
     expect choices(planned).has(mix[at]) and lines[at].is_overridden == planned.is_overridden

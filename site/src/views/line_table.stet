@@ -16,7 +16,7 @@ import ../session
 import ./format { price_digits, whole_dollars }
 import ./histogram { Histogram }
 import ./line_dialog { LineDialog }
-import ./parts { EssentialBadge, line_id, line_label }
+import ./parts { EssentialBadge, TargetBadge, line_id, line_label }
 import ./whole_table { WholeTable }
 
 // `at` is the line's position in the plan.
@@ -134,6 +134,8 @@ view LineCost(planned: PlannedLine, suggestion: Suggestion, cost: Dollars) {
           "Reset"
         </button>
       </small>
+    } else if planned.quantities != planned.without_targets() {
+      <small class="note"><TargetBadge/></small>
     }
   </div>
 }

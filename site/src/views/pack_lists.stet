@@ -9,8 +9,9 @@ import ../rules/override { Part }
 import ../rules/sides { Side }
 import ../session
 import ./format { dollars }
-import ./parts { EssentialBadge, StepHeader }
+import ./parts { EssentialBadge, StepHeader, TargetBadge }
 import ./report { UncountedNote, WasteTable, YearTable }
+import ./targets { TargetsReport }
 
 fn download_lists() {
   Files.download(File([lists_as_csv(session.study)], "pack-lists.csv"))
@@ -28,6 +29,7 @@ pub view PackListsStep() {
   </StepHeader>
   <div class="stack">
     <UncountedNote/>
+    <TargetsReport/>
     <div class="labels">
       for at, part in all_parts key at { <PackLabel part={part}/> }
     </div>
@@ -81,6 +83,7 @@ view Listed(entry: Entry) {
       <b>{entry.line.title}</b>
       if replaced_by(entry.line) is some(name) { <small class="muted">"replaces {name}"</small> }
     </span>
+    if entry.is_for_target { <TargetBadge/> }
     <EssentialBadge required={entry.required}/>
   </li>
 }

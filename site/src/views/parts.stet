@@ -27,6 +27,10 @@ pub view EssentialBadge(required: Quantity) {
   }
 }
 
+pub view TargetBadge() {
+  <span class="badge for-target"><Icon name={icons.target}/>"For a target"</span>
+}
+
 // Both hospitals may have a product of the same name, so a control's label says whose it is.
 pub fn label_of(name: Str, side: Side) -> Text { "{name} at {session.name_of(side)}" }
 

@@ -10,7 +10,7 @@ import ./tradeoff_chart { TradeoffChart }
 pub view QuantitiesStep() {
   <StepHeader
     title="Weigh waste against trips"
-    detail="Each line’s counts are replayed against every quantity that could help, and the cheapest mix of core and additions is suggested. Change any number to override it."
+    detail="Each line’s counts are replayed against every quantity that could help, and the cheapest mix of core and additions is suggested, or a cheap one that reaches the targets. Change any number to override it."
   />
   <div class="stack">
     <TargetsPanel/>

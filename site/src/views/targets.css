@@ -8,3 +8,5 @@
 .target label { display: flex; align-items: center; gap: 0.75rem; font-weight: 600 }
 .target .input { flex: none; width: 5.5rem; padding-inline-end: 0.65rem; font-weight: 400 }
 .target input { width: 100%; min-width: 0 }
+.reaches { font-weight: 600 }
+.targets-cost { margin: 0 }

@@ -3,7 +3,9 @@ import unicode
 import widgets/toasts
 import ../rules/sides { Side }
 import ../rules/study { Target }
+import ../rules/targets { targets_add }
 import ../session
+import ./format { whole_dollars }
 import ./parts { HospitalName }
 
 pub view TargetsPanel() {
@@ -17,7 +19,49 @@ pub view TargetsPanel() {
     <div class="hospitals">
       for side in Side.all { <TargetField side={side}/> }
     </div>
+    <TargetsCost/>
   </section>
+}
+
+pub view TargetsReport() {
+  if count_targets() == 0 { return }
+
+  <section class="panel targets">
+    <h3>"Targets"</h3>
+    <div class="hospitals">
+      for side in Side.all {
+        <div class="target">
+          <b><HospitalName side={side}/></b>
+          <span class="promised">
+            if session.study.targets.at(side) is some(target) {
+              "Target {target}%"
+            } else {
+              "No target"
+            }
+          </span>
+          <Reached side={side}/>
+        </div>
+      }
+    </div>
+    <TargetsCost/>
+  </section>
+}
+
+fn count_targets() -> Size {
+  Side.all.count(side => session.study.targets.at(side) is not none)
+}
+
+view Reached(side: Side) {
+  <b class="reaches">"Reaches {session.planned.hospitals.at(side).percent_sufficient()}%"</b>
+}
+
+view TargetsCost() {
+  if count_targets() == 0 { return }
+
+  subject = if count_targets() == 1 { "The target adds" } else { "The targets add" }
+  extra = whole_dollars(targets_add(session.lines, session.study.rates))
+
+  <p class="targets-cost">"{subject} " <b>{extra}</b> " to the yearly cost."</p>
 }
 
 fn read_target(text: Str) -> Target? {
@@ -63,5 +107,6 @@ view TargetField(side: Side) {
     >
       "Use today’s {today}%"
     </button>
+    <Reached side={side}/>
   </div>
 }

@@ -92,12 +92,126 @@ fn added(tab: BrowserTab) -> List<Text> {
   )
 }
 
+fn reached(tab: BrowserTab) -> List<Text> { tab.texts(css(".reaches")) }
+
+fn targets_cost(tab: BrowserTab) -> List<Text> { tab.texts(css(".targets-cost b")) }
+
+fn marked(tab: BrowserTab) -> List<Text> { tab.texts(css("tr:has(.for-target) .line-name b")) }
+
+test "targets that the cheapest plan reaches change nothing" {
+  tab = open_quantities()
+  expect targets_cost(tab) == []
+  set_target(tab, "A", "60")
+  set_target(tab, "B", "80")
+  expect added(tab) == ["0", "1", "0"] and cost(tab) == "$79,000" and marked(tab) == []
+  expect tab.texts(css(".targets-cost")) == ["The targets add $0 to the yearly cost."]
+}
+
+test "a higher target buys the cheapest packs first, and says what that costs" {
+  tab = open_quantities()
+  set_target(tab, "A", "61")
+  expect added(tab) == ["2", "1", "0"] and cost(tab) == "$81,000"
+  expect reached(tab) == ["Reaches 70%", "Reaches 80%"]
+  expect tab.texts(css(".targets-cost")) == ["The target adds $2,000 to the yearly cost."]
+  expect marked(tab) == ["Gauze"] and tab.is_disabled("No overrides")
+
+  set_target(tab, "A", "80")
+  expect added(tab) == ["2", "2", "0"] and cost(tab) == "$88,000"
+  tab.click("Use today’s 90% for Hospital A")
+  expect added(tab) == ["2", "1", "1"] and cost(tab) == "$102,000"
+  tab.click("Undo")
+  expect targets(tab) == ["80", ""] and cost(tab) == "$88,000"
+}
+
+test "two targets can grow the core, and the plan outlasts a reload and a saved copy" {
+  tab = open_quantities()
+  set_target(tab, "A", "70")
+  set_target(tab, "B", "90")
+  expect tab.value("Gauze in the core") == "6" and added(tab) == ["0", "1", "0"]
+  expect reached(tab) == ["Reaches 70%", "Reaches 100%"] and cost(tab) == "$84,000"
+  tab.click("Pack lists")
+  tab.click("Download CSV")
+  expect tab.downloads()[0].text().lines()[1..]
+    == ["Shared core,Gauze,6,0.5000,,Swab", "Added for Hospital A,Gloves,1,1.0000,1,"]
+
+  tab.click("Save a copy")
+  saved = tab.downloads()[1].body
+  tab.reload()
+  tab.click("Quantities")
+  expect targets(tab) == ["70", "90"] and cost(tab) == "$84,000"
+  for hospital in ["A", "B"] { set_target(tab, hospital, "") }
+  expect cost(tab) == "$79,000"
+
+  tab.add_file("copy.json", "application/json", saved)
+  tab.type(css("input[type=file]"), "copy.json")
+  tab.click("Replace it")
+  expect targets(tab) == ["70", "90"] and cost(tab) == "$84,000"
+  expect tab.value("Gauze in the core") == "6"
+}
+
+test "a requirement that reaches the target leaves it nothing to add" {
+  tab = open_quantities()
+  set_target(tab, "A", "70")
+  tab.click("Contents")
+  tab.click("Edit Gloves at Hospital A")
+  tab.type("Required quantity", "2")
+  tab.click("Save")
+  tab.click("Quantities")
+  expect added(tab) == ["0", "2", "0"] and cost(tab) == "$86,000"
+  expect reached(tab)[0] == "Reaches 70%" and targets_cost(tab) == ["$0"] and marked(tab) == []
+}
+
+test "the plan follows new counts, and the target stays" {
+  tab = open_quantities()
+  set_target(tab, "A", "70")
+  tab.click("Usage")
+  tab.click("Paste counts for Hospital A")
+  tab.paste("Counts", "Gauze,Gloves,Scissors" + "\n4,1,0".repeat(10))
+  tab.click("Add to the 10")
+  tab.click("Quantities")
+  expect added(tab) == ["0", "1", "0"] and cost(tab) == "$68,000"
+  expect reached(tab)[0] == "Reaches 80%" and targets(tab) == ["70", ""]
+}
+
+test "the replay and the lists follow the plan, and the report gives the targets" {
+  tab = open_quantities()
+  tab.click("Pack lists")
+  expect tab.count(css(".targets")) == 0
+  tab.click("Quantities")
+  set_target(tab, "A", "61")
+  tab.click("Replay")
+  expect tab.texts(css(".score")) == ["9 of 10 sufficient", "7 of 10 sufficient"]
+
+  tab.click("Pack lists")
+  tab.set_printing(each(false, true))
+  expect tab.texts(css(".promised")) == ["Target 61%", "No target"] and tab.is_visible("Target 61%")
+  expect reached(tab) == ["Reaches 70%", "Reaches 80%"] and targets_cost(tab) == ["$2,000"]
+  expect tab.texts(css(".label .quantity")) == ["4×", "2×", "1×"]
+  expect tab.texts(css("li:has(.for-target) .quantity")) == ["2×"]
+  expect tab.texts(css(".side-first .fetches li")) == ["2,000 Scissors", "1,000 Gloves"]
+}
+
+test "the trade-off's dots keep the targets" {
+  tab = open_quantities()
+  dot = "Price a trip at $0.25"
+  expect tab.attribute(dot, "data-tip")
+    == "At $0.25 a trip: $0 discarded, 8,000 trips, 70% sufficient"
+  set_target(tab, "A", "70")
+  set_target(tab, "B", "90")
+  pack = "$15,000 discarded, 3,000 trips, 85% sufficient"
+  expect tab.attribute(dot, "data-tip") == "At $0.25 a trip: {pack}"
+  tab.click(dot)
+  expect tab.attribute(css(".marker.new"), "data-tip") == pack
+}
+
 test "other lines make up for an override, which ends when it's stepped back to its suggestion" {
   tab = open_quantities()
   set_target(tab, "A", "70")
   enter(tab, "Gauze added for Hospital A", "0")
   expect added(tab) == ["0", "2", "0"] and cost(tab) == "$86,000"
   expect tab.texts(css(".override-cost")) == ["Override adds $5,000 Reset"]
+  expect targets_cost(tab) == ["$7,000"] and marked(tab) == ["Gloves"]
+  expect reached(tab)[0] == "Reaches 70%"
 
   tab.click("More Gauze added for Hospital A")
   expect cost(tab) == "$90,500" and tab.is_visible("Reset 1 override")
