@@ -94,6 +94,9 @@ main { padding: 1.5rem var(--gutter) 4rem }
   margin-bottom: 1.25rem;
 }
 
+/* A warning can appear above the lines. The page then holds them still, under the pointer. */
+.step-header, .targets, .weighing { overflow-anchor: none }
+
 .step-header hgroup { flex: 1 1 26rem }
 .step-header h2 { font-size: 1.25rem }
 .step-header p { max-width: 60rem }
@@ -109,7 +112,7 @@ main { padding: 1.5rem var(--gutter) 4rem }
 .side-core { --side: var(--core) }
 .hospital-name { color: var(--side); overflow-wrap: anywhere }
 .essential { background: color-mix(in srgb, var(--core) 12%, transparent); color: var(--core) }
-.for-target { background: color-mix(in srgb, var(--foreground) 82%, var(--card)); color: var(--card) }
+.for-target { border: 1px solid; background: none; color: var(--foreground) }
 
 .wide-dialog { width: 46rem; max-width: calc(100vw - 2rem) }
 .field-pair { display: grid; grid-template-columns: repeat(2, minmax(0, 1fr)); gap: 1rem }

@@ -7,8 +7,9 @@ import ./rules/costs { Rates }
 import ./rules/forecast { outcome_of, outcome_today }
 import ./rules/hospital { ProductId }
 import ./rules/plan { plan }
-import ./rules/sides { Both, Side }
+import ./rules/sides { Both, Side, both }
 import ./rules/study { Study, dropped_lines, read_study }
+import ./rules/targets { shortfall }
 import ./sample/sample { sample_study }
 
 var history = undo.History<Study>.new(max_steps: 100)
@@ -22,6 +23,9 @@ pub live study = @saved.value
 pub live lines = plan(@study)
 pub live today = outcome_today(@study)
 pub live planned = outcome_of(@study, @lines)
+
+pub live shortfalls =
+  both(side => shortfall(@study.targets.at(side), @planned.hospitals.at(side), @lines, side))
 
 // Without counts from both hospitals, any forecast would be a guess.
 pub live has_counts = Side.all.all(side => not @study.hospitals.at(side).opened.is_empty())

@@ -2,12 +2,13 @@
 // and they're checked here before they go in a plan.
 import ./costs { Dollars, Rates, yearly_cost }
 import ./coverage { Coverage }
+import ./forecast { Forecast }
 import ./line { Quantities }
 import ./menu { Menu }
 import ./plan { PlannedLine }
 import ./search { cheap_mix }
 import ./sides { Side, both }
-import ./study { Study }
+import ./study { Study, Target }
 
 // `pack` is a position in the hospital's counts.
 fn runs_out(planned: PlannedLine, side: Side, pack: Int) -> Bool {
@@ -91,4 +92,28 @@ pub fn cost_above(lines: [PlannedLine], others: [Quantities], rates: Rates) -> D
 // What the targets add to the yearly cost, against the same study and overrides with none.
 pub fn targets_add(lines: [PlannedLine], rates: Rates) -> Dollars {
   cost_above(lines, lines.map(planned => planned.without_targets()), rates)
+}
+
+// A hospital that gets only `percent` of its packs, and the overridden lines that run out there.
+pub data Shortfall { target: Target, percent: Int, overridden: List<Text> }
+
+// This goes by the replay, and not by what the search was told.
+pub fn shortfall(
+  target: Target?,
+  replayed: Forecast,
+  lines: [PlannedLine],
+  side: Side,
+) -> Shortfall? {
+  wanted = try target
+  if 100 * replayed.sufficient >= wanted * replayed.opened { return none }
+
+  var overridden = List<Text>()
+  for planned in lines {
+    packed = planned.quantities.packed.at(side)
+    if planned.is_overridden and planned.line.demand.at(side).counts.any(used => used > packed) {
+      overridden.push(planned.line.title)
+    }
+  }
+
+  Shortfall { target: wanted, percent: replayed.percent_sufficient(), overridden }
 }

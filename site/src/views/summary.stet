@@ -64,6 +64,9 @@ view Share(side: Side) {
     if after < before {
       <span class="flag">{Unit.percent.show_change(after - before)}</span>
     }
+    if session.shortfalls.at(side) is some(missed) {
+      <span class="flag">"Misses its {missed.target}% target"</span>
+    }
   </li>
 }
 

@@ -6,7 +6,7 @@ import ../rules/study { Target }
 import ../rules/targets { targets_add }
 import ../session
 import ./format { whole_dollars }
-import ./parts { HospitalName }
+import ./parts { Caution, HospitalName }
 
 pub view TargetsPanel() {
   <section class="panel targets">
@@ -20,6 +20,7 @@ pub view TargetsPanel() {
       for side in Side.all { <TargetField side={side}/> }
     </div>
     <TargetsCost/>
+    <TargetsWarning/>
   </section>
 }
 
@@ -44,6 +45,7 @@ pub view TargetsReport() {
       }
     </div>
     <TargetsCost/>
+    <TargetsWarning/>
   </section>
 }
 
@@ -62,6 +64,26 @@ view TargetsCost() {
   extra = whole_dollars(targets_add(session.lines, session.study.rates))
 
   <p class="targets-cost">"{subject} " <b>{extra}</b> " to the yearly cost."</p>
+}
+
+fn describe_shortfall(side: Side) -> Text? {
+  missed = try session.shortfalls.at(side)
+  cause = match missed.overridden {
+    [title] => "The overridden line that runs out there is {title}."
+    titles => "The overridden lines that run out there are {titles.join(" and ")}."
+  }
+
+  "{session.name_of(side)} reaches only {missed.percent}% of its packs, against a target of {missed.target}%. {cause}"
+}
+
+view TargetsWarning() {
+  shortfalls = Side.all.filter_map(describe_shortfall)
+
+  if not shortfalls.is_empty() {
+    <Caution role="alert" points={shortfalls}>
+      "That’s the highest share that the overrides allow."
+    </Caution>
+  }
 }
 
 fn read_target(text: Str) -> Target? {

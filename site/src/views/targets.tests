@@ -96,6 +96,8 @@ fn reached(tab: BrowserTab) -> List<Text> { tab.texts(css(".reaches")) }
 
 fn targets_cost(tab: BrowserTab) -> List<Text> { tab.texts(css(".targets-cost b")) }
 
+fn warnings(tab: BrowserTab) -> List<Text> { tab.texts(css(".caution li")) }
+
 fn marked(tab: BrowserTab) -> List<Text> { tab.texts(css("tr:has(.for-target) .line-name b")) }
 
 test "targets that the cheapest plan reaches change nothing" {
@@ -211,11 +213,62 @@ test "other lines make up for an override, which ends when it's stepped back to 
   expect added(tab) == ["0", "2", "0"] and cost(tab) == "$86,000"
   expect tab.texts(css(".override-cost")) == ["Override adds $5,000 Reset"]
   expect targets_cost(tab) == ["$7,000"] and marked(tab) == ["Gloves"]
-  expect reached(tab)[0] == "Reaches 70%"
+  expect reached(tab)[0] == "Reaches 70%" and warnings(tab) == []
 
   tab.click("More Gauze added for Hospital A")
   expect cost(tab) == "$90,500" and tab.is_visible("Reset 1 override")
   tab.click("More Gauze added for Hospital A")
   expect added(tab) == ["2", "1", "0"] and cost(tab) == "$81,000"
   expect tab.is_disabled("No overrides")
+}
+
+test "an override that puts a target out of reach stands, with a warning until it's reset" {
+  set_time_limit(2m)
+  tab = open_quantities()
+  set_target(tab, "A", "80")
+  enter(tab, "Gauze added for Hospital A", "0")
+  expect added(tab) == ["0", "2", "0"] and cost(tab) == "$86,000"
+  expect tab.texts(css(".override-cost")) == ["Override saves $2,000 Reset"]
+  expect tab.texts(css(".first .flag")) == ["↓ 20 points", "Misses its 80% target"]
+
+  warning = "Hospital A reaches only 70% of its packs, against a target of 80%. The overridden line that runs out there is Gauze."
+  for step in ["Pack lists", "Quantities"] {
+    tab.click(step)
+    for is_printing in [true, false] {
+      tab.set_printing(is_printing)
+      expect warnings(tab) == [warning] and tab.is_visible(warning)
+    }
+  }
+
+  tab.click("Reset Gauze")
+  expect warnings(tab) == [] and cost(tab) == "$88,000"
+  expect tab.texts(css(".flag")) == ["↓ 10 points"]
+}
+
+test "each hospital's warning names just the overridden lines that run out there" {
+  tab = open_quantities()
+  set_target(tab, "A", "100")
+  set_target(tab, "B", "81")
+  enter(tab, "Scissors at Hospital A added for Hospital A", "0")
+  enter(tab, "Gauze in the core", "5")
+  enter(tab, "Gloves at Hospital A added for Hospital A", "3")
+  expect warnings(tab) == [
+    "Hospital A reaches only 70% of its packs, against a target of 100%. The overridden lines that run out there are Gauze and Scissors.",
+    "Hospital B reaches only 80% of its packs, against a target of 81%. The overridden line that runs out there is Gauze.",
+  ]
+
+  // Hospital B is no worse off than today, and is marked all the same.
+  expect tab.texts(css(".second .flag")) == ["Misses its 81% target"]
+}
+
+test "a warning that appears doesn't move the button that's being pressed" {
+  set_time_limit(2m)
+  tab = open_quantities()
+  tab.resize(1280, each(720, 900))
+  set_target(tab, "A", "80")
+  button = "Fewer Gauze added for Hospital A"
+  tab.hover("Next: Replay")
+  before = tab.bounding_box(button)
+  tab.click(button)
+  expect warnings(tab).size == 1 and (tab.bounding_box(button).y - before.y).abs() < 4.0
 }
