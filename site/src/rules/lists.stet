@@ -60,9 +60,10 @@ pub fn pack_list(lines: [PlannedLine], part: Part) -> List<Entry> {
 
 // The core list and a hospital's additions together hold all that it requires of each product.
 pub proof fn lists_hold_the_essentials(study: Study, side: Side, id: ProductId) {
-  claim if study.hospitals.at(side).products.get(id) is some(product) {
-    pieces_of(pack_list(plan(study), :core), side, id)
-        + pieces_of(pack_list(plan(study), :addition(side)), side, id)
+  claim if study.hospitals.at(side).products.get(id) is some(product)
+      and plan(study) returns lines {
+    pieces_of(pack_list(lines, :core), side, id)
+        + pieces_of(pack_list(lines, :addition(side)), side, id)
       >= product.required
   }
 }

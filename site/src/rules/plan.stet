@@ -4,8 +4,8 @@ import ./costs { Rates }
 import ./line { Line, Quantities }
 import ./sides { Side }
 import ./study { Study }
-import ./suggest { is_cheapest, suggest }
-import ./targets { menus_for, reach_targets }
+import ./suggest { is_cheapest, may_suggest, suggest }
+import ./targets { keeps_target, menus_for, reach_targets }
 
 // `cheapest` is what the line would get with no override and no targets.
 pub type PlannedLine {
@@ -15,6 +15,8 @@ pub type PlannedLine {
   pub readonly is_overridden: Bool,
 }
   claim @line.keeps_essentials(@quantities)
+  // Only an override sends a hospital an unpaired product of the other's.
+  claim may_suggest(@line, @cheapest) and (@is_overridden or may_suggest(@line, @quantities))
 
 // A product can be made essential after its line was overridden, and then the requirement wins.
 pub fn PlannedLine.new(take line: Line, override: Quantities?, rates: Rates) -> PlannedLine {
@@ -79,11 +81,48 @@ pub fn plan(study: Study) -> List<PlannedLine> {
     }
   }
 
+  // Each of the study's lines is planned once, and a target never changes an overridden one.
+  spec plain = plan_without_targets(study)
+  claim study.has_lines(result.map(planned => planned.line))
+  claim result.size == plain.size
+  claim every at, planned in plain { differs_only_for_target(result[at], planned) }
+
+  claim every side: Side { keeps_target(study, result, side) }
+
+  // The cheapest plan stands if it can, as it always can with no targets.
+  claim if every side: Side { keeps_target(study, plain, side) } { identical(result, plain) }
+
+  lines = plan_without_targets(study)
+  menus = menus_for(study, lines)
+  reach_targets(study, lines, menus)
+}
+
+pub spec fn differs_only_for_target(now: PlannedLine, was: PlannedLine) -> Bool {
+  identical(now.line, was.line)
+    and now.is_overridden == was.is_overridden
+    and now.cheapest == was.cheapest
+    and (if was.is_overridden { now.quantities == was.quantities })
+}
+
+pub fn plan_without_targets(study: Study) -> List<PlannedLine> {
   // Each of the study's lines is planned once, with its own override and the study's rates.
   claim study.has_lines(result.map(planned => planned.line))
   claim result.size == study.lines().size
   claim every at, line in study.lines() {
     identical(result[at], PlannedLine(line, study.overrides.get(line.key), study.rates))
+  }
+
+  // A pair's line has both of its requirements, for whatever quantities it's given later.
+  claim every pair in study.pairs.all {
+    if study.hospitals.first.products.get(pair.products.first) is some(first)
+        and study.hospitals.second.products.get(pair.products.second) is some(second) {
+      result.any(planned => {
+        planned.line.key.first == pair.products.first
+          and planned.line.key.second == pair.products.second
+          and min(planned.line.required(:first), planned.line.required(:second))
+            >= max(first.required, second.required)
+      })
+    }
   }
 
   // A line that isn't overridden is as cheap as it can be.
@@ -93,7 +132,5 @@ pub fn plan(study: Study) -> List<PlannedLine> {
     }
   }
 
-  lines = study.lines().map(line => PlannedLine(line, study.overrides.get(line.key), study.rates))
-  menus = menus_for(study, lines)
-  reach_targets(study, lines, menus)
+  study.lines().map(line => PlannedLine(line, study.overrides.get(line.key), study.rates))
 }

@@ -5,7 +5,7 @@ import ./coverage { Coverage }
 import ./forecast { Forecast }
 import ./line { Quantities }
 import ./menu { Menu }
-import ./plan { PlannedLine }
+import ./plan { PlannedLine, differs_only_for_target }
 import ./search { cheap_mix }
 import ./sides { Side, both }
 import ./study { Study, Target }
@@ -16,17 +16,28 @@ fn runs_out(planned: PlannedLine, side: Side, pack: Int) -> Bool {
     and used > planned.quantities.packed.at(side)
 }
 
-fn is_sufficient(lines: [PlannedLine], side: Side, pack: Int) -> Bool {
+pub fn is_sufficient(lines: [PlannedLine], side: Side, pack: Int) -> Bool {
   not lines.any(planned => runs_out(planned, side, pack))
 }
 
 // Such a pack runs out whatever the other lines hold.
-fn is_lost_to_override(lines: [PlannedLine], side: Side, pack: Int) -> Bool {
+pub fn is_lost_to_override(lines: [PlannedLine], side: Side, pack: Int) -> Bool {
   lines.any(planned => planned.is_overridden and runs_out(planned, side, pack))
 }
 
 // The hospital reaches any target that it has, or else it only loses the packs that it must.
 pub fn keeps_target(study: Study, lines: [PlannedLine], side: Side) -> Bool {
+  spec packs = range_list(0, study.hospitals.at(side).opened.size)
+  claim result
+    == if study.targets.at(side) is some(wanted) {
+      100 * packs.count(pack => is_sufficient(lines, side, pack)) >= wanted * packs.size
+        or every pack in 0..packs.size {
+          is_sufficient(lines, side, pack) or is_lost_to_override(lines, side, pack)
+        }
+    } else {
+      true
+    }
+
   target = study.targets.at(side) else return true
   opened = study.hospitals.at(side).opened.size
   var sufficient = 0, is_highest = true
@@ -53,6 +64,13 @@ pub fn reach_targets(
   take lines: List<PlannedLine>,
   menus: [Menu],
 ) -> List<PlannedLine> {
+  claim every side: Side { keeps_target(study, result, side) }
+  claim result.size == old lines.size
+  claim every at, planned in old lines { differs_only_for_target(result[at], planned) }
+  claim if every side: Side { keeps_target(study, old lines, side) } {
+    identical(result, old lines)
+  }
+
   if Side.all.all(side => keeps_target(study, lines, side)) { return lines }
 
   free = List<Size>.filled_by(lines.size, at => at).filter(at => not lines[at].is_overridden)
@@ -91,11 +109,22 @@ pub fn cost_above(lines: [PlannedLine], others: [Quantities], rates: Rates) -> D
 
 // What the targets add to the yearly cost, against the same study and overrides with none.
 pub fn targets_add(lines: [PlannedLine], rates: Rates) -> Dollars {
+  claim result.units == lines.sum(planned => {
+    yearly_cost(planned.line, planned.quantities, rates).units
+      - yearly_cost(planned.line, planned.without_targets(), rates).units
+  })
+
   cost_above(lines, lines.map(planned => planned.without_targets()), rates)
 }
 
 // A hospital that gets only `percent` of its packs, and the overridden lines that run out there.
 pub data Shortfall { target: Target, percent: Int, overridden: List<Text> }
+
+spec fn is_blamed(planned: PlannedLine, side: Side) -> Bool {
+  planned.is_overridden and any used in planned.line.demand.at(side).counts {
+    used > planned.quantities.packed.at(side)
+  }
+}
 
 // This goes by the replay, and not by what the search was told.
 pub fn shortfall(
@@ -104,6 +133,25 @@ pub fn shortfall(
   lines: [PlannedLine],
   side: Side,
 ) -> Shortfall? {
+  claim (result is not none)
+    == (target is some(promised)
+      and replayed.opened > 0
+      and replayed.percent_sufficient() < promised)
+
+  claim if result is some(missed) {
+    missed.target == target
+      and missed.percent == replayed.percent_sufficient()
+      and missed.overridden
+        == lines.filter(planned => is_blamed(planned, side)).map(planned => planned.line.title)
+  }
+
+  // If an override costs the hospital a pack, the warning has a line to name.
+  claim if result is some(missed) {
+    every pack in 0..replayed.opened {
+      if is_lost_to_override(lines, side, pack) { missed.overridden.size > 0 }
+    }
+  }
+
   wanted = try target
   if 100 * replayed.sufficient >= wanted * replayed.opened { return none }
 
