@@ -27,6 +27,7 @@ pub data Model {
   opened: List<Int>,
   matches: List<Match>,
   overrides: Map<Key, Mix> = Map(),
+  targets: List<Int?> = [none, none],
 }
 
 const yearly_packs = [1000, 500]
@@ -141,7 +142,7 @@ fn Model.year(self, key: Key, mix: Mix) -> Year {
 }
 
 // No count or requirement is above 7, and no price is 0, so more than 9 would never pay.
-pub fn Model.suggested(self, key: Key) -> Mix {
+fn Model.cheapest(self, key: Key, least: [Int]) -> Mix {
   var mixes = List<Mix>()
   for north in 0..=if key.0 is none { 0 } else { 9 } {
     for south in 0..=if key.1 is none { 0 } else { 9 } {
@@ -151,12 +152,15 @@ pub fn Model.suggested(self, key: Key) -> Mix {
   }
 
   // The fuller pack wins a tie.
-  allowed = mixes.reversed().filter(mix => @allows(key, mix))
+  allowed = mixes.reversed().filter(mix => {
+    @allows(key, mix) and mix.packed(:first) >= least[0] and mix.packed(:second) >= least[1]
+  })
+
   allowed.min_by(mix => @year(key, mix).cost) else panic("a full pack is allowed")
 }
 
-pub fn Model.mix(self, key: Key) -> Mix {
-  var mix = @overrides.get(key) else return @suggested(key)
+fn Model.overridden(self, key: Key) -> Mix? {
+  var mix = try @overrides.get(key)
   loop {
     match Side.all.filter(side => mix.packed(side) < @required(key, side)) {
       [] => return mix
@@ -167,14 +171,72 @@ pub fn Model.mix(self, key: Key) -> Mix {
   }
 }
 
+// The packs in which none of these lines runs out.
+fn Model.sufficient(self, lines: [(Key, Mix)], side: Side) -> List<Int> {
+  packs = List.filled_by(@opened[Int(side)], at => at)
+  packs.filter(at => lines.all(((key, mix)) => @used(key, side)[at] <= mix.packed(side)))
+}
+
+fn Model.overridden_lines(self) -> List<(Key, Mix)> {
+  @keys().filter_map(key => (key, try @overridden(key)))
+}
+
+// Every smallest set of packs that reaches the hospital's target, or comes as near as it can.
+fn Model.ways_to_reach(self, side: Side) -> List<List<Int>> {
+  possible = @sufficient(@overridden_lines(), side)
+  var needed = 0
+  while needed < possible.size
+      and 100 * needed < (@targets[Int(side)] else 0) * @opened[Int(side)] {
+    needed += 1
+  }
+
+  var sets: List<List<Int>> = [[]]
+  for pack in possible { sets.append(sets.map(set => set + [pack])) }
+  sets.filter(set => set.size == needed)
+}
+
+// The very cheapest plan that reaches the targets, which the page should find in a study this
+// small.
+fn Model.plan(self) -> List<(Key, Mix)> {
+  var plans = List<List<(Key, Mix)>>()
+  for north in @ways_to_reach(:first) {
+    for south in @ways_to_reach(:second) {
+      plans.push(@keys().map(key => {
+        least = [north.map(at => @used(key, :first)[at]), south.map(at => @used(key, :second)[at])]
+        (key, @overridden(key) else @cheapest(key, least.map(counts => counts.max() else 0)))
+      }))
+    }
+  }
+
+  plans.min_by(lines => lines.sum(((key, mix)) => @year(key, mix).cost)) else panic("there's a way")
+}
+
+pub fn Model.mix(self, key: Key) -> Mix {
+  (@plan().first_where(line => line.0 == key) else panic("the line is the model's")).1
+}
+
+pub fn Model.suggested(self, key: Key) -> Mix {
+  var freed = copy self
+  freed.overrides.retain((other, _) => other != key)
+  freed.mix(key)
+}
+
+pub fn Model.percent(self, side: Side) -> Int {
+  100 * @sufficient(@plan(), side).size / @opened[Int(side)]
+}
+
+// The titles of the overridden lines that run out at a hospital.
+pub fn Model.short_overrides(self, side: Side) -> List<Text> {
+  short = @overridden_lines().filter(line => @sufficient([line], side).size < @opened[Int(side)])
+  short.map(line => @title(line.0))
+}
+
 // The yearly cost, waste, trips and share of sufficient packs, as the summary writes them.
 pub fn Model.figures(self) -> List<Text> {
-  lines = @keys().map(key => (key, @mix(key)))
+  lines = @plan()
   years = lines.map(((key, mix)) => @year(key, mix))
   shares = Side.all.map(side => {
-    packs = List.filled_by(@opened[Int(side)], at => at)
-    enough = packs.count(at => lines.all(((key, mix)) => @used(key, side)[at] <= mix.packed(side)))
-    enough * yearly_packs[Int(side)] * @opened[1 - Int(side)]
+    @sufficient(lines, side).size * yearly_packs[Int(side)] * @opened[1 - Int(side)]
   })
 
   [

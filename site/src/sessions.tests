@@ -27,6 +27,7 @@ type Step =
   | unpair(Pick)
   | choose_standard(Pick, Side)
   | override(Pick, Part, Few)
+  | set_target(Side, Int?)
   | undo
 
 const hospitals: List<Text> = ["North", "South"]
@@ -154,6 +155,12 @@ fn take_step(tab: BrowserTab, edit model: Model, step: Step) {
       key = pick(model.keys(), at) else return
       override(tab, edit model, key, part, amount)
     }
+    :set_target(side, target) => {
+      tab.click("Quantities")
+      tab.type("Target for {hospitals[Int(side)]}", target.map(percent => "{percent}") else "")
+      tab.press("enter")
+      model.targets[Int(side)] = target
+    }
     :undo => tab.click("Undo")
   }
 }
@@ -171,7 +178,7 @@ fn expect_same_lists(tab: BrowserTab, model: Model) {
   tab.click("Pack lists")
   expect tab.texts(css(".label .what b")) == rows.map(row => row[1])
   expect tab.texts(css(".label .quantity")) == rows.map(row => "{row[2]}×")
-  expect tab.texts(css(".caution li"))
+  expect tab.texts(css(".caution[role=note] li"))
     == (model.uncounted(:first) + model.uncounted(:second)).map(stock => {
       missed = stock.counts.count(count => count is none)
       "{label(stock.name, stock.side)} wasn’t counted in {missed} of {stock.counts.size} packs."
@@ -179,6 +186,18 @@ fn expect_same_lists(tab: BrowserTab, model: Model) {
 
   tab.click("Download CSV")
   expect csv.rows(tab.downloads()[0].text(), ',')[1..].map(row => row[..3].list()) == rows
+}
+
+fn expect_same_shares(tab: BrowserTab, model: Model) {
+  tab.click("Quantities")
+  expect tab.texts(css(".reaches")) == Side.all.map(side => "Reaches {model.percent(side)}%")
+  missed = Side.all.filter(side => model.percent(side) < (model.targets[Int(side)] else 0))
+  warnings = tab.texts(css(".caution li"))
+  expect warnings.size == missed.size
+  for at, side in missed {
+    expect warnings[at].starts_with("{hospitals[Int(side)]} reaches only {model.percent(side)}%")
+    expect warnings[at].ends_with(" {model.short_overrides(side).join(" and ")}.")
+  }
 }
 
 fn expect_notice(tab: BrowserTab, titles: [Text]) {
@@ -209,6 +228,7 @@ fn run_session(steps: [Step]) {
       if tab.is_visible(button) { tab.click(button) }
     }
 
+    if model.targets != [none, none] { expect_same_shares(tab, model) }
     tab.click("Contents")
     expect tab.texts(css(".pair b"))
       == model.matches.flat_map(pair => [pair.north.text(), pair.south.text()])
@@ -217,6 +237,8 @@ fn run_session(steps: [Step]) {
 
   tab.reload()
   expect_same_lists(tab, model)
+  expect tab.count(css(".caution[role=alert] li"))
+    == Side.all.count(side => model.percent(side) < (model.targets[Int(side)] else 0))
 }
 
 fn draw_side(edit rng: Rng) -> Side {
@@ -272,4 +294,16 @@ test "after pastes with lower requirements, the figures and lists are the model'
     :paste_product(Entered { ..forceps, side: :second, required: 0 }),
     :paste_product(Entered { ..forceps, packed: 1, required: 0 }),
   ])
+}
+
+test "with targets, a mixed session's figures, warnings and lists are the model's" {
+  set_time_limit(5m)
+  var rng = random.new(each(7..=9)), steps = List<Step>()
+  for _ in 0..2 {
+    for side in Side.all { steps.push(:set_target(side, 60 + rng.below(41))) }
+    steps.extend(draw_round(edit rng))
+  }
+
+  steps.extend([:override(0, :core, 1), :set_target(:second, none)])
+  run_session(steps)
 }
