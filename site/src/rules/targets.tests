@@ -130,9 +130,7 @@ fn is_good_enough(study: Study, lines: [PlannedLine], mix: [Quantities]) -> Bool
   })
 }
 
-test "a plan keeps its targets and overrides, and no one line of it could be cheaper" (seed: u32) {
-  var rng = random.new(seed)
-  study = draw_study(edit rng, 6, 30)
+fn expect_good_plan(study: Study) {
   (lines, plain) = (plan(study), plan(with_targets(study, none, none)))
   (mix, plain_mix) = (lines.map(it => it.quantities), plain.map(it => it.quantities))
   expect is_good_enough(study, lines, mix)
@@ -153,6 +151,22 @@ test "a plan keeps its targets and overrides, and no one line of it could be che
       expect choice != plain_mix[at]
     }
   }
+}
+
+test "a plan keeps its targets and overrides, and no one line of it could be cheaper" (seed: u32) {
+  var rng = random.new(seed)
+  study = draw_study(edit rng, 6, 30)
+  expect_good_plan(study)
+}
+
+test "the same holds with dozens of lines and up to 2,000 packs" {
+  set_time_limit(2m)
+  var rng = random.new(each(1..=4))
+  var study = with_targets(draw_study(edit rng, 40, 2000), 30, 70)
+
+  // With so many lines, drawn overrides would leave no pack within reach.
+  study.overrides = Map()
+  expect_good_plan(study)
 }
 
 test "a line's suggestion is the plan without its override, and the difference is the whole pack's" (

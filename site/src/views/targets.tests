@@ -272,3 +272,11 @@ test "a warning that appears doesn't move the button that's being pressed" {
   tab.click(button)
   expect warnings(tab).size == 1 and (tab.bounding_box(button).y - before.y).abs() < 4.0
 }
+
+test "the browser finds the example's cheapest plans too" {
+  tab = open_tab("/")
+  tab.click("Quantities")
+  (target, cheapest) = each(("80", "$165,842"), ("90", "$175,714"), ("100", "$193,377"))
+  for name in ["Eastgate", "St Brendan’s"] { enter(tab, "Target for {name}", target) }
+  expect cost(tab) == cheapest and warnings(tab) == []
+}
