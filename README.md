@@ -37,6 +37,14 @@ Beside the brief's own rules:
 - What the targets add is counted against the same study and overrides with no targets. A line that was changed for a target is marked, and isn't an override.
 - With or without targets, the top band gives each hospital's share beside today's, and marks one that falls or misses its target. Each hospital's list names all that it's expected to fetch, with the pieces a year, most first.
 
+The ticket left these to the programmer:
+
+- A target may be typed with its percent sign. Today's share is copied once, and the target doesn't follow it afterwards.
+- A share is marked as falling only if the whole percentage that's shown falls.
+- A product whose fetches round to none in a year isn't on the list of what's fetched.
+- On Pack lists, the mark is on each entry whose quantity a target changed. The CSV has no marks, targets or warnings.
+- If the search does miss the cheapest plan, an override that keeps the targets can be shown to save a little.
+
 ## Where the brief was silent
 
 The owner has settled these.
@@ -68,7 +76,7 @@ Proved, from the way in to the packers' file:
 - In an accepted paste, each row that has a quantity is read with its price and its required quantity, and is saved on its product, whether that's new or already listed. The product keeps its old requirement if the row's is lower or blank. A product that's ticked as essential in the form gets the number that was typed.
 - No paste of either kind lowers a requirement. Outside session.stet, no handler does, unless it saves a product's form, removes a product, undoes, redoes or replaces the whole study.
 - Only a product's form and a pasted list can reach the function that changes a product, and only the form the one that removes it.
-- Every plan gives each hospital at least what it requires of each product, whatever is paired or overridden. A pair gets the stricter of its two requirements at both hospitals.
+- Every plan gives each hospital at least what it requires of each product, whatever is paired or overridden, and whatever the targets. A pair gets the stricter of its two requirements at both hospitals.
 - An override is refused just when it would break that, or leave the range 0 to 99. It can't change what's required. If a requirement rises above it, it's raised just that far.
 - The core list and a hospital's additions together hold all that it requires.
 - So do the rows in the CSV's text. It has a row for each entry of the three lists, with the right list, product and quantity, and no others but the headings.
@@ -102,15 +110,32 @@ Proved:
 
 Only tested: splitting the pasted text into cells, that the dialog saves the counts, and how the two hospitals are weighted in the percentage for both.
 
-### The suggestion is the cheapest
+### With no target to reach, the suggestion is the cheapest
 
 Proved:
 
 - A line's yearly cost is the supplies that are used or discarded, the trips and the fees for additions, each to the nearest cent.
-- No other core and additions for a line cost less, among those that keep its essentials and send no hospital an unpaired product of the other's. A line that isn't overridden is planned that way.
-- The new pack's yearly cost is the sum of those same costs. So with nothing overridden, no other such quantities would give a lower total.
+- No other core and additions for a line cost less, among those that keep its essentials and send no hospital an unpaired product of the other's. A line that isn't overridden is planned that way, unless that plan misses a target which the overrides would let it come nearer.
+- The new pack's yearly cost is the sum of those same costs. So with no overrides and no targets, no other such quantities would give a lower total.
 
 Only tested: reading prices, today's cost (which uses the same proved formula for each product), how the total is split into waste and the rest, and rounding it to dollars.
+
+### Each hospital reaches its target, or the page says why not
+
+The search itself isn't proved. What it proposes is checked on every call, and a proposal that failed would stop the page from showing a plan. No test has seen one fail. Given those checks, it's proved that:
+
+- In the replay of any plan, each hospital reaches its target, or else every pack of its that isn't sufficient runs out of an overridden line.
+- There's a warning exactly when the share that's shown is below the target. It has the target, that share and the overridden lines that run out there, of which there's at least one.
+- A target changes no overridden line, and makes no line an override. It takes no essential below its required quantity, and sends no hospital an unpaired product of the other's.
+- What the targets add is the sum of what each line costs above its quantities with no targets.
+
+Only tested: that the search always finds a plan, that no single line of it could be cheaper, and so that nothing is spent on packs that run out anyway. Those are tried on generated studies. In 500 small ones, in the ticket's cases and in the example at 80%, 90% and 100%, it found the very cheapest plan. Also only tested: an overridden line's suggestion and cost, reading and saving a target, the marks, the trade-off's dots, and drawing the warning on screen and in print.
+
+### The lists say what will be fetched
+
+Proved: the list has each replayed product with at least one piece fetched in a year, and no other, with that number, most first.
+
+Only tested: that each hospital's own list is drawn, on screen and in print.
 
 ### An override doesn't go without a word
 
@@ -133,14 +158,21 @@ Only tested: that check, that a form warns before it saves over another tab's ch
 ### Where the proofs stop
 
 - Those about pastes and files cover what's accepted. That a good one is accepted, and which rows are taken for headings or summaries, is only tested.
-- They're about what the functions return. That the views call them with the open study, and all that's drawn, is only tested. Of printing, only the width and the note on uncounted products are tested.
+- They're about what the functions return. That the views call them with the open study, and all that's drawn, is only tested. Of printing, only the width, the note on uncounted products, the targets with their warning and the lists of what's fetched are tested.
 - Most say nothing of a call that panics. An index or a sum that the compiler can't prove safe is checked at run time, and a handler that fails such a check is undone.
 - The claims about handlers rely on Stet's model of a page, which is experimental.
 - A file or a saved study is checked at run time, as it's read. It's refused if a number is out of range, a product has two partners, or a pair names a missing product. A file is also refused if it repeats a name within a pack, or for the hospitals. It may number its products in any way. That a new product starts with no counts is proved, and that one can be added whatever the numbers is tested. An override that's edited in for a line that isn't there is ignored, unless that line comes to be.
 
-The page tests read the figures, tables and charts back against a small study that was worked out by hand. Six mixed sessions of pasting, typing, pairing, overriding and undoing run on the page and on a plain model that shares no code with the rules, and the two have to agree (site/src/sessions.tests). The example's headline figures were checked against a separate calculation.
+The page tests read the figures, tables and charts back against a small study that was worked out by hand. Nine mixed sessions of pasting, typing, pairing, overriding and undoing, three of them with targets, run on the page and on a plain model that shares no code with the rules, and the two have to agree (site/src/sessions.tests). The example's headline figures were checked against a separate calculation.
 
-With 30 products, 2,000 counted packs at each hospital and counts from 0 to 10, an override took about 1.5 s to show. With 200 packs it took about 0.4 s. The time grows with the largest count, to about 6.5 s for 2,000 packs with every product's counts running up to 99.
+This is about how long an override took to show on Quantities, which is the slowest step, with 30 products at each hospital. Each is the longest of a few made-up studies in Chromium, some with 15 or more overrides.
+
+| Counted packs at each hospital | Counts | No targets | Two targets |
+|-|-|-|-|
+| 200 | 0 to 10 | 0.1 s | 0.5 s |
+| 200 | 0 to 99 | 0.4 s | 1.0 s |
+| 2,000 | 0 to 10 | 0.5 s | 1.2 s |
+| 2,000 | 0 to 99 | 1.8 s | 3.7 s |
 
 ## Stet's parts
 
