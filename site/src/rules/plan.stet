@@ -87,6 +87,9 @@ pub fn plan(study: Study) -> List<PlannedLine> {
   claim result.size == plain.size
   claim every at, planned in plain { differs_only_for_target(result[at], planned) }
 
+  // The marks and the targets' cost are measured against the plan that there'd be with no targets.
+  claim every at, planned in plain { result[at].without_targets() == planned.quantities }
+
   claim every side: Side { keeps_target(study, result, side) }
 
   // The cheapest plan stands if it can, as it always can with no targets.
@@ -110,6 +113,10 @@ pub fn plan_without_targets(study: Study) -> List<PlannedLine> {
   claim result.size == study.lines().size
   claim every at, line in study.lines() {
     identical(result[at], PlannedLine(line, study.overrides.get(line.key), study.rates))
+  }
+
+  claim every planned in result {
+    planned.is_overridden or planned.quantities == planned.cheapest
   }
 
   // A pair's line has both of its requirements, for whatever quantities it's given later.
