@@ -13,7 +13,7 @@ It's written in Stet, whose pages are experimental. It has only been tried in Ch
 
 It opens on a made-up example. "Start with your own packs" clears that. The last 100 changes can be undone, until the page is closed or reloaded or another tab changes the study. So New and Open ask before they replace any work.
 
-1. **Contents.** Type or paste each pack's products, mark the essential ones, and pair the equivalents. For each pair, choose the product that becomes the standard.
+1. **Contents.** Type or paste each pack's products, mark the essential ones, and pair the equivalents. For each pair, choose the product that becomes the standard. To drop the products that a revised list no longer has, tick "This is the whole pack" as you paste it.
 2. **Usage.** Paste from a spreadsheet: product names in the first row, and then a row for each opened pack. Other columns, such as dates or names, are ignored and never saved.
 3. **Quantities.** Give each hospital a target if it needs one, say what a trip and a local addition cost, see the trade-off, and override any line. A product's name opens its replay at every quantity.
 4. **Replay.** Step through the opened packs, with today's contents beside the new ones.
@@ -23,11 +23,28 @@ It opens on a made-up example. "Start with your own packs" clears that. The last
 
 Beside the brief's own rules:
 
-- **No paste ever lowers a product's required quantity.** A pasted list may mark a product essential or raise its number, and only the product's form may lower it or take the mark off. A row with a lower number is still accepted, with its quantity and price. The preview shows the requirement that will stand, says that the lower number wasn't taken, and points to the form. A blank leaves the old number, with no remark.
+- **No paste ever lowers a product's required quantity.** A pasted list may mark a product essential or raise its number, and only the product's form may lower it or take the mark off. A row with a lower number is still accepted, with its quantity and price. The preview shows the requirement that will stand, says that the lower number wasn't taken, and points to the form. A blank leaves the old number, with no remark. Nor does a paste remove an essential product, which would take its requirement with it.
+- **A paste removes no product that its preview didn't name.**
+- **One Undo brings back the study just as it was before a paste of the whole pack.**
 - **Pairing, unpairing or removing a product never drops an override without saying so.** The lines that are merged, split or removed lose their overrides. A notice names them, and says that Undo brings them back. If no override went, there's no such notice. Undo takes the notice away, and Redo gives it again, as it does whenever it takes away an overridden line.
 - **A report that rests on an uncounted product says so.** The Pack lists step, on screen and in print, names each such product as its own hospital does, with the hospital and how many of its packs lack a count, out of how many. It says that those packs are taken to have used just what today's pack holds, so waste and trips may be understated. If everything was counted, there's no note. The CSV never has one.
 - **Each hospital's new pack reaches its target in the replay,** unless overrides make that impossible. Then it gets the highest share that they allow, with nothing spent on packs that run out anyway. Quantities and Pack lists say so, on screen and in print, and name the hospital, its target, that share and the overridden lines that run out there.
 - **A target never changes an override, or takes an essential below its required quantity.**
+
+## Pasting the whole pack
+
+- "This is the whole pack" starts unticked each time that Paste list opens. An unticked paste only updates and adds products.
+- A ticked one also removes the hospital's other products, with their counts. A removed product's partner stays at the other hospital, unpaired, under its own name and price. The hospital keeps its number of counted packs, and the targets and rates stay.
+- Above its table, the preview names each product that will be removed and each partner that this leaves unpaired, or says that nothing will be removed.
+- A paste with a bad row, or with no products, can't be saved and removes nothing.
+
+**Open question for the owner: should a whole-pack paste remove an essential product that it leaves out?** The ticket says that the other products go, and doesn't mention essentials. But only a product's form may lower its requirement or take its mark off, so for now that rule wins. The essential stays, with its counts and its pair, and the rest of the paste is saved. The preview says so, and points to the form, where it can be removed.
+
+The ticket left these to the programmer:
+
+- A product that isn't marked essential is removed even if its partner is. The partner keeps its own requirement, which then binds only its own hospital, as after any unpairing.
+- If another tab has changed what would be removed, and the preview hasn't caught up, Save saves nothing. It shows the new preview and asks again.
+- A ticked paste is a step for Undo even if it changes nothing, so that Undo never takes back the change before it instead. An unticked one that changes nothing is still no step.
 
 ## Targets
 
@@ -37,7 +54,7 @@ Beside the brief's own rules:
 - What the targets add is counted against the same study and overrides with no targets. A line that was changed for a target is marked, and isn't an override.
 - With or without targets, the top band gives each hospital's share beside today's, and marks one that falls or misses its target. Each hospital's list names all that it's expected to fetch, with the pieces a year, most first.
 
-The ticket left these to the programmer:
+The owner has accepted these choices too:
 
 - A target may be typed with its percent sign. Today's share is copied once, and the target doesn't follow it afterwards.
 - A share is marked as falling only if the whole percentage that's shown falls.
