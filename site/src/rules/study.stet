@@ -104,6 +104,15 @@ pub fn Study.remove_product(edit self, side: Side, id: ProductId) {
   @unpair(side, id)
 }
 
+pub fn Study.remove_products(edit self, side: Side, ids: [ProductId]) {
+  for id in ids {
+    @hospitals.at(side).remove_product(id)
+    @pairs.remove(side, id)
+  }
+
+  @drop_stale_overrides()
+}
+
 // An override was chosen for one line, so it goes when that line is merged or split.
 fn Study.drop_stale_overrides(edit self) {
   keys = @line_keys()
