@@ -146,6 +146,7 @@ main { padding: 1.5rem var(--gutter) 4rem }
 
 .caution ul { margin: 0; padding: 0; font-weight: 600; list-style: none }
 .caution p { margin: 0.25rem 0 0 }
+.removals li + li { margin-top: 0.3rem }
 
 .halves {
   display: grid;

@@ -7,9 +7,11 @@ import widgets/tabs
 import widgets/toasts
 import widgets/tooltips
 import ./paste/contents { lowers_no_requirement, merge_into }
+import ./paste/whole_pack { replace_pack }
 import ./rules/hospital { Hospital }
 import ./rules/pairs { Pairs }
 import ./rules/sides { Side }
+import ./rules/study { Study }
 import ./sample/sample { is_untouched, sample_study }
 import ./session
 import ./views/contents_dialog { ContentsDialog }
@@ -45,11 +47,13 @@ claim never uses Storage.set except [
   session.redo_change,
 ]
 
-// Only a product's form or a pasted list changes what's required of it, and only the form removes
-// it.
+// Only a product's form or a pasted list changes what's required of it, and only the form or a
+// list of the whole pack removes it.
 claim never uses Hospital.update_product except [ProductDialog, merge_into]
 claim never uses merge_into except [ContentsDialog, sample_study]
-claim never uses Hospital.remove_product except [ProductDialog]
+claim never uses Hospital.remove_product except [Study.remove_product, replace_pack]
+claim never uses Study.remove_product except [ProductDialog]
+claim never uses replace_pack except [ContentsDialog]
 
 // No other change lowers a requirement by any means. That includes both kinds of paste.
 claim before session.note_change(was, now) {

@@ -36,12 +36,13 @@ pub live can_redo = @history.can_redo()
 
 pub fn name_of(side: Side) -> Text { @study.hospitals.at(side).name }
 
-// Makes any change but a new pair. A claim in app.stet holds each caller to that.
-pub fn change(make_change: fn(edit Study)) {
+// Makes any change but a new pair. A claim in app.stet holds each caller to that. If the change
+// fails, nothing is saved.
+pub fn change<E>(make_change: fn(edit Study) fails E) fails E {
   announce(take_step(study => apply(edit study, make_change)))
 }
 
-fn apply(edit study: Study, make_change: fn(edit Study)) {
+fn apply<E>(edit study: Study, make_change: fn(edit Study) fails E) fails E {
   spec was = study
   make_change(edit study)
   note_change(proof_only(was), proof_only(study))
@@ -55,7 +56,7 @@ pub fn pair(products: Both<ProductId>) { announce(take_step(study => study.pair(
 // The replacement brings its own pairs and overrides.
 pub fn replace_study(replacement: Study) { _ = take_step(study => study = copy replacement) }
 
-fn take_step(make_change: fn(edit Study)) -> List<Text> {
+fn take_step<E>(make_change: fn(edit Study) fails E) -> List<Text> fails E {
   end_drag()
   @saved.read_again()
   var changed = copy @study

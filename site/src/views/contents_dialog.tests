@@ -1,6 +1,9 @@
+import json
 import test_tabs { BrowserTab, css, open_tab }
-import ../pages { column, figures, open_study }
-import ../rules/examples { scalpel_study }
+import ../pages { column, figures, open_study, override_notices }
+import ../rules/examples { gauze_study, quantities, scalpel_study }
+import ../rules/hospital { Product }
+import ../rules/sides { Both }
 
 with test_tabs
 
@@ -69,4 +72,218 @@ test "a paste that was left open doesn't lower what another tab has raised" {
   expect first.texts(css(".caution li")) == ["Scalpel stays at 2 required. The 1 wasn’t taken."]
   first.click("Save products")
   expect result_of(first) == "6× 2× $97,000"
+}
+
+const tick_box: Str = "This is the whole pack"
+const short_list: Str = "Gauze, 10, 0.50\nGloves, 1, 1.00, 1"
+
+// `hospital` is A or B.
+fn preview_whole(tab: BrowserTab, hospital: Str, list: Str) {
+  tab.click("Contents")
+  tab.click("Paste list for Hospital {hospital}")
+  tab.paste("Pack list", list)
+  tab.click(tick_box)
+}
+
+fn save_whole(tab: BrowserTab, hospital: Str, list: Str) {
+  preview_whole(tab, hospital, list)
+  tab.click("Save products")
+}
+
+fn named(tab: BrowserTab) -> List<Text> { tab.texts(css(".removals li")) }
+
+fn cost(tab: BrowserTab) -> Text { figures(tab)[0] }
+
+fn saved(tab: BrowserTab) -> Text? { tab.stored(:local, "study") }
+
+// The paired products, and then the others.
+fn board(tab: BrowserTab) -> (List<Text>, List<Text>) {
+  tab.click("Contents")
+  (tab.texts(css(".pair b")), tab.texts(css(".loose b")))
+}
+
+// The core, and then each hospital's additions.
+fn lists(tab: BrowserTab) -> List<Text> {
+  tab.click("Pack lists")
+  ["core", "first", "second"].map(
+    side => tab.texts(css(".label.side-{side} :is(.quantity, .what b)")).join(" ")
+  )
+}
+
+fn uncounted(tab: BrowserTab) -> List<Text> {
+  tab.click("Pack lists")
+  tab.texts(css(".caution[role=note] li"))
+}
+
+test "the preview names what will go only while the box is ticked" {
+  tab = open_study(gauze_study())
+  preview_whole(tab, "A", short_list)
+  expect named(tab) == ["Scissors will be removed."]
+  tab.click(tick_box)
+  expect tab.count(css(".removals")) == 0
+  tab.click("Save products")
+  expect board(tab) == (["Gauze", "Swab"], ["Gloves", "Scissors"]) and cost(tab) == "$79,000"
+}
+
+test "a whole pack is one step to undo, and what it removed comes back uncounted if it's pasted" {
+  set_time_limit(2m)
+  tab = open_study(gauze_study())
+  save_whole(tab, "A", short_list)
+  expect board(tab) == (["Gauze", "Swab"], ["Gloves"]) and cost(tab) == "$69,000"
+  tab.click("Undo")
+  expect saved(tab) == json.encode(gauze_study()) and cost(tab) == "$79,000"
+  expect tab.is_disabled("Undo")
+  tab.click("Redo")
+  expect cost(tab) == "$69,000"
+  tab.reload()
+  expect cost(tab) == "$69,000"
+
+  tab.click("Paste list for Hospital A")
+  expect not tab.is_checked(tick_box)
+  tab.paste("Pack list", "Scissors, 1, 3.00")
+  tab.click("Save products")
+  expect uncounted(tab) == ["Scissors at Hospital A wasn’t counted in 10 of 10 packs."]
+  expect cost(tab) == "$100,000"
+}
+
+test "the box is unticked each time that the dialog opens" {
+  tab = open_study(gauze_study())
+  for button in ["Cancel", "Save products"] {
+    preview_whole(tab, "A", short_list)
+    expect tab.is_checked(tick_box)
+    tab.click(button)
+    tab.click("Paste list for Hospital A")
+    expect not tab.is_checked(tick_box)
+    tab.click("Cancel")
+  }
+}
+
+test "a removed product's partner is left unpaired, under its own name and price" {
+  tab = open_study(gauze_study())
+  preview_whole(tab, "A", "Gloves, 1, 1.00, 1\nScissors, 1, 3.00")
+  expect named(tab) == ["Gauze will be removed. Swab at Hospital B will be left unpaired."]
+  tab.click("Save products")
+  expect tab.texts(css(".loose .side-second .muted")) == ["$0.60"]
+  expect lists(tab) == ["", "1× Gloves", "4× Swab"] and cost(tab) == "$55,400"
+  tab.click("Undo")
+  expect board(tab).0 == ["Gauze", "Swab"] and cost(tab) == "$79,000"
+  expect tab.is_checked("Make Gauze at Hospital A the standard")
+}
+
+test "one paste updates, adds and removes" {
+  tab = open_study(gauze_study())
+  preview_whole(tab, "A", "GAUZE, 8, 0.40\nGloves, 1, 1.00, 1\nTape, 2, 0.25")
+  expect named(tab) == ["Scissors will be removed."]
+  tab.click("Save products")
+  expect board(tab) == (["GAUZE", "Swab"], ["Gloves", "Tape"])
+  expect lists(tab) == ["4× GAUZE", "1× Gloves 2× Tape", ""] and cost(tab) == "$66,000"
+  expect uncounted(tab) == ["Tape at Hospital A wasn’t counted in 10 of 10 packs."]
+  tab.click("Undo")
+  expect saved(tab) == json.encode(gauze_study())
+}
+
+test "a target and an override stay, and the plan follows the new contents" {
+  tab = open_study(gauze_study())
+  tab.click("Quantities")
+  for (field, text) in [("Target for Hospital A", "80"), ("Gauze added for Hospital B", "1")] {
+    tab.type(field, text)
+    tab.press("enter")
+  }
+
+  gloves = "Gloves at Hospital A added for Hospital A"
+  expect tab.value(gloves) == "2" and cost(tab) == "$93,000"
+  save_whole(tab, "A", short_list)
+  expect override_notices(tab) == []
+  tab.click("Quantities")
+  expect tab.value("Target for Hospital A") == "80" and tab.is_visible("Reset Gauze")
+  expect tab.value("Gauze added for Hospital B") == "1" and tab.value(gloves) == "1"
+  expect tab.texts(css(".reaches"))[0] == "Reaches 90%" and cost(tab) == "$76,000"
+}
+
+test "a hospital keeps its counted packs, even if all that was counted goes" {
+  tab = open_study(gauze_study())
+  save_whole(tab, "B", "Tape, 2, 0.25")
+  tab.reload()
+  expect board(tab) == ([], ["Gauze", "Gloves", "Scissors", "Tape"])
+  expect uncounted(tab) == ["Tape at Hospital B wasn’t counted in 10 of 10 packs."]
+  expect cost(tab) == "$60,000"
+}
+
+test "the preview follows the text, and a bad or empty paste removes nothing" {
+  set_time_limit(2m)
+  tab = open_study(gauze_study())
+  preview_whole(tab, "A", "{short_list}\nScissors, 1, 3.00")
+  expect tab.texts(css(".removals")) == ["Nothing will be removed."]
+  tab.type("Pack list", short_list)
+  expect named(tab) == ["Scissors will be removed."]
+  tab.type("Pack list", "{short_list}\nScissors, one, 3.00")
+  expect tab.is_disabled("Save products") and tab.count(css(".removals")) == 0
+  tab.press_in(tick_box, "enter")
+  tab.click("Cancel")
+
+  tab.click("Paste list for Hospital B")
+  tab.click(tick_box)
+  for text in ["", "Product, Quantity, Price"] {
+    tab.type("Pack list", text)
+    expect tab.is_disabled("Save products")
+  }
+
+  tab.click("Cancel")
+  expect saved(tab) == json.encode(gauze_study()) and cost(tab) == "$79,000"
+}
+
+test "an essential that's left out stays, and the preview points to its form" {
+  tab = open_study(gauze_study())
+  preview_whole(tab, "A", "Gauze, 10, 0.50")
+  expect named(tab) == ["Scissors will be removed."]
+  expect tab.texts(css(".essentials-kept :is(li, p)")) == [
+    "Gloves isn’t in this list, but stays at 1 required.",
+    "Only its form can remove an essential product. The pencil beside the product opens it.",
+  ]
+
+  tab.click("Save products")
+  expect lists(tab) == ["4× Gauze", "1× Gloves", ""] and cost(tab) == "$69,000"
+  expect uncounted(tab) == []
+}
+
+test "the overrides that go with a paste are named, and one Undo brings them back" {
+  var study = gauze_study()
+  for key in study.line_keys() { study.overrides[key] = quantities(2, 0, 0) }
+  tab = open_study(study)
+  save_whole(tab, "A", "Gloves, 1, 1.00")
+  notice = "The overrides on Gauze and Scissors were dropped. Undo brings them back."
+  expect override_notices(tab) == [notice]
+  tab.click("Undo")
+  expect saved(tab) == json.encode(study) and override_notices(tab) == []
+  tab.click("Redo")
+  expect override_notices(tab) == [notice]
+}
+
+test "a preview that was left open follows what another tab does" {
+  first = open_study(gauze_study())
+  preview_whole(first, "A", short_list)
+  second = open_tab("/")
+  preview(second, "Bowl, 1, 0.30\nScissors, 1, 3.00, 1")
+  second.click("Save products")
+  expect named(first) == ["Bowl will be removed."]
+  first.click("Save products")
+  expect board(second).1 == ["Gloves", "Scissors"]
+}
+
+test "if the preview missed another tab's change, it's shown again before anything is saved" {
+  tab = open_study(gauze_study())
+  preview_whole(tab, "A", short_list)
+  var changed = gauze_study()
+  changed.hospitals.first.add_product(Product { name: "Bowl", price: 1, packed: 1 })
+  tab.store(:local, "study", json.encode(changed), is_heard: false)
+  expect named(tab) == ["Scissors will be removed."]
+
+  tab.click("Save products")
+  expect saved(tab) == json.encode(changed)
+  expect tab.has_text(css("dialog [role=alert]"), "Nothing was saved")
+  expect named(tab) == ["Scissors will be removed.", "Bowl will be removed."]
+  tab.click("Save products")
+  expect board(tab).1 == ["Gloves"]
+  tab.click("Undo")
+  expect saved(tab) == json.encode(changed)
 }
