@@ -37,9 +37,9 @@ pub live can_redo = @history.can_redo()
 pub fn name_of(side: Side) -> Text { @study.hospitals.at(side).name }
 
 // Makes any change but a new pair. A claim in app.stet holds each caller to that. If the change
-// fails, nothing is saved.
-pub fn change<E>(make_change: fn(edit Study) fails E) fails E {
-  announce(take_step(study => apply(edit study, make_change)))
+// fails, nothing is saved. One that alters nothing is no step to undo, unless `is_always_a_step`.
+pub fn change<E>(make_change: fn(edit Study) fails E, is_always_a_step: Bool = false) fails E {
+  announce(take_step(study => apply(edit study, make_change), is_always_a_step))
 }
 
 fn apply<E>(edit study: Study, make_change: fn(edit Study) fails E) fails E {
@@ -56,11 +56,13 @@ pub fn pair(products: Both<ProductId>) { announce(take_step(study => study.pair(
 // The replacement brings its own pairs and overrides.
 pub fn replace_study(replacement: Study) { _ = take_step(study => study = copy replacement) }
 
-fn take_step<E>(make_change: fn(edit Study) fails E) -> List<Text> fails E {
+fn take_step<E>(make_change: fn(edit Study) fails E, is_always_a_step: Bool = false) -> List<Text>
+    fails E {
   end_drag()
   @saved.read_again()
   var changed = copy @study
   @history.change(edit changed, it => make_change(edit it))
+  if is_always_a_step and changed == @study { @history.record(copy @study) }
   move_on_to(changed)
 }
 

@@ -48,7 +48,8 @@ pub view ContentsDialog(side: Side, on.close) {
       // This is read first, since a change begins by catching up with any other tab.
       previewed = copy @to_remove
       session.change(
-        study => replace_pack(edit study, side, @contents.products, previewed)
+        study => replace_pack(edit study, side, @contents.products, previewed),
+        is_always_a_step: true,
       ) catch _ {
         @is_outdated = true
         return

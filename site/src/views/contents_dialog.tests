@@ -3,7 +3,6 @@ import test_tabs { BrowserTab, css, open_tab }
 import ../pages { column, figures, open_study, override_notices }
 import ../rules/examples { gauze_study, quantities, scalpel_study }
 import ../rules/hospital { Product }
-import ../rules/sides { Both }
 
 with test_tabs
 
@@ -286,4 +285,22 @@ test "if the preview missed another tab's change, it's shown again before anythi
   expect board(tab).1 == ["Gloves"]
   tab.click("Undo")
   expect saved(tab) == json.encode(changed)
+}
+
+test "after a whole pack that changed nothing, Undo doesn't take back the change before it" {
+  tab = open_study(gauze_study())
+  save_whole(tab, "A", short_list)
+  before = saved(tab)
+  save_whole(tab, "A", short_list)
+  tab.click("Undo")
+  expect saved(tab) == before and cost(tab) == "$69,000"
+  tab.click("Undo")
+  expect cost(tab) == "$79,000" and tab.is_disabled("Undo")
+}
+
+test "an unticked paste that changes nothing is no step" {
+  tab = open_study(gauze_study())
+  preview(tab, short_list)
+  tab.click("Save products")
+  expect tab.is_disabled("Undo")
 }
