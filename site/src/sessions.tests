@@ -20,6 +20,7 @@ data Entered { side: Side, name: Name, dimes: Few, packed: Few, required: Few? }
 
 type Step =
   | paste_product(Entered)
+  | paste_whole_pack(Side, List<Entered>)
   | type_product(Entered)
   | remove(Side, Pick)
   | add_counts(Side, Pick, Few)
@@ -51,10 +52,19 @@ fn enter(edit model: Model, entered: Entered, required: Int) {
   }
 }
 
+fn forget(edit model: Model, side: Side, name: Name) {
+  model.stock.retain(stock => stock.side != side or stock.name != name)
+  model.matches.retain(pair => pair.name_at(side) != name)
+}
+
+fn Entered.row(self) -> Text {
+  required = @required.map(number => "{number}") else ""
+  "{@name.text()}\t{@packed}\t0.{@dimes}1\t{required}"
+}
+
 fn paste_product(tab: BrowserTab, edit model: Model, entered: Entered) {
-  required = entered.required.map(number => "{number}") else ""
   tab.click("Paste list for {hospitals[Int(entered.side)]}")
-  tab.paste("Pack list", "{entered.name.text()}\t{entered.packed}\t0.{entered.dimes}1\t{required}")
+  tab.paste("Pack list", entered.row())
   known =
     model.stock.first_where(stock => stock.side == entered.side and stock.name == entered.name)
   had = known?.required else 0
@@ -62,6 +72,37 @@ fn paste_product(tab: BrowserTab, edit model: Model, entered: Entered) {
   expect tab.count(css(".caution li")) == if wanted < had { 1 } else { 0 }
   tab.click("Save products")
   enter(edit model, entered, if wanted < had { had } else { wanted })
+}
+
+fn paste_whole_pack(tab: BrowserTab, edit model: Model, side: Side, rows: [Entered]) {
+  tab.click("Paste list for {hospitals[Int(side)]}")
+  tab.click("This is the whole pack")
+  tab.paste("Pack list", rows.map(entered => entered.row()).join("\n"))
+  var removed = List<Text>(), kept = 0
+  for stock in copy model.stock {
+    if stock.side != side { continue }
+    if rows.any(entered => entered.name == stock.name) { continue }
+    if stock.required > 0 {
+      kept += 1
+      continue
+    }
+
+    var words = "{stock.name.text()} will be removed."
+    if model.matches.first_where(pair => pair.name_at(side) == stock.name) is some(pair) {
+      words.add(" {label(pair.name_at(side.other()), side.other())} will be left unpaired.")
+    }
+
+    removed.push(words)
+    forget(edit model, side, stock.name)
+  }
+
+  expect tab.texts(css(".removals li")) == removed and tab.count(css(".essentials-kept li")) == kept
+  tab.click("Save products")
+  for entered in rows {
+    known = model.stock.first_where(stock => stock.side == side and stock.name == entered.name)
+    required = max(known?.required else 0, entered.required else 0)
+    enter(edit model, entered, required)
+  }
 }
 
 fn type_product(tab: BrowserTab, edit model: Model, entered: Entered) {
@@ -115,13 +156,13 @@ fn override(tab: BrowserTab, edit model: Model, key: Key, part: Part, amount: In
 fn take_step(tab: BrowserTab, edit model: Model, step: Step) {
   match step {
     :paste_product(entered) => paste_product(tab, edit model, entered)
+    :paste_whole_pack(side, rows) => paste_whole_pack(tab, edit model, side, rows)
     :type_product(entered) => type_product(tab, edit model, entered)
     :remove(side, at) => {
       name = pick(model.names(side), at) else return
       tab.click("Edit {label(name, side)}")
       tab.click("Remove")
-      model.stock.retain(stock => stock.side != side or stock.name != name)
-      model.matches.retain(pair => pair.name_at(side) != name)
+      forget(edit model, side, name)
     }
     :add_counts(side, at, used) => {
       name = pick(model.names(side), at) else return
@@ -219,7 +260,7 @@ fn run_session(steps: [Step]) {
     model.overrides.retain((key, _) => keys.has(key))
     if step == :undo {
       model = history.pop() else panic("there's a step to undo")
-    } else if model != before {
+    } else if model != before or step is :paste_whole_pack(_, _) {
       history.push(before)
     }
 
@@ -305,5 +346,31 @@ test "with targets, a mixed session's figures, warnings and lists are the model'
   }
 
   steps.extend([:override(0, :core, 1), :set_target(:second, none)])
+  run_session(steps)
+}
+
+// Few of its rows are essential, since those would then never be removed.
+fn draw_whole_pack(edit rng: Rng, side: Side) -> Step {
+  var names = Name.all.list()
+  rng.shuffle(edit names)
+  rows = names[..1 + rng.below(3)].map(name => Entered {
+    ..draw_entered(edit rng),
+    side,
+    name,
+    required: if rng.chance(0.2) { rng.below(8) } else { none },
+  })
+
+  :paste_whole_pack(side, rows)
+}
+
+test "with whole packs pasted, a mixed session's previews, figures and lists are the model's" {
+  set_time_limit(5m)
+  var rng = random.new(each(10..=12)), steps: List<Step> = [:set_target(:first, 75)]
+  for side in Side.all {
+    steps.extend([:override(0, :core, 1), draw_whole_pack(edit rng, side), :undo])
+    steps.push(draw_whole_pack(edit rng, side))
+    steps.extend(draw_round(edit rng))
+  }
+
   run_session(steps)
 }
