@@ -7,7 +7,7 @@ import widgets/tabs
 import widgets/toasts
 import widgets/tooltips
 import ./paste/contents { lowers_no_requirement, merge_into }
-import ./paste/whole_pack { replace_pack }
+import ./paste/whole_pack { keeps_essentials, replace_pack }
 import ./rules/hospital { Hospital }
 import ./rules/pairs { Pairs }
 import ./rules/sides { Side }
@@ -55,10 +55,20 @@ claim never uses Hospital.remove_product except [Study.remove_product, replace_p
 claim never uses Study.remove_product except [ProductDialog]
 claim never uses replace_pack except [ContentsDialog]
 
-// No other change lowers a requirement by any means. That includes both kinds of paste.
+// No other change lowers a requirement or loses a product, by any means.
 claim before session.note_change(was, now) {
-  editors.Draft.product called or Hospital.remove_product called or every side: Side {
-    lowers_no_requirement(was.hospitals.at(side), now.hospitals.at(side))
+  editors.Draft.product called
+    or Study.remove_product called
+    or replace_pack called
+    or every side: Side {
+      lowers_no_requirement(was.hospitals.at(side), now.hospitals.at(side))
+    }
+}
+
+// Nor does a list of the whole pack lower one, or remove an essential. So no paste does.
+claim before session.note_change(was, now) {
+  editors.Draft.product called or Study.remove_product called or every side: Side {
+    keeps_essentials(was.hospitals.at(side), now.hospitals.at(side))
   }
 }
 

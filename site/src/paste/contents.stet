@@ -10,7 +10,7 @@ import ./cells {
 pub data Listed { name: Text, packed: Quantity, price: Price, required: Quantity? }
 pub data Contents { products: List<Listed> = [], problems: List<Problem> = [] }
 
-spec fn has_no_repeats(products: [Listed]) -> Bool {
+pub spec fn has_no_repeats(products: [Listed]) -> Bool {
   every later in 0..products.size {
     every earlier in 0..later {
       not is_same_name(products[earlier].name, products[later].name)
@@ -157,6 +157,10 @@ pub fn merge_into(edit hospital: Hospital, products: [Listed]) {
   claim keeps_products(products, old hospital, hospital)
   claim adds_no_namesake(old hospital, hospital)
   claim identical(hospital.opened, old hospital.opened)
+  claim every id, now in hospital.products {
+    (old hospital.products).get(id) == now
+      or any listed in products { is_same_name(listed.name, now.name) }
+  }
 
   for at, listed in products {
     invariant if has_no_repeats(products) {
@@ -187,7 +191,7 @@ pub spec fn lowers_no_requirement(before: Hospital, after: Hospital) -> Bool {
 }
 
 // A row has become a product, with the row's required quantity, unless it had a higher one.
-spec fn is_taken_in(listed: Listed, before: Hospital, after: Hospital) -> Bool {
+pub spec fn is_taken_in(listed: Listed, before: Hospital, after: Hospital) -> Bool {
   any id, product in after.products {
     product.name == listed.name
       and product.price == listed.price

@@ -105,12 +105,41 @@ pub fn Study.remove_product(edit self, side: Side, id: ProductId) {
 }
 
 pub fn Study.remove_products(edit self, side: Side, ids: [ProductId]) {
-  for id in ids {
+  claim has_removed(ids, (old @hospitals).at(side), @hospitals.at(side))
+  claim identical(@hospitals.at(side.other()), (old @hospitals).at(side.other()))
+  claim unpairs_just(side, ids, old @pairs, @pairs)
+  claim every key: LineKey {
+    @overrides.get(key) == if @line_keys().has(key) { (old @overrides).get(key) } else { none }
+  }
+
+  for at, id in ids {
+    invariant has_removed(ids[..at], (old @hospitals).at(side), @hospitals.at(side))
+    invariant identical(@hospitals.at(side.other()), (old @hospitals).at(side.other()))
+    invariant unpairs_just(side, ids[..at], old @pairs, @pairs)
+
     @hospitals.at(side).remove_product(id)
     @pairs.remove(side, id)
   }
 
   @drop_stale_overrides()
+}
+
+// Those products have gone, and the others are as they were, with their counts.
+spec fn has_removed(ids: [ProductId], before: Hospital, after: Hospital) -> Bool {
+  after.opened.size == before.opened.size and every id: ProductId {
+    if ids.has(id) {
+      not after.products.has(id)
+    } else {
+      after.products.get(id) == before.products.get(id)
+        and every at, pack in before.opened { after.opened[at].used.get(id) == pack.used.get(id) }
+    }
+  }
+}
+
+pub spec fn unpairs_just(side: Side, ids: [ProductId], before: Pairs, after: Pairs) -> Bool {
+  every pair: Pair {
+    after.all.has(pair) == (before.all.has(pair) and not ids.has(pair.products.at(side)))
+  }
 }
 
 // An override was chosen for one line, so it goes when that line is merged or split.
@@ -127,7 +156,7 @@ pub fn dropped_lines(was: Study, now: Study) -> List<LineKey> {
 
 // Each override is still in force on its line, or else it's gone and that line is named. No other
 // line is.
-spec fn names_lost_overrides(was: Study, now: Study) -> Bool {
+pub spec fn names_lost_overrides(was: Study, now: Study) -> Bool {
   (every key in was.line_keys() {
     if was.overrides.get(key) is some(chosen) {
       (now.line_keys().has(key) and now.overrides.get(key) == chosen)
