@@ -91,8 +91,8 @@ The rules are in site/src/rules and site/src/paste, which have no vars or views.
 Proved, from the way in to the packers' file:
 
 - In an accepted paste, each row that has a quantity is read with its price and its required quantity, and is saved on its product, whether that's new or already listed. The product keeps its old requirement if the row's is lower or blank. A product that's ticked as essential in the form gets the number that was typed.
-- No paste of either kind lowers a requirement. Outside session.stet, no handler does, unless it saves a product's form, removes a product, undoes, redoes or replaces the whole study.
-- Only a product's form and a pasted list can reach the function that changes a product, and only the form the one that removes it.
+- No paste of any kind lowers a requirement or removes an essential product. Outside session.stet, no handler does, unless it saves a product's form, removes a product from its form, undoes, redoes or replaces the whole study.
+- Only a product's form and a pasted list can reach the function that changes a product, and only the form and a list of the whole pack the one that removes it.
 - Every plan gives each hospital at least what it requires of each product, whatever is paired or overridden, and whatever the targets. A pair gets the stricter of its two requirements at both hospitals.
 - An override is refused just when it would break that, or leave the range 0 to 99. It can't change what's required. If a requirement rises above it, it's raised just that far.
 - The core list and a hospital's additions together hold all that it requires.
@@ -156,9 +156,20 @@ Only tested: that each hospital's own list is drawn, on screen and in print.
 
 ### An override doesn't go without a word
 
-Proved: after pairing, unpairing or removing a product, each override is still in force on its line, or else it's gone and that line is on the list for the notice. No other line is on it.
+Proved: after pairing, unpairing, removing a product or pasting a whole pack, each override is still in force on its line, or else it's gone and that line is on the list for the notice. No other line is on it.
 
 Only tested: that the notice is shown, with those lines' names, and that Undo brings the overrides back.
+
+### A paste removes only what its preview named
+
+Proved:
+
+- The list for the preview has each of the hospital's products that's neither pasted nor essential, and no other, by its own name and with its partner's.
+- A whole-pack paste is saved just when the list that it's handed is that list, for the study as it then stands. Otherwise it changes nothing. It removes no product that isn't on the list, and an unticked paste removes none.
+- It leaves the hospital with the pasted products, and with no others but its essentials. Each product that stays has its counts and its pair. The removed products' pairs go.
+- The hospital's number of counted packs, the other hospital, the targets and the rates stay as they were.
+
+Only tested: that the dialog draws that list and hands over the one that it drew, and that it does so only when the box is ticked. That a bad or empty paste can't be saved. The remark on essentials that stay, that a removed product's counts are erased, and Undo and Redo.
 
 ### The report says what nobody counted
 
@@ -180,7 +191,7 @@ Only tested: that check, that a form warns before it saves over another tab's ch
 - The claims about handlers rely on Stet's model of a page, which is experimental.
 - A file or a saved study is checked at run time, as it's read. It's refused if a number is out of range, a product has two partners, or a pair names a missing product. A file is also refused if it repeats a name within a pack, or for the hospitals. It may number its products in any way. That a new product starts with no counts is proved, and that one can be added whatever the numbers is tested. An override that's edited in for a line that isn't there is ignored, unless that line comes to be.
 
-The page tests read the figures, tables and charts back against a small study that was worked out by hand. Nine mixed sessions of pasting, typing, pairing, overriding and undoing, three of them with targets, run on the page and on a plain model that shares no code with the rules, and the two have to agree (site/src/sessions.tests). The example's headline figures were checked against a separate calculation.
+The page tests read the figures, tables and charts back against a small study that was worked out by hand. Twelve mixed sessions of pasting, typing, pairing, overriding and undoing, six of them with targets and three with whole packs, run on the page and on a plain model that shares no code with the rules, and the two have to agree (site/src/sessions.tests). The example's headline figures were checked against a separate calculation.
 
 This is about how long an override took to show on Quantities, which is the slowest step, with 30 products at each hospital. Each is the longest of a few made-up studies in Chromium, some with 15 or more overrides.
 
