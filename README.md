@@ -84,32 +84,34 @@ The owner has settled these.
 
 ## The rules, and how they're checked
 
-The rules are in site/src/rules and site/src/paste, which have no vars or views. What any handler may do is claimed in site/src/app.stet.
+The rules are in site/src/rules and site/src/paste, which have no vars or views. What the page's buttons and forms may change is claimed in site/src/app.stet. A *line* is one unpaired product, or one pair. The gaps that all the rules share are under "Where the proofs stop".
 
 ### Essentials never fall below their required quantity
 
-Proved, from the way in to the packers' file:
+Proved, as far as the CSV but not the printed lists:
 
-- In an accepted paste, each row that has a quantity is read with its price and its required quantity, and is saved on its product, whether that's new or already listed. The product keeps its old requirement if the row's is lower or blank. A product that's ticked as essential in the form gets the number that was typed.
-- No paste of any kind lowers a requirement or removes an essential product. Outside session.stet, no handler does, unless it saves a product's form, removes a product from its form, undoes, redoes or replaces the whole study.
-- Only a product's form and a pasted list can reach the function that changes a product, and only the form and a list of the whole pack the one that removes it.
+- In an accepted paste, each row's quantity and required quantity go to its product, whether that's new or already listed. The product keeps its old requirement if the row's is lower or blank.
+- A form that's ticked as essential gives the required quantity that was typed.
+- No paste lowers a requirement or removes an essential product. Only a product's form can, or Undo, Redo, New or Open. A whole-pack paste may remove products that aren't essential.
 - Every plan gives each hospital at least what it requires of each product, whatever is paired or overridden, and whatever the targets. A pair gets the stricter of its two requirements at both hospitals.
-- An override is refused just when it would break that, or leave the range 0 to 99. It can't change what's required. If a requirement rises above it, it's raised just that far.
+- An override is refused just when it would go below a requirement, or outside 0 to 99. It can't change what's required. If a requirement rises above an override, the override is raised just that far.
 - The core list and a hospital's additions together hold all that it requires.
-- So do the rows in the CSV's text. It has a row for each entry of the three lists, with the right list, product and quantity, and no others but the headings.
+- So does the CSV. It has a row for each entry of the three lists, with the right list, product and quantity, and no others but the headings.
 
-Only tested: splitting pasted text into cells, the preview's numbers and remarks, that the dialogs save what was read, drawing the lists, the download, and the CSV's other three columns.
+Only tested: that a product's form opens with its current requirement, and saves to that product alone. Also the preview's numbers and remarks, the download, and the CSV's other three columns.
 
 ### Products are equivalent only when the planner says so
 
 Proved:
 
-- Outside session.stet, no handler can add a pair, except through the one function behind the Pair buttons, or by undo, redo or replacing the whole study. So no paste or edit can. Only the toolbar replaces the study, and reading a file adds nothing to it.
+- No paste or edit makes a pair. Only the Pair buttons can, or Undo, Redo, New or Open. Reading a file adds no pair to those that it holds.
 - Pairing adds just the two products that it's given, if both are free. Unpairing or removing a product takes away just its own pair.
-- Two products share a line exactly when they're paired. Each product is on exactly one line, with its hospital's own counts. The line is packed and priced as the chosen standard.
-- The lists give the standard's name, with its hospital's if the other has a product of that name.
+- Two products share a line exactly when they're paired. Each product is on exactly one line, with its hospital's own counts.
+- A line is made with the chosen standard's price and name. The name says whose it is if the other hospital has a product of that name.
 
-Only tested: that the Pair buttons hand over the two products that were pressed, and only then. That the toolbar, undo, redo and a reload bring back the right study. That dragging a rate's slider changes nothing else. The example comes with its own pairs.
+Only tested: that the plan, and so the costs and lists, keep that price and name. That New, Open, Undo, Redo and a reload bring back the right study. The example comes with its own pairs.
+
+Not proved, and known to go wrong: that the two products that get paired are the two that were pressed, and that the lists say whose product a standard replaces (REVIEWS.md, bugs 3 and 4).
 
 ### Packed plus fetched equals used plus discarded
 
@@ -121,27 +123,28 @@ Only tested: adding up the products' yearly discards and fetches, and the two ho
 
 Proved:
 
-- An accepted paste of counts gives a pack for each row, with each count under its column's product. Removing a product leaves the others' counts.
-- An opened pack counts as sufficient exactly when none of its hospital's products ran out. That goes by the hospital's own counts and the planned quantities, and includes a product that the new pack holds none of. The same holds for today's pack.
+- An accepted paste of counts gives a pack for each row, with each count under its column's product.
+- An opened pack counts as sufficient exactly when none of its hospital's products ran out. That goes by the hospital's own counts and the planned quantities, and includes a product that the new pack holds none of. A missing count is taken to be what today's pack holds. Today's pack is judged in the same way.
 - A hospital's percentage is its share of those, rounded down. The percentage for both is 100 only when every pack was sufficient.
 
-Only tested: splitting the pasted text into cells, that the dialog saves the counts, and how the two hospitals are weighted in the percentage for both.
+Only tested: that removing a product in its form leaves the other products' counts, and how the two hospitals are weighted in the percentage for both.
 
 ### With no target to reach, the suggestion is the cheapest
 
 Proved:
 
 - A line's yearly cost is the supplies that are used or discarded, the trips and the fees for additions, each to the nearest cent.
-- No other core and additions for a line cost less, among those that keep its essentials and send no hospital an unpaired product of the other's. A line that isn't overridden is planned that way, unless that plan misses a target which the overrides would let it come nearer.
+- No other core and additions for a line cost less, among those that keep its essentials and send no hospital an unpaired product of the other's.
+- Each line that isn't overridden gets those cheapest quantities, unless a target calls for others.
 - The new pack's yearly cost is the sum of those same costs. So with no overrides and no targets, no other such quantities would give a lower total.
 
-Only tested: reading prices, today's cost (which uses the same proved formula for each product), how the total is split into waste and the rest, and rounding it to dollars.
+Only tested: today's cost (which uses the same proved formula for each product), how the total is split into waste and the rest, and rounding it to dollars.
 
 ### Each hospital reaches its target, or the page says why not
 
 The search itself isn't proved. What it proposes is checked on every call, and a proposal that failed would stop the page from showing a plan. No test has seen one fail. Given those checks, it's proved that:
 
-- In the replay of any plan, each hospital reaches its target, or else every pack of its that isn't sufficient runs out of an overridden line.
+- In the replay of any plan, each hospital reaches its target, unless every pack that falls short there runs out of an overridden line.
 - There's a warning exactly when the share that's shown is below the target. It has the target, that share and the overridden lines that run out there, of which there's at least one.
 - A target changes no overridden line, and makes no line an override. It takes no essential below its required quantity, and sends no hospital an unpaired product of the other's.
 - What the targets add is the sum of what each line costs above its quantities with no targets.
@@ -165,11 +168,11 @@ Only tested: that the notice is shown, with those lines' names, and that Undo br
 Proved:
 
 - The list for the preview has each of the hospital's products that's neither pasted nor essential, and no other, by its own name and with its partner's.
-- A whole-pack paste is saved just when the list that it's handed is that list, for the study as it then stands. Otherwise it changes nothing. It removes no product that isn't on the list, and an unticked paste removes none.
-- It leaves the hospital with the pasted products, and with no others but its essentials. Each product that stays has its counts and its pair. The removed products' pairs go.
+- A whole-pack paste removes no product that isn't on that list. If the list is out of date, it changes nothing. An unticked paste removes no product.
+- A whole-pack paste leaves the hospital with the pasted products, and with no others but its essentials. Each product that stays has its counts and its pair. The removed products' pairs go.
 - The hospital's number of counted packs, the other hospital, the targets and the rates stay as they were.
 
-Only tested: that the dialog draws that list and hands over the one that it drew, and that it does so only when the box is ticked. That a bad or empty paste can't be saved. The remark on essentials that stay, that a removed product's counts are erased, and Undo and Redo.
+Only tested: that the list on screen is the one that Save goes by, and that it's used only when the box is ticked. That a bad or empty paste can't be saved. The remark on essentials that stay, that a removed product's counts are erased, that the hospital's packs a year stay, and Undo and Redo.
 
 ### The report says what nobody counted
 
@@ -177,18 +180,19 @@ Proved: a hospital's list for the note has each product that any of its packs la
 
 Only tested: that both hospitals' lists are drawn, on screen and in print, each with its hospital and its number of packs.
 
-### Work isn't replaced unasked
+### New and Open ask before they replace work
 
-Proved: no handler replaces the study unless the planner has just agreed, or a check has found no work in it.
+Proved: they replace the study only if the planner has just agreed, or a check has found no work in it. This doesn't cover smaller losses. Clearing or replacing counts, removing a product and resetting overrides don't ask first, and only Undo takes them back.
 
 Only tested: that check, that a form warns before it saves over another tab's change, and that a click beside a form doesn't close it.
 
 ### Where the proofs stop
 
-- Those about pastes and files cover what's accepted. That a good one is accepted, and which rows are taken for headings or summaries, is only tested.
-- They're about what the functions return. That the views call them with the open study, and all that's drawn, is only tested. Of printing, only the width, the note on uncounted products, the targets with their warning and the lists of what's fetched are tested.
-- Most say nothing of a call that panics. An index or a sum that the compiler can't prove safe is checked at run time, and a handler that fails such a check is undone.
-- The claims about handlers rely on Stet's model of a page, which is experimental.
+- The proofs about pastes start from the cells, and cover what's accepted. Splitting text into cells, reading a price, telling headings and totals from other rows, and that a good paste or file is accepted are only tested.
+- The proofs are about what the rules work out. That the page gives them the open study, saves what a dialog has read and draws the answers is only tested.
+- **Nothing checks that a printed list is complete, and a long one can lose its last product, even an essential** (REVIEWS.md, bug 1). Of printing, only the width, the note on uncounted products, the targets with their warning and the lists of what's fetched are tested, and none of those across a page break.
+- Most proofs say nothing of a call that panics. An index or a sum that the compiler can't prove safe is checked at run time, and a change that fails such a check is undone.
+- The proofs that say "only this can" rely on Stet's model of a page, which is experimental. They also trust site/src/session.stet, which saves each change, undoes it and follows a rate's slider, and is only tested.
 - A file or a saved study is checked at run time, as it's read. It's refused if a number is out of range, a product has two partners, or a pair names a missing product. A file is also refused if it repeats a name within a pack, or for the hospitals. It may number its products in any way. That a new product starts with no counts is proved, and that one can be added whatever the numbers is tested. An override that's edited in for a line that isn't there is ignored, unless that line comes to be.
 
 The page tests read the figures, tables and charts back against a small study that was worked out by hand. Twelve mixed sessions of pasting, typing, pairing, overriding and undoing, six of them with targets and three with whole packs, run on the page and on a plain model that shares no code with the rules, and the two have to agree (site/src/sessions.tests). The example's headline figures were checked against a separate calculation.
