@@ -1,0 +1,104 @@
+#!/usr/bin/env node
+// Prints the pack lists to PDF, and expects every entry on screen to be whole on one of its pages.
+// A page test can turn the print styles on, but it has no sheets of paper to break between.
+import assert from "node:assert/strict";
+import { withTab } from "./support/chromium.mjs";
+import { readPages } from "./support/pdf.mjs";
+
+// In inches.
+const papers = {
+  A4: { paperWidth: 8.27, paperHeight: 11.69 },
+  Letter: { paperWidth: 8.5, paperHeight: 11 },
+};
+
+const times = (count, make) => Array.from({ length: count }, (_, at) => make(at + 1));
+
+// Each product has `used`, with its count in each opened pack.
+function hospital(name, products) {
+  return {
+    name,
+    yearly_packs: 10_000,
+    products: products.map(({ used, ...product }, at) => [at + 1, product]),
+    opened: products[0].used.map((_, pack) => ({
+      used: products.map(({ used }, at) => [at + 1, used[pack]]),
+    })),
+    next_id: products.length + 1,
+  };
+}
+
+// The first `paired` products of one hospital are paired with those of the other.
+function study(first, second, paired) {
+  return {
+    hospitals: { first: hospital("Hospital A", first), second: hospital("Hospital B", second) },
+    pairs: { all: times(paired, id => ({ products: { first: id, second: id }, standard: "first" })) },
+  };
+}
+
+function swabStudy(paired, required, last) {
+  const product = (name, packed, price, required) => ({ name, packed, price, required, used: [packed] });
+  const swab = "Gauze swab sterile 5 x 5 cm";
+  return study(
+    [...times(paired, at => product(`${swab} A${at}`, 3, 0.5, required)), product(...last)],
+    times(paired, at => product(`${swab} B${at}`, 2, 0.5, 0)),
+    paired,
+  );
+}
+
+// Returns what Pack lists shows on screen.
+async function openLists(tab, saved) {
+  await tab.run(text => localStorage.setItem("study", text), JSON.stringify(saved));
+  await tab.visit();
+  await tab.run(() => document.querySelector("[role=tab]:last-of-type").click());
+  await tab.waitFor(".label");
+  return tab.run(() => {
+    const texts = selector =>
+      [...document.querySelectorAll(selector)].map(found => found.innerText.replace(/\s+/g, " "));
+
+    return {
+      cost: texts(".amount")[0],
+      core: texts(".side-core > ul li"),
+      addedForA: texts(".side-first > ul li"),
+      entries: texts(".label li"),
+    };
+  });
+}
+
+// A line may wrap anywhere, so spaces don't count.
+const squeeze = text => text.normalize("NFKC").replace(/\s/g, "");
+
+// Takes the runs that spell `entry` off a page, so that each is only found once.
+function takeFrom(runs, entry) {
+  for (let start = 0; start < runs.length; start++) {
+    let text = "", end = start;
+    while (end < runs.length && entry.startsWith(text + runs[end])) text += runs[end++];
+    if (text === entry) return runs.splice(start, end - start, "\0");
+  }
+}
+
+async function expectPrintedWhole(tab, title, shown) {
+  for (const [name, paper] of Object.entries(papers)) {
+    const { data } = await tab.send("Page.printToPDF", paper);
+    const pages = readPages(Buffer.from(data, "base64")).map(runs => runs.map(squeeze));
+    const lost = shown.entries.filter(entry => !pages.some(runs => takeFrom(runs, squeeze(entry))));
+    if (lost.length > 0) {
+      console.error(`${title}, on ${name}: lost or split: ${lost.join("; ")}`);
+      process.exitCode = 1;
+    }
+  }
+}
+
+await withTab(process.env.SITE, async tab => {
+  const scalpel = await openLists(tab, swabStudy(29, 1, ["Scalpel", 1, 2, 1]));
+  assert.deepEqual(
+    [scalpel.cost, scalpel.core.length, scalpel.addedForA.length, scalpel.addedForA.at(-1)],
+    ["$775,000", 29, 30, "1× Scalpel Essential, min. 1"],
+  );
+  await expectPrintedWhole(tab, "29 pairs and a Scalpel", scalpel);
+
+  const tape = await openLists(tab, swabStudy(23, 0, ["Tape", 1, 0.25, 0]));
+  assert.deepEqual(
+    [tape.cost, tape.addedForA.length, tape.addedForA.at(-1)],
+    ["$601,500", 24, "1× Tape"],
+  );
+  await expectPrintedWhole(tab, "23 pairs and Tape", tape);
+});
