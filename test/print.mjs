@@ -9,6 +9,7 @@ import { readPages } from "./support/pdf.mjs";
 const papers = {
   A4: { paperWidth: 8.27, paperHeight: 11.69 },
   Letter: { paperWidth: 8.5, paperHeight: 11 },
+  "A4, sideways": { paperWidth: 8.27, paperHeight: 11.69, landscape: true },
 };
 
 const times = (count, make) => Array.from({ length: count }, (_, at) => make(at + 1));
@@ -44,6 +45,24 @@ function swabStudy(paired, required, last) {
   );
 }
 
+// Any of the five lists may be empty or run over several pages, and a name may take several lines.
+function drawStudy(seed) {
+  let state = seed;
+  const below = limit => (state = (state * 48271) % 2147483647) % limit;
+  const drawSize = () => below([3, 15, 60][below(3)]);
+  const drawProducts = (side, count) => times(count, at => ({
+    name: `${side}${at}${" sterile gauze".repeat(below(3) * below(4))}`,
+    packed: 3,
+    price: [0.1, 5][below(2)],
+    required: below(3) === 0 ? 1 + below(3) : 0,
+    used: [below(5), below(5)],
+  }));
+
+  const paired = drawSize();
+  const [first, second] = ["A", "B"].map(side => drawProducts(side, paired + 1 + drawSize()));
+  return study(first, second, paired);
+}
+
 // Returns what Pack lists shows on screen.
 async function openLists(tab, saved) {
   await tab.run(text => localStorage.setItem("study", text), JSON.stringify(saved));
@@ -58,7 +77,8 @@ async function openLists(tab, saved) {
       cost: texts(".amount")[0],
       core: texts(".side-core > ul li"),
       addedForA: texts(".side-first > ul li"),
-      entries: texts(".label li"),
+      entries: texts(".label header, .label li"),
+      shelfNotes: texts(".shelf-only"),
     };
   });
 }
@@ -75,11 +95,25 @@ function takeFrom(runs, entry) {
   }
 }
 
+// A paragraph may run over a page, with another list's text drawn between its parts.
+function hasParagraph(runs, text) {
+  const unread = new Set([text]);
+  for (const run of runs) {
+    for (const rest of [...unread]) if (rest.startsWith(run)) unread.add(rest.slice(run.length));
+  }
+
+  return unread.has("");
+}
+
 async function expectPrintedWhole(tab, title, shown) {
   for (const [name, paper] of Object.entries(papers)) {
     const { data } = await tab.send("Page.printToPDF", paper);
     const pages = readPages(Buffer.from(data, "base64")).map(runs => runs.map(squeeze));
-    const lost = shown.entries.filter(entry => !pages.some(runs => takeFrom(runs, squeeze(entry))));
+    const lost = [
+      ...shown.shelfNotes.filter(note => !hasParagraph(pages.flat(), squeeze(note))),
+      ...shown.entries.filter(entry => !pages.some(runs => takeFrom(runs, squeeze(entry)))),
+    ];
+
     if (lost.length > 0) {
       console.error(`${title}, on ${name}: lost or split: ${lost.join("; ")}`);
       process.exitCode = 1;
@@ -101,4 +135,8 @@ await withTab(process.env.SITE, async tab => {
     ["$601,500", 24, "1× Tape"],
   );
   await expectPrintedWhole(tab, "23 pairs and Tape", tape);
+
+  for (let seed = 1; seed <= 30; seed++) {
+    await expectPrintedWhole(tab, `Study ${seed}`, await openLists(tab, drawStudy(seed)));
+  }
 });
