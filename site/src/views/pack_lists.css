@@ -73,3 +73,21 @@ li + li { border-top: 1px solid var(--border) }
 @media screen and (width < 46rem) {
   .labels { grid-template-columns: minmax(0, 1fr) }
 }
+
+/* Entries move down at each page break. A grid, a flex box or a set of columns doesn't always grow
+   to match, so on paper all that holds an entry is a plain block, and none of it is clipped. */
+@media print {
+  .report { display: block }
+  .report > :global(* + *), .side-second { margin-top: 1rem }
+  .labels { display: flow-root }
+  .label { display: block; overflow: visible; overflow-wrap: anywhere }
+  .label.side-core { float: left; width: calc(60% - 0.6rem) }
+  .label:not(.side-core) { margin-left: calc(60% + 0.4rem) }
+  .label header { border-radius: var(--radius) var(--radius) 0 0 }
+  .label header, .fetches p { break-after: avoid }
+  .label header, li { break-inside: avoid }
+  .fetches ol { columns: auto }
+
+  /* These two come first, and moving them on whole would leave a page with only its title. */
+  .side-core, .side-first { break-inside: auto }
+}

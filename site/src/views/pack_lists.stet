@@ -27,7 +27,7 @@ pub view PackListsStep() {
       <Icon name={icons.download}/>"Download CSV"
     </button>
   </StepHeader>
-  <div class="stack">
+  <div class="stack report">
     <UncountedNote/>
     <TargetsReport/>
     <div class="labels">
