@@ -304,3 +304,18 @@ test "an unticked paste that changes nothing is no step" {
   tab.click("Save products")
   expect tab.is_disabled("Undo")
 }
+
+test "a list's row of totals is refused, but not a product whose name starts with Total" {
+  set_time_limit(2m)
+  list = "Gauze, 10, 0.50\nGloves, 1, 1.00, 1\nScissors, 1, 3.00"
+  tab = open_study(gauze_study())
+  preview(tab, "{list}\nTotal, 12, 9.00")
+  if each(false, true) { tab.click("This is the whole pack") }
+  expect tab.texts(css(".problems li"))
+    == ["Line 4: This looks like a total, not a product. Take it out."]
+  expect tab.is_disabled("Save products") and cost(tab) == "$79,000"
+
+  tab.type("Pack list", "{list}\nTotal knee drape, 1, 9.00")
+  tab.click("Save products")
+  expect cost(tab) == "$170,000"
+}

@@ -1,6 +1,6 @@
 import test_tabs { BrowserTab, css, wait }
 import ../pages { column, figures, open_study }
-import ../rules/examples { small_study }
+import ../rules/examples { gauze_study, small_study }
 
 with test_tabs
 
@@ -87,4 +87,59 @@ test "the keyboard can find out how many packs each bar stands for" {
   }
 
   expect tips.first() == "1 pack used 2, 2 packs used 4, 1 pack used 7"
+}
+
+// The gauze study's ten packs at A. `label` gives each one's first cell, from its number.
+fn sheet_rows(label: fn(Int) -> Text) -> List<Text> {
+  used = List<Text>.filled(6, "4, 1, 0") + ["6, 1, 0", "4, 2, 0", "6, 1, 1", "6, 1, 1"]
+  List.filled_by(10, at => "{label(at + 1)}, {used[at]}")
+}
+
+fn paste_sheet(rows: [Text], more_headings: Str = "") -> BrowserTab {
+  tab = open_study(gauze_study())
+  tab.click("Usage")
+  tab.click("Paste counts for Hospital A")
+  tab.paste("Counts", "Pack, Gauze, Gloves, Scissors{more_headings}\n{rows.join("\n")}")
+  tab
+}
+
+fn expect_refused(tab: BrowserTab, first_problem: Text) {
+  expect tab.texts(css(".problems li")).first() == first_problem
+  expect tab.is_disabled("Replace counts") and tab.is_disabled("Add to the 10")
+  tab.press("escape")
+  expect figures(tab)[0] == "$79,000"
+}
+
+fn expect_saved(tab: BrowserTab, packs: Int, cost: Str) {
+  tab.click("Replace counts")
+  expect tab.texts(css(".side-first hgroup p")) == ["{packs} opened packs counted"]
+  expect figures(tab)[0] == cost
+}
+
+test "a last row that totals the packs is refused, wherever it says so" {
+  set_time_limit(2m)
+  (heading, note, last) = each(
+    ("", "", "Total for March, 46, 11, 2"),
+    ("", "", "Totals (n=10), 46, 11, 2"),
+    (", Note", ",", "11, 46, 11, 2, Total"),
+  )
+
+  rows = sheet_rows(number => "{number}").map(row => "{row}{note}")
+  expect_refused(
+    paste_sheet(rows + [last], more_headings: heading),
+    "Line 12: This looks like the total of the packs above it. Take it out.",
+  )
+}
+
+test "packs for a total knee replacement are still packs" {
+  expect_saved(paste_sheet(sheet_rows(_ => "Total knee replacement")), 10, "$79,000")
+}
+
+test "numbered rows that nobody has filled in are refused, and one with a 0 is a pack" {
+  rows = sheet_rows(number => "{number}")
+  expect_refused(
+    paste_sheet(rows + List.filled_by(10, at => "{11 + at},,,")),
+    "Line 12: This row has no counts. Take it out, or type a 0 if that pack used nothing.",
+  )
+  expect_saved(paste_sheet(rows + ["11, 0,,"]), 11, "$77,000")
 }
