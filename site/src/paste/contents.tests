@@ -134,3 +134,14 @@ test "a price that's in range but can't be read is told how to be written" {
   expect read_contents("Graft\t1\t{price}").problems.map(problem => problem.message)
     == ["“{price}” isn't a price from 0 to 1000 with up to four decimals, such as 0.45."]
 }
+
+test "a row is refused as a total just if that's its whole name, in any capitals or punctuation" {
+  word = each("Total", "totals", "Subtotal", "Sub-Total", "Grand total", "Grand-total")
+  name = each(word, word.upper_ascii(), "{word}:", "** {word} **", "— {word} ($)")
+  more = each("", " knee drape", " 2", " ½", " 膝")
+  at = each(0..=2)
+  var rows: List<Text> = ["Gauze\t6\t0.20", "Tape\t1\t0.50"]
+  rows.insert(at, "{name}{more}\t7\t1.70")
+  expect read_contents(rows.join("\n")).problems.map(problem => problem.line)
+    == if more.is_empty() { [at + 1] } else { [] }
+}

@@ -41,11 +41,20 @@ spec fn has_no_repeats(columns: Columns) -> Bool {
   }
 }
 
+spec fn has_a_count(row: Row, columns: Columns) -> Bool {
+  any at, column in columns { column is not none and row.cells[at].to_int() is not none }
+}
+
 pub fn read_counts(header: Row, rows: [Row], columns: Columns) -> Counts {
   require columns.size == header.cells.size
   claim if result.problems.is_empty() {
     result.packs.size == rows.size
       and every at, row in rows { is_read_from(result.packs[at], row, columns) }
+  }
+
+  // No pack is made out of blanks alone.
+  claim if result.problems.is_empty() {
+    every row in rows { has_a_count(row, columns) }
   }
 
   if column_problem(header, columns) is some(message) {

@@ -106,3 +106,49 @@ test "but a pack isn't one just because its notes have such a word" {
   cells = each("Total knee replacement\t", "Monday\tAverage", "Summer\t", "Pack 2\t", "\t")
   expect problem_lines("Day\tNote\tGauze\n{cells}\t4") == []
 }
+
+type Few = Int where 0 <= it <= 2
+type Counted = (Few?, Few?)
+
+// Gauze and Forceps, between two columns that are ignored.
+fn sheet_row(before: Str, counted: Counted, after: Str) -> Text {
+  cells = [counted.0, counted.1].map(count => count.map(used => "{used}") else "")
+  "\n{before}\t{cells.join("\t")}\t{after}"
+}
+
+const sheet_headings: Text = "Pack\tGauze\tForceps\tNote"
+
+test "just the rows with no count at all are refused, however they're labeled" (
+  log: List<Counted>,
+) {
+  (before, after) = each(("7", ""), ("Week 1", ""), ("", "Ada"))
+  rows = log.map(counted => sheet_row(before, counted, after))
+  unfilled = List.filled_by(log.size, at => at).filter(at => log[at] == (none, none))
+  expect problem_lines(sheet_headings + rows.join("")) == unfilled.map(at => at + 2)
+}
+
+test "a row is refused as a total just if it says so, comes last and adds up two packs or more" (
+  log: List<(Few, Few)>,
+) {
+  packs = log[..min(log.size, 6)]
+  (label, says_total) = each(
+    ("Total for March", true),
+    ("TOTALS (n=10)", true),
+    ("March/total: all wards", true),
+    ("Totally used", false),
+    ("11", false),
+  )
+
+  (too_much_gauze, too_many_forceps) = each((0, 0), (1, 0), (0, 1))
+  gauze = packs.sum(pack => Int(pack.0)) + too_much_gauze
+  forceps = packs.sum(pack => Int(pack.1)) + too_many_forceps
+  cells = "{gauze}\t{if forceps == 0 { "" } else { "{forceps}" }}"
+  var text = sheet_headings + packs.map(pack => sheet_row("", (pack.0, pack.1), "")).join("")
+  text.add(each("\n{label}\t{cells}\t", "\n11\t{cells}\t{label}"))
+  is_last = each(true, false)
+  if not is_last { text.add(sheet_row("12", (1, 1), "")) }
+
+  adds_up = packs.size >= 2 and too_much_gauze + too_many_forceps == 0
+  expect problem_lines(text)
+    == if says_total and is_last and adds_up { [packs.size + 2] } else { [] }
+}
