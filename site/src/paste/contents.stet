@@ -109,6 +109,17 @@ fn says(heading: Str, names: [Str], also: [Str] = []) -> Bool {
   words.any(word => names.has(word)) and words.all(word => names.has(word) or also.has(word))
 }
 
+// Only the whole name counts, since "Total knee drape" and "Total 2" are products.
+fn is_total(name: Str) -> Bool {
+  var bare = ""
+  for char in unicode.lower(name).chars {
+    is_filler = unicode.is_punctuation_or_symbol(char) or unicode.trim("{char}").is_empty()
+    if not is_filler { bare.push_char(char) }
+  }
+
+  bare is "total" | "totals" | "subtotal" | "grandtotal"
+}
+
 fn read_listed(row: Row, is_split_at_commas: Bool) -> Listed fails Problem {
   claim if succeeds { is_read_from(result, row) }
 
@@ -118,6 +129,10 @@ fn read_listed(row: Row, is_split_at_commas: Bool) -> Listed fails Problem {
       line,
       message: "It needs a name, a quantity, a price and at most one more number.",
     }
+  }
+
+  if is_total(cells[0]) {
+    fail Problem { line, message: "This looks like a total, not a product. Take it out." }
   }
 
   packed = quantity_in(row, 1)

@@ -136,7 +136,15 @@ test "a price that's in range but can't be read is told how to be written" {
 }
 
 test "a row is refused as a total just if that's its whole name, in any capitals or punctuation" {
-  word = each("Total", "totals", "Subtotal", "Sub-Total", "Grand total", "Grand-total")
+  word = each(
+    "Total",
+    "totals",
+    "Subtotal",
+    "Sub-Total",
+    "Grand total",
+    "Grand-total",
+    "Grand\u{a0}total",
+  )
   name = each(word, word.upper_ascii(), "{word}:", "** {word} **", "— {word} ($)")
   more = each("", " knee drape", " 2", " ½", " 膝")
   at = each(0..=2)

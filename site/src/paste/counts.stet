@@ -62,9 +62,18 @@ pub fn read_counts(header: Row, rows: [Row], columns: Columns) -> Counts {
   }
 
   var counts = Counts {}
-  for row in rows {
+  for at, row in rows {
     pack = read_pack(header, row, columns) catch problem {
       counts.problems.push(problem)
+      continue
+    }
+
+    if at == rows.size - 1 and says_total(row) and adds_up(pack, counts.packs) {
+      counts.problems.push(Problem {
+        line: row.line,
+        message: "This looks like the total of the packs above it. Take it out.",
+      })
+
       continue
     }
 
@@ -118,8 +127,26 @@ fn is_summary(row: Row) -> Bool {
   words.last() is some(word) and summary_words.has(word)
 }
 
+fn says_total(row: Row) -> Bool {
+  row.cells.any(cell => words_in(cell).any(word => word is "total" | "totals"))
+}
+
+// Two packs often use the same, so it takes more than one to make a total.
+fn adds_up(last: OpenedPack, above: [OpenedPack]) -> Bool {
+  above.size >= 2 and last.used.all((id, used) => used == above.sum(pack => Int(pack.used[id])))
+}
+
+fn is_unfilled(row: Row, columns: Columns) -> Bool {
+  for at, column in columns {
+    if column is not none and not row.cells[at].is_empty() { return false }
+  }
+
+  true
+}
+
 fn read_pack(header: Row, row: Row, columns: Columns) -> OpenedPack fails Problem {
   claim if succeeds and has_no_repeats(columns) { is_read_from(result, row, columns) }
+  claim if succeeds and has_no_repeats(columns) { has_a_count(row, columns) }
 
   line = row.line
   if row.cells.size < columns.size or row.cells[columns.size..].any(cell => not cell.is_empty()) {
@@ -137,6 +164,14 @@ fn read_pack(header: Row, row: Row, columns: Columns) -> OpenedPack fails Proble
 
   if is_summary(row) {
     fail Problem { line, message: "This looks like a summary, not an opened pack. Take it out." }
+  }
+
+  // A sheet may be numbered further down than it has been filled in.
+  if is_unfilled(row, columns) {
+    fail Problem {
+      line,
+      message: "This row has no counts. Take it out, or type a 0 if that pack used nothing.",
+    }
   }
 
   var used = Map<ProductId, Quantity>()

@@ -27,10 +27,11 @@ test "pasted counts replace the old ones, and nothing else that was pasted is ke
   tab = open_usage()
   tab.click("Paste counts for North")
   tab.paste("Counts", "Patient\tGauze\tTweezers\nAda Byron\t3\t1\nAlan Kay\t\t1\n")
-  expect tab.is_visible(
-    "Found 2 opened packs. Read 1 blank cell as 0. With no column, these are taken as all used: Forceps."
-  )
+
+  // Until Tweezers is matched, the second row has no count.
+  expect tab.has_text(css(".problems"), "Line 3: This row has no counts.")
   tab.type("Product for Tweezers", "Forceps")
+  expect tab.is_visible("Found 2 opened packs. Read 1 blank cell as 0.")
   tab.click("Replace counts")
   expect column(tab, ".side-first", 3) == ["1.5", "1.0"]
   saved = tab.stored(:local, "study") else ""
@@ -41,6 +42,9 @@ test "counts can be added to, and a product with no column is flagged" {
   tab = open_usage()
   tab.click("Paste counts for North")
   tab.paste("Counts", "Gauze\n8")
+  expect tab.is_visible(
+    "Found 1 opened pack. With no column, these are taken as all used: Forceps."
+  )
   tab.click("Add to the 4")
   expect column(tab, ".side-first", 3) == ["5.0", "0.6"]
   expect tab.is_visible("Not counted in 1 pack, so taken as all used")
