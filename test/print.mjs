@@ -4,6 +4,7 @@
 import assert from "node:assert/strict";
 import { withTab } from "./support/chromium.mjs";
 import { readPages } from "./support/pdf.mjs";
+import { study, times } from "./support/studies.mjs";
 
 // In inches.
 const papers = {
@@ -11,29 +12,6 @@ const papers = {
   Letter: { paperWidth: 8.5, paperHeight: 11 },
   "A4, sideways": { paperWidth: 8.27, paperHeight: 11.69, landscape: true },
 };
-
-const times = (count, make) => Array.from({ length: count }, (_, at) => make(at + 1));
-
-// Each product has `used`, with its count in each opened pack.
-function hospital(name, products) {
-  return {
-    name,
-    yearly_packs: 10_000,
-    products: products.map(({ used, ...product }, at) => [at + 1, product]),
-    opened: products[0].used.map((_, pack) => ({
-      used: products.map(({ used }, at) => [at + 1, used[pack]]),
-    })),
-    next_id: products.length + 1,
-  };
-}
-
-// The first `paired` products of one hospital are paired with those of the other.
-function study(first, second, paired) {
-  return {
-    hospitals: { first: hospital("Hospital A", first), second: hospital("Hospital B", second) },
-    pairs: { all: times(paired, id => ({ products: { first: id, second: id }, standard: "first" })) },
-  };
-}
 
 function swabStudy(paired, required, last) {
   const product = (name, packed, price, required) => ({ name, packed, price, required, used: [packed] });
@@ -65,10 +43,8 @@ function drawStudy(seed) {
 
 // Returns what Pack lists shows on screen.
 async function openLists(tab, saved) {
-  await tab.run(text => localStorage.setItem("study", text), JSON.stringify(saved));
-  await tab.visit();
-  await tab.run(() => document.querySelector("[role=tab]:last-of-type").click());
-  await tab.waitFor(".label");
+  await tab.openStudy(saved);
+  await tab.press("Pack lists");
   return tab.run(() => {
     const texts = selector =>
       [...document.querySelectorAll(selector)].map(found => found.innerText.replace(/\s+/g, " "));

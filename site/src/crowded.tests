@@ -1,7 +1,8 @@
 // Large packs, in a real browser: the band has to leave room for the page under it.
-import test_tabs { BrowserTab, css }
+import random
+import test_tabs { BoundingBox, BrowserTab, css }
 import ./pages { figures, open_study }
-import ./rules/examples { hospital_of }
+import ./rules/examples { hospital_of, quantities }
 import ./rules/hospital { Product }
 import ./rules/replay { Quantity }
 import ./rules/sides { both }
@@ -46,4 +47,55 @@ test "with 24 unpaired products, the band takes at most a third of a small lapto
   tab.click("Pair P1 at Hospital A")
   tab.click("Pair P1 at Hospital B")
   expect figures(tab)[0] == paired_cost
+}
+
+// Any tray may be empty or crowded. The names and the figures may be as long as they can get, and
+// an override may leave both hospitals with two warnings in the band.
+fn draw_study(seed: Int) -> Study {
+  var rng = random.new(seed)
+  (size, most) = ([1, 9, 40, 100][seed % 4], [4, 99, 99][seed % 3])
+  is_wordy = rng.chance(0.7)
+  var study = Study {
+    hospitals: both(side => {
+      products = List.filled_by(size, at => Product {
+        name: if is_wordy and at == 0 { "W".repeat(80) } else { "P{at}" },
+        price: if is_wordy { 1000 } else { 0.10 },
+        packed: Quantity(1 + rng.below(most)),
+      })
+
+      name = if is_wordy { "{side.name} ".repeat(9).pad_end(60, 'W') } else { side.name }
+      hospital_of(name, 1_000_000, products, [products.map(product => product.packed)])
+    }),
+  }
+
+  for id in 1..=1 + rng.below(size) { study.pair(both(_ => id)) }
+  if rng.chance(0.7) {
+    study.targets = both(_ => 100)
+    study.overrides[both(_ => 1)] = quantities(0, 0, 0)
+  }
+
+  study
+}
+
+fn holds(outer: BoundingBox, inner: BoundingBox) -> Bool {
+  outer.x <= inner.x
+    and inner.x + inner.width <= outer.x + outer.width
+    and outer.y <= inner.y
+    and inner.y + inner.height <= outer.y + outer.height
+}
+
+test "whatever the packs hold, the band shows all its numbers in a third of any window" {
+  set_time_limit(5m)
+  tab = open_study(draw_study(each(1..=12)))
+  tab.click("Quantities")
+  for (width, height) in [
+    (1024, 768), (1280, 800), (1920, 768), (1920, 1080), (1023, 767), (360, 640),
+  ] {
+    tab.resize(width, height)
+    expect covered_height(tab) <= F64(height) / 3.0
+    band = tab.bounding_box(css(".band"))
+    expect tab.bounding_boxes(css(".figure dd, .share > *, figcaption"))
+      .all(box => holds(band, box))
+    expect not tab.overflows_horizontally(css(".stacks, .band"))
+  }
 }

@@ -1,4 +1,4 @@
-// Opens the built site in Chromium, for what a page test can't do: printing it on paper.
+// Opens the built site in Chromium, for what a page test can't do, or can't do quickly.
 import { spawn } from "node:child_process";
 import { once } from "node:events";
 import { mkdtemp, readFile, rm } from "node:fs/promises";
@@ -70,18 +70,30 @@ export async function withTab(site, use) {
     return result.value;
   }
 
-  const waitFor = selector => run(async selector => {
-    while (!document.querySelector(selector)) await new Promise(done => setTimeout(done, 20));
-  }, selector);
-
   async function visit() {
     await send("Page.navigate", { url: `http://127.0.0.1:${server.address().port}/` });
-    await waitFor("main");
+    await run(async () => {
+      while (!document.querySelector("main")) await new Promise(requestAnimationFrame);
+    });
   }
+
+  async function openStudy(study) {
+    await run(text => localStorage.setItem("study", text), JSON.stringify(study));
+    await visit();
+  }
+
+  const press = label => run(async label => {
+    const buttons = [...document.querySelectorAll("button")];
+    buttons.find(button => (button.ariaLabel ?? button.innerText) === label).click();
+    await new Promise(requestAnimationFrame);
+  }, label);
+
+  const resize = (width, height) =>
+    send("Emulation.setDeviceMetricsOverride", { width, height, deviceScaleFactor: 1, mobile: false });
 
   try {
     await visit();
-    await use({ send, run, waitFor, visit });
+    await use({ send, run, openStudy, press, resize });
   } finally {
     command("Browser.close");
     await closed;
