@@ -69,10 +69,21 @@ html, body { background: var(--paper) }
 
 .steps [aria-selected=true]::before { background: var(--primary); color: var(--primary-foreground) }
 
-/* Where there's room, the forecast stays in view while lines are changed further down. */
+/* Where there's room, the forecast stays in view while lines are changed further down. It
+   never takes more than a third of the window, and the band would scroll rather than grow. */
 @media (width >= 64rem) and (height >= 48rem) {
-  html { scroll-padding-top: 15rem }
-  .dashboard { position: sticky; top: 0; z-index: 5 }
+  html { scroll-padding-top: 33.4vh }
+
+  .dashboard {
+    position: sticky;
+    top: 0;
+    z-index: 5;
+    display: flex;
+    flex-direction: column;
+    max-height: 33.3vh;
+  }
+
+  .band { overflow-y: auto }
 }
 
 @media (width < 40rem) {

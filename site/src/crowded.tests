@@ -87,7 +87,9 @@ fn holds(outer: BoundingBox, inner: BoundingBox) -> Bool {
 test "whatever the packs hold, the band shows all its numbers in a third of any window" {
   set_time_limit(5m)
   tab = open_study(draw_study(each(1..=12)))
-  tab.click("Quantities")
+
+  // This step is always long enough to scroll, and is quicker to lay out than Quantities.
+  tab.click("Pack lists")
   for (width, height) in [
     (1024, 768), (1280, 800), (1920, 768), (1920, 1080), (1023, 767), (360, 640),
   ] {

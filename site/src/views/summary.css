@@ -74,6 +74,7 @@
 .pack-picture { display: flex; gap: 0.5rem }
 
 .tray {
+  container-type: inline-size;
   display: grid;
   grid-template-rows: 1fr auto;
   flex: 1 1 0;
@@ -86,13 +87,17 @@
 .first { --piece: #9cc4ff }
 .second { --piece: #e2b0f5 }
 
+/* A crowded tray makes its piles narrower, and gets no taller. At full size, a column takes 12
+   units with its gap, and the gap between piles takes 3 more. */
 .stacks {
+  --rows: 1;
+  --unit: min(1px, var(--rows) * (100cqi - 1.2rem) / max(1, 12 * var(--columns) + 3 * var(--piles)));
   display: flex;
-  flex-wrap: wrap;
   align-items: end;
   align-content: end;
   justify-content: center;
-  gap: 5px;
+  gap: 5px calc(5 * var(--unit));
+  min-width: 0;
   min-height: 4.9rem;
   padding: 0.5rem;
   border: 1px solid color-mix(in srgb, var(--piece) 45%, transparent);
@@ -105,11 +110,13 @@
   display: grid;
   grid-auto-flow: column;
   grid-template-rows: repeat(5, 10px);
-  gap: 2px;
+  grid-auto-columns: minmax(0, calc(10 * var(--unit)));
+  gap: 2px calc(2 * var(--unit));
+  max-width: 100%;
   scale: 1 -1;
 }
 
-.pile i { width: 10px; border-radius: 2.5px; background: var(--piece) }
+.pile i { border-radius: 2.5px; background: var(--piece) }
 .pile:hover i { background: white }
 
 figcaption {
@@ -128,6 +135,12 @@ figcaption b {
   white-space: nowrap;
 }
 
+/* Here the band may stay over the page, so a long name is cut short to keep its share on a line. */
+@media (width >= 64rem) {
+  .share { flex-wrap: nowrap; min-width: 0; white-space: nowrap }
+  .share b { overflow: hidden; text-overflow: ellipsis }
+}
+
 @media (width < 64rem) {
   .summary { grid-template-columns: minmax(0, 1fr) }
 }
@@ -136,4 +149,5 @@ figcaption b {
   .figures { grid-template-columns: repeat(2, minmax(0, 1fr)); gap: 1rem 1.25rem }
   .amount { --size: 1.45rem }
   .tray.core { flex-grow: 1.4 }
+  .stacks { --rows: 2; flex-wrap: wrap }
 }

@@ -129,10 +129,12 @@ view PackPicture() {
   </div>
 }
 
-// Each square is a piece, and each stack a product.
+// Each square is a piece, and each stack a product. A column is five squares high.
 view Tray(title: Str, stacks: [Stack], ...figure) {
+  columns = stacks.sum(stack => Int(stack.pieces).ceil_div(5))
+
   <figure class="tray" ...>
-    <div class="stacks">
+    <div class="stacks" style.--piles="{stacks.size}" style.--columns="{columns}">
       for at, stack in stacks key at {
         <span class="pile" data-tip="{stack.pieces} × {stack.name}">
           for _ in 0..stack.pieces { <i></i> }

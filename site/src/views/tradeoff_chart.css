@@ -24,8 +24,8 @@ small { font-size: 0.72rem; white-space: nowrap }
   height: 1rem;
   min-height: 0;
   padding: 0;
+  margin: -0.5rem;
   border-radius: 50%;
-  translate: -50% -50%;
 }
 
 .option {
@@ -40,5 +40,17 @@ small { font-size: 0.72rem; white-space: nowrap }
 .marker { background: currentColor; transition: left 0.25s, top 0.25s }
 .marker b { position: absolute; bottom: 100%; left: 50%; font-size: 0.8rem; translate: -50% }
 .today { color: var(--muted-foreground) }
-.new { color: var(--core); box-shadow: 0 0 0 4px color-mix(in srgb, var(--core) 25%, transparent) }
+.new { color: var(--core) }
 .new b { left: 100%; translate: 0 }
+
+/* The new pack is drawn over the dots, but the mouse still reaches one that's under it. */
+.new::after {
+  content: "";
+  position: absolute;
+  inset: 0;
+  z-index: 1;
+  border-radius: inherit;
+  background: inherit;
+  box-shadow: 0 0 0 4px color-mix(in srgb, var(--core) 25%, transparent);
+  pointer-events: none;
+}

@@ -62,6 +62,7 @@ pub view TradeoffChart() {
         <polyline points={curve.map(balance => "{plot.x(balance)},{plot.y(balance)}").join(" ")}/>
       </svg>
       <Marker title="Today" balance={today} plot={plot} class="today"/>
+      <Marker title="New" balance={planned} plot={plot} class="new"/>
       for option in @options {
         <button
           class="plain option"
@@ -72,7 +73,6 @@ pub view TradeoffChart() {
           on.click={session.change(study => study.rates.trip = option.trip)}
         ></button>
       }
-      <Marker title="New" balance={planned} plot={plot} class="new"/>
     </div>
     <span class="x-title">"Supplies discarded a year"</span>
   </div>
