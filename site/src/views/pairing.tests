@@ -1,6 +1,10 @@
-import test_tabs { css }
+import json
+import test_tabs { BrowserTab, css }
 import ../pages { figures, open_study }
-import ../rules/examples { small_study }
+import ../rules/examples { gauze_study, hospital_of, small_study }
+import ../rules/hospital { Product }
+import ../rules/sides { Both }
+import ../rules/study { Study }
 
 with test_tabs
 
@@ -78,4 +82,49 @@ test "nor is one that's typed in or renamed" {
   tab.click("Save")
   expect tab.texts(css(".pair b")) == ["Gauze", "Swab"]
   expect tab.texts(css(".loose b")) == ["Forceps", "Tape", "forceps", "Tape"]
+}
+
+fn paste_list(tab: BrowserTab, hospital: Str, list: Str) {
+  tab.click("Paste list for {hospital}")
+  tab.paste("Pack list", list)
+  tab.click("Save products")
+}
+
+fn towel_study() -> Study {
+  named = (["Tape", "Drape", "Scalpel", "Towel"]).map(name => Product { name, price: 1, packed: 1 })
+  Study {
+    hospitals: Both {
+      first: hospital_of("Hospital A", 10_000, named[..3], []),
+      second: hospital_of("Hospital B", 10_000, named[3..], []),
+    },
+  }
+}
+
+test "a choice doesn't pass to a product of the next study" {
+  set_time_limit(2m)
+  tab = open_study(gauze_study())
+  tab.click("Pair Scissors at Hospital A")
+  if each(true, false) {
+    for button in ["New", "Two empty packs", "Replace it"] { tab.click(button) }
+    paste_list(tab, "Hospital A", "Tape, 1, 0.2\nDrape, 1, 0.3\nScalpel, 1, 2")
+    paste_list(tab, "Hospital B", "Towel, 1, 0.1")
+  } else {
+    tab.add_file("towel.json", "application/json", json.encode(towel_study()).bytes)
+    tab.type(css("input[type=file]"), "towel.json")
+    tab.click("Replace it")
+  }
+
+  expect tab.texts(css(".held b")) == []
+  tab.click("Pair Towel at Hospital B")
+  expect tab.texts(css(".held b")) == ["Towel"] and tab.count(css(".pair")) == 0
+}
+
+test "nor to the product that's pasted after Undo has taken the chosen one away" {
+  tab = open_study(gauze_study())
+  paste_list(tab, "Hospital A", "Tape, 1, 0.2")
+  tab.click("Pair Tape at Hospital A")
+  tab.click("Undo")
+  paste_list(tab, "Hospital A", "Scalpel, 1, 2")
+  expect tab.texts(css(".loose b")) == ["Gloves", "Scissors", "Scalpel"]
+  expect tab.texts(css(".held b")) == []
 }
