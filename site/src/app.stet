@@ -86,6 +86,7 @@ table Step   | title: Str   | needs_counts: Bool {
 var step = Step.contents
 
 fn go_to(next: Step) {
+  if next != @step { session.choose(none) }
   @step = next
   Window.scroll_to("top")
 }

@@ -1,6 +1,7 @@
 // Whatever happens between two presses of Pair, in this tab or another, the first press stays with
 // the product that it was on. The model gives each product a number that's never used again.
 import json
+import random { Rng }
 import test_tabs { BrowserTab, css, open_tab }
 import ./pages { open_study }
 import ./rules/examples { hospital_of }
@@ -173,9 +174,27 @@ fn run(steps: [Step]) {
   }
 }
 
-test "only the products that were pressed are chosen or paired" (steps: List<Step>) {
+fn draw_step(edit rng: Rng) -> Step {
+  (side, pick) = (Side.all[rng.below(2)], Pick(rng.below(3)))
+  if rng.chance(0.4) { return :press(side, pick) }
+  changes: List<Change> = [
+    :add(side),
+    :rename(side, pick),
+    :remove(side, pick),
+    :open(rng.chance(0.5)),
+    :undo,
+    :undo,
+    :redo,
+  ]
+  change = changes[rng.below(changes.size)]
+  if rng.chance(0.3) { :in_another_tab(change) } else { :here(change) }
+}
+
+// A session takes seconds, so there are only a few, from fixed seeds.
+test "only the products that were pressed are chosen or paired" {
   set_time_limit(5m)
-  run([Step.press(:first, 0)] + steps[..min(steps.size, 12)])
+  var rng = random.new(each(1..=10))
+  run(List.filled_by(40, _ => draw_step(edit rng)))
 }
 
 test "a choice ends when Undo or Redo brings back another study, even one with the same names" {

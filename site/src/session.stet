@@ -4,20 +4,30 @@ import storage
 import extra/undo
 import widgets/toasts
 import ./rules/costs { Rates }
+import ./rules/entry { Entry, unpaired_entry_in }
 import ./rules/forecast { outcome_of, outcome_today }
-import ./rules/hospital { ProductId }
 import ./rules/plan { plan }
 import ./rules/sides { Both, Side, both }
 import ./rules/study { Study, dropped_lines, read_study }
 import ./rules/targets { shortfall }
 import ./sample/sample { sample_study }
 
-var history = undo.History<Study>.new(max_steps: 100)
-var is_dragging = false
+// `opening` counts the uses of New and Open, which tells one study from the next.
+data Version { study: Study, opening: Int }
 
-// Undo would erase what another tab has done, so a change there ends this tab's history.
-live saved =
-  storage.slot("study", sample_study(), from_text: read_study, on.outside_change: forget_history())
+var history = undo.History<Version>.new(max_steps: 100)
+var is_dragging = false
+pub var opening = 0
+
+// The product whose Pair button has been pressed, while it waits for a partner.
+pub var chosen: Entry? = none
+
+live saved = storage.slot(
+  "study",
+  sample_study(),
+  from_text: read_study,
+  on.outside_change: follow_other_tab(),
+)
 
 pub live study = @saved.value
 pub live lines = plan(@study)
@@ -51,26 +61,54 @@ fn apply<E>(edit study: Study, make_change: fn(edit Study) fails E) fails E {
 // This is only here for that claim to name.
 fn note_change(_was: ProofOnly<Study>, _now: ProofOnly<Study>) {}
 
-pub fn pair(products: Both<ProductId>) { announce(take_step(study => study.pair(products))) }
+pub fn choose(entry: Entry?) { @chosen = entry }
+
+// A change begins by catching up with any other tab, where either product may have gone.
+pub fn pair(entries: Both<Entry>) {
+  announce(take_step(study => {
+    if Side.all.all(side => entries.at(side).is_unpaired_in(study)) {
+      study.pair(both(side => entries.at(side).id))
+    }
+  }))
+}
 
 // The replacement brings its own pairs and overrides.
-pub fn replace_study(replacement: Study) { _ = take_step(study => study = copy replacement) }
+pub fn replace_study(replacement: Study) {
+  _ = take_step(study => study = copy replacement)
+  @opening += 1
+  @chosen = none
+}
 
 fn take_step<E>(make_change: fn(edit Study) fails E, is_always_a_step: Bool = false) -> List<Text>
     fails E {
   end_drag()
   @saved.read_again()
   var changed = copy @study
-  @history.change(edit changed, it => make_change(edit it))
-  if is_always_a_step and changed == @study { @history.record(copy @study) }
-  move_on_to(changed)
+  make_change(edit changed)
+  if is_always_a_step or changed != @study { @history.record(this_version()) }
+  move_on_to(Version { study: changed, opening: @opening })
 }
 
+fn this_version() -> Version { Version { study: @study, opening: @opening } }
+
 // Saves the next study, and returns the titles of the overridden lines that it no longer has.
-fn move_on_to(next: Study) -> List<Text> {
-  dropped = dropped_lines(@study, next).map(key => @study.line(key).title)
-  @saved.set(next)
+fn move_on_to(next: Version) -> List<Text> {
+  dropped = dropped_lines(@study, next.study).map(key => @study.line(key).title)
+  save(next)
   dropped
+}
+
+// Within one study, no single step gives an id to another product. So the choice follows its id
+// through an edit, and ends at the step that pairs its product or takes it away.
+fn save(next: Version) {
+  @chosen = if @chosen is some(entry) and next.opening == @opening {
+    unpaired_entry_in(next.study, entry.side, entry.id)
+  } else {
+    none
+  }
+
+  @opening = next.opening
+  @saved.set(next.study)
 }
 
 // Undo takes this notice away, which can only be done to one that has a button.
@@ -89,7 +127,7 @@ action announce(dropped: List<Text>) {
 // A slider sends many changes as it's dragged, and they make one step to undo.
 pub fn drag_rates(rates: Rates) {
   @saved.read_again()
-  if not @is_dragging { @history.record(copy @study) }
+  if not @is_dragging { @history.record(this_version()) }
   @is_dragging = true
   @saved.set(Study { ..@study, rates })
 }
@@ -99,17 +137,22 @@ pub fn end_drag() { @is_dragging = false }
 pub fn undo_change() {
   end_drag()
   announce.stop()
-  var restored = copy @study
-  if @history.undo(edit restored) { @saved.set(restored) }
+  var restored = this_version()
+  if @history.undo(edit restored) { save(restored) }
 }
 
 pub fn redo_change() {
   end_drag()
-  var restored = copy @study
+  var restored = this_version()
   if @history.redo(edit restored) { announce(move_on_to(restored)) }
 }
 
-fn forget_history() {
+fn follow_other_tab() {
   end_drag()
+
+  // Undo would erase what the other tab has done.
   @history.clear()
+
+  // From here, its editing the chosen product looks just like its opening another study.
+  if @chosen is some(entry) and not entry.is_unpaired_in(@study) { @chosen = none }
 }

@@ -1,6 +1,6 @@
 // The first step: the two packs side by side, where the planner says which products are equivalent.
 import icons { Icon }
-import ../rules/hospital { Product, ProductId }
+import ../rules/entry { Entry, entry_in, unpaired_entry_in }
 import ../rules/names { look_alike }
 import ../rules/pairs { Pair }
 import ../rules/sides { Side, both }
@@ -10,15 +10,9 @@ import ./editors { HospitalDialog, ProductDialog }
 import ./format { price_digits }
 import ./parts { EssentialBadge, HospitalName, StepHeader, label_of }
 
-data Entry { side: Side, key id: ProductId, product: Product }
-
-fn entry_of(side: Side, id: ProductId) -> Entry? {
-  Entry { side, id, product: try session.study.hospitals.at(side).products.get(id) }
-}
-
 fn unpaired_at(side: Side) -> List<Entry> {
   ids = session.study.hospitals.at(side).products.keys()
-  ids.filter(id => session.study.pairs.find(side, id) is none).filter_map(id => entry_of(side, id))
+  ids.filter_map(id => unpaired_entry_in(session.study, side, id))
 }
 
 pub view PairingStep() {
@@ -85,44 +79,35 @@ view PackHeading(side: Side) {
 
 // The planner has pressed Pair on each of these. app.stet claims that nothing else pairs products.
 fn pair_chosen(one: Entry, other: Entry) {
-  session.pair(both(side => if side == one.side { one.id } else { other.id }))
+  session.pair(both(side => if side == one.side { one } else { other }))
 }
 
 view Unpaired() {
-  var chosen: (Side, ProductId)? = none
   live lists = both(side => unpaired_at(side))
 
-  // The chosen product may since have been removed, or paired by a Redo.
-  live held = if @chosen is some((side, id)) {
-    @lists.at(side).first_where(entry => entry.id == id)
-  } else {
-    none
-  }
-
   fn choose(entry: Entry) {
-    if @held is some(other) and other.side != entry.side {
+    if session.chosen is some(other) and other.side != entry.side {
       pair_chosen(entry, other)
-      @chosen = none
     } else {
-      @chosen = if @held == entry { none } else { (entry.side, entry.id) }
+      session.choose(if session.chosen == entry { none } else { entry })
     }
   }
 
   <h4>
     "Not paired "
     <small role="status">
-      if @held is some(entry) {
+      if session.chosen is some(entry) {
         "Now choose what {entry.product.name} is equivalent to at {session.name_of(entry.side.other())}."
       } else {
         "Each stays at its own hospital. To pair two, choose one on each side."
       }
     </small>
   </h4>
-  <div class="sides" on.keydown.escape={@chosen = none}>
+  <div class="sides" on.keydown.escape={session.choose(none)}>
     for side in Side.all {
       <ul class="loose" aria-label="Not paired at {session.name_of(side)}" tabindex="-1">
         for entry in @lists.at(side) {
-          <LooseProduct entry={entry} held={@held} on.choose={choose(entry)}/>
+          <LooseProduct entry={entry} held={session.chosen} on.choose={choose(entry)}/>
         }
         if @lists.at(side).is_empty() {
           is_blank = session.study.hospitals.at(side).products.is_empty()
@@ -163,8 +148,8 @@ view LooseProduct(entry: Entry, held: Entry?, on.choose) {
 }
 
 view PairRow(pair: Pair) {
-  first = entry_of(:first, pair.products.first) else return
-  second = entry_of(:second, pair.products.second) else return
+  first = entry_in(session.study, :first, pair.products.first) else return
+  second = entry_in(session.study, :second, pair.products.second) else return
 
   <li class="pair">
     <PairedProduct entry={first} pair={pair}/>

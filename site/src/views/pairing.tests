@@ -119,6 +119,14 @@ test "a choice doesn't pass to a product of the next study" {
   expect tab.texts(css(".held b")) == ["Towel"] and tab.count(css(".pair")) == 0
 }
 
+test "nor to one that another tab has opened just before the second press" {
+  tab = open_study(small_study())
+  tab.click("Pair Forceps at North")
+  tab.store(:local, "study", json.encode(small_study()).replace("Forceps", "Bowl"), is_heard: false)
+  tab.click("Pair Tape at South")
+  expect tab.texts(css(".loose b")) == ["Bowl", "Bowl", "Tape"] and tab.count(css(".held")) == 0
+}
+
 test "nor to the product that's pasted after Undo has taken the chosen one away" {
   tab = open_study(gauze_study())
   paste_list(tab, "Hospital A", "Tape, 1, 0.2")
@@ -127,4 +135,13 @@ test "nor to the product that's pasted after Undo has taken the chosen one away"
   paste_list(tab, "Hospital A", "Scalpel, 1, 2")
   expect tab.texts(css(".loose b")) == ["Gloves", "Scissors", "Scalpel"]
   expect tab.texts(css(".held b")) == []
+}
+
+test "a choice lasts through a paste of its product, and ends with the step" {
+  tab = open_study(small_study())
+  tab.click("Pair Tape at South")
+  paste_list(tab, "South", "tape, 2, 0.60")
+  expect tab.texts(css(".held b")) == ["tape"]
+  for step in ["Usage", "Contents"] { tab.click(step) }
+  expect tab.count(css(".held")) == 0
 }
