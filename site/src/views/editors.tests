@@ -1,6 +1,7 @@
+import json
 import test_tabs { css, open_tab }
 import ../pages { figures, open_study }
-import ../rules/examples { small_study }
+import ../rules/examples { gauze_study, small_study }
 import ../rules/hospital { Product }
 
 with test_tabs
@@ -168,4 +169,25 @@ test "a form saves over another tab's change to any of its fields only after a w
   expect first.has_text(css("dialog .alert"), "another tab")
   first.click("Save")
   expect first.stored(:local, "study") == original
+}
+
+test "Remove in Scissors' form doesn't remove the Scalpel that another tab has opened" {
+  tab = open_study(gauze_study())
+  tab.click("Edit Scissors at Hospital A")
+  var other = gauze_study()
+  other.hospitals.first.update_product(3, Product {
+    name: "Scalpel",
+    price: 2,
+    packed: 1,
+    required: 1,
+  })
+
+  tab.store(:local, "study", json.encode(other))
+  tab.click("Remove")
+  expect tab.texts(css(".loose b")) == ["Gloves", "Scalpel"]
+
+  tab.click("Save")
+  expect tab.texts(css("dialog .alert")) == [
+    "In another tab, this has become Scalpel. Cancel to keep that change, or save again to replace it.",
+  ]
 }

@@ -1,3 +1,4 @@
+import json
 import test_tabs { BrowserTab, css, wait }
 import ../pages { column, figures, open_study }
 import ../rules/examples { gauze_study, small_study }
@@ -146,4 +147,14 @@ test "numbered rows that nobody has filled in are refused, and one with a 0 is a
     "Line 12: This row has no counts. Take it out, or type a 0 if that pack used nothing.",
   )
   expect_saved(paste_sheet(rows + ["11, 0,,"]), 11, "$77,000")
+}
+
+test "a column that was given to Forceps doesn't pass to the Bowl that another tab has opened" {
+  tab = open_usage()
+  tab.click("Paste counts for North")
+  tab.paste("Counts", "Gauze,Tweezers\n3,9")
+  tab.type("Product for Tweezers", "Forceps")
+  tab.store(:local, "study", json.encode(small_study()).replace("Forceps", "Bowl"))
+  expect tab.texts(css("dialog [role=status]"))
+    == ["Found 1 opened pack. With no column, these are taken as all used: Bowl."]
 }
