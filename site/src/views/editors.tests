@@ -191,3 +191,34 @@ test "Remove in Scissors' form doesn't remove the Scalpel that another tab has o
     "In another tab, this has become Scalpel. Cancel to keep that change, or save again to replace it.",
   ]
 }
+
+test "Remove takes out the product just if it's still as its form opened, and nothing else" {
+  set_time_limit(2m)
+  scissors = gauze_study().hospitals.first.products[3]
+  now = each(
+    scissors,
+    Product { ..scissors, name: "Scalpel" },
+    Product { ..scissors, price: 2 },
+    Product { ..scissors, packed: 2 },
+    Product { ..scissors, required: 1 },
+  )
+
+  var study = gauze_study()
+  study.hospitals.first.update_product(3, now)
+  study.rates.trip = 3
+  tab = open_study(gauze_study())
+  tab.click("Edit Scissors at Hospital A")
+  tab.store(:local, "study", json.encode(study), is_heard: each(true, false))
+  tab.click("Remove")
+  if now == scissors {
+    study.remove_product(:first, 3)
+  } else {
+    expect tab.has_text(css("dialog .alert"), "nothing was removed")
+
+    // Neither a warning from Save nor pressing again gets round it.
+    for button in ["Save", "Remove"] { tab.click(button) }
+  }
+
+  expect tab.stored(:local, "study") == json.encode(study)
+  expect tab.count(css("dialog")) == if now == scissors { 0 } else { 1 }
+}
