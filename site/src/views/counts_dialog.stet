@@ -8,8 +8,9 @@ import ../rules/sides { Side }
 import ../session
 import ./parts { Problems }
 
-// A choice is for a heading in a position, so it lapses if another table is pasted.
-type Choices = Map<(Int, Text), ProductId?>
+// A choice is for a heading in a position, so it lapses if another table is pasted. It holds the
+// product's name, since another tab may open a study that gives its id to something else.
+type Choices = Map<(Int, Text), Text?>
 
 data Reading { headings: List<Text> = [], columns: Columns = [], counts: Counts = Counts {} }
 
@@ -18,7 +19,7 @@ fn read_paste(text: Str, hospital: Hospital, choices: Choices) -> Reading {
   header = rows.first() else return Reading {}
   var columns = match_columns(header.cells, hospital)
   for at, heading in header.cells {
-    if choices.get((at, heading)) is some(chosen) { columns[at] = chosen }
+    if choices.get((at, heading)) is some(chosen) { columns[at] = if chosen is some(name) { hospital.find_named(name) } else { none } }
   }
 
   Reading { headings: header.cells, counts: read_counts(header, rows[1..], columns), columns }
@@ -60,7 +61,7 @@ pub view CountsDialog(side: Side, on.close) {
             heading={if heading.is_empty() { "Column {at + 1}" } else { heading }}
             hospital={@hospital}
             chosen={@reading.columns[at]}
-            on.choose={@choices[(at, heading)] = value}
+            on.choose={@choices[(at, heading)] = value.map(id => @hospital.products[id].name)}
           />
         }
       </div>

@@ -13,6 +13,15 @@ import ./format { price_digits }
 const changed_elsewhere: Str =
   "This has been changed in another tab. Cancel to keep that change, or save again to replace it."
 
+// Another tab may have opened a study in which the form's id is some other product's.
+fn warning_for(was: Product?, now: Product?) -> Text {
+  if now is some(other) and was?.name != other.name {
+    "In another tab, this has become {other.name}. Cancel to keep that change, or save again to replace it."
+  } else {
+    changed_elsewhere
+  }
+}
+
 fn details_of(side: Side) -> (Text, YearlyPacks) {
   (session.name_of(side), session.study.hospitals.at(side).yearly_packs)
 }
@@ -107,6 +116,7 @@ fn Draft.product(self) -> Product fails Mistake {
 
 // Adds a product if `id` is none.
 pub view ProductDialog(side: Side, id: ProductId?, on.close) {
+  var opened_with = saved_product(side, id)
   var seen = saved_product(side, id)
   var draft = draft_of(side, id)
   var problem: Text? = none
@@ -125,7 +135,7 @@ pub view ProductDialog(side: Side, id: ProductId?, on.close) {
 
     if @seen != saved_product(side, id) {
       @seen = saved_product(side, id)
-      @problem = changed_elsewhere
+      @problem = warning_for(@opened_with, @seen)
       return
     }
 
@@ -141,8 +151,20 @@ pub view ProductDialog(side: Side, id: ProductId?, on.close) {
   }
 
   fn remove(known: ProductId) {
+    session.change(study => {
+      if study.hospitals.at(side).products.get(known) != @opened_with {
+        fail Mistake {
+          message: "This has been changed in another tab, so nothing was removed. Cancel to see the change.",
+        }
+      }
+
+      study.remove_product(side, known)
+    }) catch mistake {
+      @problem = mistake.message
+      return
+    }
+
     on.close()
-    session.change(study => study.remove_product(side, known))
     toasts.show("Removed the product and its counts. Undo brings them back.")
   }
 
