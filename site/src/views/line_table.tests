@@ -1,4 +1,4 @@
-import test_tabs { BrowserTab, css, role }
+import test_tabs { BrowserTab, css, open_tab, role, wait }
 import ../pages { figures, open_study }
 import ../rules/examples { small_study }
 
@@ -75,4 +75,34 @@ test "a line's drawing counts the local addition as well as the core" {
   tab.type("Swab added for North", "3")
   tab.press("enter")
   expect tab.is_visible(role(:img, "With 7 packed, 0 of 4 packs run out."))
+}
+
+fn names(tab: BrowserTab) -> List<Text> { tab.texts(css(".line-name b")) }
+
+fn costs(tab: BrowserTab) -> List<Int> {
+  tab.texts(css(".line-cost")).map(cost => {
+    cost.replace("$", "").replace(",", "").to_int() else panic("a cost is in whole dollars")
+  })
+}
+
+test "with the lines sorted by cost, two presses of + in one place go to one product" {
+  set_time_limit(2m)
+  tab = open_tab("/")
+  tab.click("Quantities")
+  is_reversed = each(false, true)
+  for _ in 0..if is_reversed { 2 } else { 1 } { tab.click("Yearly cost") }
+  order = names(tab)
+  tab.point_at("More Absorbent pad in the core", 15.0, 16.0)
+  for _ in 0..2 {
+    tab.pointer_down()
+    tab.pointer_up()
+    wait(1s)
+  }
+
+  expect tab.texts(css(".overridden b")) == ["Absorbent pad"] and names(tab) == order
+  expect tab.value("Absorbent pad in the core") == "3" and figures(tab)[0] == "$176,991"
+
+  tab.click("Yearly cost")
+  expect costs(tab)
+    == if is_reversed { costs(tab).sorted() } else { costs(tab).sorted().reversed() }
 }
