@@ -1,6 +1,8 @@
+import json
+import random
 import test_tabs { BrowserTab, css, open_tab, role, wait }
 import ../pages { figures, open_study }
-import ../rules/examples { small_study }
+import ../rules/examples { gauze_study, small_study }
 
 with test_tabs
 
@@ -105,4 +107,74 @@ test "with the lines sorted by cost, two presses of + in one place go to one pro
   tab.click("Yearly cost")
   expect costs(tab)
     == if is_reversed { costs(tab).sorted() } else { costs(tab).sorted().reversed() }
+}
+
+fn enter(tab: BrowserTab, field: Str, amount: Int) {
+  tab.type(field, "{amount}")
+  tab.press("enter")
+}
+
+test "however the lines are sorted, nothing on the step moves them, and coming back sorts them" {
+  set_time_limit(5m)
+  headings: List<Text> = each([], ["Product"], ["Yearly cost"], ["Yearly cost", "Yearly cost"])
+  var rng = random.new(each(1, 2))
+  tab = open_lines()
+  for heading in headings { tab.click(heading) }
+  order = names(tab)
+  for _ in 0..20 {
+    line = ["Swab", "Forceps at North", "Forceps at South", "Tape at South"][rng.below(4)]
+    part = ["added for North", "in the core", "added for South"][rng.below(3)]
+    match rng.below(7) {
+      0 | 1 => enter(tab, "{line} {part}", rng.below(20))
+      2 => tab.click("More {line} {part}")
+      3 => if tab.is_visible("Reset {line}") { tab.click("Reset {line}") }
+      4 => if tab.is_enabled("Undo") { tab.click("Undo") }
+      5 => enter(tab, "A trip to the shelf", rng.below(10))
+      else => enter(tab, "Target for North", rng.below(101))
+    }
+
+    expect names(tab) == order
+  }
+
+  for step in ["Replay", "Quantities"] { tab.click(step) }
+  match headings {
+    ["Yearly cost"] => expect costs(tab) == costs(tab).sorted()
+    [_, _] => expect costs(tab) == costs(tab).sorted().reversed()
+    else => expect names(tab) == order
+  }
+}
+
+test "in any window, a run of presses leaves the button under the pointer" {
+  set_time_limit(5m)
+  (width, height) = each((360, 640), (800, 600), (1024, 768), (1280, 800), (1920, 2000))
+  tab = open_tab("/")
+  tab.resize(width, height)
+  tab.click("Quantities")
+  tab.point_at("More Absorbent pad in the core", 15.0, 16.0)
+  for _ in 0..12 {
+    tab.pointer_down()
+    tab.pointer_up()
+    wait(1s)
+  }
+
+  expect tab.value("Absorbent pad in the core") == "13" and tab.is_visible("Reset 1 override")
+}
+
+test "a third press of a heading ends the sort, if no cost has changed since the second" {
+  tab = open_lines()
+  order = names(tab)
+  tab.click("More Tape at South in the core")
+  for _ in 0..3 { tab.click("Yearly cost") }
+  expect names(tab) == order
+}
+
+test "other lines, from Undo or from another study, are sorted as they come" {
+  tab = open_study(small_study())
+  for button in ["Unpair Gauze", "Quantities", "Yearly cost", "Undo"] { tab.click(button) }
+  expect costs(tab) == [0, 425, 800, 1050]
+
+  tab.add_file("gauze.json", "application/json", json.encode(gauze_study()).bytes)
+  tab.type(css("input[type=file]"), "gauze.json")
+  tab.click("Replace it")
+  expect names(tab) == ["Scissors", "Gloves", "Gauze"]
 }
