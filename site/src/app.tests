@@ -147,14 +147,16 @@ fn numbered_from(first: Int) -> Text {
   json.encode(study)
 }
 
-// The second press makes Swab dearer than Gauze, so their rows change places under the focus.
+// The second press makes Swab dearer than Gauze, and their rows change places before the third.
 fn step_swab_past_gauze(tab: BrowserTab) {
   tab.click("Contents")
   tab.click("Unpair Gauze")
   tab.click("Quantities")
   tab.click("Yearly cost")
   tab.focus("More Swab at Hospital B added for Hospital B")
-  for _ in 0..3 { tab.press("enter") }
+  for _ in 0..2 { tab.press("enter") }
+  for _ in 0..2 { tab.click("Yearly cost") }
+  tab.click("More Swab at Hospital B added for Hospital B")
 }
 
 test "two unpaired products that are both numbered 0 each keep their own row" {

@@ -1,7 +1,7 @@
 // Every line of the new pack, with the numbers that the planner can override.
 import fields
 import icons { Icon }
-import extra/data_table
+import extra/data_table { Query }
 import widgets/toasts
 import ../rules/costs { Dollars, yearly_cost }
 import ../rules/line { Line, LineKey, Quantities }
@@ -17,23 +17,38 @@ import ./format { price_digits, whole_dollars }
 import ./histogram { Histogram }
 import ./line_dialog { LineDialog }
 import ./parts { EssentialBadge, TargetBadge, line_id, line_label }
-import ./whole_table { WholeTable }
+import ./whole_table { page_size }
 
-// `at` is the line's position in the plan.
+// `at` is the line's position in the plan, and `cost` is what it cost when the lines were sorted.
 data LineRow { id: Text, at: Int, name: Text, cost: Dollars }
 LineRow is fields.Fields
+
+fn cost_of(planned: PlannedLine) -> Dollars {
+  yearly_cost(planned.line, planned.quantities, session.study.rates)
+}
 
 fn line_rows() -> List<LineRow> {
   List.filled_by(session.lines.size, at => {
     planned = session.lines[at]
-    cost = yearly_cost(planned.line, planned.quantities, session.study.rates)
-    LineRow { id: line_id(planned.line), at, name: planned.line.title, cost }
+    LineRow { id: line_id(planned.line), at, name: planned.line.title, cost: cost_of(planned) }
   })
 }
 
+// The sort is still there when the planner comes back to the step.
+var query = Query { page_size }
+
+// The table starts over when it has other lines to show.
 pub view LineTable() {
+  lines = session.lines.map(planned => "{line_id(planned.line)} {planned.line.title}")
+
+  <SortedLines key="{session.opening} {lines.join("\n")}"/>
+}
+
+view SortedLines() {
   var explained: LineKey? = none
-  live rows = line_rows()
+
+  // These don't follow the costs, or a press would move its line from under the pointer.
+  var rows = line_rows()
   live suggested = suggestions(session.study, session.lines)
   live columns = [
     data_table.column("name", "Product", cell_class: "wrap"),
@@ -45,7 +60,17 @@ pub view LineTable() {
     data_table.column("cost", "Yearly cost"),
   ]
 
-  <WholeTable rows={@rows} id={row => row.id} columns={@columns} label="Lines">
+  live table = data_table.table(@rows, row => row.id, @columns, @query, on.query: sort(value))
+
+  // A third press of a heading ends its sort, but not while that sort is behind the costs.
+  fn sort(asked: Query) {
+    fresh = line_rows()
+    is_behind = @query.sort == "-cost" and fresh != @rows
+    @query = if asked.sort.is_empty() and is_behind { asked.with_sort("cost") } else { asked }
+    @rows = fresh
+  }
+
+  <data_table.Table table={@table} label="Lines">
     view cell(row, field) {
       planned = session.lines.get(row.at) else return
       suggestion = @suggested.get(row.at) else return
@@ -71,10 +96,10 @@ pub view LineTable() {
           class="side-second"
         />
         "second_use" => <LineUse planned={planned} side={:second}/>
-        else => <LineCost planned={planned} suggestion={suggestion} cost={row.cost}/>
+        else => <LineCost planned={planned} suggestion={suggestion}/>
       }
     }
-  </WholeTable>
+  </data_table.Table>
   if session.lines.first_where(planned => @explained == planned.line.key) is some(planned) {
     <LineDialog planned={planned} on.close={@explained = none}/>
   }
@@ -113,9 +138,9 @@ view LineUse(planned: PlannedLine, side: Side) {
   }
 }
 
-view LineCost(planned: PlannedLine, suggestion: Suggestion, cost: Dollars) {
+view LineCost(planned: PlannedLine, suggestion: Suggestion) {
   <div class="cost-cell">
-    <span class="line-cost">{whole_dollars(cost)}</span>
+    <span class="line-cost">{whole_dollars(cost_of(planned))}</span>
     if planned.is_overridden {
       (suggested, extra) = (suggestion.quantities, suggestion.override_adds)
       <small class="note override-cost">

@@ -4,7 +4,7 @@ import extra/data_table { Column, Query }
 
 // A table that isn't paged would draw only the rows in view, and in columns of a fixed width. So
 // this has one page that's large enough for any pack.
-const page_size = 10_000
+pub const page_size = 10_000
 
 pub view WholeTable<T: Fields + Owned + Copy>(
   rows: List<T>,
