@@ -12,7 +12,7 @@ import ./rules/study { Study, dropped_lines, read_study }
 import ./rules/targets { shortfall }
 import ./sample/sample { sample_study }
 
-// `opening` counts the uses of New and Open, which tells one study from the next.
+// New and Open each add 1 to `opening`, so Undo and Redo can tell one study from the next.
 data Version { study: Study, opening: Int }
 
 var history = undo.History<Version>.new(max_steps: 100)
@@ -153,6 +153,6 @@ fn follow_other_tab() {
   // Undo would erase what the other tab has done.
   @history.clear()
 
-  // From here, its editing the chosen product looks just like its opening another study.
+  // This tab can't tell an edit of the chosen product from another study that has its id.
   if @chosen is some(entry) and not entry.is_unpaired_in(@study) { @chosen = none }
 }

@@ -19,7 +19,8 @@ fn read_paste(text: Str, hospital: Hospital, choices: Choices) -> Reading {
   header = rows.first() else return Reading {}
   var columns = match_columns(header.cells, hospital)
   for at, heading in header.cells {
-    if choices.get((at, heading)) is some(chosen) { columns[at] = if chosen is some(name) { hospital.find_named(name) } else { none } }
+    chosen = choices.get((at, heading)) else continue
+    columns[at] = if chosen is some(name) { hospital.find_named(name) } else { none }
   }
 
   Reading { headings: header.cells, counts: read_counts(header, rows[1..], columns), columns }
