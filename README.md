@@ -5,7 +5,7 @@ A web page for a planner who has to turn two hospitals' procedure packs into one
 It's written in Stet, whose pages are experimental. It has only been tried in Chromium. All five steps show in any window from 360 px wide.
 
     stet run --watch    # serves it at http://127.0.0.1:8080
-    stet test
+    stet test --scripts # the scripts need Node and Chromium
     stet prove
     stet release        # writes the site to site/dist
 
@@ -30,6 +30,35 @@ Beside the brief's own rules:
 - **A report that rests on an uncounted product says so.** The Pack lists step, on screen and in print, names each such product as its own hospital does, with the hospital and how many of its packs lack a count, out of how many. It says that those packs are taken to have used just what today's pack holds, so waste and trips may be understated. If everything was counted, there's no note. The CSV never has one.
 - **Each hospital's new pack reaches its target in the replay,** unless overrides make that impossible. Then it gets the highest share that they allow, with nothing spent on packs that run out anyway. Quantities and Pack lists say so, on screen and in print, and name the hospital, its target, that share and the overridden lines that run out there.
 - **A target never changes an override, or takes an essential below its required quantity.**
+- **The printed lists hold all that the lists on screen do.** Each entry of the three lists, and of what's fetched, is whole and on one page, however long its list is.
+- **A press acts only on the product that the planner chose.**
+- **Whatever the packs hold, the mouse can reach every control.** What stays over the page takes at most a third of the window's height. The band keeps its figures and its numbers of pieces, and draws a crowded tray's piles narrower.
+
+## Choosing a product
+
+- A press of Pair lasts until its product is paired or goes, the study is replaced, or the planner cancels it or leaves the step. Undo and Redo end it too if they do one of those things, and never bring it back. It lasts through an edit of its product in this tab, but not in another.
+- If a product has changed in another tab since its form opened, Remove does nothing and says so. Save warns first, and names the product that it would replace if the name has changed.
+- Overriding or resetting a line moves no line, and nor does a change of a rate or a target. The lines are sorted afresh at a press of a heading, on coming back to Quantities, and when the lines themselves change, as with Open. The step remembers its sort until the page is reloaded.
+- A third press of a heading ends its sort. But if the lines are sorted by cost and a cost has changed since, it sorts them afresh, cheapest first.
+
+## Rows that aren't packs or products
+
+A paste with one of these is refused whole, with the row's line number. Capitals and punctuation don't matter. Among counts:
+
+- A row that's wholly blank, unless it's above or below the table.
+- A row that has a label but is blank under every matched product. A 0 makes it a pack, and any other blank is 0.
+- A first row of counts with no headings.
+- A row whose first label ends in a word such as Total or Average.
+- A last row that has the word Total or Totals in any cell, if it has two or more packs above it and each of its counts is their sum.
+
+In a pack list, it's a row whose whole name is Total, Totals, Subtotal or Grand total, with or without spaces.
+
+No rule catches every such row, and these are the limits:
+
+- A row of totals becomes a pack if it has no label, or one such as "All wards". So does "Total for March" if it isn't last, has only one pack above it, or isn't quite their sum. It's only refused then if a count is over 99.
+- A row that was filled with zeros ahead of time is a pack that used nothing.
+- A real last pack is refused if it says Total and happens to be the sum of the others, as when three packs for a "Total knee replacement" used 1, 1 and 2. Taking the word out gets it in.
+- In a pack list, "Total for March", "Total cost" and "Sum" become products. A real product that's named Total has to be added in its form.
 
 ## Pasting the whole pack
 
@@ -37,11 +66,7 @@ Beside the brief's own rules:
 - A ticked one also removes the hospital's other products, with their counts. A removed product's partner stays at the other hospital, unpaired, under its own name and price. The hospital keeps its number of counted packs, and the targets and rates stay.
 - Above its table, the preview names each product that will be removed and each partner that this leaves unpaired, or says that nothing will be removed.
 - A paste with a bad row, or with no products, can't be saved and removes nothing.
-
-**Open question for the owner: should a whole-pack paste remove an essential product that it leaves out?** The ticket says that the other products go, and doesn't mention essentials. But only a product's form may lower its requirement or take its mark off, so for now that rule wins. The essential stays, with its counts and its pair, and the rest of the paste is saved. The preview says so, and points to the form, where it can be removed.
-
-The ticket left these to the programmer:
-
+- An essential that the paste leaves out stays, with its counts and its pair, and the rest of the paste is saved. The preview says so, and points to the form, where it can be removed.
 - A product that isn't marked essential is removed even if its partner is. The partner keeps its own requirement, which then binds only its own hospital, as after any unpairing.
 - If another tab has changed what would be removed, and the preview hasn't caught up, Save saves nothing. It shows the new preview and asks again.
 - A ticked paste is a step for Undo even if it changes nothing, so that Undo never takes back the change before it instead. An unticked one that changes nothing is still no step.
@@ -74,13 +99,36 @@ The owner has settled these.
 - Stepping a line back to its suggestion ends its override, so a suggested number can't be pinned.
 - If both hospitals have a product of one name, the lists say whose is meant, as in "Forceps (from North)".
 - A blank cell is 0. A product with no column is taken as all used, and is flagged. A paste with a bad row is refused whole.
-- Among counts, a row that's wholly blank is a bad row, unless it's above or below the table. So is a first row of counts with no headings, and a row whose first label ends in a word such as Total or Average. A row of totals with no label can't be told from a pack.
 - A pack list's columns are read by position. It needs no headings, and any that it has must be English words for quantity, price and required, in that order.
 - Text with no tabs may be split at commas, even if it's one column, so there a name or a heading such as "Gauze, sterile" needs quotes. There too, 0,45 is refused as a price, but 1,5 is read as $1 with 5 required.
 - A year is the counted packs scaled up to each hospital's yearly number, rounded to the cent on each line. There's no allowance for a small or unusual sample. The share of sufficient packs is rounded down.
 - A pack holds up to 99 of a product, at up to $1,000 each. A hospital has up to 2,000 counted packs, and opens up to a million a year.
 - A browser that crashes may lose the last minute's work. A form that hasn't been saved is lost at a reload, or if another tab pairs, unpairs or removes its product.
 - A notice may cover a button, such as Next, for its five seconds.
+
+## Limits
+
+These two bugs from REVIEWS.md remain:
+
+- **"Replaces" doesn't say whose product is replaced** (bug 4). If A's Gauze gives way to Swab, and B has an unpaired Gauze of its own, the lists and the CSV say only that Swab replaces Gauze.
+- **Copy headings gives headings that are refused, if a pasted name has a line break** (bug 7). Typing the name again in its form gets round it.
+
+The owner has left the reviews' other questions as they were built:
+
+- If a whole-pack paste renames an essential, the pack gets both. The old one stays until it's removed in its form.
+- Between commas, a price with a decimal comma and one decimal is read as two numbers. "Gauze, 10, 0,5" is saved as free, with 5 required, and only the form can take that requirement off.
+- Names that differ only in their inner spaces, such as a double or a no-break space, are different products, though they look the same.
+- A paste's preview cuts names at about 16 letters, with no tooltip. The list of removals has them whole.
+- If a hospital keeps a pair's standard only on the shelf, its list doesn't say which of its own products that replaces, though its cost assumes the change.
+- An addition shows the whole pack's minimum. "1× Gauze" may be marked "Essential, min. 5", when the core has the 5.
+- The waste table names an unpaired product by the hospital that lists it, even if all of the waste is at the other.
+- A lower target can cost slightly more than a higher one, since the search may miss the cheapest plan. The largest gap that a review saw was $3,447 in $2.6 million.
+
+And there are these:
+
+- If another tab opens a study that has the very same product in the same place, with its name, price and quantities, this tab takes it for the one that was chosen.
+- If two of the trade-off's dots lie on each other, the mouse gets the upper one. The other's price can be typed, or reached by Tab.
+- An entry that's taller than a sheet of paper has to run over it.
 
 ## The rules, and how they're checked
 
@@ -111,7 +159,7 @@ Proved:
 
 Only tested: that the plan, and so the costs and lists, keep that price and name. That New, Open, Undo, Redo and a reload bring back the right study. The example comes with its own pairs.
 
-Not proved, and known to go wrong: that the two products that get paired are the two that were pressed, and that the lists say whose product a standard replaces (REVIEWS.md, bugs 3 and 4).
+Also only tested: that the two products that get paired are the two that were pressed. Ten drawn sessions of presses, edits, Open, Undo and Redo in two tabs have to agree with a model (site/src/choosing.tests).
 
 ### Packed plus fetched equals used plus discarded
 
@@ -123,7 +171,7 @@ Only tested: adding up the products' yearly discards and fetches, and the two ho
 
 Proved:
 
-- An accepted paste of counts gives a pack for each row, with each count under its column's product.
+- An accepted paste of counts gives a pack for each row, with each count under its column's product. Each row has a number under at least one product.
 - An opened pack counts as sufficient exactly when none of its hospital's products ran out. That goes by the hospital's own counts and the planned quantities, and includes a product that the new pack holds none of. A missing count is taken to be what today's pack holds. Today's pack is judged in the same way.
 - A hospital's percentage is its share of those, rounded down. The percentage for both is 100 only when every pack was sufficient.
 
@@ -186,13 +234,21 @@ Proved: they replace the study only if the planner has just agreed, or a check h
 
 Only tested: that check, that a form warns before it saves over another tab's change, and that a click beside a form doesn't close it.
 
+### The lists print whole, the mouse reaches everything, and a press stays on its product
+
+None of this is proved. It's tested in Chromium:
+
+- test/print.mjs prints 32 studies to PDF, on Letter and on A4 either way up, and finds each entry on screen whole on one page.
+- test/reach.mjs asks what the mouse would hit at each control of the five steps, for five crowded studies in five windows. It doesn't open the dialogs.
+- Page tests measure the band with up to 100 products, the longest names and missed targets. Others press + without moving the pointer, read the lines' order after each change, and press Remove after another tab's change.
+
 ### Where the proofs stop
 
 - The proofs about pastes start from the cells, and cover what's accepted. Splitting text into cells, reading a price, telling headings and totals from other rows, and that a good paste or file is accepted are only tested.
 - The proofs are about what the rules work out. That the page gives them the open study, saves what a dialog has read and draws the answers is only tested.
-- **Nothing checks that a printed list is complete, and a long one can lose its last product, even an essential** (REVIEWS.md, bug 1). Of printing, only the width, the note on uncounted products, the targets with their warning and the lists of what's fetched are tested, and none of those across a page break.
+- Of printing, only the lists are tested across page breaks. The tables' width, the note on uncounted products and the targets with their warning are tested without them.
 - Most proofs say nothing of a call that panics. An index or a sum that the compiler can't prove safe is checked at run time, and a change that fails such a check is undone.
-- The proofs that say "only this can" rely on Stet's model of a page, which is experimental. They also trust site/src/session.stet, which saves each change, undoes it and follows a rate's slider, and is only tested.
+- The proofs that say "only this can" rely on Stet's model of a page, which is experimental. They also trust site/src/session.stet, which saves each change, undoes it, keeps the choice for Pair and follows a rate's slider, and is only tested.
 - A file or a saved study is checked at run time, as it's read. It's refused if a number is out of range, a product has two partners, or a pair names a missing product. A file is also refused if it repeats a name within a pack, or for the hospitals. It may number its products in any way. That a new product starts with no counts is proved, and that one can be added whatever the numbers is tested. An override that's edited in for a line that isn't there is ignored, unless that line comes to be.
 
 The page tests read the figures, tables and charts back against a small study that was worked out by hand. Twelve mixed sessions of pasting, typing, pairing, overriding and undoing, six of them with targets and three with whole packs, run on the page and on a plain model that shares no code with the rules, and the two have to agree (site/src/sessions.tests). The example's headline figures were checked against a separate calculation.

@@ -1,5 +1,7 @@
 # Reviews
 
+Each review is as it was written. Bugs 1, 2, 3, 5 and 6 have since been fixed, and the owner has answered the questions. README.md lists what remains, under Limits.
+
 ## 2027-01-09, of commit 1cbc11e
 
 I drove the built page in Chromium 156, and found four bugs. None is in the figures.
