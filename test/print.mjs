@@ -38,7 +38,12 @@ function drawStudy(seed) {
 
   const paired = drawSize();
   const [first, second] = ["A", "B"].map(side => drawProducts(side, paired + 1 + drawSize()));
-  return study(first, second, paired);
+  const drawn = study(first, second, paired);
+
+  // A note on uncounted products, and the targets, start the lists further down the page.
+  drawn.hospitals.first.opened[0].used.splice(0, below(2) * below(50));
+  if (below(2) === 0) drawn.targets = { first: 50 };
+  return drawn;
 }
 
 // Returns what Pack lists shows on screen.
@@ -82,12 +87,14 @@ function hasParagraph(runs, text) {
 }
 
 async function expectPrintedWhole(tab, title, shown) {
+  // One list's entry may be the start of another's, so the longer is looked for first.
+  const entries = shown.entries.toSorted((one, other) => other.length - one.length);
   for (const [name, paper] of Object.entries(papers)) {
     const { data } = await tab.send("Page.printToPDF", paper);
     const pages = readPages(Buffer.from(data, "base64")).map(runs => runs.map(squeeze));
     const lost = [
       ...shown.shelfNotes.filter(note => !hasParagraph(pages.flat(), squeeze(note))),
-      ...shown.entries.filter(entry => !pages.some(runs => takeFrom(runs, squeeze(entry)))),
+      ...entries.filter(entry => !pages.some(runs => takeFrom(runs, squeeze(entry)))),
     ];
 
     if (lost.length > 0) {
