@@ -251,7 +251,7 @@ None of this is proved. It's tested in Chromium:
 - The proofs that say "only this can" rely on Stet's model of a page, which is experimental. They also trust site/src/session.stet, which saves each change, undoes it, keeps the choice for Pair and follows a rate's slider, and is only tested.
 - A file or a saved study is checked at run time, as it's read. It's refused if a number is out of range, a product has two partners, or a pair names a missing product. A file is also refused if it repeats a name within a pack, or for the hospitals. It may number its products in any way. That a new product starts with no counts is proved, and that one can be added whatever the numbers is tested. An override that's edited in for a line that isn't there is ignored, unless that line comes to be.
 
-The page tests read the figures, tables and charts back against a small study that was worked out by hand. Twelve mixed sessions of pasting, typing, pairing, overriding and undoing, six of them with targets and three with whole packs, run on the page and on a plain model that shares no code with the rules, and the two have to agree (site/src/sessions.tests). The example's headline figures were checked against a separate calculation.
+The page tests read the figures, tables and charts back against a small study that was worked out by hand. Twelve mixed sessions of pasting, typing, pairing, overriding and undoing, six of them with targets and three with whole packs, run on the page and on a plain model that shares no code with the rules, and the two have to agree (site/src/mixed_sessions.tests). The example's headline figures were checked against a separate calculation.
 
 This is about how long an override took to show on Quantities, which is the slowest step, with 30 products at each hospital. Each is the longest of a few made-up studies in Chromium, some with 15 or more overrides.
 

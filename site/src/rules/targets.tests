@@ -37,7 +37,7 @@ test gauze_cost {
   70, 90     => 84_000
 }
 
-// The ticket allows 1% more than these, which are the very cheapest.
+// These are the very cheapest. The search doesn't promise them, but it does find them.
 test "the example reaches its targets at the lowest cost" {
   (target, cost) = each((80, 165_842), (90, 175_714), (100, 193_377))
   study = with_targets(sample_study(), Target(target), Target(target))
@@ -92,7 +92,7 @@ fn draw_study(edit rng: Rng, max_products: Int, max_packs: Int) -> Study {
   study
 }
 
-// What follows is written from the ticket, and shares only a line's cost with the search.
+// What follows is written from README.md, and shares only a line's cost with the search.
 
 // Each mix of quantities that the suggestion may give a line.
 fn choices(planned: PlannedLine) -> List<Quantities> {

@@ -1,3 +1,4 @@
+// The notice that names the overrides that a change has dropped.
 import test_tabs { BrowserTab, css, wait }
 import ./pages { figures, open_study, override_notices }
 import ./rules/examples { scalpel_study }
