@@ -1,6 +1,8 @@
 import json
-import test_tabs { BrowserTab, css, open_blank_tab, open_tab }
-import ./pages { figures, open_study }
+import test_tabs { BrowserTab, css, open_tab }
+import ./pages {
+  add_product, choose_file, cost, figures, open_saved, open_study, remove_product, saved,
+}
 import ./rules/examples { scalpel_study, small_study }
 import ./rules/hospital { Hospital, OpenedPack }
 import ./rules/sides { both }
@@ -37,8 +39,7 @@ test "a planner goes from two empty packs to a pack list" {
 }
 
 test "a slider's drag is undone in one step" {
-  tab = open_study(small_study())
-  tab.click("Quantities")
+  tab = open_study(small_study(), at: "Quantities")
   slider = "A trip to the shelf, slider"
   box = tab.bounding_box(slider)
   tab.point_at(slider, box.width * 0.3, box.height / 2.0)
@@ -50,7 +51,7 @@ test "a slider's drag is undone in one step" {
   tab.pointer_up()
   var dragged = small_study()
   dragged.rates.trip = 10.00
-  expect tab.stored(:local, "study") == json.encode(dragged)
+  expect saved(tab) == json.encode(dragged)
   tab.click("More Swab in the core")
   tab.press("ctrl+z")
   expect tab.value("A trip to the shelf") == "10.00" and tab.is_disabled("No overrides")
@@ -68,26 +69,23 @@ test "a saved copy opens again, and a wrong file changes nothing" {
   tab.click("Replace it")
   expect tab.texts(css("h3")) == ["Eastgate", "St Brendan’s"]
 
-  tab.add_file("other.json", "application/json", `{"hospitals":3}`.bytes)
-  tab.type(css("input[type=file]"), "other.json")
+  choose_file(tab, `{"hospitals":3}`)
   expect tab.is_visible("That file isn’t a study that was saved from this page.")
 
-  tab.add_file("copy.json", "application/json", tab.downloads()[0].body)
-  tab.type(css("input[type=file]"), "copy.json")
+  choose_file(tab, tab.downloads()[0].body)
   expect figures(tab) == ["$2,275", "$900", "250", "83%"]
   tab.click("Undo")
   expect tab.texts(css("h3")) == ["Eastgate", "St Brendan’s"]
 }
 
-fn open_file(text: Str) -> BrowserTab {
+fn open_as_file(text: Str) -> BrowserTab {
   tab = open_study(Study.blank())
-  tab.add_file("edited.json", "application/json", text.bytes)
-  tab.type(css("input[type=file]"), "edited.json")
+  choose_file(tab, text)
   tab
 }
 
 test "a file that lists a product twice isn't opened" {
-  tab = open_file(json.encode(small_study()).replace("Tape", "Swab"))
+  tab = open_as_file(json.encode(small_study()).replace("Tape", "Swab"))
   expect tab.texts(css("h3")) == ["Hospital A", "Hospital B"]
   expect tab.is_visible("That file gives one name to both hospitals, or to two products in a pack.")
 }
@@ -103,27 +101,20 @@ test "a file may have just the names that the forms allow" {
   form.click("Save")
   is_allowed = form.count(css("dialog")) == 0
 
-  tab = open_file(json.encode(small_study()).replace(was, name))
+  tab = open_as_file(json.encode(small_study()).replace(was, name))
   expect tab.is_visible("Opened the file.") == is_allowed
-}
-
-fn add_product(tab: BrowserTab, name: Str) {
-  tab.click("Add product at Hospital A")
-  tab.type("Name", name)
-  tab.type("Price each, in $", "0.30")
-  tab.click("Save")
 }
 
 test "a file that has used up its ids still takes products, and a copy of it opens again" {
   next_id = each(4, Int.max_value() - 1, Int.max_value())
-  tab = open_file(json.encode(scalpel_study()).replace(`"next_id":4`, "\"next_id\":{next_id}"))
-  expect figures(tab)[0] == "$57,000"
-  for name in ["Bowl", "Ruler"] { add_product(tab, name) }
+  tab = open_as_file(json.encode(scalpel_study()).replace(`"next_id":4`, "\"next_id\":{next_id}"))
+  expect cost(tab) == "$57,000"
+  for name in ["Bowl", "Ruler"] { add_product(tab, "Hospital A", name, "0.30") }
   expect tab.texts(css(".loose b")) == ["Tape", "Bowl", "Ruler"]
 
   tab.click("Save a copy")
-  again = open_file(tab.downloads()[0].text())
-  add_product(again, "Towel")
+  again = open_as_file(tab.downloads()[0].text())
+  add_product(again, "Hospital A", "Towel", "0.30")
   expect again.texts(css(".loose b")) == ["Tape", "Bowl", "Ruler", "Towel"]
 }
 
@@ -160,8 +151,8 @@ fn step_swab_past_gauze(tab: BrowserTab) {
 }
 
 test "two unpaired products that are both numbered 0 each keep their own row" {
-  tab = open_file(numbered_from(0))
-  expect figures(tab)[0] == "$57,000"
+  tab = open_as_file(numbered_from(0))
+  expect cost(tab) == "$57,000"
   step_swab_past_gauze(tab)
   expect tab.value("Swab at Hospital B added for Hospital B") == "7"
   expect tab.value("Gauze at Hospital A added for Hospital B") == "0"
@@ -169,8 +160,8 @@ test "two unpaired products that are both numbered 0 each keep their own row" {
 
 // What each step shows after work that finds products by their ids.
 fn screens_after_work(file: Str) -> List<Text> {
-  tab = open_file(file)
-  add_product(tab, "Bowl")
+  tab = open_as_file(file)
+  add_product(tab, "Hospital A", "Bowl", "0.30")
   tab.click("Usage")
   tab.click("Paste counts for Hospital A")
   tab.paste("Counts", "Pads,Bowl\n5,1")
@@ -208,8 +199,7 @@ test "a study is replaced, by empty packs or by a file, only if the planner agre
     tab.click("New")
     tab.click("Two empty packs")
   } else {
-    tab.add_file("blank.json", "application/json", json.encode(Study.blank()).bytes)
-    tab.type(css("input[type=file]"), "blank.json")
+    choose_file(tab, json.encode(Study.blank()))
   }
 
   (answer, hospital) = each(("Cancel", "North"), ("Replace it", "Hospital A"))
@@ -223,8 +213,7 @@ test "two tabs share a study, and neither can undo the other's work" {
   first.click("Make Gauze at North the standard")
   first.click("Pair Forceps at North")
   first.click("Edit Tape at South")
-  second.click("Edit Tape at South")
-  second.click("Remove")
+  remove_product(second, "Tape at South")
   first.click("Pair Forceps at South")
   expect second.texts(css(".pair b")) == ["Gauze", "Swab", "Forceps", "Forceps"]
   expect second.is_disabled("Undo")
@@ -242,9 +231,7 @@ test "work goes on when the browser's storage is full" {
 }
 
 test "a damaged save is owned up to" {
-  tab = open_blank_tab()
-  tab.store(:local, "study", "\{oops")
-  tab.visit("/")
+  tab = open_saved("\{oops")
   expect tab.is_visible("What this browser had saved couldn’t be read, so this is the example.")
 }
 
@@ -276,9 +263,7 @@ test "a narrow window shows all five steps and the example's notice" {
 test "at any width from 360 px, every step shows, beside either notice or none" {
   set_time_limit(5m)
   saved = each(json.encode(sample_study()), "\{oops", json.encode(small_study()))
-  tab = open_blank_tab()
-  tab.store(:local, "study", saved)
-  tab.visit("/")
+  tab = open_saved(saved)
   widths = List.filled_by(45, at => 360 + 20 * at) + [639, 1920]
   expect widths.filter(width => not shows_every_step(tab, width)) == []
 }

@@ -3,7 +3,7 @@
 import json
 import random { Rng }
 import test_tabs { BrowserTab, css, open_tab }
-import ./pages { open_study }
+import ./pages { add_product, choose_file, open_study, remove_product }
 import ./rules/examples { hospital_of }
 import ./rules/hospital { Price, Product }
 import ./rules/sides { Side, both }
@@ -74,10 +74,7 @@ fn make(change: Change, tabs: [BrowserTab], at: Size, edit model: Model) {
   match change {
     :add(side) => {
       number = model.next_number()
-      tab.click("Add product at {side.name}")
-      tab.type("Name", "P{number}")
-      tab.type("Price each, in $", "1")
-      tab.click("Save")
+      add_product(tab, side.name, "P{number}", "1")
       board.loose.push(Item { number, side, name: "P{number}" })
       model.take_step(at, board)
     }
@@ -96,16 +93,13 @@ fn make(change: Change, tabs: [BrowserTab], at: Size, edit model: Model) {
     }
     :remove(side, pick) => {
       item = model.pick(side, pick) else return
-      tab.click("Edit {item.label()}")
-      tab.click("Remove")
+      remove_product(tab, item.label())
       board.loose.retain(other => other != item)
       model.take_step(at, board)
     }
     :open(has_same_names) => {
       (study, opened) = model.next_file(has_same_names)
-      name = "{model.numbers_used}.json"
-      tab.add_file(name, "application/json", json.encode(study).bytes)
-      tab.type(css("input[type=file]"), name)
+      choose_file(tab, json.encode(study))
       tab.click("Replace it")
       model.take_step(at, opened)
     }

@@ -1,7 +1,7 @@
 // Large packs, in a real browser: the band has to leave room for the page under it.
 import random
 import test_tabs { BoundingBox, BrowserTab, css }
-import ./pages { figures, open_study }
+import ./pages { cost, open_study }
 import ./rules/examples { hospital_of, quantities }
 import ./rules/hospital { Product }
 import ./rules/replay { Quantity }
@@ -30,13 +30,13 @@ fn covered_height(tab: BrowserTab) -> F64 {
 
 test "with 24 unpaired products, the band takes at most a third of a small laptop's window" {
   set_time_limit(5m)
-  (packed, cost, pieces, paired_cost) = each(
+  (packed, unpaired_cost, pieces, paired_cost) = each(
     (6, "$336,000", "144 pieces", "$334,000"),
     (99, "$4,800,000", "2,376 pieces", "$4,798,000"),
   )
   tab = open_study(crowded_study(24, Quantity(packed)))
   tab.resize(1024, 768)
-  expect figures(tab)[0] == cost
+  expect cost(tab) == unpaired_cost
   expect tab.texts(css("figcaption span")) == [pieces, "0 pieces", pieces]
   for step in ["Contents", "Usage", "Quantities", "Replay", "Pack lists"] {
     tab.click(step)
@@ -46,7 +46,7 @@ test "with 24 unpaired products, the band takes at most a third of a small lapto
   tab.click("Contents")
   tab.click("Pair P1 at Hospital A")
   tab.click("Pair P1 at Hospital B")
-  expect figures(tab)[0] == paired_cost
+  expect cost(tab) == paired_cost
 }
 
 // Any tray may be empty or crowded. The names and the figures may be as long as they can get, and

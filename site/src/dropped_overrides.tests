@@ -1,6 +1,6 @@
 // The notice that names the overrides that a change has dropped.
 import test_tabs { BrowserTab, css, wait }
-import ./pages { figures, open_study, override_notices }
+import ./pages { cost, enter, open_study, override_notices, remove_product }
 import ./rules/examples { scalpel_study }
 
 with test_tabs
@@ -9,8 +9,7 @@ const gauze_went: Text = "The override on Gauze was dropped. Undo brings it back
 
 fn override(tab: BrowserTab, field: Str, amount: Int) {
   tab.click("Quantities")
-  tab.type(field, "{amount}")
-  tab.press("enter")
+  enter(tab, field, "{amount}")
   tab.click("Contents")
 }
 
@@ -21,21 +20,16 @@ fn amount_in(tab: BrowserTab, field: Str) -> Text {
   amount
 }
 
-fn remove(tab: BrowserTab, product: Str) {
-  tab.click("Edit {product}")
-  tab.click("Remove")
-}
-
 test "unpairing says when an override goes, and one Undo brings it back" {
   tab = open_study(scalpel_study())
   override(tab, "Gauze in the core", 8)
-  expect figures(tab)[0] == "$59,000"
+  expect cost(tab) == "$59,000"
   tab.click("Unpair Gauze")
   expect override_notices(tab) == [gauze_went]
 
   tab.click("Undo")
   expect tab.texts(css(".pair b")) == ["Gauze", "Swab", "Scalpel", "Blade"]
-  expect figures(tab)[0] == "$59,000"
+  expect cost(tab) == "$59,000"
   tab.click("Unpair Scalpel")
   expect override_notices(tab) == [] and amount_in(tab, "Gauze in the core") == "8"
 }
@@ -53,7 +47,7 @@ test "pairing names both lines' overrides, and removing a partner names the pair
 
   tab.click("OK")
   override(tab, "Gauze in the core", 8)
-  remove(tab, "Swab at Hospital B")
+  remove_product(tab, "Swab at Hospital B")
   expect override_notices(tab) == [gauze_went]
   expect amount_in(tab, "Gauze at Hospital A added for Hospital A") == "6"
 }
@@ -64,7 +58,7 @@ test "a notice has its five seconds, however quickly the next changes come" {
   override(tab, "Tape at Hospital A added for Hospital A", 3)
   tab.click("Unpair Gauze")
   for product in ["Tape at Hospital A", "Swab at Hospital B", "Blade at Hospital B"] {
-    remove(tab, product)
+    remove_product(tab, product)
   }
 
   wait(4s)
@@ -86,5 +80,5 @@ test "there's no notice for an override that the planner resets, or replaces wit
   override(tab, "Gauze in the core", 8)
   buttons: List<Text> = each(["Quantities", "Reset Gauze"], ["New", "The example", "Replace it"])
   for button in buttons { tab.click(button) }
-  expect figures(tab)[0] != "$59,000" and override_notices(tab) == []
+  expect cost(tab) != "$59,000" and override_notices(tab) == []
 }

@@ -4,7 +4,7 @@ import csv
 import random { Rng }
 import test_tabs { BrowserTab, css }
 import ./model { Key, Match, Mix, Model, Name, Stock }
-import ./pages { figures, open_study, override_notices }
+import ./pages { enter, figures, open_study, override_notices, remove_product }
 import ./rules/examples { small_study }
 import ./rules/override { Part }
 import ./rules/sides { Side }
@@ -37,7 +37,7 @@ fn pick<T: Copy + Owned>(choices: [T], at: Pick) -> T? { choices.get(at % max(1,
 
 fn label(name: Name, side: Side) -> Text { "{name.text()} at {hospitals[Int(side)]}" }
 
-fn enter(edit model: Model, entered: Entered, required: Int) {
+fn put_in_stock(edit model: Model, entered: Entered, required: Int) {
   (side, name) = (entered.side, entered.name)
   if not model.names(side).has(name) {
     counts = List<Int?>.filled(model.opened[Int(side)], none)
@@ -71,7 +71,7 @@ fn paste_product(tab: BrowserTab, edit model: Model, entered: Entered) {
   wanted = entered.required else had
   expect tab.count(css(".caution li")) == if wanted < had { 1 } else { 0 }
   tab.click("Save products")
-  enter(edit model, entered, if wanted < had { had } else { wanted })
+  put_in_stock(edit model, entered, if wanted < had { had } else { wanted })
 }
 
 fn paste_whole_pack(tab: BrowserTab, edit model: Model, side: Side, rows: [Entered]) {
@@ -101,7 +101,7 @@ fn paste_whole_pack(tab: BrowserTab, edit model: Model, side: Side, rows: [Enter
   for entered in rows {
     known = model.stock.first_where(stock => stock.side == side and stock.name == entered.name)
     required = max(known?.required else 0, entered.required else 0)
-    enter(edit model, entered, required)
+    put_in_stock(edit model, entered, required)
   }
 }
 
@@ -117,7 +117,7 @@ fn type_product(tab: BrowserTab, edit model: Model, entered: Entered) {
   if tab.is_checked("Essential") != (required > 0) { tab.click("Essential") }
   if required > 0 { tab.type("Required quantity", "{required}") }
   tab.click("Save")
-  enter(edit model, entered, required)
+  put_in_stock(edit model, entered, required)
 }
 
 // Adds one opened pack, in which only this product was counted.
@@ -160,8 +160,7 @@ fn take_step(tab: BrowserTab, edit model: Model, step: Step) {
     :type_product(entered) => type_product(tab, edit model, entered)
     :remove(side, at) => {
       name = pick(model.names(side), at) else return
-      tab.click("Edit {label(name, side)}")
-      tab.click("Remove")
+      remove_product(tab, label(name, side))
       forget(edit model, side, name)
     }
     :add_counts(side, at, used) => {
@@ -198,8 +197,7 @@ fn take_step(tab: BrowserTab, edit model: Model, step: Step) {
     }
     :set_target(side, target) => {
       tab.click("Quantities")
-      tab.type("Target for {hospitals[Int(side)]}", target.map(percent => "{percent}") else "")
-      tab.press("enter")
+      enter(tab, "Target for {hospitals[Int(side)]}", target.map(percent => "{percent}") else "")
       model.targets[Int(side)] = target
     }
     :undo => tab.click("Undo")

@@ -3,15 +3,51 @@ import json
 import test_tabs { BrowserTab, css, open_blank_tab }
 import ./rules/study { Study }
 
-pub fn open_study(study: Study) -> BrowserTab {
+// Opens the page in a browser that has saved this text, which may not be a study.
+pub fn open_saved(text: Str) -> BrowserTab {
   tab = open_blank_tab()
-  tab.store(:local, "study", json.encode(study))
+  tab.store(:local, "study", text)
   tab.visit("/")
   tab
 }
 
+// `at` is a step's title. The page starts at Contents.
+pub fn open_study(study: Study, at: Str? = none) -> BrowserTab {
+  tab = open_saved(json.encode(study))
+  if at is some(step) { tab.click(step) }
+  tab
+}
+
+// Gives the page a file, as with its Open button. The page may then ask before it replaces work.
+pub fn choose_file(tab: BrowserTab, contents: [u8]) {
+  tab.add_file("study.json", "application/json", contents)
+  tab.type(css("input[type=file]"), "study.json")
+}
+
+pub fn enter(tab: BrowserTab, field: Str, text: Str) {
+  tab.type(field, text)
+  tab.press("enter")
+}
+
+pub fn add_product(tab: BrowserTab, hospital: Str, name: Str, price: Str) {
+  tab.click("Add product at {hospital}")
+  tab.type("Name", name)
+  tab.type("Price each, in $", price)
+  tab.click("Save")
+}
+
+// `label` is such as "Gauze at North".
+pub fn remove_product(tab: BrowserTab, label: Str) {
+  tab.click("Edit {label}")
+  tab.click("Remove")
+}
+
+pub fn saved(tab: BrowserTab) -> Text? { tab.stored(:local, "study") }
+
 // The new pack's yearly cost, waste, trips and share of sufficient packs.
 pub fn figures(tab: BrowserTab) -> List<Text> { tab.texts(css(".figure .amount")) }
+
+pub fn cost(tab: BrowserTab) -> Text { figures(tab)[0] }
 
 pub fn override_notices(tab: BrowserTab) -> List<Text> {
   tab.texts(css("[data-kind] span")).filter(notice => notice.contains("override"))

@@ -1,6 +1,6 @@
 import json
 import test_tabs { BrowserTab, css, open_tab }
-import ../pages { column, figures, open_study, override_notices }
+import ../pages { column, cost, enter, open_study, override_notices, saved }
 import ../rules/examples { gauze_study, quantities, scalpel_study }
 import ../rules/hospital { Product }
 
@@ -15,7 +15,7 @@ fn preview(tab: BrowserTab, list: Str) {
 // The core's quantities, and the yearly cost.
 fn result_of(tab: BrowserTab) -> Text {
   tab.click("Pack lists")
-  "{tab.texts(css(".side-core .quantity")).join(" ")} {figures(tab)[0]}"
+  "{tab.texts(css(".side-core .quantity")).join(" ")} {cost(tab)}"
 }
 
 test "a pasted 0 isn't taken, the preview says so, and the row's price is saved" {
@@ -90,10 +90,6 @@ fn save_whole(tab: BrowserTab, hospital: Str, list: Str) {
 }
 
 fn named(tab: BrowserTab) -> List<Text> { tab.texts(css(".removals li")) }
-
-fn cost(tab: BrowserTab) -> Text { figures(tab)[0] }
-
-fn saved(tab: BrowserTab) -> Text? { tab.stored(:local, "study") }
 
 // The paired products, and then the others.
 fn board(tab: BrowserTab) -> (List<Text>, List<Text>) {
@@ -182,11 +178,9 @@ test "one paste updates, adds and removes" {
 }
 
 test "a target and an override stay, and the plan follows the new contents" {
-  tab = open_study(gauze_study())
-  tab.click("Quantities")
+  tab = open_study(gauze_study(), at: "Quantities")
   for (field, text) in [("Target for Hospital A", "80"), ("Gauze added for Hospital B", "1")] {
-    tab.type(field, text)
-    tab.press("enter")
+    enter(tab, field, text)
   }
 
   gloves = "Gloves at Hospital A added for Hospital A"

@@ -1,6 +1,6 @@
 import json
 import test_tabs { css, open_tab }
-import ../pages { figures, open_study }
+import ../pages { cost, figures, open_study, remove_product, saved }
 import ../rules/examples { gauze_study, small_study }
 import ../rules/hospital { Product }
 
@@ -22,7 +22,7 @@ test "a half-filled product says what it lacks, and is added once it's whole" {
   expect tab.texts(css(".loose b")) == ["Forceps", "Ruler", "Forceps", "Tape"]
 
   // Nobody has counted rulers, so 1,000 are taken as used, and each costs 5 cents to add.
-  expect figures(tab)[0] == "$2,625"
+  expect cost(tab) == "$2,625"
 }
 
 test "a product that's marked essential goes back in the pack" {
@@ -44,7 +44,7 @@ test "an edit that's canceled leaves nothing behind" {
   tab.type("Price each, in $", "9")
   tab.press("escape")
   tab.click("Edit Swab at South")
-  expect tab.value("Price each, in $") == "0.10" and figures(tab)[0] == "$2,275"
+  expect tab.value("Price each, in $") == "0.10" and cost(tab) == "$2,275"
 }
 
 test "a stray click beside a form doesn't throw away what was typed" {
@@ -56,8 +56,7 @@ test "a stray click beside a form doesn't throw away what was typed" {
     ("Usage", "Paste counts for North", "Counts"),
   )
 
-  tab = open_study(small_study())
-  tab.click(step)
+  tab = open_study(small_study(), at: step)
   tab.click(button)
   tab.type(field, "Bowl")
   tab.point_at(css("dialog"), -30.0, 10.0)
@@ -70,8 +69,7 @@ test "a stray click beside a form doesn't throw away what was typed" {
 
 test "removing a paired product frees its partner" {
   tab = open_study(small_study())
-  tab.click("Edit Swab at South")
-  tab.click("Remove")
+  remove_product(tab, "Swab at South")
   expect tab.texts(css(".loose b")) == ["Gauze", "Forceps", "Forceps", "Tape"]
   expect tab.count(css("dialog")) == 0
 }
@@ -155,20 +153,20 @@ test "a form saves over another tab's change to any of its fields only after a w
   )
 
   first = open_study(small_study())
-  original = first.stored(:local, "study")
+  original = saved(first)
   first.click(button)
   second = open_tab("/")
   second.click(button)
   second.type(field, "7")
   second.click("Save")
-  changed = second.stored(:local, "study")
+  changed = saved(second)
   expect changed != original
 
   first.click("Save")
-  expect first.stored(:local, "study") == changed
+  expect saved(first) == changed
   expect first.has_text(css("dialog .alert"), "another tab")
   first.click("Save")
-  expect first.stored(:local, "study") == original
+  expect saved(first) == original
 }
 
 test "Remove in Scissors' form doesn't remove the Scalpel that another tab has opened" {
@@ -219,6 +217,6 @@ test "Remove takes out the product just if it's still as its form opened, and no
     for button in ["Save", "Remove"] { tab.click(button) }
   }
 
-  expect tab.stored(:local, "study") == json.encode(study)
+  expect saved(tab) == json.encode(study)
   expect tab.count(css("dialog")) == if now == scissors { 0 } else { 1 }
 }

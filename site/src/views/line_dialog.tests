@@ -5,8 +5,7 @@ import ../rules/examples { small_study }
 with test_tabs
 
 test "a line is replayed at every quantity up to the most that was used" {
-  tab = open_study(small_study())
-  tab.click("Quantities")
+  tab = open_study(small_study(), at: "Quantities")
   tab.click("Explain Swab")
   north = ".candidates.side-first"
   expect column(tab, north, 2) == ["1,000", "1,000", "750", "750", "250", "250", "250", "0"]
@@ -17,8 +16,7 @@ test "a line is replayed at every quantity up to the most that was used" {
 }
 
 test "a quantity below an essential's is marked, however cheap it is" {
-  tab = open_study(small_study())
-  tab.click("Quantities")
+  tab = open_study(small_study(), at: "Quantities")
   tab.click("Explain Forceps at North")
   expect tab.texts(css(".loss .sum")) == ["$125", "$750"]
   expect tab.texts(css(".loss .badge")) == ["Too few", "In the pack"]
@@ -27,8 +25,7 @@ test "a quantity below an essential's is marked, however cheap it is" {
 }
 
 test "the bars split each quantity's cost into waste and trips" {
-  tab = open_study(small_study())
-  tab.click("Quantities")
+  tab = open_study(small_study(), at: "Quantities")
   tab.click("Explain Swab")
 
   // At North, four swabs waste $50 and cost $125 in trips, and the longest bar is $500.

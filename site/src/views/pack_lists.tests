@@ -5,8 +5,7 @@ import ../rules/examples { gauze_study, small_study }
 with test_tabs
 
 test "the lists have the core, the additions and what stays on the shelf, with overrides applied" {
-  tab = open_study(small_study())
-  tab.click("Quantities")
+  tab = open_study(small_study(), at: "Quantities")
   tab.type("Swab added for South", "2")
   tab.click("Pack lists")
   expect tab.texts(css(".label h3")) == ["Shared core", "Added for North", "Added for South"]
@@ -18,8 +17,7 @@ test "the lists have the core, the additions and what stays on the shelf, with o
 }
 
 test "the download has the same lists" {
-  tab = open_study(small_study())
-  tab.click("Pack lists")
+  tab = open_study(small_study(), at: "Pack lists")
   tab.click("Download CSV")
   expect tab.downloads()[0].body.starts_with("\u{feff}")
   expect tab.downloads()[0].text().lines() == [
@@ -67,8 +65,7 @@ test "when two products of one name are paired, the lists say whose is the stand
 }
 
 test "two unpaired products of one name can be told apart in one pack" {
-  tab = open_study(small_study())
-  tab.click("Quantities")
+  tab = open_study(small_study(), at: "Quantities")
   tab.click("More Forceps at North added for South")
   forceps: List<Text> = ["Forceps (from North)", "Forceps (from South)"]
   expect tab.texts(css(".line-name b"))[1..3] == forceps
@@ -80,8 +77,7 @@ test "two unpaired products of one name can be told apart in one pack" {
 }
 
 test "one hospital's essential isn't called essential on the other's list" {
-  tab = open_study(small_study())
-  tab.click("Quantities")
+  tab = open_study(small_study(), at: "Quantities")
   tab.click("More Forceps at North added for South")
   tab.click("Pack lists")
   expect tab.texts(css(".label.side-first .essential")) == ["Essential, min. 1"]
@@ -89,8 +85,7 @@ test "one hospital's essential isn't called essential on the other's list" {
 }
 
 test "each list names all that its hospital will fetch, most first, on screen and in print" {
-  tab = open_study(gauze_study())
-  tab.click("Pack lists")
+  tab = open_study(gauze_study(), at: "Pack lists")
   tab.set_printing(each(false, true))
   expect tab.texts(css(".side-first .fetches li"))
     == ["6,000 Gauze", "2,000 Scissors", "1,000 Gloves"]
@@ -99,8 +94,7 @@ test "each list names all that its hospital will fetch, most first, on screen an
 }
 
 test "a hospital that fetches nothing has no such list" {
-  tab = open_study(small_study())
-  tab.click("Pack lists")
+  tab = open_study(small_study(), at: "Pack lists")
   expect tab.texts(css(".side-first .fetches li")) == ["750 Swab"]
   expect tab.count(css(".side-second .fetches")) == 0
 }

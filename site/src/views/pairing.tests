@@ -1,6 +1,6 @@
 import json
 import test_tabs { BrowserTab, css }
-import ../pages { figures, open_study }
+import ../pages { choose_file, cost, open_study }
 import ../rules/examples { gauze_study, hospital_of, small_study }
 import ../rules/hospital { Product }
 import ../rules/sides { Both }
@@ -21,9 +21,9 @@ test "two products with the same name are only merged once they're paired" {
   expect tab.is_visible("Every product here is paired.")
 
   // North's 1,000 forceps are 20 cents cheaper, and neither hospital pays to add them.
-  expect figures(tab)[0] == "$2,000"
+  expect cost(tab) == "$2,000"
   tab.click("Unpair Forceps")
-  expect figures(tab)[0] == "$2,275"
+  expect cost(tab) == "$2,275"
 }
 
 test "a choice can be changed or given up without pairing anything" {
@@ -109,8 +109,7 @@ test "a choice doesn't pass to a product of the next study" {
     paste_list(tab, "Hospital A", "Tape, 1, 0.2\nDrape, 1, 0.3\nScalpel, 1, 2")
     paste_list(tab, "Hospital B", "Towel, 1, 0.1")
   } else {
-    tab.add_file("towel.json", "application/json", json.encode(towel_study()).bytes)
-    tab.type(css("input[type=file]"), "towel.json")
+    choose_file(tab, json.encode(towel_study()))
     tab.click("Replace it")
   }
 

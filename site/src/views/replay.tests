@@ -1,18 +1,11 @@
-import test_tabs { BrowserTab, css }
+import test_tabs { css }
 import ../pages { column, open_study }
 import ../rules/examples { small_study }
-import ../rules/study { Study }
 
 with test_tabs
 
-fn open_replay(study: Study) -> BrowserTab {
-  tab = open_study(study)
-  tab.click("Replay")
-  tab
-}
-
 test "a pack that ran out of one thing isn't sufficient, though it had spares of another" {
-  tab = open_replay(small_study())
+  tab = open_study(small_study(), at: "Replay")
   tab.click("The new pack, number 4")
   expect tab.texts(css(".verdict b")) == ["Pack 4 took 1 trip", "Pack 4 took 1 trip"]
   expect tab.texts(css(".verdict span")) == [
@@ -27,14 +20,14 @@ test "a pack that ran out of one thing isn't sufficient, though it had spares of
 }
 
 test "the matrix marks what became of each product in each pack" {
-  tab = open_replay(small_study())
+  tab = open_study(small_study(), at: "Replay")
   expect ["exact", "discarded", "fetched"].map(fate => tab.count(css(".new [data-fate={fate}]")))
     == [3, 4, 1]
   expect tab.attribute(css(".new .pack:not(.sufficient)"), "aria-label") == "The new pack, number 4"
 }
 
 test "the other hospital has its own packs, even if it has fewer" {
-  tab = open_replay(small_study())
+  tab = open_study(small_study(), at: "Replay")
   tab.click("Today’s pack, number 4")
   tab.click("South")
   expect tab.texts(css(".score")) == ["1 of 2 sufficient", "2 of 2 sufficient"]
@@ -47,7 +40,7 @@ test "a long log is shown a page at a time" {
   var study = small_study()
   packs = copy study.hospitals.first.opened
   study.hospitals.first.opened = List.filled_by(62, at => packs[at % 4])
-  tab = open_replay(study)
+  tab = open_study(study, at: "Replay")
   tab.click("The new pack, number 60")
   tab.click("Next pack")
   expect tab.is_visible("Pack 61 of 62") and tab.count(css(".new .pack")) == 2

@@ -1,17 +1,11 @@
 import test_tabs { BrowserTab, css, open_tab }
-import ../pages { column, figures, open_study }
+import ../pages { column, cost, open_study }
 import ../rules/examples { scalpel_study, small_study }
 
 with test_tabs
 
-fn open_report() -> BrowserTab {
-  tab = open_study(small_study())
-  tab.click("Pack lists")
-  tab
-}
-
 test "the year is broken down for each hospital and for both" {
-  tab = open_report()
+  tab = open_study(small_study(), at: "Pack lists")
   expect [2, 3, 4, 5, 6, 7].map(number => column(tab, ".year", number).join(" ")) == [
     "$1,100.00 $2,150.00 $125.00 $0.00 $3,375.00 3,750 250 75%",
     "$675.00 $800.00 $125.00 $50.00 $1,650.00 1,250 250 75%",
@@ -23,7 +17,7 @@ test "the year is broken down for each hospital and for both" {
 }
 
 test "the most wasteful product comes first" {
-  tab = open_report()
+  tab = open_study(small_study(), at: "Pack lists")
   expect [1, 2, 3, 4, 5].map(number => column(tab, ".waste", number)) == [
     ["Forceps at North", "Swab", "Forceps at South", "Tape at South"],
     ["$1,750.00", "$425.00", "$0.00", "$250.00"],
@@ -37,8 +31,7 @@ test "the yearly cost fits on A4 when the hospitals have their full names" {
   var study = small_study()
   study.hospitals.first.name = "Eastgate General Hospital"
   study.hospitals.second.name = "St Brendan’s University Hospital"
-  tab = open_study(study)
-  tab.click("Pack lists")
+  tab = open_study(study, at: "Pack lists")
   tab.resize(718, 1000)
   tab.set_printing(true)
   expect not tab.overflows_horizontally(css("html"))
@@ -53,8 +46,7 @@ fn paste_counts(tab: BrowserTab, hospital: Str, counts: Str, button: Str) {
 }
 
 test "the report says what nobody counted, on screen and in print" {
-  tab = open_study(scalpel_study())
-  tab.click("Pack lists")
+  tab = open_study(scalpel_study(), at: "Pack lists")
   tab.set_printing(each(false, true))
   expect tab.is_visible("Tape at Hospital A wasn’t counted in 4 of 4 packs.")
   expect tab.is_visible(
@@ -67,7 +59,7 @@ test "it says how many of the packs lack the count, and nothing once they all ha
   counts = "Gauze,Scalpel,Tape\n4,0,2\n6,0,2"
   paste_counts(tab, "Hospital A", counts, "Add to the 4")
   expect tab.texts(css(".caution li")) == ["Tape at Hospital A wasn’t counted in 4 of 6 packs."]
-  expect figures(tab)[0] == "$57,000"
+  expect cost(tab) == "$57,000"
   paste_counts(tab, "Hospital A", counts, "Replace counts")
   expect tab.count(css(".caution")) == 0
 }
@@ -79,7 +71,7 @@ test "an uncounted product has its own hospital's name for it, and not the stand
     "Tape at Hospital A wasn’t counted in 4 of 4 packs.",
     "Blade at Hospital B wasn’t counted in 4 of 4 packs.",
   ]
-  expect figures(tab)[0] == "$57,000"
+  expect cost(tab) == "$57,000"
 }
 
 test "the example has no such note" {

@@ -1,5 +1,5 @@
 import test_tabs { css, open_tab }
-import ../pages { bar_lengths, figures, open_study }
+import ../pages { bar_lengths, cost, figures, open_study }
 import ../rules/costs { Rates }
 import ../rules/examples { gauze_study, hospital_of, small_study }
 import ../rules/hospital { Product }
@@ -18,7 +18,7 @@ test "the summary compares the new packs with today's" {
 
 test "each hospital's share is beside today's, and only a fall is marked" {
   tab = open_study(gauze_study())
-  expect figures(tab)[0] == "$79,000"
+  expect cost(tab) == "$79,000"
   expect tab.texts(css(".share b")) == ["Hospital A", "Hospital B"]
   expect tab.texts(css(".reached")) == ["60% sufficient (today 90%)", "80% sufficient (today 80%)"]
   expect tab.texts(css(".first .flag")) == ["↓ 30 points"] and tab.count(css(".second .flag")) == 0

@@ -1,20 +1,9 @@
 import json
 import test_tabs { BrowserTab, css, open_tab }
-import ../pages { figures, open_study }
+import ../pages { choose_file, cost, enter, open_study }
 import ../rules/examples { gauze_study }
 
 with test_tabs
-
-fn open_quantities() -> BrowserTab {
-  tab = open_study(gauze_study())
-  tab.click("Quantities")
-  tab
-}
-
-fn enter(tab: BrowserTab, field: Str, text: Str) {
-  tab.type(field, text)
-  tab.press("enter")
-}
 
 // `hospital` is A or B.
 fn set_target(tab: BrowserTab, hospital: Str, text: Str) {
@@ -26,7 +15,7 @@ fn targets(tab: BrowserTab) -> List<Text> {
 }
 
 test "a target is a whole percentage, or blank" {
-  tab = open_quantities()
+  tab = open_study(gauze_study(), at: "Quantities")
   expect targets(tab) == ["", ""]
   set_target(tab, "B", "50")
   (typed, shown) = each(("0", "0"), ("100", "100"), (" 85 % ", "85"), ("", ""), (" ", ""))
@@ -37,7 +26,7 @@ test "a target is a whole percentage, or blank" {
 }
 
 test "any other target is refused, with a reason" {
-  tab = open_quantities()
+  tab = open_study(gauze_study(), at: "Quantities")
   set_target(tab, "A", "60")
   set_target(
     tab,
@@ -51,7 +40,7 @@ test "any other target is refused, with a reason" {
 }
 
 test "one press takes today's share, and Undo takes it back" {
-  tab = open_quantities()
+  tab = open_study(gauze_study(), at: "Quantities")
   tab.click("Use today’s 90% for Hospital A")
   tab.click("Use today’s 80% for Hospital B")
   expect targets(tab) == ["90", "80"]
@@ -67,23 +56,19 @@ test "the example has no targets, and nor has a copy of it from before there wer
   expect tab.value("Target for Eastgate") == ""
   enter(tab, "Target for Eastgate", "90")
 
-  tab.add_file("older.json", "application/json", "{before_targets}}".bytes)
-  tab.type(css("input[type=file]"), "older.json")
+  choose_file(tab, "{before_targets}}")
   tab.click("Replace it")
   expect tab.value("Target for Eastgate") == "" and tab.value("Target for St Brendan’s") == ""
-  expect figures(tab)[0] == "$155,460"
+  expect cost(tab) == "$155,460"
 }
 
 test "a file whose target is out of range isn't opened" {
   var study = gauze_study()
   study.targets.first = 77
   tab = open_tab("/")
-  tab.add_file("edited.json", "application/json", json.encode(study).replace("77", "101").bytes)
-  tab.type(css("input[type=file]"), "edited.json")
+  choose_file(tab, json.encode(study).replace("77", "101"))
   expect tab.is_visible("That file isn’t a study that was saved from this page.")
 }
-
-fn cost(tab: BrowserTab) -> Text { figures(tab)[0] }
 
 // What Hospital A adds of Gauze, Gloves and Scissors.
 fn added(tab: BrowserTab) -> List<Text> {
@@ -101,7 +86,7 @@ fn warnings(tab: BrowserTab) -> List<Text> { tab.texts(css(".caution li")) }
 fn marked(tab: BrowserTab) -> List<Text> { tab.texts(css("tr:has(.for-target) .line-name b")) }
 
 test "targets that the cheapest plan reaches change nothing" {
-  tab = open_quantities()
+  tab = open_study(gauze_study(), at: "Quantities")
   expect targets_cost(tab) == []
   set_target(tab, "A", "60")
   set_target(tab, "B", "80")
@@ -110,7 +95,7 @@ test "targets that the cheapest plan reaches change nothing" {
 }
 
 test "a higher target buys the cheapest packs first, and says what that costs" {
-  tab = open_quantities()
+  tab = open_study(gauze_study(), at: "Quantities")
   set_target(tab, "A", "61")
   expect added(tab) == ["2", "1", "0"] and cost(tab) == "$81,000"
   expect reached(tab) == ["Reaches 70%", "Reaches 80%"]
@@ -126,7 +111,7 @@ test "a higher target buys the cheapest packs first, and says what that costs" {
 }
 
 test "two targets can grow the core, and the plan outlasts a reload and a saved copy" {
-  tab = open_quantities()
+  tab = open_study(gauze_study(), at: "Quantities")
   set_target(tab, "A", "70")
   set_target(tab, "B", "90")
   expect tab.value("Gauze in the core") == "6" and added(tab) == ["0", "1", "0"]
@@ -144,15 +129,14 @@ test "two targets can grow the core, and the plan outlasts a reload and a saved 
   for hospital in ["A", "B"] { set_target(tab, hospital, "") }
   expect cost(tab) == "$79,000"
 
-  tab.add_file("copy.json", "application/json", saved)
-  tab.type(css("input[type=file]"), "copy.json")
+  choose_file(tab, saved)
   tab.click("Replace it")
   expect targets(tab) == ["70", "90"] and cost(tab) == "$84,000"
   expect tab.value("Gauze in the core") == "6"
 }
 
 test "a requirement that reaches the target leaves it nothing to add" {
-  tab = open_quantities()
+  tab = open_study(gauze_study(), at: "Quantities")
   set_target(tab, "A", "70")
   tab.click("Contents")
   tab.click("Edit Gloves at Hospital A")
@@ -164,7 +148,7 @@ test "a requirement that reaches the target leaves it nothing to add" {
 }
 
 test "the plan follows new counts, and the target stays" {
-  tab = open_quantities()
+  tab = open_study(gauze_study(), at: "Quantities")
   set_target(tab, "A", "70")
   tab.click("Usage")
   tab.click("Paste counts for Hospital A")
@@ -176,7 +160,7 @@ test "the plan follows new counts, and the target stays" {
 }
 
 test "the replay and the lists follow the plan, and the report gives the targets" {
-  tab = open_quantities()
+  tab = open_study(gauze_study(), at: "Quantities")
   tab.click("Pack lists")
   expect tab.count(css(".targets")) == 0
   tab.click("Quantities")
@@ -194,7 +178,7 @@ test "the replay and the lists follow the plan, and the report gives the targets
 }
 
 test "the trade-off's dots keep the targets" {
-  tab = open_quantities()
+  tab = open_study(gauze_study(), at: "Quantities")
   dot = "Price a trip at $0.25"
   expect tab.attribute(dot, "data-tip")
     == "At $0.25 a trip: $0 discarded, 8,000 trips, 70% sufficient"
@@ -207,7 +191,7 @@ test "the trade-off's dots keep the targets" {
 }
 
 test "other lines make up for an override, which ends when it's stepped back to its suggestion" {
-  tab = open_quantities()
+  tab = open_study(gauze_study(), at: "Quantities")
   set_target(tab, "A", "70")
   enter(tab, "Gauze added for Hospital A", "0")
   expect added(tab) == ["0", "2", "0"] and cost(tab) == "$86,000"
@@ -224,7 +208,7 @@ test "other lines make up for an override, which ends when it's stepped back to 
 
 test "an override that puts a target out of reach stands, with a warning until it's reset" {
   set_time_limit(2m)
-  tab = open_quantities()
+  tab = open_study(gauze_study(), at: "Quantities")
   set_target(tab, "A", "80")
   enter(tab, "Gauze added for Hospital A", "0")
   expect added(tab) == ["0", "2", "0"] and cost(tab) == "$86,000"
@@ -246,7 +230,7 @@ test "an override that puts a target out of reach stands, with a warning until i
 }
 
 test "each hospital's warning names just the overridden lines that run out there" {
-  tab = open_quantities()
+  tab = open_study(gauze_study(), at: "Quantities")
   set_target(tab, "A", "100")
   set_target(tab, "B", "81")
   enter(tab, "Scissors at Hospital A added for Hospital A", "0")
@@ -263,7 +247,7 @@ test "each hospital's warning names just the overridden lines that run out there
 
 test "a warning that appears doesn't move the button that's being pressed" {
   set_time_limit(2m)
-  tab = open_quantities()
+  tab = open_study(gauze_study(), at: "Quantities")
   tab.resize(1280, each(720, 900))
   set_target(tab, "A", "80")
   button = "Fewer Gauze added for Hospital A"

@@ -1,18 +1,12 @@
 import json
 import test_tabs { BrowserTab, css, wait }
-import ../pages { column, figures, open_study }
+import ../pages { column, cost, figures, open_study, saved }
 import ../rules/examples { gauze_study, small_study }
 
 with test_tabs
 
-fn open_usage() -> BrowserTab {
-  tab = open_study(small_study())
-  tab.click("Usage")
-  tab
-}
-
 test "each product's counts are summed up and drawn" {
-  tab = open_usage()
+  tab = open_study(small_study(), at: "Usage")
   expect column(tab, ".side-first", 2) == ["6", "2"]
   expect column(tab, ".side-first", 3) == ["4.3", "0.3"]
   expect column(tab, ".side-first", 4) == ["1", "0"]
@@ -25,7 +19,7 @@ test "each product's counts are summed up and drawn" {
 }
 
 test "pasted counts replace the old ones, and nothing else that was pasted is kept" {
-  tab = open_usage()
+  tab = open_study(small_study(), at: "Usage")
   tab.click("Paste counts for North")
   tab.paste("Counts", "Patient\tGauze\tTweezers\nAda Byron\t3\t1\nAlan Kay\t\t1\n")
 
@@ -35,12 +29,12 @@ test "pasted counts replace the old ones, and nothing else that was pasted is ke
   expect tab.is_visible("Found 2 opened packs. Read 1 blank cell as 0.")
   tab.click("Replace counts")
   expect column(tab, ".side-first", 3) == ["1.5", "1.0"]
-  saved = tab.stored(:local, "study") else ""
+  saved = saved(tab) else ""
   expect saved.contains("Gauze") and not saved.contains("Ada")
 }
 
 test "counts can be added to, and a product with no column is flagged" {
-  tab = open_usage()
+  tab = open_study(small_study(), at: "Usage")
   tab.click("Paste counts for North")
   tab.paste("Counts", "Gauze\n8")
   expect tab.is_visible(
@@ -52,7 +46,7 @@ test "counts can be added to, and a product with no column is flagged" {
 }
 
 test "a bad cell holds up the whole paste" {
-  tab = open_usage()
+  tab = open_study(small_study(), at: "Usage")
   tab.click("Paste counts for South")
   tab.paste("Counts", "Swab,Tape\n1,1\n2,lots")
   expect tab.is_visible("Line 3: “lots” under Tape isn't a whole number from 0 to 99.")
@@ -60,29 +54,29 @@ test "a bad cell holds up the whole paste" {
 }
 
 test "more packs than the limit are refused" {
-  tab = open_usage()
+  tab = open_study(small_study(), at: "Usage")
   tab.click("Paste counts for South")
   tab.paste("Counts", "Swab\n" + "1\n".repeat(1999))
   tab.click("Add to the 2")
   expect tab.is_visible("A hospital can have up to 2,000 opened packs.")
-  expect figures(tab)[0] == "$2,275"
+  expect cost(tab) == "$2,275"
 }
 
 test "the headings can be copied, to start a spreadsheet" {
-  tab = open_usage()
+  tab = open_study(small_study(), at: "Usage")
   tab.click("Paste counts for South")
   tab.click("Copy headings")
   expect tab.copied() == "Swab\tForceps\tTape"
 }
 
 test "clearing a hospital's counts takes the forecast away" {
-  tab = open_usage()
+  tab = open_study(small_study(), at: "Usage")
   tab.click("Clear counts for South")
   expect tab.is_visible("0 opened packs counted") and figures(tab).is_empty()
 }
 
 test "the keyboard can find out how many packs each bar stands for" {
-  tab = open_usage()
+  tab = open_study(small_study(), at: "Usage")
   tab.focus("Paste counts for North")
   var tips = List<Text>()
   for _ in 0..8 {
@@ -101,8 +95,7 @@ fn sheet_rows(label: fn(Int) -> Text) -> List<Text> {
 }
 
 fn paste_sheet(rows: [Text], more_headings: Str = "") -> BrowserTab {
-  tab = open_study(gauze_study())
-  tab.click("Usage")
+  tab = open_study(gauze_study(), at: "Usage")
   tab.click("Paste counts for Hospital A")
   tab.paste("Counts", "Pack, Gauze, Gloves, Scissors{more_headings}\n{rows.join("\n")}")
   tab
@@ -112,13 +105,13 @@ fn expect_refused(tab: BrowserTab, first_problem: Text) {
   expect tab.texts(css(".problems li")).first() == first_problem
   expect tab.is_disabled("Replace counts") and tab.is_disabled("Add to the 10")
   tab.press("escape")
-  expect figures(tab)[0] == "$79,000"
+  expect cost(tab) == "$79,000"
 }
 
-fn expect_saved(tab: BrowserTab, packs: Int, cost: Str) {
+fn expect_saved(tab: BrowserTab, packs: Int, yearly_cost: Str) {
   tab.click("Replace counts")
   expect tab.texts(css(".side-first hgroup p")) == ["{packs} opened packs counted"]
-  expect figures(tab)[0] == cost
+  expect cost(tab) == yearly_cost
 }
 
 test "a last row that totals the packs is refused, wherever it says so" {
@@ -150,7 +143,7 @@ test "numbered rows that nobody has filled in are refused, and one with a 0 is a
 }
 
 test "a column that was given to Forceps doesn't pass to the Bowl that another tab has opened" {
-  tab = open_usage()
+  tab = open_study(small_study(), at: "Usage")
   tab.click("Paste counts for North")
   tab.paste("Counts", "Gauze,Tweezers\n3,9")
   tab.type("Product for Tweezers", "Forceps")
