@@ -1,7 +1,8 @@
 import json
 import test_tabs { BrowserTab, css, open_tab }
 import ./pages {
-  add_product, choose_file, cost, figures, open_saved, open_study, remove_product, saved,
+  add_product, choose_file, cost, figures, open_saved, open_study, paste_counts, paste_list,
+  preview_counts, remove_product, saved,
 }
 import ./rules/examples { scalpel_study, small_study }
 import ./rules/hospital { Hospital, OpenedPack }
@@ -10,17 +11,6 @@ import ./rules/study { Study }
 
 with test_tabs
 
-fn enter_hospital(tab: BrowserTab, name: Str, contents: Str, counts: Str) {
-  tab.click("Contents")
-  tab.click("Paste list for {name}")
-  tab.paste("Pack list", contents)
-  tab.click("Save products")
-  tab.click("Usage")
-  tab.click("Paste counts for {name}")
-  tab.paste("Counts", counts)
-  tab.click("Save counts")
-}
-
 test "a planner goes from two empty packs to a pack list" {
   tab = open_tab("/")
   tab.click("Start with your own packs")
@@ -28,8 +18,10 @@ test "a planner goes from two empty packs to a pack list" {
   tab.click("Go to Usage")
   expect tab.is_disabled("Paste counts for Hospital A")
 
-  enter_hospital(tab, "Hospital A", "Gauze\t10\t0.05", "Gauze\n4\n6")
-  enter_hospital(tab, "Hospital B", "Sponge\t2\t0.08", "Sponge\n5\n3")
+  paste_list(tab, "Hospital A", "Gauze\t10\t0.05")
+  paste_counts(tab, "Hospital A", "Gauze\n4\n6", "Save counts")
+  paste_list(tab, "Hospital B", "Sponge\t2\t0.08")
+  paste_counts(tab, "Hospital B", "Sponge\n5\n3", "Save counts")
   tab.click("Contents")
   tab.click("Pair Gauze at Hospital A")
   tab.click("Pair Sponge at Hospital B")
@@ -162,9 +154,7 @@ test "two unpaired products that are both numbered 0 each keep their own row" {
 fn screens_after_work(file: Str) -> List<Text> {
   tab = open_as_file(file)
   add_product(tab, "Hospital A", "Bowl", "0.30")
-  tab.click("Usage")
-  tab.click("Paste counts for Hospital A")
-  tab.paste("Counts", "Pads,Bowl\n5,1")
+  preview_counts(tab, "Hospital A", "Pads,Bowl\n5,1")
   tab.type("Product for Pads", "Gauze")
   tab.click("Add to the 4")
   step_swab_past_gauze(tab)

@@ -4,7 +4,9 @@ import csv
 import random { Rng }
 import test_tabs { BrowserTab, css }
 import ./model { Key, Match, Mix, Model, Name, Stock }
-import ./pages { enter, figures, open_study, override_notices, remove_product }
+import ./pages {
+  enter, figures, open_study, override_notices, paste_counts, preview_list, remove_product,
+}
 import ./rules/examples { small_study }
 import ./rules/override { Part }
 import ./rules/sides { Side }
@@ -63,8 +65,7 @@ fn Entered.row(self) -> Text {
 }
 
 fn paste_product(tab: BrowserTab, edit model: Model, entered: Entered) {
-  tab.click("Paste list for {hospitals[Int(entered.side)]}")
-  tab.paste("Pack list", entered.row())
+  preview_list(tab, hospitals[Int(entered.side)], entered.row())
   known =
     model.stock.first_where(stock => stock.side == entered.side and stock.name == entered.name)
   had = known?.required else 0
@@ -76,6 +77,8 @@ fn paste_product(tab: BrowserTab, edit model: Model, entered: Entered) {
 
 fn paste_whole_pack(tab: BrowserTab, edit model: Model, side: Side, rows: [Entered]) {
   tab.click("Paste list for {hospitals[Int(side)]}")
+
+  // This ticks the box before it pastes, since `preview_list` tries the other order.
   tab.click("This is the whole pack")
   tab.paste("Pack list", rows.map(entered => entered.row()).join("\n"))
   var removed = List<Text>(), kept = 0
@@ -122,10 +125,12 @@ fn type_product(tab: BrowserTab, edit model: Model, entered: Entered) {
 
 // Adds one opened pack, in which only this product was counted.
 fn add_counts(tab: BrowserTab, edit model: Model, side: Side, name: Name, used: Int) {
-  tab.click("Usage")
-  tab.click("Paste counts for {hospitals[Int(side)]}")
-  tab.paste("Counts", "{name.text()}\n{used}")
-  tab.click("Add to the {model.opened[Int(side)]}")
+  paste_counts(
+    tab,
+    hospitals[Int(side)],
+    "{name.text()}\n{used}",
+    "Add to the {model.opened[Int(side)]}",
+  )
   model.opened[Int(side)] += 1
   for edit stock in model.stock {
     if stock.side == side {

@@ -42,12 +42,41 @@ pub fn remove_product(tab: BrowserTab, label: Str) {
   tab.click("Remove")
 }
 
+// Leaves the dialog open, with nothing saved.
+pub fn preview_list(tab: BrowserTab, hospital: Str, list: Str, is_whole_pack: Bool = false) {
+  tab.click("Contents")
+  tab.click("Paste list for {hospital}")
+  tab.paste("Pack list", list)
+  if is_whole_pack { tab.click("This is the whole pack") }
+}
+
+pub fn paste_list(tab: BrowserTab, hospital: Str, list: Str, is_whole_pack: Bool = false) {
+  preview_list(tab, hospital, list, is_whole_pack: is_whole_pack)
+  tab.click("Save products")
+}
+
+// Leaves the dialog open, with nothing saved.
+pub fn preview_counts(tab: BrowserTab, hospital: Str, counts: Str) {
+  tab.click("Usage")
+  tab.click("Paste counts for {hospital}")
+  tab.paste("Counts", counts)
+}
+
+// `button` is "Save counts", "Replace counts", or such as "Add to the 4".
+pub fn paste_counts(tab: BrowserTab, hospital: Str, counts: Str, button: Str) {
+  preview_counts(tab, hospital, counts)
+  tab.click(button)
+}
+
 pub fn saved(tab: BrowserTab) -> Text? { tab.stored(:local, "study") }
 
 // The new pack's yearly cost, waste, trips and share of sufficient packs.
 pub fn figures(tab: BrowserTab) -> List<Text> { tab.texts(css(".figure .amount")) }
 
 pub fn cost(tab: BrowserTab) -> Text { figures(tab)[0] }
+
+// What a paste's dialog says is wrong.
+pub fn problems(tab: BrowserTab) -> List<Text> { tab.texts(css(".problems li")) }
 
 pub fn override_notices(tab: BrowserTab) -> List<Text> {
   tab.texts(css("[data-kind] span")).filter(notice => notice.contains("override"))

@@ -1,16 +1,12 @@
 import json
 import test_tabs { BrowserTab, css, open_tab }
-import ../pages { column, cost, enter, open_study, override_notices, saved }
+import ../pages {
+  column, cost, enter, open_study, override_notices, paste_list, preview_list, problems, saved,
+}
 import ../rules/examples { gauze_study, quantities, scalpel_study }
 import ../rules/hospital { Product }
 
 with test_tabs
-
-fn preview(tab: BrowserTab, list: Str) {
-  tab.click("Contents")
-  tab.click("Paste list for Hospital A")
-  tab.paste("Pack list", list)
-}
 
 // The core's quantities, and the yearly cost.
 fn result_of(tab: BrowserTab) -> Text {
@@ -20,7 +16,7 @@ fn result_of(tab: BrowserTab) -> Text {
 
 test "a pasted 0 isn't taken, the preview says so, and the row's price is saved" {
   tab = open_study(scalpel_study())
-  preview(tab, "Scalpel, 1, 2.10, 0")
+  preview_list(tab, "Hospital A", "Scalpel, 1, 2.10, 0")
   expect column(tab, "dialog", 4) == ["1"]
   expect tab.texts(css(".caution li, .caution p")) == [
     "Scalpel stays at 1 required. The 0 wasn’t taken.",
@@ -35,8 +31,7 @@ test "a pasted 0 isn't taken, the preview says so, and the row's price is saved"
 test "a paste can raise a requirement, and only the form can lower it" {
   tab = open_study(scalpel_study())
   for required in [2, 1] {
-    preview(tab, "Scalpel, 1, 2.00, {required}")
-    tab.click("Save products")
+    paste_list(tab, "Hospital A", "Scalpel, 1, 2.00, {required}")
     expect result_of(tab) == "6× 2× $97,000"
   }
 
@@ -57,17 +52,20 @@ test "a blank, the same number or a higher one is previewed with no remark" {
   set_time_limit(2m)
   (fourth, shown) = each(("", "1"), ("1", "1"), ("3", "3"))
   tab = open_study(scalpel_study())
-  preview(tab, "scalpel, 1, 2.00, {fourth}\nGauze, 10, 0.05, 0\nBowl, 1, 0.30, 2")
+  preview_list(
+    tab,
+    "Hospital A",
+    "scalpel, 1, 2.00, {fourth}\nGauze, 10, 0.05, 0\nBowl, 1, 0.30, 2",
+  )
   expect column(tab, "dialog", 4) == [shown, "0", "2"]
   expect tab.count(css(".caution")) == 0
 }
 
 test "a paste that was left open doesn't lower what another tab has raised" {
   first = open_study(scalpel_study())
-  preview(first, "Scalpel, 1, 2.00, 1")
+  preview_list(first, "Hospital A", "Scalpel, 1, 2.00, 1")
   second = open_tab("/")
-  preview(second, "Scalpel, 1, 2.00, 2")
-  second.click("Save products")
+  paste_list(second, "Hospital A", "Scalpel, 1, 2.00, 2")
   expect first.texts(css(".caution li")) == ["Scalpel stays at 2 required. The 1 wasn’t taken."]
   first.click("Save products")
   expect result_of(first) == "6× 2× $97,000"
@@ -75,19 +73,6 @@ test "a paste that was left open doesn't lower what another tab has raised" {
 
 const tick_box: Str = "This is the whole pack"
 const short_list: Str = "Gauze, 10, 0.50\nGloves, 1, 1.00, 1"
-
-// `hospital` is A or B.
-fn preview_whole(tab: BrowserTab, hospital: Str, list: Str) {
-  tab.click("Contents")
-  tab.click("Paste list for Hospital {hospital}")
-  tab.paste("Pack list", list)
-  tab.click(tick_box)
-}
-
-fn save_whole(tab: BrowserTab, hospital: Str, list: Str) {
-  preview_whole(tab, hospital, list)
-  tab.click("Save products")
-}
 
 fn named(tab: BrowserTab) -> List<Text> { tab.texts(css(".removals li")) }
 
@@ -112,7 +97,7 @@ fn uncounted(tab: BrowserTab) -> List<Text> {
 
 test "the preview names what will go only while the box is ticked" {
   tab = open_study(gauze_study())
-  preview_whole(tab, "A", short_list)
+  preview_list(tab, "Hospital A", short_list, is_whole_pack: true)
   expect named(tab) == ["Scissors will be removed."]
   tab.click(tick_box)
   expect tab.count(css(".removals")) == 0
@@ -123,7 +108,7 @@ test "the preview names what will go only while the box is ticked" {
 test "a whole pack is one step to undo, and what it removed comes back uncounted if it's pasted" {
   set_time_limit(2m)
   tab = open_study(gauze_study())
-  save_whole(tab, "A", short_list)
+  paste_list(tab, "Hospital A", short_list, is_whole_pack: true)
   expect board(tab) == (["Gauze", "Swab"], ["Gloves"]) and cost(tab) == "$69,000"
   tab.click("Undo")
   expect saved(tab) == json.encode(gauze_study()) and cost(tab) == "$79,000"
@@ -144,7 +129,7 @@ test "a whole pack is one step to undo, and what it removed comes back uncounted
 test "the box is unticked each time that the dialog opens" {
   tab = open_study(gauze_study())
   for button in ["Cancel", "Save products"] {
-    preview_whole(tab, "A", short_list)
+    preview_list(tab, "Hospital A", short_list, is_whole_pack: true)
     expect tab.is_checked(tick_box)
     tab.click(button)
     tab.click("Paste list for Hospital A")
@@ -155,7 +140,7 @@ test "the box is unticked each time that the dialog opens" {
 
 test "a removed product's partner is left unpaired, under its own name and price" {
   tab = open_study(gauze_study())
-  preview_whole(tab, "A", "Gloves, 1, 1.00, 1\nScissors, 1, 3.00")
+  preview_list(tab, "Hospital A", "Gloves, 1, 1.00, 1\nScissors, 1, 3.00", is_whole_pack: true)
   expect named(tab) == ["Gauze will be removed. Swab at Hospital B will be left unpaired."]
   tab.click("Save products")
   expect tab.texts(css(".loose .side-second .muted")) == ["$0.60"]
@@ -167,7 +152,12 @@ test "a removed product's partner is left unpaired, under its own name and price
 
 test "one paste updates, adds and removes" {
   tab = open_study(gauze_study())
-  preview_whole(tab, "A", "GAUZE, 8, 0.40\nGloves, 1, 1.00, 1\nTape, 2, 0.25")
+  preview_list(
+    tab,
+    "Hospital A",
+    "GAUZE, 8, 0.40\nGloves, 1, 1.00, 1\nTape, 2, 0.25",
+    is_whole_pack: true,
+  )
   expect named(tab) == ["Scissors will be removed."]
   tab.click("Save products")
   expect board(tab) == (["GAUZE", "Swab"], ["Gloves", "Tape"])
@@ -185,7 +175,7 @@ test "a target and an override stay, and the plan follows the new contents" {
 
   gloves = "Gloves at Hospital A added for Hospital A"
   expect tab.value(gloves) == "2" and cost(tab) == "$93,000"
-  save_whole(tab, "A", short_list)
+  paste_list(tab, "Hospital A", short_list, is_whole_pack: true)
   expect override_notices(tab) == []
   tab.click("Quantities")
   expect tab.value("Target for Hospital A") == "80" and tab.is_visible("Reset Gauze")
@@ -195,7 +185,7 @@ test "a target and an override stay, and the plan follows the new contents" {
 
 test "a hospital keeps its counted packs, even if all that was counted goes" {
   tab = open_study(gauze_study())
-  save_whole(tab, "B", "Tape, 2, 0.25")
+  paste_list(tab, "Hospital B", "Tape, 2, 0.25", is_whole_pack: true)
   tab.reload()
   expect board(tab) == ([], ["Gauze", "Gloves", "Scissors", "Tape"])
   expect uncounted(tab) == ["Tape at Hospital B wasn’t counted in 10 of 10 packs."]
@@ -205,7 +195,7 @@ test "a hospital keeps its counted packs, even if all that was counted goes" {
 test "the preview follows the text, and a bad or empty paste removes nothing" {
   set_time_limit(2m)
   tab = open_study(gauze_study())
-  preview_whole(tab, "A", "{short_list}\nScissors, 1, 3.00")
+  preview_list(tab, "Hospital A", "{short_list}\nScissors, 1, 3.00", is_whole_pack: true)
   expect tab.texts(css(".removals")) == ["Nothing will be removed."]
   tab.type("Pack list", short_list)
   expect named(tab) == ["Scissors will be removed."]
@@ -227,7 +217,7 @@ test "the preview follows the text, and a bad or empty paste removes nothing" {
 
 test "an essential that's left out stays, and the preview points to its form" {
   tab = open_study(gauze_study())
-  preview_whole(tab, "A", "Gauze, 10, 0.50")
+  preview_list(tab, "Hospital A", "Gauze, 10, 0.50", is_whole_pack: true)
   expect named(tab) == ["Scissors will be removed."]
   expect tab.texts(css(".essentials-kept :is(li, p)")) == [
     "Gloves isn’t in this list, but stays at 1 required.",
@@ -243,7 +233,7 @@ test "the overrides that go with a paste are named, and one Undo brings them bac
   var study = gauze_study()
   for key in study.line_keys() { study.overrides[key] = quantities(2, 0, 0) }
   tab = open_study(study)
-  save_whole(tab, "A", "Gloves, 1, 1.00")
+  paste_list(tab, "Hospital A", "Gloves, 1, 1.00", is_whole_pack: true)
   notice = "The overrides on Gauze and Scissors were dropped. Undo brings them back."
   expect override_notices(tab) == [notice]
   tab.click("Undo")
@@ -254,10 +244,9 @@ test "the overrides that go with a paste are named, and one Undo brings them bac
 
 test "a preview that was left open follows what another tab does" {
   first = open_study(gauze_study())
-  preview_whole(first, "A", short_list)
+  preview_list(first, "Hospital A", short_list, is_whole_pack: true)
   second = open_tab("/")
-  preview(second, "Bowl, 1, 0.30\nScissors, 1, 3.00, 1")
-  second.click("Save products")
+  paste_list(second, "Hospital A", "Bowl, 1, 0.30\nScissors, 1, 3.00, 1")
   expect named(first) == ["Bowl will be removed."]
   first.click("Save products")
   expect board(second).1 == ["Gloves", "Scissors"]
@@ -265,7 +254,7 @@ test "a preview that was left open follows what another tab does" {
 
 test "if the preview missed another tab's change, it's shown again before anything is saved" {
   tab = open_study(gauze_study())
-  preview_whole(tab, "A", short_list)
+  preview_list(tab, "Hospital A", short_list, is_whole_pack: true)
   var changed = gauze_study()
   changed.hospitals.first.add_product(Product { name: "Bowl", price: 1, packed: 1 })
   tab.store(:local, "study", json.encode(changed), is_heard: false)
@@ -283,9 +272,9 @@ test "if the preview missed another tab's change, it's shown again before anythi
 
 test "after a whole pack that changed nothing, Undo doesn't take back the change before it" {
   tab = open_study(gauze_study())
-  save_whole(tab, "A", short_list)
+  paste_list(tab, "Hospital A", short_list, is_whole_pack: true)
   before = saved(tab)
-  save_whole(tab, "A", short_list)
+  paste_list(tab, "Hospital A", short_list, is_whole_pack: true)
   tab.click("Undo")
   expect saved(tab) == before and cost(tab) == "$69,000"
   tab.click("Undo")
@@ -294,8 +283,7 @@ test "after a whole pack that changed nothing, Undo doesn't take back the change
 
 test "an unticked paste that changes nothing is no step" {
   tab = open_study(gauze_study())
-  preview(tab, short_list)
-  tab.click("Save products")
+  paste_list(tab, "Hospital A", short_list)
   expect tab.is_disabled("Undo")
 }
 
@@ -303,10 +291,8 @@ test "a list's row of totals is refused, but not a product whose name starts wit
   set_time_limit(2m)
   list = "Gauze, 10, 0.50\nGloves, 1, 1.00, 1\nScissors, 1, 3.00"
   tab = open_study(gauze_study())
-  preview(tab, "{list}\nTotal, 12, 9.00")
-  if each(false, true) { tab.click("This is the whole pack") }
-  expect tab.texts(css(".problems li"))
-    == ["Line 4: This looks like a total, not a product. Take it out."]
+  preview_list(tab, "Hospital A", "{list}\nTotal, 12, 9.00", is_whole_pack: each(false, true))
+  expect problems(tab) == ["Line 4: This looks like a total, not a product. Take it out."]
   expect tab.is_disabled("Save products") and cost(tab) == "$79,000"
 
   tab.type("Pack list", "{list}\nTotal knee drape, 1, 9.00")

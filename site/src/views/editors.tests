@@ -1,6 +1,6 @@
 import json
 import test_tabs { css, open_tab }
-import ../pages { cost, figures, open_study, remove_product, saved }
+import ../pages { cost, figures, open_study, paste_list, remove_product, saved }
 import ../rules/examples { gauze_study, small_study }
 import ../rules/hospital { Product }
 
@@ -101,9 +101,7 @@ test "a pasted list is only saved once every row can be read" {
 
 test "a pasted list makes a listed product essential, at its own hospital and its partner's" {
   tab = open_study(small_study())
-  tab.click("Paste list for South")
-  tab.paste("Pack list", "Swab,2,0.10,9\nTape,1,0.50,2")
-  tab.click("Save products")
+  paste_list(tab, "South", "Swab,2,0.10,9\nTape,1,0.50,2")
   tab.click("Pack lists")
   expect tab.texts(css(".side-core .quantity")) == ["9×"]
   expect tab.texts(css(".side-second .what b")) == ["Forceps (from South)", "Tape"]

@@ -1,6 +1,6 @@
 import json
-import test_tabs { BrowserTab, css }
-import ../pages { choose_file, cost, open_study }
+import test_tabs { css }
+import ../pages { choose_file, cost, open_study, paste_list }
 import ../rules/examples { gauze_study, hospital_of, small_study }
 import ../rules/hospital { Product }
 import ../rules/sides { Both }
@@ -63,9 +63,7 @@ test "just the two that were chosen are paired, whichever was chosen first" {
 
 test "a pasted product isn't paired with its namesake, whether it's new or already listed" {
   tab = open_study(small_study())
-  tab.click("Paste list for North")
-  tab.paste("Pack list", "Forceps,1,0.80\nTape,1,0.50\nGauze,6,0.20")
-  tab.click("Save products")
+  paste_list(tab, "North", "Forceps,1,0.80\nTape,1,0.50\nGauze,6,0.20")
   tab.reload()
   expect tab.texts(css(".pair b")) == ["Gauze", "Swab"]
   expect tab.texts(css(".loose b")) == ["Forceps", "Tape", "Forceps", "Tape"]
@@ -82,12 +80,6 @@ test "nor is one that's typed in or renamed" {
   tab.click("Save")
   expect tab.texts(css(".pair b")) == ["Gauze", "Swab"]
   expect tab.texts(css(".loose b")) == ["Forceps", "Tape", "forceps", "Tape"]
-}
-
-fn paste_list(tab: BrowserTab, hospital: Str, list: Str) {
-  tab.click("Paste list for {hospital}")
-  tab.paste("Pack list", list)
-  tab.click("Save products")
 }
 
 fn towel_study() -> Study {

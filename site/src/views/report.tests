@@ -1,5 +1,5 @@
-import test_tabs { BrowserTab, css, open_tab }
-import ../pages { column, cost, open_study }
+import test_tabs { css, open_tab }
+import ../pages { column, cost, open_study, paste_counts }
 import ../rules/examples { scalpel_study, small_study }
 
 with test_tabs
@@ -37,14 +37,6 @@ test "the yearly cost fits on A4 when the hospitals have their full names" {
   expect not tab.overflows_horizontally(css("html"))
 }
 
-fn paste_counts(tab: BrowserTab, hospital: Str, counts: Str, button: Str) {
-  tab.click("Usage")
-  tab.click("Paste counts for {hospital}")
-  tab.paste("Counts", counts)
-  tab.click(button)
-  tab.click("Pack lists")
-}
-
 test "the report says what nobody counted, on screen and in print" {
   tab = open_study(scalpel_study(), at: "Pack lists")
   tab.set_printing(each(false, true))
@@ -58,15 +50,18 @@ test "it says how many of the packs lack the count, and nothing once they all ha
   tab = open_study(scalpel_study())
   counts = "Gauze,Scalpel,Tape\n4,0,2\n6,0,2"
   paste_counts(tab, "Hospital A", counts, "Add to the 4")
+  tab.click("Pack lists")
   expect tab.texts(css(".caution li")) == ["Tape at Hospital A wasn’t counted in 4 of 6 packs."]
   expect cost(tab) == "$57,000"
   paste_counts(tab, "Hospital A", counts, "Replace counts")
+  tab.click("Pack lists")
   expect tab.count(css(".caution")) == 0
 }
 
 test "an uncounted product has its own hospital's name for it, and not the standard's" {
   tab = open_study(scalpel_study())
   paste_counts(tab, "Hospital B", "Swab\n4\n4\n4\n4", "Replace counts")
+  tab.click("Pack lists")
   expect tab.texts(css(".caution li")) == [
     "Tape at Hospital A wasn’t counted in 4 of 4 packs.",
     "Blade at Hospital B wasn’t counted in 4 of 4 packs.",

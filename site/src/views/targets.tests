@@ -1,6 +1,6 @@
 import json
 import test_tabs { BrowserTab, css, open_tab }
-import ../pages { choose_file, cost, enter, open_study }
+import ../pages { choose_file, cost, enter, open_study, paste_counts }
 import ../rules/examples { gauze_study }
 
 with test_tabs
@@ -150,10 +150,7 @@ test "a requirement that reaches the target leaves it nothing to add" {
 test "the plan follows new counts, and the target stays" {
   tab = open_study(gauze_study(), at: "Quantities")
   set_target(tab, "A", "70")
-  tab.click("Usage")
-  tab.click("Paste counts for Hospital A")
-  tab.paste("Counts", "Gauze,Gloves,Scissors" + "\n4,1,0".repeat(10))
-  tab.click("Add to the 10")
+  paste_counts(tab, "Hospital A", "Gauze,Gloves,Scissors" + "\n4,1,0".repeat(10), "Add to the 10")
   tab.click("Quantities")
   expect added(tab) == ["0", "1", "0"] and cost(tab) == "$68,000"
   expect reached(tab)[0] == "Reaches 80%" and targets(tab) == ["70", ""]

@@ -1,6 +1,6 @@
 import json
-import test_tabs { BrowserTab, css, wait }
-import ../pages { column, cost, figures, open_study, saved }
+import test_tabs { css, wait }
+import ../pages { column, cost, figures, open_study, paste_counts, preview_counts, problems, saved }
 import ../rules/examples { gauze_study, small_study }
 
 with test_tabs
@@ -19,9 +19,8 @@ test "each product's counts are summed up and drawn" {
 }
 
 test "pasted counts replace the old ones, and nothing else that was pasted is kept" {
-  tab = open_study(small_study(), at: "Usage")
-  tab.click("Paste counts for North")
-  tab.paste("Counts", "Patient\tGauze\tTweezers\nAda Byron\t3\t1\nAlan Kay\t\t1\n")
+  tab = open_study(small_study())
+  preview_counts(tab, "North", "Patient\tGauze\tTweezers\nAda Byron\t3\t1\nAlan Kay\t\t1\n")
 
   // Until Tweezers is matched, the second row has no count.
   expect tab.has_text(css(".problems"), "Line 3: This row has no counts.")
@@ -34,9 +33,8 @@ test "pasted counts replace the old ones, and nothing else that was pasted is ke
 }
 
 test "counts can be added to, and a product with no column is flagged" {
-  tab = open_study(small_study(), at: "Usage")
-  tab.click("Paste counts for North")
-  tab.paste("Counts", "Gauze\n8")
+  tab = open_study(small_study())
+  preview_counts(tab, "North", "Gauze\n8")
   expect tab.is_visible(
     "Found 1 opened pack. With no column, these are taken as all used: Forceps."
   )
@@ -46,18 +44,15 @@ test "counts can be added to, and a product with no column is flagged" {
 }
 
 test "a bad cell holds up the whole paste" {
-  tab = open_study(small_study(), at: "Usage")
-  tab.click("Paste counts for South")
-  tab.paste("Counts", "Swab,Tape\n1,1\n2,lots")
+  tab = open_study(small_study())
+  preview_counts(tab, "South", "Swab,Tape\n1,1\n2,lots")
   expect tab.is_visible("Line 3: “lots” under Tape isn't a whole number from 0 to 99.")
   expect tab.is_disabled("Replace counts") and tab.is_disabled("Add to the 2")
 }
 
 test "more packs than the limit are refused" {
-  tab = open_study(small_study(), at: "Usage")
-  tab.click("Paste counts for South")
-  tab.paste("Counts", "Swab\n" + "1\n".repeat(1999))
-  tab.click("Add to the 2")
+  tab = open_study(small_study())
+  paste_counts(tab, "South", "Swab\n" + "1\n".repeat(1999), "Add to the 2")
   expect tab.is_visible("A hospital can have up to 2,000 opened packs.")
   expect cost(tab) == "$2,275"
 }
@@ -94,22 +89,22 @@ fn sheet_rows(label: fn(Int) -> Text) -> List<Text> {
   List.filled_by(10, at => "{label(at + 1)}, {used[at]}")
 }
 
-fn paste_sheet(rows: [Text], more_headings: Str = "") -> BrowserTab {
-  tab = open_study(gauze_study(), at: "Usage")
-  tab.click("Paste counts for Hospital A")
-  tab.paste("Counts", "Pack, Gauze, Gloves, Scissors{more_headings}\n{rows.join("\n")}")
-  tab
+fn sheet(rows: [Text], more_headings: Str = "") -> Text {
+  "Pack, Gauze, Gloves, Scissors{more_headings}\n{rows.join("\n")}"
 }
 
-fn expect_refused(tab: BrowserTab, first_problem: Text) {
-  expect tab.texts(css(".problems li")).first() == first_problem
+fn expect_refused(counts: Str, first_problem: Text) {
+  tab = open_study(gauze_study())
+  preview_counts(tab, "Hospital A", counts)
+  expect problems(tab).first() == first_problem
   expect tab.is_disabled("Replace counts") and tab.is_disabled("Add to the 10")
   tab.press("escape")
   expect cost(tab) == "$79,000"
 }
 
-fn expect_saved(tab: BrowserTab, packs: Int, yearly_cost: Str) {
-  tab.click("Replace counts")
+fn expect_saved(counts: Str, packs: Int, yearly_cost: Str) {
+  tab = open_study(gauze_study())
+  paste_counts(tab, "Hospital A", counts, "Replace counts")
   expect tab.texts(css(".side-first hgroup p")) == ["{packs} opened packs counted"]
   expect cost(tab) == yearly_cost
 }
@@ -124,28 +119,27 @@ test "a last row that totals the packs is refused, wherever it says so" {
 
   rows = sheet_rows(number => "{number}").map(row => "{row}{note}")
   expect_refused(
-    paste_sheet(rows + [last], more_headings: heading),
+    sheet(rows + [last], more_headings: heading),
     "Line 12: This looks like the total of the packs above it. Take it out.",
   )
 }
 
 test "packs for a total knee replacement are still packs" {
-  expect_saved(paste_sheet(sheet_rows(_ => "Total knee replacement")), 10, "$79,000")
+  expect_saved(sheet(sheet_rows(_ => "Total knee replacement")), 10, "$79,000")
 }
 
 test "numbered rows that nobody has filled in are refused, and one with a 0 is a pack" {
   rows = sheet_rows(number => "{number}")
   expect_refused(
-    paste_sheet(rows + List.filled_by(10, at => "{11 + at},,,")),
+    sheet(rows + List.filled_by(10, at => "{11 + at},,,")),
     "Line 12: This row has no counts. Take it out, or type a 0 if that pack used nothing.",
   )
-  expect_saved(paste_sheet(rows + ["11, 0,,"]), 11, "$77,000")
+  expect_saved(sheet(rows + ["11, 0,,"]), 11, "$77,000")
 }
 
 test "a column that was given to Forceps doesn't pass to the Bowl that another tab has opened" {
-  tab = open_study(small_study(), at: "Usage")
-  tab.click("Paste counts for North")
-  tab.paste("Counts", "Gauze,Tweezers\n3,9")
+  tab = open_study(small_study())
+  preview_counts(tab, "North", "Gauze,Tweezers\n3,9")
   tab.type("Product for Tweezers", "Forceps")
   tab.store(:local, "study", json.encode(small_study()).replace("Forceps", "Bowl"))
   expect tab.texts(css("dialog [role=status]"))
