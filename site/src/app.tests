@@ -11,6 +11,73 @@ import ./rules/study { Study }
 
 with test_tabs
 
+// Opens a file over two empty packs, which the page replaces without asking.
+fn open_as_file(text: Str) -> BrowserTab {
+  tab = open_study(Study.blank())
+  choose_file(tab, text)
+  tab
+}
+
+// The scalpel study as a file, with each hospital's products numbered from `first`.
+fn numbered_from(first: Int) -> Text {
+  original = scalpel_study()
+  hospitals = both(side => {
+    was = original.hospitals.at(side)
+    empty = json.encode(Hospital(was.name, was.yearly_packs))
+    var hospital = json.decode<Hospital>(empty.replace(`"next_id":1`, "\"next_id\":{first}"))
+    for _, product in was.products { hospital.add_product(product) }
+    hospital.opened = was.opened.map(pack => OpenedPack {
+      used: Map.of(pack.used.keys(), id => (first + (id - 1), pack.used[id])),
+    })
+
+    hospital
+  })
+
+  var study = Study { hospitals }
+  for id in first..first + 2 { study.pair(both(_ => id)) }
+  json.encode(study)
+}
+
+// The second press makes Swab dearer than Gauze, and their rows change places before the third.
+fn step_swab_past_gauze(tab: BrowserTab) {
+  tab.click("Contents")
+  tab.click("Unpair Gauze")
+  tab.click("Quantities")
+  tab.click("Yearly cost")
+  tab.focus("More Swab at Hospital B added for Hospital B")
+  for _ in 0..2 { tab.press("enter") }
+  for _ in 0..2 { tab.click("Yearly cost") }
+  tab.click("More Swab at Hospital B added for Hospital B")
+}
+
+// What each step shows after work that finds products by their ids.
+fn screens_after_work(file: Str) -> List<Text> {
+  tab = open_as_file(file)
+  add_product(tab, "Hospital A", "Bowl", "0.30")
+  preview_counts(tab, "Hospital A", "Pads,Bowl\n5,1")
+  tab.type("Product for Pads", "Gauze")
+  tab.click("Add to the 4")
+  step_swab_past_gauze(tab)
+
+  var screens = List<Text>()
+  for step in Step.all {
+    tab.click(step.title)
+    screens.append(tab.texts(css(".summary, main")))
+  }
+
+  screens
+}
+
+// The row of tabs scrolls by itself, so it can hide one without making the page any wider.
+fn shows_every_step(tab: BrowserTab, width: Int) -> Bool {
+  tab.resize(width, 800)
+  boxes = tab.bounding_boxes(css(".steps [role=tab], .steps .notice"))
+  not tab.overflows_horizontally(css("[role=tablist]"))
+    and not tab.overflows_horizontally(css("html"))
+    and boxes.all(box => 0.0 <= box.x and box.x + box.width <= F64(width))
+    and boxes.all(box => boxes.count(other => other.overlaps(box)) == 1)
+}
+
 test "a planner goes from two empty packs to a pack list" {
   tab = open_tab("/")
   tab.click("Start with your own packs")
@@ -70,12 +137,6 @@ test "a saved copy opens again, and a wrong file changes nothing" {
   expect tab.texts(css("h3")) == ["Eastgate", "St Brendan’s"]
 }
 
-fn open_as_file(text: Str) -> BrowserTab {
-  tab = open_study(Study.blank())
-  choose_file(tab, text)
-  tab
-}
-
 test "a file that lists a product twice isn't opened" {
   tab = open_as_file(json.encode(small_study()).replace("Tape", "Swab"))
   expect tab.texts(css("h3")) == ["Hospital A", "Hospital B"]
@@ -110,62 +171,12 @@ test "a file that has used up its ids still takes products, and a copy of it ope
   expect again.texts(css(".loose b")) == ["Tape", "Bowl", "Ruler", "Towel"]
 }
 
-// The scalpel study as a file, with each hospital's products numbered from `first`.
-fn numbered_from(first: Int) -> Text {
-  original = scalpel_study()
-  hospitals = both(side => {
-    was = original.hospitals.at(side)
-    empty = json.encode(Hospital(was.name, was.yearly_packs))
-    var hospital = json.decode<Hospital>(empty.replace(`"next_id":1`, "\"next_id\":{first}"))
-    for _, product in was.products { hospital.add_product(product) }
-    hospital.opened = was.opened.map(pack => OpenedPack {
-      used: Map.of(pack.used.keys(), id => (first + (id - 1), pack.used[id])),
-    })
-
-    hospital
-  })
-
-  var study = Study { hospitals }
-  for id in first..first + 2 { study.pair(both(_ => id)) }
-  json.encode(study)
-}
-
-// The second press makes Swab dearer than Gauze, and their rows change places before the third.
-fn step_swab_past_gauze(tab: BrowserTab) {
-  tab.click("Contents")
-  tab.click("Unpair Gauze")
-  tab.click("Quantities")
-  tab.click("Yearly cost")
-  tab.focus("More Swab at Hospital B added for Hospital B")
-  for _ in 0..2 { tab.press("enter") }
-  for _ in 0..2 { tab.click("Yearly cost") }
-  tab.click("More Swab at Hospital B added for Hospital B")
-}
-
 test "two unpaired products that are both numbered 0 each keep their own row" {
   tab = open_as_file(numbered_from(0))
   expect cost(tab) == "$57,000"
   step_swab_past_gauze(tab)
   expect tab.value("Swab at Hospital B added for Hospital B") == "7"
   expect tab.value("Gauze at Hospital A added for Hospital B") == "0"
-}
-
-// What each step shows after work that finds products by their ids.
-fn screens_after_work(file: Str) -> List<Text> {
-  tab = open_as_file(file)
-  add_product(tab, "Hospital A", "Bowl", "0.30")
-  preview_counts(tab, "Hospital A", "Pads,Bowl\n5,1")
-  tab.type("Product for Pads", "Gauze")
-  tab.click("Add to the 4")
-  step_swab_past_gauze(tab)
-
-  var screens = List<Text>()
-  for step in Step.all {
-    tab.click(step.title)
-    screens.append(tab.texts(css(".summary, main")))
-  }
-
-  screens
 }
 
 // JavaScript's numbers can't tell ids apart from 2^53 up.
@@ -232,16 +243,6 @@ test "no step is wider than a phone" {
     tab.click(title)
     expect not tab.overflows_horizontally(css("html"))
   }
-}
-
-// The row of tabs scrolls by itself, so it can hide one without making the page any wider.
-fn shows_every_step(tab: BrowserTab, width: Int) -> Bool {
-  tab.resize(width, 800)
-  boxes = tab.bounding_boxes(css(".steps [role=tab], .steps .notice"))
-  not tab.overflows_horizontally(css("[role=tablist]"))
-    and not tab.overflows_horizontally(css("html"))
-    and boxes.all(box => 0.0 <= box.x and box.x + box.width <= F64(width))
-    and boxes.all(box => boxes.count(other => other.overlaps(box)) == 1)
 }
 
 test "a narrow window shows all five steps and the example's notice" {

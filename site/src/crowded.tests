@@ -28,27 +28,6 @@ fn covered_height(tab: BrowserTab) -> F64 {
   box.y + box.height
 }
 
-test "with 24 unpaired products, the band takes at most a third of a small laptop's window" {
-  set_time_limit(5m)
-  (packed, unpaired_cost, pieces, paired_cost) = each(
-    (6, "$336,000", "144 pieces", "$334,000"),
-    (99, "$4,800,000", "2,376 pieces", "$4,798,000"),
-  )
-  tab = open_study(crowded_study(24, Quantity(packed)))
-  tab.resize(1024, 768)
-  expect cost(tab) == unpaired_cost
-  expect tab.texts(css("figcaption span")) == [pieces, "0 pieces", pieces]
-  for step in ["Contents", "Usage", "Quantities", "Replay", "Pack lists"] {
-    tab.click(step)
-    expect covered_height(tab) <= 256.0
-  }
-
-  tab.click("Contents")
-  tab.click("Pair P1 at Hospital A")
-  tab.click("Pair P1 at Hospital B")
-  expect cost(tab) == paired_cost
-}
-
 // Any tray may be empty or crowded. The names and the figures may be as long as they can get, and
 // an override may leave both hospitals with two warnings in the band.
 fn draw_study(seed: Int) -> Study {
@@ -82,6 +61,27 @@ fn holds(outer: BoundingBox, inner: BoundingBox) -> Bool {
     and inner.x + inner.width <= outer.x + outer.width
     and outer.y <= inner.y
     and inner.y + inner.height <= outer.y + outer.height
+}
+
+test "with 24 unpaired products, the band takes at most a third of a small laptop's window" {
+  set_time_limit(5m)
+  (packed, unpaired_cost, pieces, paired_cost) = each(
+    (6, "$336,000", "144 pieces", "$334,000"),
+    (99, "$4,800,000", "2,376 pieces", "$4,798,000"),
+  )
+  tab = open_study(crowded_study(24, Quantity(packed)))
+  tab.resize(1024, 768)
+  expect cost(tab) == unpaired_cost
+  expect tab.texts(css("figcaption span")) == [pieces, "0 pieces", pieces]
+  for step in ["Contents", "Usage", "Quantities", "Replay", "Pack lists"] {
+    tab.click(step)
+    expect covered_height(tab) <= 256.0
+  }
+
+  tab.click("Contents")
+  tab.click("Pair P1 at Hospital A")
+  tab.click("Pair P1 at Hospital B")
+  expect cost(tab) == paired_cost
 }
 
 test "whatever the packs hold, the band shows all its numbers in a third of any window" {

@@ -318,6 +318,20 @@ fn draw_round(edit rng: Rng) -> List<Step> {
   steps
 }
 
+// Few of its rows are essential, since those would then never be removed.
+fn draw_whole_pack(edit rng: Rng, side: Side) -> Step {
+  var names = Name.all.list()
+  rng.shuffle(edit names)
+  rows = names[..1 + rng.below(3)].map(name => Entered {
+    ..draw_entered(edit rng),
+    side,
+    name,
+    required: if rng.chance(0.2) { rng.below(8) } else { none },
+  })
+
+  :paste_whole_pack(side, rows)
+}
+
 // A paste's preview needs a real browser, which takes seconds for a session. So there are only a
 // few, from fixed seeds.
 test "in a mixed session, the pairs, figures and lists are the model's" {
@@ -350,20 +364,6 @@ test "with targets, a mixed session's figures, warnings and lists are the model'
 
   steps.extend([:override(0, :core, 1), :set_target(:second, none)])
   run_session(steps)
-}
-
-// Few of its rows are essential, since those would then never be removed.
-fn draw_whole_pack(edit rng: Rng, side: Side) -> Step {
-  var names = Name.all.list()
-  rng.shuffle(edit names)
-  rows = names[..1 + rng.below(3)].map(name => Entered {
-    ..draw_entered(edit rng),
-    side,
-    name,
-    required: if rng.chance(0.2) { rng.below(8) } else { none },
-  })
-
-  :paste_whole_pack(side, rows)
 }
 
 test "with whole packs pasted, a mixed session's previews, figures and lists are the model's" {

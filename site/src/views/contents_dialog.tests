@@ -8,10 +8,34 @@ import ../rules/hospital { Product }
 
 with test_tabs
 
+const tick_box: Str = "This is the whole pack"
+const short_list: Str = "Gauze, 10, 0.50\nGloves, 1, 1.00, 1"
+
 // The core's quantities, and the yearly cost.
 fn result_of(tab: BrowserTab) -> Text {
   tab.click("Pack lists")
   "{tab.texts(css(".side-core .quantity")).join(" ")} {cost(tab)}"
+}
+
+fn named(tab: BrowserTab) -> List<Text> { tab.texts(css(".removals li")) }
+
+// The paired products, and then the others.
+fn board(tab: BrowserTab) -> (List<Text>, List<Text>) {
+  tab.click("Contents")
+  (tab.texts(css(".pair b")), tab.texts(css(".loose b")))
+}
+
+// The core, and then each hospital's additions.
+fn lists(tab: BrowserTab) -> List<Text> {
+  tab.click("Pack lists")
+  ["core", "first", "second"].map(
+    side => tab.texts(css(".label.side-{side} :is(.quantity, .what b)")).join(" ")
+  )
+}
+
+fn uncounted(tab: BrowserTab) -> List<Text> {
+  tab.click("Pack lists")
+  tab.texts(css(".caution[role=note] li"))
 }
 
 test "a pasted 0 isn't taken, the preview says so, and the row's price is saved" {
@@ -69,30 +93,6 @@ test "a paste that was left open doesn't lower what another tab has raised" {
   expect first.texts(css(".caution li")) == ["Scalpel stays at 2 required. The 1 wasn’t taken."]
   first.click("Save products")
   expect result_of(first) == "6× 2× $97,000"
-}
-
-const tick_box: Str = "This is the whole pack"
-const short_list: Str = "Gauze, 10, 0.50\nGloves, 1, 1.00, 1"
-
-fn named(tab: BrowserTab) -> List<Text> { tab.texts(css(".removals li")) }
-
-// The paired products, and then the others.
-fn board(tab: BrowserTab) -> (List<Text>, List<Text>) {
-  tab.click("Contents")
-  (tab.texts(css(".pair b")), tab.texts(css(".loose b")))
-}
-
-// The core, and then each hospital's additions.
-fn lists(tab: BrowserTab) -> List<Text> {
-  tab.click("Pack lists")
-  ["core", "first", "second"].map(
-    side => tab.texts(css(".label.side-{side} :is(.quantity, .what b)")).join(" ")
-  )
-}
-
-fn uncounted(tab: BrowserTab) -> List<Text> {
-  tab.click("Pack lists")
-  tab.texts(css(".caution[role=note] li"))
 }
 
 test "the preview names what will go only while the box is ticked" {

@@ -10,6 +10,14 @@ fn numbers(tab: BrowserTab, line: Str) -> List<Text> {
   ["added for North", "in the core", "added for South"].map(part => tab.value("{line} {part}"))
 }
 
+fn names(tab: BrowserTab) -> List<Text> { tab.texts(css(".line-name b")) }
+
+fn line_costs(tab: BrowserTab) -> List<Int> {
+  tab.texts(css(".line-cost")).map(dollars => {
+    dollars.replace("$", "").replace(",", "").to_int() else panic("a cost is in whole dollars")
+  })
+}
+
 test "each line shows its suggestion, its cost and how often it runs out" {
   tab = open_study(small_study(), at: "Quantities")
   expect numbers(tab, "Swab") == ["0", "4", "0"]
@@ -67,14 +75,6 @@ test "a line's drawing counts the local addition as well as the core" {
   tab = open_study(small_study(), at: "Quantities")
   enter(tab, "Swab added for North", "3")
   expect tab.is_visible(role(:img, "With 7 packed, 0 of 4 packs run out."))
-}
-
-fn names(tab: BrowserTab) -> List<Text> { tab.texts(css(".line-name b")) }
-
-fn line_costs(tab: BrowserTab) -> List<Int> {
-  tab.texts(css(".line-cost")).map(dollars => {
-    dollars.replace("$", "").replace(",", "").to_int() else panic("a cost is in whole dollars")
-  })
 }
 
 test "with the lines sorted by cost, two presses of + in one place go to one product" {

@@ -8,6 +8,16 @@ import ../rules/study { Study }
 
 with test_tabs
 
+fn towel_study() -> Study {
+  named = (["Tape", "Drape", "Scalpel", "Towel"]).map(name => Product { name, price: 1, packed: 1 })
+  Study {
+    hospitals: Both {
+      first: hospital_of("Hospital A", 10_000, named[..3], []),
+      second: hospital_of("Hospital B", 10_000, named[3..], []),
+    },
+  }
+}
+
 test "two products with the same name are only merged once they're paired" {
   tab = open_study(small_study())
   expect tab.texts(css(".loose b")) == ["Forceps", "Forceps", "Tape"]
@@ -80,16 +90,6 @@ test "nor is one that's typed in or renamed" {
   tab.click("Save")
   expect tab.texts(css(".pair b")) == ["Gauze", "Swab"]
   expect tab.texts(css(".loose b")) == ["Forceps", "Tape", "forceps", "Tape"]
-}
-
-fn towel_study() -> Study {
-  named = (["Tape", "Drape", "Scalpel", "Towel"]).map(name => Product { name, price: 1, packed: 1 })
-  Study {
-    hospitals: Both {
-      first: hospital_of("Hospital A", 10_000, named[..3], []),
-      second: hospital_of("Hospital B", 10_000, named[3..], []),
-    },
-  }
 }
 
 test "a choice doesn't pass to a product of the next study" {

@@ -4,6 +4,14 @@ import ../rules/examples { small_study }
 
 with test_tabs
 
+// Where an element's middle is in the plot, in percent from its bottom left corner.
+fn position(tab: BrowserTab, selector: Str) -> (F64, F64) {
+  (plot, box) = (tab.bounding_box(css(".plot")), tab.bounding_box(css(selector)))
+  x = (box.x + box.width / 2.0 - plot.x) / plot.width
+  y = (plot.y + plot.height - box.y - box.height / 2.0) / plot.height
+  ((100.0 * x).round(), (100.0 * y).round())
+}
+
 test "a dearer trip buys spares, and reprices today's trips too" {
   tab = open_study(small_study(), at: "Quantities")
   tab.type("A trip to the shelf, slider", "200")
@@ -24,14 +32,6 @@ test "a rate that can't be used changes nothing" {
   tab = open_study(small_study(), at: "Quantities")
   enter(tab, "A trip to the shelf", each("", "-1", "101", "soon"))
   expect cost(tab) == "$2,275"
-}
-
-// Where an element's middle is in the plot, in percent from its bottom left corner.
-fn position(tab: BrowserTab, selector: Str) -> (F64, F64) {
-  (plot, box) = (tab.bounding_box(css(".plot")), tab.bounding_box(css(selector)))
-  x = (box.x + box.width / 2.0 - plot.x) / plot.width
-  y = (plot.y + plot.height - box.y - box.height / 2.0) / plot.height
-  ((100.0 * x).round(), (100.0 * y).round())
 }
 
 test "the chart places today's packs and the new ones by their waste and trips" {

@@ -14,6 +14,21 @@ fn targets(tab: BrowserTab) -> List<Text> {
   ["A", "B"].map(hospital => tab.value("Target for Hospital {hospital}"))
 }
 
+// What Hospital A adds of Gauze, Gloves and Scissors.
+fn added(tab: BrowserTab) -> List<Text> {
+  ["Gauze", "Gloves at Hospital A", "Scissors at Hospital A"].map(
+    line => tab.value("{line} added for Hospital A")
+  )
+}
+
+fn reached(tab: BrowserTab) -> List<Text> { tab.texts(css(".reaches")) }
+
+fn targets_cost(tab: BrowserTab) -> List<Text> { tab.texts(css(".targets-cost b")) }
+
+fn warnings(tab: BrowserTab) -> List<Text> { tab.texts(css(".caution li")) }
+
+fn marked(tab: BrowserTab) -> List<Text> { tab.texts(css("tr:has(.for-target) .line-name b")) }
+
 test "a target is a whole percentage, or blank" {
   tab = open_study(gauze_study(), at: "Quantities")
   expect targets(tab) == ["", ""]
@@ -69,21 +84,6 @@ test "a file whose target is out of range isn't opened" {
   choose_file(tab, json.encode(study).replace("77", "101"))
   expect tab.is_visible("That file isn’t a study that was saved from this page.")
 }
-
-// What Hospital A adds of Gauze, Gloves and Scissors.
-fn added(tab: BrowserTab) -> List<Text> {
-  ["Gauze", "Gloves at Hospital A", "Scissors at Hospital A"].map(
-    line => tab.value("{line} added for Hospital A")
-  )
-}
-
-fn reached(tab: BrowserTab) -> List<Text> { tab.texts(css(".reaches")) }
-
-fn targets_cost(tab: BrowserTab) -> List<Text> { tab.texts(css(".targets-cost b")) }
-
-fn warnings(tab: BrowserTab) -> List<Text> { tab.texts(css(".caution li")) }
-
-fn marked(tab: BrowserTab) -> List<Text> { tab.texts(css("tr:has(.for-target) .line-name b")) }
 
 test "targets that the cheapest plan reaches change nothing" {
   tab = open_study(gauze_study(), at: "Quantities")

@@ -5,6 +5,32 @@ import ../rules/examples { gauze_study, small_study }
 
 with test_tabs
 
+// The gauze study's ten packs at A. `label` gives each one's first cell, from its number.
+fn sheet_rows(label: fn(Int) -> Text) -> List<Text> {
+  used = List<Text>.filled(6, "4, 1, 0") + ["6, 1, 0", "4, 2, 0", "6, 1, 1", "6, 1, 1"]
+  List.filled_by(10, at => "{label(at + 1)}, {used[at]}")
+}
+
+fn sheet(rows: [Text], more_headings: Str = "") -> Text {
+  "Pack, Gauze, Gloves, Scissors{more_headings}\n{rows.join("\n")}"
+}
+
+fn expect_refused(counts: Str, first_problem: Text) {
+  tab = open_study(gauze_study())
+  preview_counts(tab, "Hospital A", counts)
+  expect problems(tab).first() == first_problem
+  expect tab.is_disabled("Replace counts") and tab.is_disabled("Add to the 10")
+  tab.press("escape")
+  expect cost(tab) == "$79,000"
+}
+
+fn expect_saved(counts: Str, packs: Int, yearly_cost: Str) {
+  tab = open_study(gauze_study())
+  paste_counts(tab, "Hospital A", counts, "Replace counts")
+  expect tab.texts(css(".side-first hgroup p")) == ["{packs} opened packs counted"]
+  expect cost(tab) == yearly_cost
+}
+
 test "each product's counts are summed up and drawn" {
   tab = open_study(small_study(), at: "Usage")
   expect column(tab, ".side-first", 2) == ["6", "2"]
@@ -81,32 +107,6 @@ test "the keyboard can find out how many packs each bar stands for" {
   }
 
   expect tips.first() == "1 pack used 2, 2 packs used 4, 1 pack used 7"
-}
-
-// The gauze study's ten packs at A. `label` gives each one's first cell, from its number.
-fn sheet_rows(label: fn(Int) -> Text) -> List<Text> {
-  used = List<Text>.filled(6, "4, 1, 0") + ["6, 1, 0", "4, 2, 0", "6, 1, 1", "6, 1, 1"]
-  List.filled_by(10, at => "{label(at + 1)}, {used[at]}")
-}
-
-fn sheet(rows: [Text], more_headings: Str = "") -> Text {
-  "Pack, Gauze, Gloves, Scissors{more_headings}\n{rows.join("\n")}"
-}
-
-fn expect_refused(counts: Str, first_problem: Text) {
-  tab = open_study(gauze_study())
-  preview_counts(tab, "Hospital A", counts)
-  expect problems(tab).first() == first_problem
-  expect tab.is_disabled("Replace counts") and tab.is_disabled("Add to the 10")
-  tab.press("escape")
-  expect cost(tab) == "$79,000"
-}
-
-fn expect_saved(counts: Str, packs: Int, yearly_cost: Str) {
-  tab = open_study(gauze_study())
-  paste_counts(tab, "Hospital A", counts, "Replace counts")
-  expect tab.texts(css(".side-first hgroup p")) == ["{packs} opened packs counted"]
-  expect cost(tab) == yearly_cost
 }
 
 test "a last row that totals the packs is refused, wherever it says so" {
