@@ -1,10 +1,7 @@
 import json
 import test_tabs { BrowserTab, css, open_tab }
-import ./pages {
-  add_product, choose_file, cost, figures, open_saved, open_study, paste_counts, paste_list,
-  preview_counts, remove_product, saved,
-}
-import ./rules/examples { scalpel_study, small_study }
+import ./pages { add_product, choose_file, cost, figures, open_saved, open_study, paste_counts, paste_list, preview_counts, remove_product, saved }
+import ./rules/examples { gauze_study, scalpel_study, small_study }
 import ./rules/hospital { Hospital, OpenedPack }
 import ./rules/sides { both }
 import ./rules/study { Study }
@@ -291,4 +288,14 @@ test "the example's forecast agrees with one that was worked out apart from this
   tab = open_tab("/")
   expect figures(tab) == ["$155,460", "$27,969", "14,500", "67%"]
   expect tab.texts(css(".was")) == ["Today $222,656", "Today $78,359", "Today 25,125", "Today 51%"]
+}
+
+test "Undo and Redo work from the keyboard" {
+  tab = open_study(gauze_study())
+  tab.click("Unpair Gauze")
+  tab.focus("Pack lists")
+  tab.press("ctrl+z")
+  expect cost(tab) == "$79,000"
+  tab.press("ctrl+shift+z")
+  expect cost(tab) == "$85,400"
 }

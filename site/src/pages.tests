@@ -75,6 +75,14 @@ pub fn figures(tab: BrowserTab) -> List<Text> { tab.texts(css(".figure .amount")
 
 pub fn cost(tab: BrowserTab) -> Text { figures(tab)[0] }
 
+// Goes to Pack lists, and reads the core and then each hospital's additions.
+pub fn lists(tab: BrowserTab) -> List<Text> {
+  tab.click("Pack lists")
+  ["core", "first", "second"].map(
+    side => tab.texts(css(".label.side-{side} :is(.quantity, .what b)")).join(" ")
+  )
+}
+
 // What a paste's dialog says is wrong.
 pub fn problems(tab: BrowserTab) -> List<Text> { tab.texts(css(".problems li")) }
 

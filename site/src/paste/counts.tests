@@ -152,3 +152,18 @@ test "a row is refused as a total just if it says so, comes last and adds up two
   expect problem_lines(text)
     == if says_total and is_last and adds_up { [packs.size + 2] } else { [] }
 }
+
+test "a row that breaks two rules gets the earlier one's reason" {
+  (row, reason) = each(
+    (",,,,4", "It has 5 cells"),
+    ("Average,4", "It has 2 cells"),
+    ("Average,,", "This looks like a summary"),
+    ("Average,4.5,1", "This looks like a summary"),
+    ("Total,10,2", "This looks like a summary"),
+    ("Total for March,,", "This row has no counts."),
+    ("Total for March,10,two", "“two” under Forceps"),
+  )
+
+  problems = read_north("Pack,Gauze,Forceps\n1,4,1\n2,6,1\n{row}").problems
+  expect problems.size == 1 and problems[0].message.starts_with(reason)
+}

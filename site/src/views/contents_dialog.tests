@@ -1,7 +1,8 @@
 import json
 import test_tabs { BrowserTab, css, open_tab }
 import ../pages {
-  column, cost, enter, open_study, override_notices, paste_list, preview_list, problems, saved,
+  column, cost, enter, lists, open_study, override_notices, paste_list, preview_list, problems,
+  saved,
 }
 import ../rules/examples { gauze_study, quantities, scalpel_study }
 import ../rules/hospital { Product }
@@ -23,14 +24,6 @@ fn named(tab: BrowserTab) -> List<Text> { tab.texts(css(".removals li")) }
 fn board(tab: BrowserTab) -> (List<Text>, List<Text>) {
   tab.click("Contents")
   (tab.texts(css(".pair b")), tab.texts(css(".loose b")))
-}
-
-// The core, and then each hospital's additions.
-fn lists(tab: BrowserTab) -> List<Text> {
-  tab.click("Pack lists")
-  ["core", "first", "second"].map(
-    side => tab.texts(css(".label.side-{side} :is(.quantity, .what b)")).join(" ")
-  )
 }
 
 fn uncounted(tab: BrowserTab) -> List<Text> {
@@ -298,4 +291,23 @@ test "a list's row of totals is refused, but not a product whose name starts wit
   tab.type("Pack list", "{list}\nTotal knee drape, 1, 9.00")
   tab.click("Save products")
   expect cost(tab) == "$170,000"
+}
+
+test "a short row, a price that could be two numbers and headings out of order are refused" {
+  set_time_limit(2m)
+  (list, problem) = each(
+    ("Gauze, 10", "It needs a name, a quantity, a price and at most one more number."),
+    (
+      "Gauze, 10, 0,45",
+      "“0,45” could be one number or two. Write the price with a point, as in 1.00.",
+    ),
+    (
+      "Product, Price, Quantity\nGauze, 0.50, 10",
+      "A product needs numbers, and headings have to be Product, Quantity, Price and Required, in that order.",
+    ),
+  )
+
+  tab = open_study(gauze_study())
+  preview_list(tab, "Hospital A", list)
+  expect problems(tab).first() == "Line 1: {problem}" and tab.is_disabled("Save products")
 }

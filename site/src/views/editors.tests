@@ -218,3 +218,23 @@ test "Remove takes out the product just if it's still as its form opened, and no
   expect saved(tab) == json.encode(study)
   expect tab.count(css("dialog")) == if now == scissors { 0 } else { 1 }
 }
+
+test "a hospital needs a name and its packs a year, and its list is headed by that name" {
+  tab = open_study(gauze_study())
+  tab.click("Edit Hospital A")
+  tab.type("Name", "")
+  tab.click("Save")
+  expect tab.texts(css("dialog .alert")) == ["Give the hospital a name."]
+
+  tab.type("Name", "Riverside")
+  tab.type("Packs opened a year", "")
+  tab.click("Save")
+  expect tab.texts(css("dialog .alert")) == ["Say how many packs it opens in a year."]
+  expect cost(tab) == "$79,000"
+
+  tab.type("Packs opened a year", "5000")
+  tab.click("Save")
+  tab.click("Pack lists")
+  expect cost(tab) == "$52,500"
+    and tab.texts(css(".label.side-first h3")) == ["Added for Riverside"]
+}

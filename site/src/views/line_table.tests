@@ -162,3 +162,15 @@ test "other lines, from Undo or from another study, are sorted as they come" {
   tab.click("Replace it")
   expect names(tab) == ["Scissors", "Gloves", "Gauze"]
 }
+
+test "the sort outlasts a visit to another step, but not a reload" {
+  tab = open_study(gauze_study(), at: "Quantities")
+  tab.click("Yearly cost")
+  expect names(tab) == ["Scissors", "Gloves", "Gauze"]
+  expect line_costs(tab) == [10_000, 14_000, 55_000]
+  for step in ["Pack lists", "Quantities"] { tab.click(step) }
+  expect names(tab) == ["Scissors", "Gloves", "Gauze"]
+  tab.reload()
+  tab.click("Quantities")
+  expect names(tab) == ["Gauze", "Gloves", "Scissors"]
+}

@@ -1,5 +1,5 @@
 import test_tabs { css, open_tab }
-import ../pages { column, open_study }
+import ../pages { column, cost, lists, open_study }
 import ../rules/examples { gauze_study, small_study }
 
 with test_tabs
@@ -103,4 +103,13 @@ test "the example names the gloves that Eastgate will fetch, though they're pack
   tab = open_tab("/")
   tab.click("Pack lists")
   expect tab.texts(css(".side-first .fetches li")).has("3,200 Sterile gloves")
+}
+
+test "a list that's empty says why" {
+  tab = open_study(gauze_study(), at: "Pack lists")
+  expect tab.texts(css(".label.side-second ul li")) == ["Nothing needs adding."]
+  for button in ["Contents", "Unpair Gauze"] { tab.click(button) }
+  expect lists(tab) == ["", "4× Gauze 1× Gloves", "4× Swab"] and cost(tab) == "$85,400"
+  expect tab.texts(css(".label.side-core ul li"))
+    == ["Nothing is shared. Pair some products under Contents."]
 }

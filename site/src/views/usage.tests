@@ -1,6 +1,8 @@
 import json
 import test_tabs { css, wait }
-import ../pages { column, cost, figures, open_study, paste_counts, preview_counts, problems, saved }
+import ../pages {
+  column, cost, figures, lists, open_study, paste_counts, preview_counts, problems, saved,
+}
 import ../rules/examples { gauze_study, small_study }
 
 with test_tabs
@@ -144,4 +146,34 @@ test "a column that was given to Forceps doesn't pass to the Bowl that another t
   tab.store(:local, "study", json.encode(small_study()).replace("Forceps", "Bowl"))
   expect tab.texts(css("dialog [role=status]"))
     == ["Found 1 opened pack. With no column, these are taken as all used: Bowl."]
+}
+
+test "each bad row gets one reason, and the dialog gives the first four" {
+  tab = open_study(gauze_study())
+  rows: List<Text> = [
+    "1, 4, 1", ",,,", "Average, 5, 1, 0", "4, 100, 1, 0", "5, 4, x, 0", "6, , ,", "7, 4, 1, 0",
+  ]
+
+  preview_counts(tab, "Hospital A", sheet(rows))
+  expect problems(tab) == [
+    "Line 2: It has 3 cells, but the first row has 4.",
+    "Line 3: This row is blank. Put a 0 in it if it's a pack, or take it out.",
+    "Line 4: This looks like a summary, not an opened pack. Take it out.",
+    "Line 5: “100” under Gauze isn't a whole number from 0 to 99.",
+    "And 2 more.",
+  ]
+
+  expect tab.is_disabled("Replace counts") and tab.is_disabled("Add to the 10")
+  expect tab.count(css("dialog [role=status]")) == 0
+}
+
+test "two columns can't count one product, but either can be ignored" {
+  tab = open_study(gauze_study())
+  preview_counts(tab, "Hospital A", "Gauze, Sponges, Gloves, Scissors\n4, 6, 1, 0\n4, 6, 1, 0")
+  expect tab.texts(css("dialog [role=status]")) == ["Found 2 opened packs."]
+  tab.type("Product for Sponges", "Gauze")
+  expect problems(tab) == ["Line 1: “Gauze” and “Sponges” count the same product."]
+  tab.type("Product for Gauze", "Ignore this column")
+  tab.click("Replace counts")
+  expect lists(tab) == ["4× Gauze", "2× Gauze 1× Gloves", ""] and cost(tab) == "$68,000"
 }
