@@ -4,7 +4,7 @@ import storage
 import extra/undo
 import widgets/toasts
 import ./rules/costs { Rates }
-import ./rules/entry { Entry, unpaired_entry_in }
+import ./rules/seen { SeenProduct, seen_unpaired_in }
 import ./rules/forecast { outcome_of, outcome_today }
 import ./rules/plan { plan }
 import ./rules/sides { Both, Side, both }
@@ -20,7 +20,7 @@ var is_dragging = false
 pub var opening = 0
 
 // The product whose Pair button has been pressed, while it waits for a partner.
-pub var chosen: Entry? = none
+pub var chosen: SeenProduct? = none
 
 live saved = storage.slot(
   "study",
@@ -61,13 +61,13 @@ fn apply<E>(edit study: Study, make_change: fn(edit Study) fails E) fails E {
 // This is only here for that claim to name.
 fn note_change(_was: ProofOnly<Study>, _now: ProofOnly<Study>) {}
 
-pub fn choose(entry: Entry?) { @chosen = entry }
+pub fn choose(seen: SeenProduct?) { @chosen = seen }
 
 // A change begins by catching up with any other tab, where either product may have gone.
-pub fn pair(entries: Both<Entry>) {
+pub fn pair(products: Both<SeenProduct>) {
   announce(take_step(study => {
-    if Side.all.all(side => entries.at(side).is_unpaired_in(study)) {
-      study.pair(both(side => entries.at(side).id))
+    if Side.all.all(side => products.at(side).can_be_paired_in(study)) {
+      study.pair(both(side => products.at(side).id))
     }
   }))
 }
@@ -101,8 +101,8 @@ fn move_on_to(next: Version) -> List<Text> {
 // Within one study, no single step gives an id to another product. So the choice follows its id
 // through an edit, and ends at the step that pairs its product or takes it away.
 fn save(next: Version) {
-  @chosen = if @chosen is some(entry) and next.opening == @opening {
-    unpaired_entry_in(next.study, entry.side, entry.id)
+  @chosen = if @chosen is some(seen) and next.opening == @opening {
+    seen_unpaired_in(next.study, seen.side, seen.id)
   } else {
     none
   }
@@ -154,5 +154,5 @@ fn follow_other_tab() {
   @history.clear()
 
   // This tab can't tell an edit of the chosen product from another study that has its id.
-  if @chosen is some(entry) and not entry.is_unpaired_in(@study) { @chosen = none }
+  if @chosen is some(seen) and not seen.can_be_paired_in(@study) { @chosen = none }
 }

@@ -8,18 +8,22 @@ import ../rules/sides { Side }
 import ../session
 import ./parts { Problems }
 
-// A choice is for a heading in a position, so it lapses if another table is pasted. It holds the
-// product's name, since another tab may open a study that gives its id to something else.
-type Choices = Map<(Int, Text), Text?>
+// A match that's made by hand is for a heading in a position, so it lapses with another table.
+data Heading { at: Int, text: Text }
+
+// The name of the product that the planner gave each such column, or none to ignore it. An id could
+// pass to another product (see rules/seen.stet), and `is_as_seen` would be too strict. Counts find
+// their product by its name, so a match holds even if another tab changes the product's price.
+type HandMatches = Map<Heading, Text?>
 
 data Reading { headings: List<Text> = [], columns: Columns = [], counts: Counts = Counts {} }
 
-fn read_paste(text: Str, hospital: Hospital, choices: Choices) -> Reading {
+fn read_paste(text: Str, hospital: Hospital, by_hand: HandMatches) -> Reading {
   rows = read_rows(text) catch problem { return Reading { counts: Counts { problems: [problem] } } }
   header = rows.first() else return Reading {}
   var columns = match_columns(header.cells, hospital)
   for at, heading in header.cells {
-    chosen = choices.get((at, heading)) else continue
+    chosen = by_hand.get(Heading { at, text: heading }) else continue
     columns[at] = if chosen is some(name) { hospital.find_named(name) } else { none }
   }
 
@@ -28,11 +32,15 @@ fn read_paste(text: Str, hospital: Hospital, choices: Choices) -> Reading {
 
 pub view CountsDialog(side: Side, on.close) {
   var text = ""
-  var choices: Choices = Map()
+  var by_hand: HandMatches = Map()
   var is_too_many = false
   live hospital = session.study.hospitals.at(side)
-  live reading = read_paste(@text, @hospital, @choices)
+  live reading = read_paste(@text, @hospital, @by_hand)
   live is_ready = @reading.counts.problems.is_empty() and not @reading.counts.packs.is_empty()
+
+  fn match_by_hand(heading: Heading, product: ProductId?) {
+    @by_hand[heading] = product.map(id => @hospital.products[id].name)
+  }
 
   fn save(packs: List<OpenedPack>) {
     @is_too_many = packs.size > max_opened_packs
@@ -62,7 +70,7 @@ pub view CountsDialog(side: Side, on.close) {
             heading={if heading.is_empty() { "Column {at + 1}" } else { heading }}
             hospital={@hospital}
             chosen={@reading.columns[at]}
-            on.choose={@choices[(at, heading)] = value.map(id => @hospital.products[id].name)}
+            on.choose={match_by_hand(Heading { at, text: heading }, value)}
           />
         }
       </div>

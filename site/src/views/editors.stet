@@ -5,12 +5,13 @@ import widgets/toasts
 import ../paste/cells { read_price, readable_price }
 import ../rules/hospital { Product, ProductId, YearlyPacks }
 import ../rules/replay { Quantity }
+import ../rules/seen { is_as_seen, product_in }
 import ../rules/sides { Side }
 import ../session
 import ./format { price_digits }
 
 // A form saves all of its fields, so each checks that what it was filled from still stands.
-const changed_elsewhere: Str =
+const overwrite_warning: Str =
   "This has been changed in another tab. Cancel to keep that change, or save again to replace it."
 
 // Another tab may have opened a study in which the form's id is some other product's.
@@ -18,7 +19,7 @@ fn warning_for(was: Product?, now: Product?) -> Text {
   if now is some(other) and was?.name != other.name {
     "In another tab, this has become {other.name}. Cancel to keep that change, or save again to replace it."
   } else {
-    changed_elsewhere
+    overwrite_warning
   }
 }
 
@@ -27,7 +28,7 @@ fn details_of(side: Side) -> (Text, YearlyPacks) {
 }
 
 pub view HospitalDialog(side: Side, on.close) {
-  var seen = details_of(side)
+  var may_overwrite = details_of(side)
   var name = session.name_of(side)
   var yearly_packs: YearlyPacks? = session.study.hospitals.at(side).yearly_packs
   var problem: Text? = none
@@ -38,9 +39,9 @@ pub view HospitalDialog(side: Side, on.close) {
       @problem = "Give the hospital a name."
     } else if unicode.name_key(trimmed) == unicode.name_key(session.name_of(side.other())) {
       @problem = "The other hospital has that name."
-    } else if @seen != details_of(side) {
-      @seen = details_of(side)
-      @problem = changed_elsewhere
+    } else if @may_overwrite != details_of(side) {
+      @may_overwrite = details_of(side)
+      @problem = overwrite_warning
     } else if @yearly_packs is some(packs) {
       session.change(study => {
         study.hospitals.at(side).name = trimmed
@@ -76,11 +77,13 @@ data Draft {
   required: Quantity? = 1,
 }
 
+// Something that was typed wrongly, or left out.
 data Mistake { message: Text }
 
-fn saved_product(side: Side, id: ProductId?) -> Product? {
-  session.study.hospitals.at(side).products.get(try id)
-}
+// Another tab has changed the product since its form opened.
+data ChangedElsewhere {}
+
+fn saved_product(side: Side, id: ProductId?) -> Product? { product_in(session.study, side, try id) }
 
 fn draft_of(side: Side, id: ProductId?) -> Draft {
   product = saved_product(side, id) else return Draft {}
@@ -116,8 +119,11 @@ fn Draft.product(self) -> Product fails Mistake {
 
 // Adds a product if `id` is none.
 pub view ProductDialog(side: Side, id: ProductId?, on.close) {
+  // Remove goes by the product that the form opened with, which is the one that it still shows.
   var opened_with = saved_product(side, id)
-  var seen = saved_product(side, id)
+
+  // Save goes by the last one that she was shown or warned of, so that saving again replaces it.
+  var may_overwrite = saved_product(side, id)
   var draft = draft_of(side, id)
   var problem: Text? = none
 
@@ -133,9 +139,9 @@ pub view ProductDialog(side: Side, id: ProductId?, on.close) {
       return
     }
 
-    if @seen != saved_product(side, id) {
-      @seen = saved_product(side, id)
-      @problem = warning_for(@opened_with, @seen)
+    if id is some(known) and not is_as_seen(session.study, side, known, @may_overwrite) {
+      @may_overwrite = saved_product(side, id)
+      @problem = warning_for(@opened_with, @may_overwrite)
       return
     }
 
@@ -152,15 +158,11 @@ pub view ProductDialog(side: Side, id: ProductId?, on.close) {
 
   fn remove(known: ProductId) {
     session.change(study => {
-      if study.hospitals.at(side).products.get(known) != @opened_with {
-        fail Mistake {
-          message: "This has been changed in another tab, so nothing was removed. Cancel to see the change.",
-        }
-      }
-
+      if not is_as_seen(study, side, known, @opened_with) { fail ChangedElsewhere {} }
       study.remove_product(side, known)
-    }) catch mistake {
-      @problem = mistake.message
+    }) catch ChangedElsewhere(_) {
+      @problem =
+        "This has been changed in another tab, so nothing was removed. Cancel to see the change."
       return
     }
 

@@ -1,6 +1,6 @@
 // The first step: the two packs side by side, where the planner says which products are equivalent.
 import icons { Icon }
-import ../rules/entry { Entry, entry_in, unpaired_entry_in }
+import ../rules/seen { SeenProduct, seen_in, seen_unpaired_in }
 import ../rules/names { look_alike }
 import ../rules/pairs { Pair }
 import ../rules/sides { Side, both }
@@ -10,9 +10,9 @@ import ./editors { HospitalDialog, ProductDialog }
 import ./format { price_digits }
 import ./parts { EssentialBadge, HospitalName, StepHeader, label_of }
 
-fn unpaired_at(side: Side) -> List<Entry> {
+fn unpaired_at(side: Side) -> List<SeenProduct> {
   ids = session.study.hospitals.at(side).products.keys()
-  ids.filter_map(id => unpaired_entry_in(session.study, side, id))
+  ids.filter_map(id => seen_unpaired_in(session.study, side, id))
 }
 
 pub view PairingStep() {
@@ -78,26 +78,26 @@ view PackHeading(side: Side) {
 }
 
 // The planner has pressed Pair on each of these. app.stet claims that nothing else pairs products.
-fn pair_chosen(one: Entry, other: Entry) {
+fn pair_chosen(one: SeenProduct, other: SeenProduct) {
   session.pair(both(side => if side == one.side { one } else { other }))
 }
 
 view Unpaired() {
   live lists = both(side => unpaired_at(side))
 
-  fn choose(entry: Entry) {
-    if session.chosen is some(other) and other.side != entry.side {
-      pair_chosen(entry, other)
+  fn choose(seen: SeenProduct) {
+    if session.chosen is some(other) and other.side != seen.side {
+      pair_chosen(seen, other)
     } else {
-      session.choose(if session.chosen == entry { none } else { entry })
+      session.choose(if session.chosen == seen { none } else { seen })
     }
   }
 
   <h4>
     "Not paired "
     <small role="status">
-      if session.chosen is some(entry) {
-        "Now choose what {entry.product.name} is equivalent to at {session.name_of(entry.side.other())}."
+      if session.chosen is some(seen) {
+        "Now choose what {seen.product.name} is equivalent to at {session.name_of(seen.side.other())}."
       } else {
         "Each stays at its own hospital. To pair two, choose one on each side."
       }
@@ -106,8 +106,8 @@ view Unpaired() {
   <div class="sides" on.keydown.escape={session.choose(none)}>
     for side in Side.all {
       <ul class="loose" aria-label="Not paired at {session.name_of(side)}" tabindex="-1">
-        for entry in @lists.at(side) {
-          <LooseProduct entry={entry} held={session.chosen} on.choose={choose(entry)}/>
+        for seen in @lists.at(side) {
+          <LooseProduct seen={seen} held={session.chosen} on.choose={choose(seen)}/>
         }
         if @lists.at(side).is_empty() {
           is_blank = session.study.hospitals.at(side).products.is_empty()
@@ -124,20 +124,20 @@ view Unpaired() {
   </div>
 }
 
-view LooseProduct(entry: Entry, held: Entry?, on.choose) {
-  is_held = held == entry
-  is_offered = held is some(other) and other.side != entry.side
+view LooseProduct(seen: SeenProduct, held: SeenProduct?, on.choose) {
+  is_held = held == seen
+  is_offered = held is some(other) and other.side != seen.side
   is_similar =
-    is_offered and held is some(other) and look_alike(other.product.name, entry.product.name)
+    is_offered and held is some(other) and look_alike(other.product.name, seen.product.name)
 
   <li>
-    <ProductCard entry={entry} class.held={is_held} class.offered={is_offered}>
+    <ProductCard seen={seen} class.held={is_held} class.offered={is_offered}>
       if is_similar { <span class="badge">"Similar name"</span> }
       <button
         class="small"
         class.primary={is_similar}
         aria-pressed={is_held}
-        aria-label="Pair {label_of(entry.product.name, entry.side)}"
+        aria-label="Pair {label_of(seen.product.name, seen.side)}"
         on.click={on.choose()}
       >
         <Icon name={icons.link}/>
@@ -148,11 +148,11 @@ view LooseProduct(entry: Entry, held: Entry?, on.choose) {
 }
 
 view PairRow(pair: Pair) {
-  first = entry_in(session.study, :first, pair.products.first) else return
-  second = entry_in(session.study, :second, pair.products.second) else return
+  first = seen_in(session.study, :first, pair.products.first) else return
+  second = seen_in(session.study, :second, pair.products.second) else return
 
   <li class="pair">
-    <PairedProduct entry={first} pair={pair}/>
+    <PairedProduct seen={first} pair={pair}/>
     <button
       class="icon knot"
       aria-label="Unpair {first.product.name}"
@@ -161,48 +161,48 @@ view PairRow(pair: Pair) {
     >
       <Icon name={icons.link}/>
     </button>
-    <PairedProduct entry={second} pair={pair}/>
+    <PairedProduct seen={second} pair={pair}/>
   </li>
 }
 
-view PairedProduct(entry: Entry, pair: Pair) {
-  is_standard = pair.standard == entry.side
+view PairedProduct(seen: SeenProduct, pair: Pair) {
+  is_standard = pair.standard == seen.side
 
-  <ProductCard entry={entry} class.replaced={not is_standard}>
+  <ProductCard seen={seen} class.replaced={not is_standard}>
     <label class="standard">
       <input
         type="radio"
         name="standard-{pair.products.first}"
-        aria-label="Make {label_of(entry.product.name, entry.side)} the standard"
+        aria-label="Make {label_of(seen.product.name, seen.side)} the standard"
         checked={is_standard}
-        on.change={session.change(study => study.pairs.choose_standard(pair.products, entry.side))}
+        on.change={session.change(study => study.pairs.choose_standard(pair.products, seen.side))}
       />
       "Standard"
     </label>
   </ProductCard>
 }
 
-view ProductCard(entry: Entry, children: view(), ...div) {
+view ProductCard(seen: SeenProduct, children: view(), ...div) {
   var is_editing = false
 
-  <div class="product side-{entry.side.name}" ...>
-    <span class="packed">"{entry.product.packed}×"</span>
+  <div class="product side-{seen.side.name}" ...>
+    <span class="packed">"{seen.product.packed}×"</span>
     <span class="about">
-      <b>{entry.product.name}</b>
-      <span class="muted">"${price_digits(entry.product.price)}"</span>
-      <EssentialBadge required={entry.product.required}/>
+      <b>{seen.product.name}</b>
+      <span class="muted">"${price_digits(seen.product.price)}"</span>
+      <EssentialBadge required={seen.product.required}/>
     </span>
     children()
     <button
       class="ghost icon small"
-      aria-label="Edit {label_of(entry.product.name, entry.side)}"
+      aria-label="Edit {label_of(seen.product.name, seen.side)}"
       data-tip="Edit"
       on.click={@is_editing = true}
     >
       <Icon name={icons.pencil}/>
     </button>
     if @is_editing {
-      <ProductDialog side={entry.side} id={entry.id} on.close={@is_editing = false}/>
+      <ProductDialog side={seen.side} id={seen.id} on.close={@is_editing = false}/>
     }
   </div>
 }
