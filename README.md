@@ -159,7 +159,7 @@ Proved:
 
 Only tested: that the plan, and so the costs and lists, keep that price and name. That New, Open, Undo, Redo and a reload bring back the right study. The example comes with its own pairs.
 
-Also only tested: that the two products that get paired are the two that were pressed. Ten drawn sessions of presses, edits, Open, Undo and Redo in two tabs have to agree with a model (site/src/choosing.tests).
+Also only tested: that the two products that get paired are the two that were pressed. Ten drawn sessions of presses, edits, Open, Undo and Redo in two tabs have to agree with a model (site/src/choice.tests).
 
 ### Packed plus fetched equals used plus discarded
 

@@ -6,6 +6,7 @@ import widgets/shortcuts
 import widgets/tabs
 import widgets/toasts
 import widgets/tooltips
+import ./choice
 import ./paste/contents { lowers_no_requirement, merge_into }
 import ./paste/whole_pack { keeps_essentials, replace_pack }
 import ./rules/hospital { Hospital }
@@ -86,7 +87,7 @@ table Step   | title: Str   | needs_counts: Bool {
 var step = Step.contents
 
 fn go_to(next: Step) {
-  if next != @step { session.choose(none) }
+  if next != @step { choice.follow(:step_left, session.study) }
   @step = next
   Window.scroll_to("top")
 }

@@ -3,10 +3,11 @@
 import storage
 import extra/undo
 import widgets/toasts
+import ./choice
 import ./rules/costs { Rates }
-import ./rules/seen { SeenProduct, seen_unpaired_in }
 import ./rules/forecast { outcome_of, outcome_today }
 import ./rules/plan { plan }
+import ./rules/seen { SeenProduct }
 import ./rules/sides { Both, Side, both }
 import ./rules/study { Study, dropped_lines, read_study }
 import ./rules/targets { shortfall }
@@ -18,9 +19,6 @@ data Version { study: Study, opening: Int }
 var history = undo.History<Version>.new(max_steps: 100)
 var is_dragging = false
 pub var opening = 0
-
-// The product whose Pair button has been pressed, while it waits for a partner.
-pub var chosen: SeenProduct? = none
 
 live saved = storage.slot(
   "study",
@@ -61,8 +59,6 @@ fn apply<E>(edit study: Study, make_change: fn(edit Study) fails E) fails E {
 // This is only here for that claim to name.
 fn note_change(_was: ProofOnly<Study>, _now: ProofOnly<Study>) {}
 
-pub fn choose(seen: SeenProduct?) { @chosen = seen }
-
 // A change begins by catching up with any other tab, where either product may have gone.
 pub fn pair(products: Both<SeenProduct>) {
   announce(take_step(study => {
@@ -76,7 +72,7 @@ pub fn pair(products: Both<SeenProduct>) {
 pub fn replace_study(replacement: Study) {
   _ = take_step(study => study = copy replacement)
   @opening += 1
-  @chosen = none
+  choice.follow(:study_replaced, @study)
 }
 
 fn take_step<E>(make_change: fn(edit Study) fails E, is_always_a_step: Bool = false) -> List<Text>
@@ -98,15 +94,8 @@ fn move_on_to(next: Version) -> List<Text> {
   dropped
 }
 
-// Within one study, no single step gives an id to another product. So the choice follows its id
-// through an edit, and ends at the step that pairs its product or takes it away.
 fn save(next: Version) {
-  @chosen = if @chosen is some(seen) and next.opening == @opening {
-    seen_unpaired_in(next.study, seen.side, seen.id)
-  } else {
-    none
-  }
-
+  choice.follow(if next.opening == @opening { :study_edited } else { :study_replaced }, next.study)
   @opening = next.opening
   @saved.set(next.study)
 }
@@ -152,7 +141,5 @@ fn follow_other_tab() {
 
   // Undo would erase what the other tab has done.
   @history.clear()
-
-  // This tab can't tell an edit of the chosen product from another study that has its id.
-  if @chosen is some(seen) and not seen.can_be_paired_in(@study) { @chosen = none }
+  choice.follow(:changed_in_another_tab, @study)
 }

@@ -1,8 +1,9 @@
 // The first step: the two packs side by side, where the planner says which products are equivalent.
 import icons { Icon }
-import ../rules/seen { SeenProduct, seen_in, seen_unpaired_in }
+import ../choice
 import ../rules/names { look_alike }
 import ../rules/pairs { Pair }
+import ../rules/seen { SeenProduct, seen_in, seen_unpaired_in }
 import ../rules/sides { Side, both }
 import ../session
 import ./contents_dialog { ContentsDialog }
@@ -86,28 +87,28 @@ view Unpaired() {
   live lists = both(side => unpaired_at(side))
 
   fn choose(seen: SeenProduct) {
-    if session.chosen is some(other) and other.side != seen.side {
+    if choice.chosen is some(other) and other.side != seen.side {
       pair_chosen(seen, other)
     } else {
-      session.choose(if session.chosen == seen { none } else { seen })
+      choice.choose(if choice.chosen == seen { none } else { seen })
     }
   }
 
   <h4>
     "Not paired "
     <small role="status">
-      if session.chosen is some(seen) {
+      if choice.chosen is some(seen) {
         "Now choose what {seen.product.name} is equivalent to at {session.name_of(seen.side.other())}."
       } else {
         "Each stays at its own hospital. To pair two, choose one on each side."
       }
     </small>
   </h4>
-  <div class="sides" on.keydown.escape={session.choose(none)}>
+  <div class="sides" on.keydown.escape={choice.choose(none)}>
     for side in Side.all {
       <ul class="loose" aria-label="Not paired at {session.name_of(side)}" tabindex="-1">
         for seen in @lists.at(side) {
-          <LooseProduct seen={seen} held={session.chosen} on.choose={choose(seen)}/>
+          <LooseProduct seen={seen} held={choice.chosen} on.choose={choose(seen)}/>
         }
         if @lists.at(side).is_empty() {
           is_blank = session.study.hospitals.at(side).products.is_empty()
