@@ -39,10 +39,11 @@ claim before session.note_change(was, now) {
 
 // Only the toolbar replaces the whole study, and nothing goes round these ways of changing it.
 claim never uses session.replace_study except [toolbar.replace_study]
-claim never uses session.take_step except [session.change, session.pair, session.replace_study]
+claim never uses session.finish_edit except [session.change, session.pair]
 
 claim never uses Storage.set except [
-  session.take_step,
+  session.finish_edit,
+  session.replace_study,
   session.drag_rates,
   session.undo_change,
   session.redo_change,

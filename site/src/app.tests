@@ -1,6 +1,9 @@
 import json
 import test_tabs { BrowserTab, css, open_tab }
-import ./pages { add_product, choose_file, cost, figures, open_saved, open_study, paste_counts, paste_list, preview_counts, remove_product, saved }
+import ./pages {
+  add_product, choose_file, cost, figures, open_saved, open_study, paste_counts, paste_list,
+  preview_counts, remove_product, saved,
+}
 import ./rules/examples { gauze_study, scalpel_study, small_study }
 import ./rules/hospital { Hospital, OpenedPack }
 import ./rules/sides { both }

@@ -4,7 +4,9 @@ import csv
 import random { Rng }
 import test_tabs { BrowserTab, css }
 import ./model { Key, Match, Mix, Model, Name, Stock }
-import ./pages { enter, figures, open_study, override_notices, paste_counts, preview_list, remove_product }
+import ./pages {
+  enter, figures, open_study, override_notices, paste_counts, preview_list, remove_product,
+}
 import ./rules/examples { small_study }
 import ./rules/override { Part }
 import ./rules/sides { Side }

@@ -1,5 +1,9 @@
-// The study that's open, and all that follows from it. Every change goes through `take_step`,
-// which saves it in the browser and makes it a step that can be undone.
+// The open study, all that follows from it, and each way in which it can change:
+// - `change` and `pair` edit it, and `replace_study` puts another in its place. Each makes one step
+//   for Undo, and `drag_rates` makes one of a whole drag.
+// - `undo_change` and `redo_change` move between those steps.
+// - Another tab may save a study, and `follow_other_tab` hears of it.
+// All but the last end in `save`.
 import storage
 import extra/undo
 import widgets/toasts
@@ -13,12 +17,13 @@ import ./rules/study { Study, dropped_lines, read_study }
 import ./rules/targets { shortfall }
 import ./sample/sample { sample_study }
 
-// New and Open each add 1 to `opening`, so Undo and Redo can tell one study from the next.
-data Version { study: Study, opening: Int }
+// A study keeps its serial number through its edits, and New and Open give the next one another.
+// That's how Undo and Redo know whether they bring back this study or a different one.
+data Version { study: Study, serial_number: Int }
 
+pub var serial_number = 0
 var history = undo.History<Version>.new(max_steps: 100)
 var is_dragging = false
-pub var opening = 0
 
 live saved = storage.slot(
   "study",
@@ -44,64 +49,102 @@ pub live can_redo = @history.can_redo()
 
 pub fn name_of(side: Side) -> Text { @study.hospitals.at(side).name }
 
-// Makes any change but a new pair. A claim in app.stet holds each caller to that. If the change
-// fails, nothing is saved. One that alters nothing is no step to undo, unless `is_always_a_step`.
+// Makes any edit but a new pair. A claim in app.stet holds each caller to that. If the edit fails,
+// nothing is saved. One that alters nothing is no step to undo, unless `is_always_a_step`.
 pub fn change<E>(make_change: fn(edit Study) fails E, is_always_a_step: Bool = false) fails E {
-  announce(take_step(study => apply(edit study, make_change), is_always_a_step))
-}
-
-fn apply<E>(edit study: Study, make_change: fn(edit Study) fails E) fails E {
-  spec was = study
-  make_change(edit study)
-  note_change(proof_only(was), proof_only(study))
+  catch_up()
+  var edited = copy @study
+  spec was = edited
+  make_change(edit edited)
+  note_change(proof_only(was), proof_only(edited))
+  finish_edit(edited, is_always_a_step)
 }
 
 // This is only here for that claim to name.
 fn note_change(_was: ProofOnly<Study>, _now: ProofOnly<Study>) {}
 
-// A change begins by catching up with any other tab, where either product may have gone.
+// Does nothing if another tab has changed or paired either product.
 pub fn pair(products: Both<SeenProduct>) {
-  announce(take_step(study => {
-    if Side.all.all(side => products.at(side).can_be_paired_in(study)) {
-      study.pair(both(side => products.at(side).id))
-    }
-  }))
+  catch_up()
+  var edited = copy @study
+  if Side.all.all(side => products.at(side).can_be_paired_in(edited)) {
+    edited.pair(both(side => products.at(side).id))
+  }
+
+  finish_edit(edited)
 }
 
-// The replacement brings its own pairs and overrides.
+// The replacement brings its own pairs and overrides, so there's no notice of dropped ones.
 pub fn replace_study(replacement: Study) {
-  _ = take_step(study => study = copy replacement)
-  @opening += 1
-  choice.follow(:study_replaced, @study)
+  catch_up()
+  if replacement != @study { @history.record(this_version()) }
+  save(Version { study: replacement, serial_number: @serial_number + 1 })
 }
 
-fn take_step<E>(make_change: fn(edit Study) fails E, is_always_a_step: Bool = false) -> List<Text>
-    fails E {
+// A slider sends many changes as it's dragged, and they make one step to undo.
+pub fn drag_rates(rates: Rates) {
+  @saved.read_again()
+  if not @is_dragging { @history.record(this_version()) }
+  @is_dragging = true
+  save(Version { study: Study { ..@study, rates }, serial_number: @serial_number })
+}
+
+pub fn end_drag() { @is_dragging = false }
+
+pub fn undo_change() {
+  end_drag()
+  announce_dropped.stop()
+  var restored = this_version()
+  if @history.undo(edit restored) { save(restored) }
+}
+
+pub fn redo_change() {
+  end_drag()
+  var restored = this_version()
+  if not @history.redo(edit restored) { return }
+  dropped = overrides_dropped_by(restored.study)
+  save(restored)
+  announce_dropped(dropped)
+}
+
+fn follow_other_tab() {
+  end_drag()
+
+  // Undo would erase what the other tab has done.
+  @history.clear()
+  choice.follow(:changed_in_another_tab, @study)
+}
+
+// A new step starts after any drag, and from what any other tab has saved, heard of or not.
+fn catch_up() {
   end_drag()
   @saved.read_again()
-  var changed = copy @study
-  make_change(edit changed)
-  if is_always_a_step or changed != @study { @history.record(this_version()) }
-  move_on_to(Version { study: changed, opening: @opening })
 }
 
-fn this_version() -> Version { Version { study: @study, opening: @opening } }
-
-// Saves the next study, and returns the titles of the overridden lines that it no longer has.
-fn move_on_to(next: Version) -> List<Text> {
-  dropped = dropped_lines(@study, next.study).map(key => @study.line(key).title)
-  save(next)
-  dropped
+fn finish_edit(take edited: Study, is_always_a_step: Bool = false) {
+  if is_always_a_step or edited != @study { @history.record(this_version()) }
+  dropped = overrides_dropped_by(edited)
+  save(Version { study: edited, serial_number: @serial_number })
+  announce_dropped(dropped)
 }
 
+fn this_version() -> Version { Version { study: @study, serial_number: @serial_number } }
+
+// Makes this the open study, here and in the browser's storage.
 fn save(next: Version) {
-  choice.follow(if next.opening == @opening { :study_edited } else { :study_replaced }, next.study)
-  @opening = next.opening
+  is_same_study = next.serial_number == @serial_number
+  choice.follow(if is_same_study { :study_edited } else { :study_replaced }, next.study)
+  @serial_number = next.serial_number
   @saved.set(next.study)
 }
 
+// The titles of the open study's overridden lines that `next` doesn't have.
+fn overrides_dropped_by(next: Study) -> List<Text> {
+  dropped_lines(@study, next).map(key => @study.line(key).title)
+}
+
 // Undo takes this notice away, which can only be done to one that has a button.
-action announce(dropped: List<Text>) {
+action announce_dropped(dropped: List<Text>) {
   overlap if running
 
   notice = match dropped {
@@ -111,35 +154,4 @@ action announce(dropped: List<Text>) {
   }
 
   _ = await toasts.show_with_button(notice, "OK", kind: :warning, duration: 5s)
-}
-
-// A slider sends many changes as it's dragged, and they make one step to undo.
-pub fn drag_rates(rates: Rates) {
-  @saved.read_again()
-  if not @is_dragging { @history.record(this_version()) }
-  @is_dragging = true
-  @saved.set(Study { ..@study, rates })
-}
-
-pub fn end_drag() { @is_dragging = false }
-
-pub fn undo_change() {
-  end_drag()
-  announce.stop()
-  var restored = this_version()
-  if @history.undo(edit restored) { save(restored) }
-}
-
-pub fn redo_change() {
-  end_drag()
-  var restored = this_version()
-  if @history.redo(edit restored) { announce(move_on_to(restored)) }
-}
-
-fn follow_other_tab() {
-  end_drag()
-
-  // Undo would erase what the other tab has done.
-  @history.clear()
-  choice.follow(:changed_in_another_tab, @study)
 }

@@ -41,7 +41,7 @@ var query = Query { page_size }
 pub view LineTable() {
   lines = session.lines.map(planned => "{line_id(planned.line)} {planned.line.title}")
 
-  <SortedLines key="{session.opening} {lines.join("\n")}"/>
+  <SortedLines key="{session.serial_number} {lines.join("\n")}"/>
 }
 
 view SortedLines() {
