@@ -17,11 +17,12 @@ import ./rules/study { Study, dropped_lines, read_study }
 import ./rules/targets { shortfall }
 import ./sample/sample { sample_study }
 
-// A study keeps its serial number through its edits, and New and Open give the next one another.
+// A study keeps its serial number through its edits, and New and Open each take an unused one.
 // That's how Undo and Redo know whether they bring back this study or a different one.
 data Version { study: Study, serial_number: Int }
 
 pub var serial_number = 0
+var highest_serial_number = 0
 var history = undo.History<Version>.new(max_steps: 100)
 var is_dragging = false
 
@@ -78,7 +79,8 @@ pub fn pair(products: Both<SeenProduct>) {
 pub fn replace_study(replacement: Study) {
   catch_up()
   if replacement != @study { @history.record(this_version()) }
-  save(Version { study: replacement, serial_number: @serial_number + 1 })
+  @highest_serial_number += 1
+  save(Version { study: replacement, serial_number: @highest_serial_number })
 }
 
 // A slider sends many changes as it's dragged, and they make one step to undo.

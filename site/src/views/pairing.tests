@@ -110,6 +110,16 @@ test "a choice doesn't pass to a product of the next study" {
   expect tab.texts(css(".held b")) == ["Towel"] and tab.count(css(".pair")) == 0
 }
 
+test "nor to one that Redo brings back, after an Open that changed nothing" {
+  tab = open_study(gauze_study())
+  choose_file(tab, json.encode(towel_study()))
+  for button in ["Replace it", "Undo"] { tab.click(button) }
+  choose_file(tab, json.encode(gauze_study()))
+  for button in ["Replace it", "Pair Scissors at Hospital A", "Redo"] { tab.click(button) }
+  expect tab.texts(css(".loose b")) == ["Tape", "Drape", "Scalpel", "Towel"]
+  expect tab.texts(css(".held b")) == []
+}
+
 test "nor to one that another tab has opened just before the second press" {
   tab = open_study(small_study())
   tab.click("Pair Forceps at North")
