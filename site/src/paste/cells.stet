@@ -48,7 +48,7 @@ fn bad_quotes(line: Int) -> Problem {
 }
 
 // A label's words in lower case, without its digits or punctuation.
-pub fn words_in(cell: Str) -> List<Text> {
+pub fn label_words(cell: Str) -> List<Text> {
   var letters = ""
   for char in cell.lower_ascii().chars {
     letters.push_char(if char is 'a'..='z' { char } else { ' ' })

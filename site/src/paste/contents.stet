@@ -4,7 +4,7 @@ import unicode
 import ../rules/hospital { Hospital, Price, Product, is_same_name }
 import ../rules/replay { Quantity, max_quantity }
 import ./cells {
-  Problem, Row, read_price, read_quantity, read_rows, readable_price, separator_of, words_in,
+  Problem, Row, read_price, read_quantity, read_rows, readable_price, separator_of, label_words,
 }
 
 pub data Listed { name: Text, packed: Quantity, price: Price, required: Quantity? }
@@ -105,7 +105,7 @@ fn is_header(row: Row) -> Bool {
 
 // The heading has one of these names, and no other word that could change its meaning.
 fn says(heading: Str, names: [Str], also: [Str] = []) -> Bool {
-  words = words_in(heading)
+  words = label_words(heading)
   words.any(word => names.has(word)) and words.all(word => names.has(word) or also.has(word))
 }
 

@@ -1,7 +1,7 @@
 // Reads usage counts: a row of product names, and then a row for each opened pack.
 import ../rules/hospital { Hospital, OpenedPack, ProductId, is_same_name }
 import ../rules/replay { Quantity, max_quantity }
-import ./cells { Problem, Row, read_quantity, words_in }
+import ./cells { Problem, Row, read_quantity, label_words }
 
 // The product that each column counts. A column with none, such as a date or a name, is ignored.
 pub type Columns = List<ProductId?>
@@ -63,22 +63,13 @@ pub fn read_counts(header: Row, rows: [Row], columns: Columns) -> Counts {
 
   var counts = Counts {}
   for at, row in rows {
-    pack = read_pack(header, row, columns) catch problem {
-      counts.problems.push(problem)
+    pack = read_pack(row, columns, counts.packs, is_last: at == rows.size - 1) catch reason {
+      counts.problems.push(Problem { line: row.line, message: explain(reason, row, header) })
       continue
     }
 
-    if at == rows.size - 1 and says_total(row) and adds_up(pack, counts.packs) {
-      counts.problems.push(Problem {
-        line: row.line,
-        message: "This looks like the total of the packs above it. Take it out.",
-      })
-
-      continue
-    }
-
+    counts.blank_cells += pack.used.size - count_filled(row, columns)
     counts.packs.push(pack)
-    counts.blank_cells += count_blanks(row, columns)
   }
 
   counts
@@ -116,86 +107,86 @@ fn is_like_a_pack(header: Row, columns: Columns) -> Bool {
   has_count
 }
 
+type NotAPack = wrong_width | blank | summary | unfilled | bad_count(column: Size) | total
+
+// These are all the rules for a row below the headings. The first that it breaks is its reason.
+fn read_pack(row: Row, columns: Columns, above: [OpenedPack], is_last: Bool) -> OpenedPack
+    fails NotAPack {
+  claim if succeeds and has_no_repeats(columns) { is_read_from(result, row, columns) }
+  claim if succeeds and has_no_repeats(columns) { has_a_count(row, columns) }
+
+  if not has_width(row, columns.size) { fail NotAPack.wrong_width }
+
+  // It could be a gap in the sheet, or a pack from which nothing was used.
+  if row.is_blank() { fail NotAPack.blank }
+  if label_ends_in_summary_word(row) { fail NotAPack.summary }
+
+  // A sheet may be numbered further down than it has been filled in.
+  if count_filled(row, columns) == 0 { fail NotAPack.unfilled }
+
+  var used = Map<ProductId, Quantity>()
+  for at, column in columns {
+    id = column else continue
+    used[id] = read_count(row.cells[at]) else fail NotAPack.bad_count(at)
+  }
+
+  // A real pack's notes may say Total too, so the word isn't enough by itself.
+  pack = OpenedPack { used }
+  if is_last and mentions_total_anywhere(row) and is_sum_of(pack, above) { fail NotAPack.total }
+  pack
+}
+
+fn explain(reason: NotAPack, row: Row, header: Row) -> Text {
+  match reason {
+    :wrong_width => "It has {row.cells.size.with_noun("cell", "cells")}, but the first row has {header.cells.size}."
+    :blank => "This row is blank. Put a 0 in it if it's a pack, or take it out."
+    :summary => "This looks like a summary, not an opened pack. Take it out."
+    :unfilled => "This row has no counts. Take it out, or type a 0 if that pack used nothing."
+    :bad_count(at) =>
+      "“{row.cells[at]}” under {header.cells[at]} isn't a whole number from 0 to {max_quantity}."
+    :total => "This looks like the total of the packs above it. Take it out."
+  }
+}
+
+// Blank cells past the last heading don't count.
+fn has_width(row: Row, width: Size) -> Bool {
+  row.cells.size >= width and row.cells[width..].all(cell => cell.is_empty())
+}
+
 const summary_words: List<Text> = [
   "total", "totals", "subtotal", "sum", "average", "avg", "mean", "median",
 ]
 
 // It goes by the last word of the row's first label, since "Total knee replacement" is no summary.
-fn is_summary(row: Row) -> Bool {
+fn label_ends_in_summary_word(row: Row) -> Bool {
   label = row.cells.first_where(cell => not cell.is_empty()) else return false
-  words = words_in(label).filter(word => word is not ("used" | "per" | "pack"))
+  words = label_words(label).filter(word => word is not ("used" | "per" | "pack"))
   words.last() is some(word) and summary_words.has(word)
 }
 
-fn says_total(row: Row) -> Bool {
-  row.cells.any(cell => words_in(cell).any(word => word is "total" | "totals"))
+// How many of the row's cells under a product aren't blank.
+fn count_filled(row: Row, columns: Columns) -> Size {
+  require row.cells.size >= columns.size
+  claim (result > 0)
+    == any at, column in columns { column is not none and not row.cells[at].is_empty() }
+
+  var filled = 0
+  for at, column in columns {
+    if column is not none and not row.cells[at].is_empty() { filled += 1 }
+  }
+
+  filled
+}
+
+fn read_count(cell: Str) -> Quantity? {
+  if cell.is_empty() { 0 } else { read_quantity(cell) }
+}
+
+fn mentions_total_anywhere(row: Row) -> Bool {
+  row.cells.any(cell => label_words(cell).any(word => word is "total" | "totals"))
 }
 
 // Two packs often use the same, so it takes more than one to make a total.
-fn adds_up(last: OpenedPack, above: [OpenedPack]) -> Bool {
+fn is_sum_of(last: OpenedPack, above: [OpenedPack]) -> Bool {
   above.size >= 2 and last.used.all((id, used) => used == above.sum(pack => Int(pack.used[id])))
-}
-
-fn is_unfilled(row: Row, columns: Columns) -> Bool {
-  for at, column in columns {
-    if column is not none and not row.cells[at].is_empty() { return false }
-  }
-
-  true
-}
-
-fn read_pack(header: Row, row: Row, columns: Columns) -> OpenedPack fails Problem {
-  claim if succeeds and has_no_repeats(columns) { is_read_from(result, row, columns) }
-  claim if succeeds and has_no_repeats(columns) { has_a_count(row, columns) }
-
-  line = row.line
-  if row.cells.size < columns.size or row.cells[columns.size..].any(cell => not cell.is_empty()) {
-    cells = row.cells.size.with_noun("cell", "cells")
-    fail Problem { line, message: "It has {cells}, but the first row has {columns.size}." }
-  }
-
-  // It could be a gap in the sheet, or a pack from which nothing was used.
-  if row.is_blank() {
-    fail Problem {
-      line,
-      message: "This row is blank. Put a 0 in it if it's a pack, or take it out.",
-    }
-  }
-
-  if is_summary(row) {
-    fail Problem { line, message: "This looks like a summary, not an opened pack. Take it out." }
-  }
-
-  // A sheet may be numbered further down than it has been filled in.
-  if is_unfilled(row, columns) {
-    fail Problem {
-      line,
-      message: "This row has no counts. Take it out, or type a 0 if that pack used nothing.",
-    }
-  }
-
-  var used = Map<ProductId, Quantity>()
-  for at, column in columns {
-    id = column else continue
-    cell = row.cells[at]
-    used[id] = if cell.is_empty() {
-      0
-    } else {
-      read_quantity(cell) else fail Problem {
-        line,
-        message: "“{cell}” under {header.cells[at]} isn't a whole number from 0 to {max_quantity}.",
-      }
-    }
-  }
-
-  OpenedPack { used }
-}
-
-fn count_blanks(row: Row, columns: Columns) -> Size {
-  var blanks = 0
-  for at, column in columns {
-    if column is not none and row.cells[at].is_empty() { blanks += 1 }
-  }
-
-  blanks
 }

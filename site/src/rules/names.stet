@@ -2,14 +2,15 @@
 import text_search
 
 pub fn look_alike(first: Str, second: Str) -> Bool {
-  others = words_in(second)
-  words_in(first).any(word => others.has(word))
+  others = telling_words(second)
+  telling_words(first).any(word => others.has(word))
 }
 
 // These describe so many supplies that sharing one means nothing.
 const common_words: List<Text> = ["and", "disposable", "for", "pair", "plastic", "sterile", "with"]
 
-fn words_in(name: Str) -> List<Text> {
+// The words that could tell what kind of product this is, without their plural endings.
+fn telling_words(name: Str) -> List<Text> {
   folded = text_search.fold(name).replace(",", " ")
   words = folded.words().list().filter(word => word.size >= 3 and not common_words.has(word))
   words.map(word => Text(word.strip_suffix("s") else word))
