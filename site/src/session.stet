@@ -12,9 +12,9 @@ import ./rules/costs { Rates }
 import ./rules/forecast { outcome_of, outcome_today }
 import ./rules/plan { plan }
 import ./rules/seen { SeenProduct }
+import ./rules/shortfall { shortfall }
 import ./rules/sides { Both, Side, both }
 import ./rules/study { Study, dropped_lines, read_study }
-import ./rules/targets { shortfall }
 import ./sample/sample { sample_study }
 
 // A study keeps its serial number through its edits, and New and Open each take an unused one.

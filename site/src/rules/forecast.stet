@@ -5,12 +5,12 @@ import ./costs {
 }
 import ./hospital { Hospital, OpenedPack, Price, Product, ProductId, YearlyPacks }
 import ./line { Demand, Line }
-import ./plan { PlannedLine, plan }
+import ./plan { plan }
+import ./planned_line { PlannedLine }
 import ./replay { Quantity, ReplayedPack, Use, tally }
 import ./sides { Both, Side, both }
 import ./study { Study, is_demand_of }
 import ./suggest { is_cheapest, may_suggest }
-import ./targets { is_lost_to_override, is_sufficient, shortfall }
 
 part proofs/forecast
 
@@ -144,7 +144,12 @@ spec fn was_enough_today(hospital: Hospital, pack: OpenedPack) -> Bool {
 }
 
 // Every product of the hospital's counts, even one that the new pack holds none of.
-spec fn would_be_enough(study: Study, side: Side, lines: [PlannedLine], pack: OpenedPack) -> Bool {
+pub spec fn would_be_enough(
+  study: Study,
+  side: Side,
+  lines: [PlannedLine],
+  pack: OpenedPack,
+) -> Bool {
   every id, product in study.hospitals.at(side).products {
     any planned in lines {
       planned.line.key.at(side) == id
@@ -230,38 +235,6 @@ pub proof fn no_pack_is_cheaper(study: Study, rival: [PlannedLine]) {
   // Each line is the cheapest by itself, and a pack costs the sum of its lines.
   prove every planned in suggested { is_cheapest(planned.line, planned.quantities, study.rates) }
   cheaper_lines_make_a_cheaper_pack(suggested, rival, study.rates)
-}
-
-// By the replay that the page shows, a hospital gets its target. Or else each pack that isn't
-// enough runs out of something that the planner overrode, and there's a warning that names such a
-// line.
-pub proof fn target_is_reached_or_owned_up_to(study: Study, lines: [PlannedLine], side: Side) {
-  spec packs = study.hospitals.at(side).opened
-
-  require plan(study) returns _ and identical(lines, plan(study))
-
-  claim if study.targets.at(side) is some(target) and outcome_of(study, lines) returns outcome {
-    replayed = outcome.hospitals.at(side)
-    100 * replayed.sufficient >= target * packs.size
-      or ((every at, pack in packs {
-        would_be_enough(study, side, lines, pack) or is_lost_to_override(lines, side, at)
-      })
-        and if shortfall(target, replayed, lines, side) returns warning {
-          warning is some(missed) and missed.overridden.size > 0
-        })
-  }
-
-  prove every at, pack in packs {
-    is_sufficient(lines, side, at) == would_be_enough(study, side, lines, pack)
-  } by {
-    lines_stand_for_products(study, side, lines, at)
-  }
-
-  // No target is above 100, so a hospital that misses one has a pack that isn't enough.
-  prove if study.targets.at(side) is some(target) { target * packs.size <= 100 * packs.size }
-  prove range_list(0, packs.size).count(at => would_be_enough(study, side, lines, packs[at]))
-      == packs.size
-    or any at in 0..packs.size { not is_sufficient(lines, side, at) }
 }
 
 fn items_planned(study: Study, side: Side, lines: [PlannedLine]) -> List<Item> {

@@ -4,7 +4,8 @@ import ./forecast { Item }
 import ./hospital { ProductId }
 import ./line { Line }
 import ./override { Part, amount_in }
-import ./plan { PlannedLine, plan }
+import ./plan { plan }
+import ./planned_line { PlannedLine }
 import ./replay { Quantity }
 import ./sides { Side }
 import ./study { Study }

@@ -1,11 +1,12 @@
 // Changing one of a line's three numbers by hand.
 import ./costs { Dollars }
+import ./extra_cost { cost_above }
 import ./line { Line, LineKey, Quantities }
-import ./plan { PlannedLine }
+import ./planned_line { PlannedLine }
 import ./replay { max_quantity }
 import ./sides { Both, Side }
 import ./study { Study }
-import ./targets { cost_above, menus_for, reach_targets }
+import ./targets { menus_for, reach_targets }
 
 pub type Part = core | addition(Side)
 pub type Refusal = below_required | out_of_range

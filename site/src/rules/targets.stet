@@ -1,14 +1,11 @@
 // Changes the cheapest plan as the hospitals' targets need. The search only proposes quantities,
 // and they're checked here before they go in a plan.
-import ./costs { Dollars, Rates, yearly_cost }
 import ./coverage { Coverage }
-import ./forecast { Forecast }
-import ./line { Quantities }
 import ./menu { Menu }
-import ./plan { PlannedLine, differs_only_for_target }
+import ./planned_line { PlannedLine, differs_only_for_target }
 import ./search { cheap_mix }
 import ./sides { Side, both }
-import ./study { Study, Target }
+import ./study { Study }
 
 // `pack` is a position in the hospital's counts.
 fn runs_out(planned: PlannedLine, side: Side, pack: Int) -> Bool {
@@ -93,75 +90,4 @@ fn coverage_for(study: Study, lines: [PlannedLine], free: [Size], side: Side) ->
     .filter(pack => not is_lost_to_override(lines, side, pack))
   counts = free.map(at => packs.map(pack => lines[at].line.demand.at(side).counts[pack]))
   Coverage(counts, packs.size, min((target * opened).ceil_div(100), packs.size))
-}
-
-// How much more these lines cost in a year than they would with the other quantities.
-pub fn cost_above(lines: [PlannedLine], others: [Quantities], rates: Rates) -> Dollars {
-  var extra: Dollars = 0
-  for at, planned in lines {
-    if planned.quantities == others[at] { continue }
-    extra += yearly_cost(planned.line, planned.quantities, rates)
-      - yearly_cost(planned.line, others[at], rates)
-  }
-
-  extra
-}
-
-// What the targets add to the yearly cost, against the same study and overrides with none.
-pub fn targets_add(lines: [PlannedLine], rates: Rates) -> Dollars {
-  claim result.units == lines.sum(planned => {
-    yearly_cost(planned.line, planned.quantities, rates).units
-      - yearly_cost(planned.line, planned.without_targets(), rates).units
-  })
-
-  cost_above(lines, lines.map(planned => planned.without_targets()), rates)
-}
-
-// A hospital that gets only `percent` of its packs, and the overridden lines that run out there.
-pub data Shortfall { target: Target, percent: Int, overridden: List<Text> }
-
-spec fn is_blamed(planned: PlannedLine, side: Side) -> Bool {
-  planned.is_overridden and any used in planned.line.demand.at(side).counts {
-    used > planned.quantities.packed.at(side)
-  }
-}
-
-// This goes by the replay, and not by what the search was told.
-pub fn shortfall(
-  target: Target?,
-  replayed: Forecast,
-  lines: [PlannedLine],
-  side: Side,
-) -> Shortfall? {
-  claim (result is not none)
-    == (target is some(promised)
-      and replayed.opened > 0
-      and replayed.percent_sufficient() < promised)
-
-  claim if result is some(missed) {
-    missed.target == target
-      and missed.percent == replayed.percent_sufficient()
-      and missed.overridden
-        == lines.filter(planned => is_blamed(planned, side)).map(planned => planned.line.title)
-  }
-
-  // If an override costs the hospital a pack, the warning has a line to name.
-  claim if result is some(missed) {
-    every pack in 0..replayed.opened {
-      if is_lost_to_override(lines, side, pack) { missed.overridden.size > 0 }
-    }
-  }
-
-  wanted = try target
-  if 100 * replayed.sufficient >= wanted * replayed.opened { return none }
-
-  var overridden = List<Text>()
-  for planned in lines {
-    packed = planned.quantities.packed.at(side)
-    if planned.is_overridden and planned.line.demand.at(side).counts.any(used => used > packed) {
-      overridden.push(planned.line.title)
-    }
-  }
-
-  Shortfall { target: wanted, percent: replayed.percent_sufficient(), overridden }
 }

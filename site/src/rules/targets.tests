@@ -2,6 +2,7 @@ import random { Rng }
 import ../sample/sample { sample_study }
 import ./costs { Dollars, Rates, yearly_cost }
 import ./examples { gauze_study, hospital_of }
+import ./extra_cost { targets_add }
 import ./forecast { outcome_of }
 import ./hospital { ExactDollars, Product }
 import ./line { Quantities }

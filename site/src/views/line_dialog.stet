@@ -3,7 +3,7 @@ import fields
 import extra/data_table
 import widgets/dialog { Dialog }
 import ../rules/costs { Dollars, per_year, stocking_cost }
-import ../rules/plan { PlannedLine }
+import ../rules/planned_line { PlannedLine }
 import ../rules/replay { Quantity, tally }
 import ../rules/sides { Side }
 import ../rules/suggest { most_needed }

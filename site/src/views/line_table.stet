@@ -8,7 +8,7 @@ import ../rules/line { Line, LineKey, Quantities }
 import ../rules/override {
   Part, Refusal, Suggestion, adjust, amount_in, set_quantities, suggestions,
 }
-import ../rules/plan { PlannedLine }
+import ../rules/planned_line { PlannedLine }
 import ../rules/replay { max_quantity }
 import ../rules/sides { Side }
 import ../rules/suggest { most_needed }

@@ -3,7 +3,7 @@ import fields
 import extra/data_table
 import ../rules/costs { Cost, Dollars }
 import ../rules/forecast { Flow, Outcome, item_planned, item_today }
-import ../rules/plan { PlannedLine }
+import ../rules/planned_line { PlannedLine }
 import ../rules/sides { Side }
 import ../rules/uncounted { uncounted_at }
 import ../session

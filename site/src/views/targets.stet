@@ -1,9 +1,9 @@
 // The share of sufficient packs that the planner promises each hospital.
 import unicode
 import widgets/toasts
+import ../rules/extra_cost { targets_add }
 import ../rules/sides { Side }
 import ../rules/study { Target }
-import ../rules/targets { targets_add }
 import ../session
 import ./format { whole_dollars }
 import ./parts { Caution, HospitalName }

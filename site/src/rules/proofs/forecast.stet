@@ -17,7 +17,12 @@ spec fn a_line_ran_short(lines: [PlannedLine], side: Side, at: Int) -> Bool {
   }
 }
 
-proof fn lines_stand_for_products(study: Study, side: Side, lines: [PlannedLine], at: Int) {
+internal proof fn lines_stand_for_products(
+  study: Study,
+  side: Side,
+  lines: [PlannedLine],
+  at: Int,
+) {
   spec hospital = study.hospitals.at(side)
 
   require study.has_lines(lines.map(planned => planned.line)) and 0 <= at < hospital.opened.size
