@@ -6,7 +6,7 @@ import ./planned_line { PlannedLine }
 import ./replay { max_quantity }
 import ./sides { Both, Side }
 import ./study { Study }
-import ./targets { menus_for, reach_targets }
+import ./targets { TargetSearch }
 
 pub type Part = core | addition(Side)
 pub type Refusal = below_required | out_of_range
@@ -57,15 +57,17 @@ pub data Suggestion { quantities: Quantities, override_adds: Dollars }
 
 // `lines` is the study's plan.
 pub fn suggestions(study: Study, lines: [PlannedLine]) -> List<Suggestion> {
-  menus = if lines.any(planned => planned.is_overridden) { menus_for(study, lines) } else { [] }
+  var search = TargetSearch()
   List.filled_by(lines.size, at => {
     if not lines[at].is_overridden {
       return Suggestion { quantities: lines[at].quantities, override_adds: 0 }
     }
 
+    // Plan again as if there had never been this override.
     var freed = lines.list()
-    for other, edit planned in freed { planned.start_over(keeps_override: other != at) }
-    others = reach_targets(study, freed, menus).map(planned => planned.quantities)
+    for edit planned in freed { planned.undo_change_for_target() }
+    freed[at].end_override()
+    others = search.reach_targets(study, freed).map(planned => planned.quantities)
     Suggestion { quantities: others[at], override_adds: cost_above(lines, others, study.rates) }
   })
 }

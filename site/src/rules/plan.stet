@@ -4,7 +4,7 @@ import ./planned_line { PlannedLine, differs_only_for_target }
 import ./sides { Side }
 import ./study { Study }
 import ./suggest { is_cheapest }
-import ./targets { keeps_target, menus_for, reach_targets }
+import ./targets { TargetSearch, keeps_target }
 
 pub fn plan(study: Study) -> List<PlannedLine> {
   // Whatever has been paired or overridden, each hospital gets all that it requires of a product.
@@ -43,9 +43,7 @@ pub fn plan(study: Study) -> List<PlannedLine> {
   // The cheapest plan stands if it can, as it always can with no targets.
   claim if every side: Side { keeps_target(study, plain, side) } { identical(result, plain) }
 
-  lines = plan_without_targets(study)
-  menus = menus_for(study, lines)
-  reach_targets(study, lines, menus)
+  TargetSearch().reach_targets(study, plan_without_targets(study))
 }
 
 pub fn plan_without_targets(study: Study) -> List<PlannedLine> {

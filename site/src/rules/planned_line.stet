@@ -49,10 +49,11 @@ pub fn PlannedLine.without_targets(self) -> Quantities {
   if @is_overridden { @quantities } else { @cheapest }
 }
 
-// The line as it would be planned with no targets. If `keeps_override` is false, that goes too.
-pub fn PlannedLine.start_over(edit self, keeps_override: Bool) {
-  @is_overridden = @is_overridden and keeps_override
-  if not @is_overridden { @quantities = @cheapest }
+pub fn PlannedLine.undo_change_for_target(edit self) { @quantities = @without_targets() }
+
+pub fn PlannedLine.end_override(edit self) {
+  @is_overridden = false
+  @quantities = @cheapest
 }
 
 pub spec fn differs_only_for_target(now: PlannedLine, was: PlannedLine) -> Bool {

@@ -49,17 +49,17 @@ pub fn keeps_target(study: Study, lines: [PlannedLine], side: Side) -> Bool {
   100 * sufficient >= target * opened or is_highest
 }
 
-// Without a target there's no search, so no time goes into these.
-pub fn menus_for(study: Study, lines: [PlannedLine]) -> List<Menu> {
-  if Side.all.all(side => study.targets.at(side) is none) { return [] }
-  lines.map(planned => Menu(planned.line, study.rates))
-}
+// The lines' menus are slow to make, so they're made when a plan first misses a target, and kept.
+// One TargetSearch can serve any plans that have the same lines and rates.
+pub type TargetSearch { menus: List<Menu>? = none }
+
+pub fn TargetSearch.new() -> TargetSearch { TargetSearch {} }
 
 // `lines` is the plan with no targets.
-pub fn reach_targets(
+pub fn TargetSearch.reach_targets(
+  edit self,
   study: Study,
   take lines: List<PlannedLine>,
-  menus: [Menu],
 ) -> List<PlannedLine> {
   claim every side: Side { keeps_target(study, result, side) }
   claim result.size == old lines.size
@@ -70,8 +70,10 @@ pub fn reach_targets(
 
   if Side.all.all(side => keeps_target(study, lines, side)) { return lines }
 
+  menus = @menus.take() else lines.map(planned => Menu(planned.line, study.rates))
   free = List<Size>.filled_by(lines.size, at => at).filter(at => not lines[at].is_overridden)
   proposed = cheap_mix(menus, free, both(side => coverage_for(study, lines, free, side)))
+  @menus = menus
   for index, at in free { lines[at].change_for_target(proposed[index]) }
   if not Side.all.all(side => keeps_target(study, lines, side)) {
     panic("the search keeps targets")
