@@ -12,6 +12,7 @@ import ./sides { Both, Side, both }
 import ./study { Study, is_demand_of }
 import ./suggest { is_cheapest, may_suggest }
 
+// This has the spec functions that the claims name, and the proofs.
 part proofs/forecast
 
 // One product in one hospital's pack. `additions` is what it costs in a year to add it locally.
@@ -93,12 +94,6 @@ pub fn replay_pack(items: [Item], at: Size) -> ReplayedPack {
   ReplayedPack { uses: items.map(item => Use(item.packed, item.demand.counts[at])) }
 }
 
-spec fn ran_short(items: [Item], at: Int) -> Bool {
-  any item in items {
-    item.demand.counts.get(at) is some(used) and used > item.packed
-  }
-}
-
 fn count_sufficient(items: [Item], opened: Size) -> Size {
   claim result == range_list(0, opened).count(at => not ran_short(items, at))
 
@@ -134,37 +129,6 @@ fn forecast(study: Study, side: Side, take items: List<Item>) -> Forecast {
 // The forecasts for both hospitals.
 pub data Outcome { hospitals: Both<Forecast> }
 
-// How many of a product an opened pack used. One that nobody counted is taken as all used.
-spec fn used_from(pack: OpenedPack, id: ProductId, product: Product) -> Int {
-  pack.used.get(id) else product.packed
-}
-
-spec fn was_enough_today(hospital: Hospital, pack: OpenedPack) -> Bool {
-  every id, product in hospital.products { used_from(pack, id, product) <= product.packed }
-}
-
-// Every product of the hospital's counts, even one that the new pack holds none of.
-pub spec fn would_be_enough(
-  study: Study,
-  side: Side,
-  lines: [PlannedLine],
-  pack: OpenedPack,
-) -> Bool {
-  every id, product in study.hospitals.at(side).products {
-    any planned in lines {
-      planned.line.key.at(side) == id
-        and used_from(pack, id, product) <= planned.quantities.packed.at(side)
-    }
-  }
-}
-
-// The forecast replays all of these packs, and finds sufficient just those that were enough.
-spec fn Forecast.judges(self, packs: [OpenedPack], is_enough: fn(OpenedPack) -> Bool) -> Bool {
-  @opened == packs.size
-    and @sufficient == range_list(0, packs.size).count(at => is_enough(packs[at]))
-    and every at, pack in packs { ran_short(@items, at) != is_enough(pack) }
-}
-
 pub fn outcome_today(study: Study) -> Outcome {
   claim every side: Side {
     hospital = study.hospitals.at(side)
@@ -178,26 +142,15 @@ pub fn outcome_today(study: Study) -> Outcome {
 fn items_today(study: Study, side: Side, lines: [Line]) -> List<Item> {
   proved require study.has_lines(lines)
   spec hospital = study.hospitals.at(side)
-  claim every at, pack in hospital.opened {
-    ran_short(result, at) != was_enough_today(hospital, pack)
-  }
-
+  claim runs_short_as_today(result, hospital)
   claim result.size == lines.count(line => line.key.at(side) is not none)
-  claim every id, product in hospital.products {
-    any item in result {
-      item.name == product.name
-        and item.price == product.price
-        and item.packed == product.packed
-        and item.additions == 0
-        and is_demand_of(item.demand, hospital, id)
-    }
-  }
+  claim has_each_product(result, hospital)
 
   lines.filter_map(line => item_today(line, side))
 }
 
 pub fn outcome_of(study: Study, lines: [PlannedLine]) -> Outcome {
-  claim if study.has_lines(lines.map(planned => planned.line)) {
+  claim if is_plan_for(study, lines) {
     every side: Side {
       result.hospitals.at(side)
         .judges(study.hospitals.at(side).opened, pack => would_be_enough(study, side, lines, pack))
@@ -205,7 +158,7 @@ pub fn outcome_of(study: Study, lines: [PlannedLine]) -> Outcome {
   }
 
   // The totals on the page are the lines' yearly costs, which are what the suggestion goes by.
-  claim if study.has_lines(lines.map(planned => planned.line)) {
+  claim if is_plan_for(study, lines) {
     cents_in(result.hospitals.first.cost) + cents_in(result.hospitals.second.cost)
       == lines.sum(planned => yearly_cost(planned.line, planned.quantities, study.rates).units)
   }
@@ -213,96 +166,24 @@ pub fn outcome_of(study: Study, lines: [PlannedLine]) -> Outcome {
   Outcome { hospitals: both(side => forecast(study, side, items_planned(study, side, lines))) }
 }
 
-// With no overrides and no targets, the page's yearly cost is the lowest that it could show for
-// these lines, unless a hospital were sent an unpaired product of the other's.
-pub proof fn no_pack_is_cheaper(study: Study, rival: [PlannedLine]) {
-  spec suggested = plan(study)
-
-  require study.overrides.is_empty() and rival.size == suggested.size
-  require study.targets.first is none and study.targets.second is none
-  require every at, planned in rival {
-    identical(planned.line, suggested[at].line) and may_suggest(planned.line, planned.quantities)
-  }
-
-  claim if outcome_of(study, suggested) returns ours and outcome_of(study, rival) returns theirs {
-    cents_in(ours.hospitals.first.cost) + cents_in(ours.hospitals.second.cost)
-      <= cents_in(theirs.hospitals.first.cost) + cents_in(theirs.hospitals.second.cost)
-  }
-
-  // The rival has the same lines, so its total is a sum over them too.
-  prove identical(rival.map(planned => planned.line), suggested.map(planned => planned.line))
-
-  // Each line is the cheapest by itself, and a pack costs the sum of its lines.
-  prove every planned in suggested { is_cheapest(planned.line, planned.quantities, study.rates) }
-  cheaper_lines_make_a_cheaper_pack(suggested, rival, study.rates)
-}
-
+// All that the hospital uses or is sent is replayed, once, at the planned quantity.
 fn items_planned(study: Study, side: Side, lines: [PlannedLine]) -> List<Item> {
-  // All that the hospital uses or is sent is replayed, once, at the planned quantity.
   claim result.size == lines.count(planned => is_replayed(planned, side))
-  claim every planned in lines {
-    if is_replayed(planned, side) {
-      any item in result { is_item_for(item, planned, side) }
-    }
-  }
-
-  claim every item in result {
-    any planned in lines { is_item_for(item, planned, side) }
-  }
-
-  claim if study.has_lines(lines.map(planned => planned.line)) {
-    every at, pack in study.hospitals.at(side).opened {
-      ran_short(result, at) != would_be_enough(study, side, lines, pack)
-    }
-  }
-
-  claim if study.has_lines(lines.map(planned => planned.line)) {
-    result.sum(item => cents_in(item.cost(study.rates)))
-      == lines.sum(planned => cents_at(planned.line, side, planned.quantities, study.rates))
-  }
+  claim has_each_replayed_line(result, lines, side)
+  claim has_only_lines(result, lines, side)
+  claim if is_plan_for(study, lines) { runs_short_as_planned(result, study, side, lines) }
+  claim if is_plan_for(study, lines) { costs_as_lines(result, lines, side, study.rates) }
 
   var items = List<Item>()
   for at, planned in lines {
-    invariant if study.has_lines(lines.map(other => other.line)) {
-      items.sum(item => cents_in(item.cost(study.rates)))
-        == lines[..at].sum(other => cents_at(other.line, side, other.quantities, study.rates))
-    }
+    invariant if is_plan_for(study, lines) { costs_as_lines(items, lines[..at], side, study.rates) }
 
     proof item_costs_as_its_line(planned, side, study.rates)
     if item_planned(planned, side, study.rates) is some(item) { items.push(item) }
   }
 
-  // The items stand for the lines, and the lines stand for the hospital's products.
-  prove if study.has_lines(lines.map(planned => planned.line)) {
-    every at in 0..study.hospitals.at(side).opened.size {
-      ran_short(items, at) == a_line_ran_short(lines, side, at)
-    }
-  }
-
-  prove if study.has_lines(lines.map(planned => planned.line)) {
-    every at, pack in study.hospitals.at(side).opened {
-      a_line_ran_short(lines, side, at) != would_be_enough(study, side, lines, pack)
-    }
-  } by {
-    prove every at, pack in study.hospitals.at(side).opened {
-      a_line_ran_short(lines, side, at) != would_be_enough(study, side, lines, pack)
-    } by {
-      lines_stand_for_products(study, side, lines, at)
-    }
-  }
-
+  proof items_stand_for_products(study, side, lines, items)
   items
-}
-
-spec fn is_replayed(planned: PlannedLine, side: Side) -> Bool {
-  planned.line.demand.at(side).product is not none or planned.quantities.packed.at(side) > 0
-}
-
-spec fn is_item_for(item: Item, planned: PlannedLine, side: Side) -> Bool {
-  item.name == planned.line.title
-    and item.price == planned.line.price
-    and item.packed == planned.quantities.packed.at(side)
-    and item.demand == planned.line.demand.at(side)
 }
 
 pub fn Outcome.cost(self) -> Cost {

@@ -80,6 +80,12 @@ pub proof fn target_is_reached_or_owned_up_to(study: Study, lines: [PlannedLine]
     lines_stand_for_products(study, side, lines, at)
   }
 
+  // So the replay counts just the packs that the search was checked by.
+  prove if outcome_of(study, lines) returns outcome {
+    outcome.hospitals.at(side).sufficient
+      == range_list(0, packs.size).count(at => is_sufficient(lines, side, at))
+  }
+
   // No target is above 100, so a hospital that misses one has a pack that isn't enough.
   prove if study.targets.at(side) is some(target) { target * packs.size <= 100 * packs.size }
   prove range_list(0, packs.size).count(at => would_be_enough(study, side, lines, packs[at]))
