@@ -14,7 +14,8 @@ import ./rules/plan { plan }
 import ./rules/seen { SeenProduct }
 import ./rules/shortfall { shortfall }
 import ./rules/sides { Both, Side, both }
-import ./rules/study { Study, dropped_lines, read_study }
+import ./rules/study { Study, dropped_lines }
+import ./rules/study_file { read_study }
 import ./sample/sample { sample_study }
 
 // A study keeps its serial number through its edits, and New and Open each take an unused one.

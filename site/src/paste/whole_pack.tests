@@ -2,7 +2,8 @@ import json
 import ../rules/examples { gauze_study, quantities, scalpel_study }
 import ../rules/replay { Quantity }
 import ../rules/sides { Both }
-import ../rules/study { dropped_lines, read_study }
+import ../rules/study { dropped_lines }
+import ../rules/study_file { read_study }
 import ./contents { read_contents }
 
 fn paste(edit study: Study, side: Side, text: Str) {

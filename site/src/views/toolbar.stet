@@ -6,7 +6,8 @@ import uploads
 import widgets/dialog
 import widgets/menus
 import widgets/toasts
-import ../rules/study { Study, read_study }
+import ../rules/study { Study }
+import ../rules/study_file { has_distinct_names, read_study }
 import ../sample/sample { is_untouched, sample_study }
 import ../session
 
@@ -36,7 +37,7 @@ action open_file(file: File) {
 
   text = await Files.read_text(file)
   match read_study(text else "") {
-    some(study) if study.has_distinct_names() => _ = await replace_study(study, "Opened the file.")
+    some(study) if has_distinct_names(study) => _ = await replace_study(study, "Opened the file.")
     some(_) => toasts.show(
       "That file gives one name to both hospitals, or to two products in a pack.",
       kind: :error,
