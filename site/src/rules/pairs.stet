@@ -44,10 +44,10 @@ pub fn Pairs.add(edit self, pair: Pair) {
   if not @all.any(other => other.overlaps(pair.products)) { @all.push(pair) }
 }
 
-pub fn Pairs.remove(edit self, side: Side, id: ProductId) {
-  claim @all == (old @all).filter(pair => pair.products.at(side) != id)
+pub fn Pairs.remove(edit self, side: Side, ids: [ProductId]) {
+  claim @all == (old @all).filter(pair => not ids.has(pair.products.at(side)))
 
-  @all.retain(pair => pair.products.at(side) != id)
+  @all.retain(pair => not ids.has(pair.products.at(side)))
 }
 
 pub fn Pairs.choose_standard(edit self, products: Both<ProductId>, standard: Side) {

@@ -25,10 +25,12 @@ pub fn Study.unpair(edit self, side: Side, id: ProductId) {
   claim identical(@hospitals, old @hospitals)
   claim names_lost_overrides(old self, self)
 
-  @pairs.remove(side, id)
+  @pairs.remove(side, [id])
   @drop_stale_overrides()
 }
 
+// This is what a product's form calls. It has its own name so that the claims in app.stet can tell
+// the form, which may remove an essential, from a paste, which may not.
 pub fn Study.remove_product(edit self, side: Side, id: ProductId) {
   claim @pairs.all == (old @pairs.all).filter(pair => pair.products.at(side) != id)
   claim not @hospitals.at(side).products.has(id)
@@ -42,14 +44,14 @@ pub fn Study.remove_product(edit self, side: Side, id: ProductId) {
 
   claim names_lost_overrides(old self, self)
 
-  @hospitals.at(side).remove_product(id)
-  @unpair(side, id)
+  @remove_products(side, [id])
 }
 
 pub fn Study.remove_products(edit self, side: Side, ids: [ProductId]) {
   claim has_removed(ids, (old @hospitals).at(side), @hospitals.at(side))
   claim identical(@hospitals.at(side.other()), (old @hospitals).at(side.other()))
   claim unpairs_just(side, ids, old @pairs, @pairs)
+  claim @pairs.all == (old @pairs.all).filter(pair => not ids.has(pair.products.at(side)))
   claim every key: LineKey {
     @overrides.get(key) == if @line_keys().has(key) { (old @overrides).get(key) } else { none }
   }
@@ -57,12 +59,11 @@ pub fn Study.remove_products(edit self, side: Side, ids: [ProductId]) {
   for at, id in ids {
     invariant has_removed(ids[..at], (old @hospitals).at(side), @hospitals.at(side))
     invariant identical(@hospitals.at(side.other()), (old @hospitals).at(side.other()))
-    invariant unpairs_just(side, ids[..at], old @pairs, @pairs)
 
     @hospitals.at(side).remove_product(id)
-    @pairs.remove(side, id)
   }
 
+  @pairs.remove(side, ids)
   @drop_stale_overrides()
 }
 
