@@ -1,37 +1,38 @@
 // Every line of the new pack, with the numbers that the planner can override.
 import fields
-import icons { Icon }
 import extra/data_table { Query }
-import widgets/toasts
-import ../rules/costs { Dollars, yearly_cost }
-import ../rules/line { Line, LineKey, Quantities }
-import ../rules/override {
-  Part, Refusal, Suggestion, adjust, amount_in, set_quantities, suggestions,
-}
-import ../rules/planned_line { PlannedLine }
-import ../rules/replay { max_quantity }
+import ../rules/costs { Dollars }
+import ../rules/line { LineKey }
+import ../rules/override { Part, suggestions }
 import ../rules/sides { Side }
-import ../rules/suggest { most_needed }
 import ../session
-import ./format { price_digits, whole_dollars }
-import ./histogram { Histogram }
+import ./line_cells { LineCost, LineName, LineUse, cost_of }
 import ./line_dialog { LineDialog }
-import ./parts { EssentialBadge, TargetBadge, line_id, line_label }
+import ./parts { line_id }
+import ./stepper { Stepper }
 import ./whole_table { page_size }
 
 // `at` is the line's position in the plan, and `cost` is what it cost when the lines were sorted.
 data LineRow { id: Text, at: Int, name: Text, cost: Dollars }
 LineRow is fields.Fields
 
-fn cost_of(planned: PlannedLine) -> Dollars {
-  yearly_cost(planned.line, planned.quantities, session.study.rates)
-}
-
 fn line_rows() -> List<LineRow> {
   List.filled_by(session.lines.size, at => {
     planned = session.lines[at]
     LineRow { id: line_id(planned.line), at, name: planned.line.title, cost: cost_of(planned) }
   })
+}
+
+type Cell = name | use(Side) | amount(Part) | cost
+
+table cell_under(field: Str) -> Cell {
+  "name"       => :name
+  "first_use"  => :use(:first)
+  "first"      => :amount(:addition(:first))
+  "core"       => :amount(:core)
+  "second"     => :amount(:addition(:second))
+  "second_use" => :use(:second)
+  else         => :cost
 }
 
 // The sort is still there when the planner comes back to the step.
@@ -74,133 +75,15 @@ view SortedLines() {
     view cell(row, field) {
       planned = session.lines.get(row.at) else return
       suggestion = @suggested.get(row.at) else return
-      match field {
-        "name" => <LineName planned={planned} on.explain={@explained = planned.line.key}/>
-        "first_use" => <LineUse planned={planned} side={:first}/>
-        "first" => <Stepper
-          planned={planned}
-          suggested={suggestion.quantities}
-          part={:addition(:first)}
-          class="side-first"
-        />
-        "core" => <Stepper
-          planned={planned}
-          suggested={suggestion.quantities}
-          part={:core}
-          class="side-core"
-        />
-        "second" => <Stepper
-          planned={planned}
-          suggested={suggestion.quantities}
-          part={:addition(:second)}
-          class="side-second"
-        />
-        "second_use" => <LineUse planned={planned} side={:second}/>
-        else => <LineCost planned={planned} suggestion={suggestion}/>
+      match cell_under(field) {
+        :name => <LineName planned={planned} on.explain={@explained = planned.line.key}/>
+        :use(side) => <LineUse planned={planned} side={side}/>
+        :amount(part) => <Stepper planned={planned} suggested={suggestion.quantities} part={part}/>
+        :cost => <LineCost planned={planned} suggestion={suggestion}/>
       }
     }
   </data_table.Table>
   if session.lines.first_where(planned => @explained == planned.line.key) is some(planned) {
     <LineDialog planned={planned} on.close={@explained = none}/>
-  }
-}
-
-view LineName(planned: PlannedLine, on.explain) {
-  line = planned.line
-
-  <div class="line-name" class.overridden={planned.is_overridden}>
-    <button
-      class="link"
-      aria-label="Explain {line_label(line)}"
-      data-tip="See every quantity replayed"
-      on.click={on.explain()}
-    >
-      <b>{line.title}</b>
-    </button>
-    <span class="muted">"${price_digits(line.price)}"</span>
-    <EssentialBadge required={line.most_required()}/>
-  </div>
-}
-
-view LineUse(planned: PlannedLine, side: Side) {
-  packed = planned.quantities.packed.at(side)
-
-  if planned.line.is_stocked_at(side) {
-    <Histogram
-      counts={planned.line.demand.at(side).counts}
-      packed={packed}
-      reach={most_needed(planned.line)}
-    />
-  } else if packed > 0 {
-    <small class="warning">"Not used here, so discarded"</small>
-  } else {
-    <small class="muted">"Not used here"</small>
-  }
-}
-
-view LineCost(planned: PlannedLine, suggestion: Suggestion) {
-  <div class="cost-cell">
-    <span class="line-cost">{whole_dollars(cost_of(planned))}</span>
-    if planned.is_overridden {
-      (suggested, extra) = (suggestion.quantities, suggestion.override_adds)
-      <small class="note override-cost">
-        if extra < 0 {
-          "Override saves {whole_dollars(extra.abs())} "
-        } else {
-          "Override adds {whole_dollars(extra)} "
-        }
-        <button
-          class="link"
-          aria-label="Reset {line_label(planned.line)}"
-          on.click={session.change(
-            study => set_quantities(edit study, planned.line.key, suggested, suggested)
-          )}
-        >
-          "Reset"
-        </button>
-      </small>
-    } else if planned.quantities != planned.without_targets() {
-      <small class="note"><TargetBadge/></small>
-    }
-  </div>
-}
-
-view Stepper(planned: PlannedLine, suggested: Quantities, part: Part, ...div) {
-  fn set(wanted: Int) {
-    adjusted = adjust(planned.line, planned.quantities, part, wanted) catch refusal {
-      toasts.show(explain(refusal, planned.line))
-      return
-    }
-
-    session.change(study => set_quantities(edit study, planned.line.key, suggested, adjusted))
-  }
-
-  amount = amount_in(planned.quantities, part)
-  label = match part {
-    :core => "{line_label(planned.line)} in the core"
-    :addition(side) => "{line_label(planned.line)} added for {session.name_of(side)}"
-  }
-
-  <div class="stepper" class.zero={amount == 0} ...>
-    <button
-      class="plain"
-      aria-label="Fewer {label}"
-      disabled={amount == 0}
-      on.click={set(amount - 1)}
-    >
-      <Icon name={icons.minus}/>
-    </button>
-    <input aria-label={label} inputmode="numeric" value={amount} on.change={set(value)}/>
-    <button class="plain" aria-label="More {label}" on.click={set(amount + 1)}>
-      <Icon name={icons.plus}/>
-    </button>
-  </div>
-}
-
-fn explain(refusal: Refusal, line: Line) -> Text {
-  required = line.most_required()
-  match refusal {
-    :below_required => "{line.name} is essential, so a pack needs at least {required}."
-    :out_of_range => "A pack can hold from 0 to {max_quantity} of a product."
   }
 }
