@@ -1,27 +1,13 @@
 // Every line of the new pack, with the numbers that the planner can override.
-import fields
-import extra/data_table { Query }
-import ../rules/costs { Dollars }
+import extra/data_table
 import ../rules/line { LineKey }
 import ../rules/override { Part, suggestions }
 import ../rules/sides { Side }
 import ../session
-import ./line_cells { LineCost, LineName, LineUse, cost_of }
+import ./line_cells { LineCost, LineName, LineUse }
 import ./line_dialog { LineDialog }
-import ./parts { line_id }
+import ./line_order { line_order }
 import ./stepper { Stepper }
-import ./whole_table { page_size }
-
-// `at` is the line's position in the plan, and `cost` is what it cost when the lines were sorted.
-data LineRow { id: Text, at: Int, name: Text, cost: Dollars }
-LineRow is fields.Fields
-
-fn line_rows() -> List<LineRow> {
-  List.filled_by(session.lines.size, at => {
-    planned = session.lines[at]
-    LineRow { id: line_id(planned.line), at, name: planned.line.title, cost: cost_of(planned) }
-  })
-}
 
 type Cell = name | use(Side) | amount(Part) | cost
 
@@ -35,21 +21,11 @@ table cell_under(field: Str) -> Cell {
   else         => :cost
 }
 
-// The sort is still there when the planner comes back to the step.
-var query = Query { page_size }
-
-// The table starts over when it has other lines to show.
-pub view LineTable() {
-  lines = session.lines.map(planned => "{line_id(planned.line)} {planned.line.title}")
-
-  <SortedLines key="{session.serial_number} {lines.join("\n")}"/>
-}
+pub view LineTable() { <SortedLines key={line_order.lines_shown}/> }
 
 view SortedLines() {
   var explained: LineKey? = none
-
-  // These don't follow the costs, or a press would move its line from under the pointer.
-  var rows = line_rows()
+  live order = line_order()
   live suggested = suggestions(session.study, session.lines)
   live columns = [
     data_table.column("name", "Product", cell_class: "wrap"),
@@ -61,15 +37,13 @@ view SortedLines() {
     data_table.column("cost", "Yearly cost"),
   ]
 
-  live table = data_table.table(@rows, row => row.id, @columns, @query, on.query: sort(value))
-
-  // A third press of a heading ends its sort, but not while that sort is behind the costs.
-  fn sort(asked: Query) {
-    fresh = line_rows()
-    is_behind = @query.sort == "-cost" and fresh != @rows
-    @query = if asked.sort.is_empty() and is_behind { asked.with_sort("cost") } else { asked }
-    @rows = fresh
-  }
+  live table = data_table.table(
+    @order.rows,
+    row => row.id,
+    @columns,
+    line_order.query,
+    on.query: @order.sort(value),
+  )
 
   <data_table.Table table={@table} label="Lines">
     view cell(row, field) {

@@ -1,6 +1,7 @@
 // Small pieces that several steps share.
 import icons { Icon }
 import json
+import extra/data_table { Query }
 import ../paste/cells { Problem }
 import ../rules/line { Line }
 import ../rules/replay { Quantity }
@@ -40,6 +41,10 @@ pub fn line_label(line: Line) -> Text {
 }
 
 pub fn line_id(line: Line) -> Text { json.encode(line.key) }
+
+// A data table that isn't paged would draw only the rows in view, and in columns of a fixed width.
+// So this asks for one page that's large enough for any pack.
+pub fn all_rows_query() -> Query { Query { page_size: 10_000 } }
 
 const max_problems_shown = 4
 
