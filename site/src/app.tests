@@ -1,7 +1,7 @@
 import json
 import test_tabs { BrowserTab, css, open_tab }
 import ./pages {
-  add_product, choose_file, cost, figures, open_saved, open_study, paste_counts, paste_list,
+  add_product, choose_file, cost, figures, lists, open_saved, open_study, paste_counts, paste_list,
   preview_counts, remove_product, saved,
 }
 import ./rules/examples { gauze_study, scalpel_study, small_study }
@@ -95,6 +95,36 @@ test "a planner goes from two empty packs to a pack list" {
   for next in ["Usage", "Quantities", "Replay", "Pack lists"] { tab.click("Next: {next}") }
   expect tab.texts(css(".side-core .quantity")) == ["6×"]
   expect figures(tab) == ["$6,000", "$1,500", "0", "100%"]
+}
+
+test "the worked example in README.md runs as it's shown" {
+  set_time_limit(2m)
+  tab = open_tab("/")
+  tab.click("Start with your own packs")
+  paste_list(tab, "Hospital A", "Gauze, 10, 0.50\nGloves, 1, 1.00, 1\nScissors, 1, 3.00")
+  paste_list(tab, "Hospital B", "Swab, 4, 0.60")
+  for product in ["Gauze at Hospital A", "Swab at Hospital B"] { tab.click("Pair {product}") }
+  counts = "Gauze, Gloves, Scissors\n4, 1, 0\n4, 1, 0\n4, 1, 0\n6, 1, 0\n4, 1, 1"
+  paste_counts(tab, "Hospital A", counts, "Save counts")
+  paste_counts(tab, "Hospital B", "Swab\n4\n4\n4\n4\n6", "Save counts")
+  expect figures(tab) == ["$73,000", "$0", "6,000", "70%"]
+  expect tab.texts(css(".was")) == ["Today $120,400", "Today $52,000", "Today 2,000", "Today 90%"]
+
+  tab.click("Quantities")
+  tab.click("More Scissors at Hospital A added for Hospital A")
+  expect cost(tab) == "$94,000"
+  expect tab.texts(css(".override-cost")) == ["Override adds $21,000 Reset"]
+  tab.click("Reset Scissors at Hospital A")
+
+  tab.click("Replay")
+  tab.click("The new pack, number 4")
+  expect tab.texts(css(".verdict b")) == ["Pack 4 was sufficient", "Pack 4 took 1 trip"]
+  expect tab.is_visible("5 packed + 2 fetched = 7 used + 0 discarded")
+
+  expect lists(tab) == ["4× Gauze", "1× Gloves", ""] and cost(tab) == "$73,000"
+  expect tab.is_visible("replaces Swab")
+  expect tab.texts(css(".side-first .fetches li")) == ["4,000 Gauze", "2,000 Scissors"]
+  expect tab.texts(css(".side-second .fetches li")) == ["4,000 Gauze"]
 }
 
 test "a slider's drag is undone in one step" {
