@@ -213,7 +213,7 @@ A proof covers every input, and a test covers the ones that it tries. The claims
 - **The replay.** Packed plus fetched equals used plus discarded, for every use and for each product's total. The yearly figures are those totals scaled up and rounded, so they can be out of balance by that rounding. A pack is sufficient exactly when none of its hospital's products ran out, and a hospital's percentage is its share of those, rounded down. Adding up the yearly pieces and trips, and weighting the percentage for both hospitals, are only tested.
 - **Costs.** A line costs its used and discarded supplies, its trips and its fees, and the new pack costs the sum of its lines. With no overrides and no targets, no other pack is cheaper, of those that keep the essentials and send no hospital an unpaired product of the other's. Today's cost, how the total is split into waste and the rest, and rounding it to dollars are only tested.
 - **Targets.** The search isn't proved. What it proposes is checked on every call, and a proposal that failed would stop the page from showing a plan. Given that check, each hospital reaches its target, unless every pack that falls short there runs out of an overridden line. There's a warning exactly when the share is below the target, and it names those lines. A target changes no override, and what the targets add is summed correctly. It's only tested that the search always finds a plan and that no single line could be cheaper, and so are an override's cost, the marks and the trade-off's dots.
-- **Reading a paste.** If it's accepted, each row's quantity, requirement or counts go to the right product, and no pack is made of blanks alone. Splitting text into cells, reading a price, telling headings and totals from other rows, and that a good paste is accepted and a bad one can't be saved are only tested.
+- **Reading a paste.** If it's accepted, each row's quantity, counts and any higher requirement go to the right product, and no pack is made of blanks alone. Splitting text into cells, reading a price, telling headings and totals from other rows, and that a good paste is accepted and a bad one can't be saved are only tested.
 - **Removing by a paste.** An unticked paste removes no product. The list of removals has just the products that are neither pasted nor essential. A whole pack removes no others, and changes nothing if that list is out of date. The products that stay keep their counts and pairs. It's only tested that Save goes by the list on screen, and only when the box is ticked, and that a removed product's counts are erased.
 - **Notices and lists.** The list for the notice has just the lines that lost their overrides, and the list for the note has just the products that lack a count. The list of what's fetched has just the products with a piece fetched in a year, most first. The CSV has just the three lists' entries, with the right list, product and quantity. Its other three columns and its download are only tested.
 - **New and Open** replace the study only if the planner has just agreed, or a check has found no work in it. That check is only tested.
